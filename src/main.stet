@@ -1,0 +1,71 @@
+// whichbox --listen HOST:PORT --shop FILE
+//
+// Answers each order from the packing bench with the cartons to use and where each game goes.
+
+import cli
+import io
+import net
+import serving
+import tasks
+import ./protocol { Request }
+import ./shop { Shop }
+
+// No UDP datagram is larger, so none is dropped for its size.
+const max_datagram_size = 65_535
+
+data Options is cli.Cli {
+  listen: net.Address,  // where the packing benches send their orders
+  shop: cli.File,       // the JSON file of games, cartons and delivery methods
+}
+
+data Datagram { sender: net.Peer, bytes: List<u8> }
+
+fn answer(stock: Shop, request: Request) -> Text {
+  order = request.order(stock) catch refusal {
+    return protocol.refusal_reply(request.reference, refusal)
+  }
+
+  protocol.order_reply(request.reference, order)
+}
+
+fn handle_datagram(socket: net.Socket, stock: Shop, datagram: Datagram) {
+  request = protocol.read_request(datagram.bytes) else return
+
+  // If the reply is lost, the bench asks again.
+  _ = Udp.reply(socket, datagram.sender, answer(stock, request))
+}
+
+fn next_datagram(socket: net.Socket) -> tasks.Next<Datagram> {
+  var bytes = List<u8>()
+  match Udp.receive(socket, edit bytes, max_datagram_size) {
+    :ok(_, sender) => :ok(Datagram { sender, bytes })
+    :refused | :timed_out => :not_yet
+    :closed | :canceled | :malformed => :done
+  }
+}
+
+// Gives each datagram a task of its own. Returns true if it was canceled, and false if the socket
+// failed.
+fn serve(socket: net.Socket, stock: Shop) -> Bool {
+  tasks.workers<Datagram>(
+    limits: tasks.request_limits,
+    () => next_datagram(socket),
+    datagram => handle_datagram(socket, stock, datagram),
+  )
+  tasks.is_canceled()
+}
+
+// The exit code is 2 for a bad option or shop file, and 1 if the socket can't be used.
+fn main() -> u8 {
+  options = cli.read<Options>("whichbox") catch e { return cli.report(e) }
+  stock = shop.load(options.shop.path()) catch e { return io.report(2, "whichbox: {e}") }
+  _serving = serving.begin()
+  socket = net.listen_udp(options.listen.host, options.listen.port) catch e {
+    return io.report(1, "whichbox: {e}")
+  }
+
+  Console.line("listening on {options.listen}")
+  was_told_to_stop =
+    tasks.cancel_when(() => serve(socket, stock), () => { _ = Signal.wait_for_term() })
+  if was_told_to_stop { 0 } else { io.report(1, "whichbox: the socket failed") }
+}

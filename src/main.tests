@@ -1,0 +1,67 @@
+// These tests run the real main on a simulated network and clock.
+import server/scenarios { checkpoint, run_command, send_sigterm, udp_connect_to, write_bytes }
+import ./samples { shop_json }
+
+with scenarios
+
+fn with_server(scenario: fn()) {
+  scenarios.run(
+    main,
+    settings: ["--listen", "127.0.0.1:8090", "--shop", "shop.json"],
+    files: [("shop.json", shop_json)],
+    scenario,
+  )
+}
+
+// Sends a datagram, unless it's empty, and returns the next one that arrives within a second.
+fn ask(bench: Str, request: Str) -> Text {
+  udp_connect_to(bench, 8090)
+  write_bytes(bench, request, 1s).bytes().utf8_lossy()
+}
+
+test "an order is looked up in the shop file" {
+  with_server(() => {
+    expect ask("bench", "pack 1042 post HARBOR CARDS*2\n") == "ok 1042 games 3 grams 1520\n"
+  })
+}
+
+test "a refusal names the order and says why" {
+  with_server(() => {
+    expect ask("bench", "pack 1 post") == "refused 1 bad-request\n"
+    expect ask("bench", "pack 2 post CARDS LUDO") == "refused 2 unknown-game LUDO\n"
+    expect ask("bench", "pack 3 post CARDS*101") == "refused 3 too-many-games 100\n"
+  })
+}
+
+test "a datagram that isn't a request gets no reply" {
+  with_server(() => {
+    expect ask("bench", "refused 1 bad-request\n") == ""
+    expect ask("bench", "pack 1 post CARDS").starts_with("ok 1 ")
+  })
+}
+
+test "the server won't start with a bad shop file, and says what's wrong" {
+  (good, bad, complaint) = each(
+    (`"DUEL"`, `"CARDS"`, "twice"),
+    (`"DUEL"`, `"THE DUEL"`, "no space"),
+    (`"length": 203`, `"length": 0`, "length"),
+    (`"must_lie_flat": true`, `"must_lay_flat": true`, "must_l"),
+  )
+  scenarios.run(
+    main,
+    autostart: false,
+    files: [("shop.json", shop_json.replace(good, bad))],
+    () => {
+      result = run_command("--listen 127.0.0.1:8090 --shop shop.json")
+      expect result.exit_code == 2 and result.stderr.contains(complaint)
+    },
+  )
+}
+
+test "SIGTERM stops the server at once" {
+  with_server(() => {
+    since = checkpoint()
+    send_sigterm()
+    expect since.exit_codes() == [0] and checkpoint().at - since.at < 1000
+  })
+}

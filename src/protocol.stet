@@ -1,0 +1,65 @@
+// The text of requests and replies. Each is one datagram.
+
+import ./shop { Game, Order, Shop, is_code }
+
+// The plan for this many games fits in a datagram, however they're packed.
+pub const max_games = 100
+
+// `reference` is the bench's name for the order, which the reply repeats.
+pub data Request { reference: Text, words: List<List<u8>> }
+
+pub type Refusal = bad_request | too_many_games | unknown_game(Text)
+
+// Returns none for a datagram that doesn't begin `pack REFERENCE`. Those get no reply, since two
+// servers that refused each other's refusals would never stop.
+pub fn read_request(datagram: [u8]) -> Request? {
+  words = datagram.words().list()
+  if words.size < 2 or words[0] != "pack" or not is_code(words[1]) { return none }
+  Request { reference: try words[1].utf8(), words: words[2..].map(word => copy word) }
+}
+
+fn read_code(word: [u8]) -> Str fails Refusal {
+  if not is_code(word) { fail :bad_request }
+  word.utf8() else panic("a code is ASCII")
+}
+
+fn read_quantity(digits: [u8]) -> Int fails Refusal {
+  if not digits.all(byte => byte.is_digit()) or digits.all(byte => byte == '0') {
+    fail :bad_request
+  }
+
+  // These are all digits, so they can only fail to be an Int by being too many.
+  digits.to_int() else fail :too_many_games
+}
+
+// Reads `METHOD ITEM…`, where an item is `CODE` or `CODE*QUANTITY`.
+pub fn Request.order(self, shop: Shop) -> Order fails Refusal {
+  if @words.size < 2 { fail :bad_request }
+  _ = read_code(@words[0])
+
+  var games = List<Game>()
+  for item in @words[1..] {
+    (word, suffix) = item.cut('*')
+    code = read_code(word)
+    quantity = if suffix is some(digits) { read_quantity(digits) } else { 1 }
+    game = shop.game(code) else fail :unknown_game(code)
+    if quantity > max_games - games.size { fail :too_many_games }
+    games.grow_by(quantity, game)
+  }
+
+  Order { games }
+}
+
+pub fn refusal_reply(reference: Str, refusal: Refusal) -> Text {
+  reason: Text = match refusal {
+    :bad_request => "bad-request"
+    :too_many_games => "too-many-games {max_games}"
+    :unknown_game(code) => "unknown-game {code}"
+  }
+
+  "refused {reference} {reason}\n"
+}
+
+pub fn order_reply(reference: Str, order: Order) -> Text {
+  "ok {reference} games {order.games.size} grams {order.games.sum(game => game.grams)}\n"
+}
