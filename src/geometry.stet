@@ -12,3 +12,22 @@ pub data Extent is Json { length: Length, width: Length, height: Length }
 pub Extent is Shown {
   fn text(self) -> Text { "{@length}x{@width}x{@height}" }
 }
+
+pub fn Extent.volume(self) -> Int { @length * @width * @height }
+
+// The same box after a quarter turn on the table.
+pub fn Extent.turned(self) -> Extent { Extent { length: @width, width: @length, height: @height } }
+
+pub fn Extent.fits_in(self, space: Extent) -> Bool {
+  @length <= space.length and @width <= space.width and @height <= space.height
+}
+
+// It may be turned, but not tipped over.
+pub fn Extent.fits_upright_in(self, space: Extent) -> Bool {
+  @fits_in(space) or @turned().fits_in(space)
+}
+
+pub type Offset = Int where 0 <= it <= max_millimeters
+
+// A box whose left, front, bottom corner is at (x, y, z).
+pub data Block { x: Offset, y: Offset, z: Offset, size: Extent }

@@ -7,6 +7,7 @@ import io
 import net
 import serving
 import tasks
+import ./planner
 import ./protocol { Request }
 import ./shop { Shop }
 
@@ -25,7 +26,11 @@ fn answer(stock: Shop, request: Request) -> Text {
     return protocol.refusal_reply(request.reference, refusal)
   }
 
-  protocol.order_reply(request.reference, order)
+  parcels = planner.plan(stock.cartons, order) catch e {
+    return protocol.refusal_reply(request.reference, :no_carton(e.game.code))
+  }
+
+  protocol.plan_reply(request.reference, parcels)
 }
 
 fn handle_datagram(socket: net.Socket, stock: Shop, datagram: Datagram) {

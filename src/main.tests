@@ -19,9 +19,14 @@ fn ask(bench: Str, request: Str) -> Text {
   write_bytes(bench, request, 1s).bytes().utf8_lossy()
 }
 
-test "an order is looked up in the shop file" {
+test "the reply names the carton and says where the game goes" {
   with_server(() => {
-    expect ask("bench", "pack 1042 post HARBOR CARDS*2\n") == "ok 1042 games 3 grams 1520\n"
+    expect ask("bench", "pack 1042 post HARBOR\n") == """
+      ok 1042 parcels 1 cents 475
+      parcel 1 carton SQUARE rate small grams 1590 cents 475
+      place 1 HARBOR flat at 15,15,15 size 296x296x72
+
+      """
   })
 }
 
@@ -30,6 +35,8 @@ test "a refusal names the order and says why" {
     expect ask("bench", "pack 1 post") == "refused 1 bad-request\n"
     expect ask("bench", "pack 2 post CARDS LUDO") == "refused 2 unknown-game LUDO\n"
     expect ask("bench", "pack 3 post CARDS*101") == "refused 3 too-many-games 100\n"
+    expect ask("bench", "pack 4 pigeon CARDS") == "refused 4 unknown-method pigeon\n"
+    expect ask("bench", "pack 5 locker CARDS PLAYMAT") == "refused 5 no-carton PLAYMAT\n"
   })
 }
 
@@ -44,6 +51,9 @@ test "the server won't start with a bad shop file, and says what's wrong" {
   (good, bad, complaint) = each(
     (`"DUEL"`, `"CARDS"`, "twice"),
     (`"DUEL"`, `"THE DUEL"`, "no space"),
+    (`"MAILER"`, `"SMALL"`, "twice"),
+    (`"padding": 10`, `"padding": 30`, "no room"),
+    (`"length": 246`, `"length": 239`, "larger than its outside"),
     (`"length": 203`, `"length": 0`, "length"),
     (`"must_lie_flat": true`, `"must_lay_flat": true`, "must_l"),
   )

@@ -1,5 +1,6 @@
 // The text of requests and replies. Each is one datagram.
 
+import ./parcel { Parcel, Placement }
 import ./shop { Game, Order, Shop, is_code }
 
 // The plan for this many games fits in a datagram, however they're packed.
@@ -8,7 +9,12 @@ pub const max_games = 100
 // `reference` is the bench's name for the order, which the reply repeats.
 pub data Request { reference: Text, words: List<List<u8>> }
 
-pub type Refusal = bad_request | too_many_games | unknown_game(Text)
+pub type Refusal =
+  | bad_request
+  | too_many_games
+  | unknown_method(Text)
+  | unknown_game(Text)
+  | no_carton(Text)
 
 // Returns none for a datagram that doesn't begin `pack REFERENCE`. Those get no reply, since two
 // servers that refused each other's refusals would never stop.
@@ -35,7 +41,8 @@ fn read_quantity(digits: [u8]) -> Int fails Refusal {
 // Reads `METHOD ITEM…`, where an item is `CODE` or `CODE*QUANTITY`.
 pub fn Request.order(self, shop: Shop) -> Order fails Refusal {
   if @words.size < 2 { fail :bad_request }
-  _ = read_code(@words[0])
+  method_code = read_code(@words[0])
+  method = shop.method(method_code) else fail :unknown_method(method_code)
 
   var games = List<Game>()
   for item in @words[1..] {
@@ -47,19 +54,34 @@ pub fn Request.order(self, shop: Shop) -> Order fails Refusal {
     games.grow_by(quantity, game)
   }
 
-  Order { games }
+  Order { method, games }
 }
 
 pub fn refusal_reply(reference: Str, refusal: Refusal) -> Text {
   reason: Text = match refusal {
     :bad_request => "bad-request"
     :too_many_games => "too-many-games {max_games}"
+    :unknown_method(code) => "unknown-method {code}"
     :unknown_game(code) => "unknown-game {code}"
+    :no_carton(code) => "no-carton {code}"
   }
 
   "refused {reference} {reason}\n"
 }
 
-pub fn order_reply(reference: Str, order: Order) -> Text {
-  "ok {reference} games {order.games.size} grams {order.games.sum(game => game.grams)}\n"
+fn place_line(placements: [Placement], step: Size) -> Text {
+  Placement { game, block } = placements[step]
+  pose = if block.size.height == game.size.height { "flat" } else { "standing" }
+  "place {step + 1} {game.code} {pose} at {block.x},{block.y},{block.z} size {block.size}\n"
+}
+
+pub fn plan_reply(reference: Str, parcels: [Parcel]) -> Text {
+  var reply = "ok {reference} parcels {parcels.size} cents {parcels.sum(each => each.cents())}\n"
+  for index, parcel in parcels {
+    reply.add("parcel {index + 1} carton {parcel.carton.code} rate {parcel.rate.code}")
+    reply.add(" grams {parcel.grams()} cents {parcel.cents()}\n")
+    for step in 0..parcel.placements.size { reply.add(place_line(parcel.placements, step)) }
+  }
+
+  reply
 }

@@ -1,8 +1,8 @@
-// What the shop sells, as its shop file lists it.
+// What the shop sells, packs in and pays for delivery, as its shop file lists it.
 
 import json { Json }
 import settings
-import ./geometry { Extent }
+import ./geometry { Extent, Offset }
 
 pub const max_code_size = 40
 
@@ -13,6 +13,7 @@ pub fn is_code(word: [u8]) -> Bool {
 
 pub type Code = Text where is_code(it), "must be 1 to 40 ASCII characters, with no space or *"
 pub type Grams = Int where 0 <= it <= 1_000_000
+pub type Cents = Int where 0 <= it <= 100_000_000
 
 pub data Game {
   code: Code,
@@ -22,12 +23,60 @@ pub data Game {
   must_lie_flat: Bool,
 }
 
+// The ways that the game may be set down, each listed once, with the flattest first.
+pub fn Game.orientations(self) -> List<Extent> {
+  Extent { length, width, height } = @size
+  var poses: List<Extent> = [@size]
+  if not @must_lie_flat {
+    poses.push(Extent { length, width: height, height: width })
+    poses.push(Extent { length: height, width, height: length })
+  }
+
+  var orientations = List<Extent>()
+  for pose in poses.sorted_by(each => each.height) {
+    orientations.push_unique(pose)
+    orientations.push_unique(pose.turned())
+  }
+
+  orientations
+}
+
+pub data Carton {
+  code: Code,
+  inside: Extent,
+  outside: Extent,
+  padding: Offset,   // how thick it is, on each of the six sides
+  grams: Grams,      // empty, but with its padding
+  max_grams: Grams,  // packed
+  cents: Cents,      // with its padding
+}
+  where inside.fits_in(outside), "its inside can't be larger than its outside",
+    2 * padding < min(inside.length, min(inside.width, inside.height)), "its padding leaves no room"
+
+// The space that the padding leaves for games.
+pub fn Carton.room(self) -> Extent {
+  Extent {
+    length: @inside.length - 2 * @padding,
+    width: @inside.width - 2 * @padding,
+    height: @inside.height - 2 * @padding,
+  }
+}
+
+// One line of a carrier's price list, such as a weight band or a size of locker.
+pub data Rate { code: Code, max_size: Extent, max_grams: Grams, cents: Cents }
+
+pub data Method { code: Code, rates: List<Rate> }
+
 // An order has one entry in `games` for each copy.
-pub data Order { games: List<Game> }
+pub data Order { method: Method, games: List<Game> }
 
-pub type Shop { games: Map<Text, Game> }
+pub type Shop {
+  games: Map<Text, Game>,
+  methods: Map<Text, Method>,
+  pub readonly cartons: List<Carton>,
+}
 
-pub data ShopFile is Json { games: List<Game> }
+pub data ShopFile is Json { games: List<Game>, cartons: List<Carton>, methods: List<Method> }
 
 pub data RepeatedCode { code: Text }
 
@@ -44,9 +93,19 @@ fn reject_repeats(codes: [Text]) {
 
 pub fn Shop.new(file: ShopFile) -> Shop {
   reject_repeats(file.games.map(game => game.code))
-  Shop { games: Map.of(file.games, game => (game.code, game)) }
+  reject_repeats(file.cartons.map(carton => carton.code))
+  reject_repeats(file.methods.map(method => method.code))
+  for method in file.methods { reject_repeats(method.rates.map(rate => rate.code)) }
+
+  Shop {
+    games: Map.of(file.games, game => (game.code, game)),
+    methods: Map.of(file.methods, method => (method.code, method)),
+    cartons: file.cartons,
+  }
 }
 
 pub fn load(path: Path) -> Shop { Shop.new(settings.json_file<ShopFile>(path)) }
 
 pub fn Shop.game(self, code: Str) -> Game? { @games.get(code) }
+
+pub fn Shop.method(self, code: Str) -> Method? { @methods.get(code) }

@@ -1,0 +1,26 @@
+// A packed carton, and what it costs to send.
+
+import ./geometry { Block }
+import ./shop { Carton, Game, Method, Rate }
+
+// The block is measured from the carton's inside corner, so the padding counts.
+pub data Placement { game: Game, block: Block }
+
+// `placements` is in the order that the packer follows.
+pub data Parcel { carton: Carton, rate: Rate, placements: List<Placement> }
+
+pub fn Parcel.grams(self) -> Int { @carton.grams + @placements.sum(each => each.game.grams) }
+
+pub fn Parcel.cents(self) -> Int { @carton.cents + @rate.cents }
+
+// The cheapest way to send this carton with games in it that weigh `contents_grams`. Returns none
+// if that's too heavy for the carton, or if no rate takes the parcel.
+pub fn cheapest_rate(method: Method, carton: Carton, contents_grams: Size) -> Rate? {
+  grams = carton.grams + contents_grams
+  if grams > carton.max_grams { return none }
+
+  // Parcels stay upright, even in a locker, or their flat games would end up standing.
+  method.rates
+    .filter(rate => grams <= rate.max_grams and carton.outside.fits_upright_in(rate.max_size))
+    .min_by(rate => rate.cents)
+}
