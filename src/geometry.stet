@@ -31,3 +31,28 @@ pub type Offset = Int where 0 <= it <= max_millimeters
 
 // A box whose left, front, bottom corner is at (x, y, z).
 pub data Block { x: Offset, y: Offset, z: Offset, size: Extent }
+
+pub fn Block.right(self) -> Int { @x + @size.length }
+
+pub fn Block.back(self) -> Int { @y + @size.width }
+
+pub fn Block.top(self) -> Int { @z + @size.height }
+
+// The area that the two have in common when they're seen from above.
+pub fn Block.shared_area(self, other: Block) -> Int {
+  length = min(@right(), other.right()) - max(@x, other.x)
+  width = min(@back(), other.back()) - max(@y, other.y)
+  if length > 0 and width > 0 { length * width } else { 0 }
+}
+
+// How much of this block's base touches the top of `lower`.
+pub fn Block.area_on(self, lower: Block) -> Int {
+  if @z == lower.top() { @shared_area(lower) } else { 0 }
+}
+
+pub fn Block.rests_on(self, lower: Block) -> Bool { @area_on(lower) > 0 }
+
+// A box needs three quarters of its base held up, so that it doesn't rock or lose a corner.
+pub fn Block.is_steady_on(self, held_area: Int) -> Bool {
+  4 * held_area >= 3 * @size.length * @size.width
+}

@@ -1,6 +1,7 @@
 // Chooses the parcels for an order.
 
 import ./geometry { Block }
+import ./inspection
 import ./parcel { Parcel, Placement, cheapest_rate }
 import ./shop { Carton, Game, Method, Order }
 
@@ -15,8 +16,11 @@ fn pack_alone(game: Game, carton: Carton, method: Method) -> Parcel? {
 }
 
 pub fn plan(cartons: [Carton], order: Order) -> List<Parcel> {
-  order.games.map(game => {
+  parcels = order.games.map(game => {
     choices = cartons.filter_map(carton => pack_alone(game, carton, order.method))
     choices.min_by(each => each.cents()) else fail NoCarton { game }
   })
+
+  if not inspection.passes(cartons, order, parcels) { panic("the plan breaks a packing rule") }
+  parcels
 }

@@ -1,0 +1,74 @@
+// Checks a finished plan against the rules in NOTES.md, knowing nothing of how it was found.
+
+import ./geometry { Block }
+import ./parcel { Parcel, Placement }
+import ./shop { Carton, Game, Order }
+
+fn is_inside_padding(block: Block, carton: Carton) -> Bool {
+  carton.padding <= min(block.x, min(block.y, block.z))
+    and block.right() <= carton.inside.length - carton.padding
+    and block.back() <= carton.inside.width - carton.padding
+    and block.top() <= carton.inside.height - carton.padding
+}
+
+// Whether the block can be lowered straight down to its place. That rules out an overlap too.
+fn has_clear_way(block: Block, earlier: [Placement]) -> Bool {
+  earlier.all(other => block.shared_area(other.block) == 0 or other.block.top() <= block.z)
+}
+
+fn is_held_up(block: Block, earlier: [Placement], carton: Carton) -> Bool {
+  block.z == carton.padding or block.is_steady_on(earlier.sum(other => block.area_on(other.block)))
+}
+
+// The whole weight of each game that rests on `base`, directly or through others.
+fn load_on(base: Block, later: [Placement]) -> Int {
+  var pile = List<Placement>()
+  for placement in later {
+    block = placement.block
+    if block.rests_on(base) or pile.any(other => block.rests_on(other.block)) {
+      pile.push(placement)
+    }
+  }
+
+  pile.sum(each => each.game.grams)
+}
+
+fn is_well_placed(parcel: Parcel, step: Size) -> Bool {
+  Placement { game, block } = parcel.placements[step]
+  earlier = parcel.placements[..step]
+  game.orientations().has(block.size)
+    and is_inside_padding(block, parcel.carton)
+    and has_clear_way(block, earlier)
+    and is_held_up(block, earlier, parcel.carton)
+    and load_on(block, parcel.placements[step + 1..]) <= game.max_load_grams
+}
+
+fn is_well_packed(parcel: Parcel) -> Bool {
+  for step in 0..parcel.placements.size {
+    if not is_well_placed(parcel, step) { return false }
+  }
+
+  not parcel.placements.is_empty()
+}
+
+fn is_sendable(parcel: Parcel, cartons: [Carton], order: Order) -> Bool {
+  cartons.has(parcel.carton)
+    and order.method.rates.has(parcel.rate)
+    and parcel.grams() <= min(parcel.carton.max_grams, parcel.rate.max_grams)
+    and parcel.carton.outside.fits_upright_in(parcel.rate.max_size)
+}
+
+fn has_same_count(game: Game, order: Order, parcels: [Parcel]) -> Bool {
+  packed = parcels.sum(parcel => parcel.placements.count(each => each.game == game))
+  packed == order.games.count(each => each == game)
+}
+
+fn is_complete(order: Order, parcels: [Parcel]) -> Bool {
+  order.games.all(game => has_same_count(game, order, parcels))
+    and parcels.all(parcel => parcel.placements.all(each => order.games.has(each.game)))
+}
+
+pub fn passes(cartons: [Carton], order: Order, parcels: [Parcel]) -> Bool {
+  is_complete(order, parcels)
+    and parcels.all(parcel => is_well_packed(parcel) and is_sendable(parcel, cartons, order))
+}
