@@ -19,12 +19,13 @@ fn ask(bench: Str, request: Str) -> Text {
   write_bytes(bench, request, 1s).bytes().utf8_lossy()
 }
 
-test "the reply names the carton and says where the game goes" {
+test "the reply names the carton and says where each game goes" {
   with_server(() => {
-    expect ask("bench", "pack 1042 post HARBOR\n") == """
-      ok 1042 parcels 1 cents 475
-      parcel 1 carton SQUARE rate small grams 1590 cents 475
-      place 1 HARBOR flat at 15,15,15 size 296x296x72
+    expect ask("bench", "pack 1042 locker HARBOR RAILWAYS\n") == """
+      ok 1042 parcels 1 cents 504
+      parcel 1 carton DOUBLE rate B grams 3180 cents 504
+      place 1 RAILWAYS flat at 12,12,12 size 298x298x80 on floor
+      place 2 HARBOR flat at 12,12,92 size 296x296x72 on 1
 
       """
   })

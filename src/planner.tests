@@ -24,6 +24,12 @@ test "a heavier parcel pays a higher rate" {
   expect choice("post SONGBIRD") == "SQUARE/medium"
 }
 
+test "games share a carton" {
+  expect choice("post CARDS*2") == "MAILER/small"
+  expect choice("locker HARBOR RAILWAYS") == "DOUBLE/B"
+  expect choice("courier EMPIRES DUNGEON") == "LARGE/15kg"
+}
+
 test "a game that fits no locker is refused, though a courier takes it" {
   expect choice("locker PLAYMAT") fails NoCarton { .. }
   expect choice("courier PLAYMAT") == "LONG/5kg"

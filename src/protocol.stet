@@ -72,7 +72,13 @@ pub fn refusal_reply(reference: Str, refusal: Refusal) -> Text {
 fn place_line(placements: [Placement], step: Size) -> Text {
   Placement { game, block } = placements[step]
   pose = if block.size.height == game.size.height { "flat" } else { "standing" }
-  "place {step + 1} {game.code} {pose} at {block.x},{block.y},{block.z} size {block.size}\n"
+  var supports = List<Text>()
+  for index, other in placements[..step] {
+    if block.rests_on(other.block) { supports.push("{index + 1}") }
+  }
+
+  "place {step + 1} {game.code} {pose} at {block.x},{block.y},{block.z} size {block.size}"
+    + " on {if supports.is_empty() { "floor" } else { supports.join(",") }}\n"
 }
 
 pub fn plan_reply(reference: Str, parcels: [Parcel]) -> Text {

@@ -23,22 +23,31 @@ pub data Game {
   must_lie_flat: Bool,
 }
 
-// The ways that the game may be set down, each listed once, with the flattest first.
-pub fn Game.orientations(self) -> List<Extent> {
+// The game with each of its three edges upright, beginning with the way that it lies flat.
+fn Game.poses(self) -> [Extent; 3] {
   Extent { length, width, height } = @size
-  var poses: List<Extent> = [@size]
-  if not @must_lie_flat {
-    poses.push(Extent { length, width: height, height: width })
-    poses.push(Extent { length: height, width, height: length })
-  }
+  [
+    @size,
+    Extent { length, width: height, height: width },
+    Extent { length: height, width, height: length },
+  ]
+}
 
+// The ways that the game may be set down, each listed once, with the lowest first.
+pub fn Game.orientations(self) -> List<Extent> {
   var orientations = List<Extent>()
-  for pose in poses.sorted_by(each => each.height) {
+  for pose in @poses().first_items(if @must_lie_flat { 1 } else { 3 }) {
     orientations.push_unique(pose)
     orientations.push_unique(pose.turned())
   }
 
-  orientations
+  orientations.sorted_by(size => size.height)
+}
+
+// Whether it fits in this space on its own, in a way that it may be set down.
+pub fn Game.fits_in(self, space: Extent) -> Bool {
+  if @must_lie_flat { return @size.fits_upright_in(space) }
+  @poses().any(pose => pose.fits_upright_in(space))
 }
 
 pub data Carton {
