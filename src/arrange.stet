@@ -1,9 +1,14 @@
 // Looks for a way to put some games in one carton.
 
-import ./geometry { Extent }
+import random
+import ./geometry { Block, Extent }
 import ./layout { Budget, Layout }
 import ./parcel { Placement }
 import ./shop { Carton, Game }
+
+// Past this many, trying everything takes longer than varying a recipe, and finds no more.
+const max_games_tried_in_full = 4
+const max_orientations = 6
 
 // A game with its orientations worked out.
 type Piece { game: Game, sizes: List<Extent> }
@@ -43,10 +48,88 @@ fn try_everything(layout: Layout, pieces: [Piece], edit budget: Budget) -> Layou
   none
 }
 
+// Which of its safe spots a game is given.
+type Style = layers | walls | stacks
+
+// The spot with the lowest rank is taken.
+fn Style.rank(self, spot: Block) -> (Int, Int, Int) {
+  match self {
+    :layers => (spot.z, spot.y, spot.x)
+    :walls => (spot.x, spot.z, spot.y)
+    :stacks => (spot.y, spot.x, spot.z)
+  }
+}
+
+// A quick way to pack: take the games in `sequence`, and give each its best spot in the first
+// orientation that has one, starting from its entry in `first_size`.
+type Recipe { sequence: List<Size>, first_size: List<Size>, style: Style }
+
+// Games that have no spot are left out.
+fn Recipe.follow(self, pieces: [Piece], carton: Carton, edit budget: Budget) -> Layout {
+  var layout = Layout.new(carton)
+  for item in @sequence {
+    Piece { game, sizes } = pieces[item]
+    for tried in 0..sizes.size {
+      spots = layout.spots(sizes[(@first_size[item] + tried) % sizes.size], game.grams, edit budget)
+      block = spots.min_by(spot => @style.rank(spot)) else continue
+      layout.add(item, game, block, edit budget)
+      break
+    }
+  }
+
+  layout
+}
+
+// Makes one random change.
+fn Recipe.vary(edit self, pieces: [Piece], edit rng: random.Rng) {
+  (one, other) = (rng.below(pieces.size), rng.below(pieces.size))
+  match rng.below(8) {
+    0 => @style = Style.all[rng.below(Style.all.size)]
+    1 => @sequence.swap(one, other)
+    2 | 3 => @sequence.insert(other, @sequence.remove(one))
+    4 | 5 => @first_size[one] = rng.below(max_orientations)
+    else => {
+      // Copies of a game pack best in rows, so they're turned together.
+      choice = rng.below(max_orientations)
+      for item, piece in pieces {
+        if piece.game.size == pieces[one].game.size { @first_size[item] = choice }
+      }
+    }
+  }
+}
+
+// Starts by laying the games flat in the order given, and keeps each variation that gets at least
+// as much in. Returns the fullest layout, once it has every game or the budget is spent.
+fn fullest_layout(pieces: [Piece], carton: Carton, edit budget: Budget) -> Layout {
+  var recipe = Recipe {
+    sequence: List.filled_by(pieces.size, item => item),
+    first_size: List.filled(pieces.size, 0),
+    style: :layers,
+  }
+
+  var best = recipe.follow(pieces, carton, edit budget)
+  var rng = random.new(1)  // The seed is fixed, so that a repeated order gets the same plan.
+  while best.count() < pieces.size and not budget.is_spent() {
+    var varied = copy recipe
+    for _ in 0..=rng.below(4) { varied.vary(pieces, edit rng) }
+    budget.spend(20 * pieces.size)
+    layout = varied.follow(pieces, carton, edit budget)
+    if layout.volume() >= best.volume() { (recipe, best) = (varied, layout) }
+  }
+
+  best
+}
+
 // Returns the games in placing order, or none if no arrangement was found within the budget. The
 // carton's own weight limit is left to the caller.
 pub fn arrange(games: [Game], carton: Carton, edit budget: Budget) -> List<Placement>? {
   if not might_hold(carton, games) { return none }
-  layout = try try_everything(Layout.new(carton), pieces_of(games, carton), edit budget)
-  layout.placements(games)
+  pieces = pieces_of(games, carton)
+  layout = if games.size <= max_games_tried_in_full {
+    try try_everything(Layout.new(carton), pieces, edit budget)
+  } else {
+    fullest_layout(pieces, carton, edit budget)
+  }
+
+  if layout.count() == games.size { layout.placements(games) } else { none }
 }

@@ -1,3 +1,7 @@
+import ./inspection
+import ./parcel { Parcel }
+import ./shop { Method, Order, Rate }
+
 // A carton whose padding leaves this much room.
 fn with_room(length: Int, width: Int, height: Int) -> Carton {
   inside = Extent { length: length + 10, width: width + 10, height: height + 10 }
@@ -10,9 +14,15 @@ fn game(length: Int, width: Int, height: Int, bears: Int = 10_000, is_flat: Bool
   Game { code: "{size}", size, grams: 100, max_load_grams: bears, must_lie_flat: is_flat }
 }
 
+// Whatever is found has to pass the inspection.
 fn arranged(games: [Game], carton: Carton) -> List<Placement>? {
-  var budget = Budget { steps: 1_000_000 }
-  arrange(games, carton, edit budget)
+  var budget = Budget { steps: 100_000 * games.size }
+  placements = try arrange(games, carton, edit budget)
+
+  rate = Rate { code: "R", max_size: carton.outside, max_grams: carton.max_grams, cents: 1 }
+  order = Order { method: Method { code: "M", rates: [rate] }, games }
+  expect inspection.passes([carton], order, [Parcel { carton, rate, placements }])
+  placements
 }
 
 fn fits(games: [Game], carton: Carton) -> Bool { arranged(games, carton) is not none }
@@ -43,4 +53,46 @@ test "a game can bridge two others, but can't balance on one" {
 
 test "four games are turned to go around each other" {
   expect fits(List.filled(4, game(30, 20, 10)), with_room(50, 50, 10))
+}
+
+test "many copies are turned together to fill a carton exactly" {
+  expect fits(List.filled(60, game(30, 20, 10, is_flat: false)), with_room(50, 80, 90))
+  expect fits(List.filled(100, game(30, 20, 10)), with_room(100, 150, 40))
+}
+
+test "in a large group too, fragile games end up on top" {
+  games = List.filled(4, game(30, 30, 20, bears: 0)) + List.filled(8, game(30, 30, 10, bears: 200))
+  expect fits(games, with_room(60, 60, 40))
+}
+
+type Side = Int where 1 <= it <= 40
+
+// Cuts a block in two, across a random edge that's long enough.
+fn cut(block: Game, edit rng: random.Rng) -> (Game, Game)? {
+  Extent { length, width, height } = block.size
+  var one = [length, width, height], other = [length, width, height]
+  edge = rng.below(3)
+  if one[edge] < 2 { return none }
+  one[edge] = rng.between(1, one[edge] - 1)
+  other[edge] -= one[edge]
+  (game(one[0], one[1], one[2]), game(other[0], other[1], other[2]))
+}
+
+test "a carton's room that was cut in four is put together again" (
+  a: Side,
+  b: Side,
+  c: Side,
+  seed: u32,
+) {
+  var games: List<Game> = [game(a, b, c)], rng = random.new(seed)
+  for _ in 1..max_games_tried_in_full {
+    at = rng.below(games.size)
+    (one, other) = cut(games[at], edit rng) else continue
+    games[at] = one
+    games.push(other)
+  }
+
+  for edit each in games { each.must_lie_flat = rng.chance(0.5) }
+  rng.shuffle(edit games)
+  expect fits(games, with_room(a, b, c))
 }

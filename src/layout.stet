@@ -27,6 +27,8 @@ pub fn Layout.has(self, item: Size) -> Bool { @placed.any(each => each.item == i
 
 pub fn Layout.count(self) -> Size { @placed.size }
 
+pub fn Layout.volume(self) -> Int { @placed.sum(each => each.block.size.volume()) }
+
 pub fn Layout.placements(self, games: [Game]) -> List<Placement> {
   @placed.map(each => Placement { game: games[each.item], block: each.block })
 }

@@ -5,8 +5,8 @@ import ./layout { Budget }
 import ./parcel { Parcel, cheapest_rate }
 import ./shop { Carton, Game, Method, Rate }
 
-// The most that's spent on one group of games in one carton.
-const steps_per_arrangement = 1_000_000
+// The most that's spent on one group of games in one carton, for each game in the group.
+const steps_per_game = 100_000
 
 // A carton that might hold a group, and the rate that it would then go by.
 pub data Quote { carton: Carton, rate: Rate }
@@ -32,7 +32,7 @@ pub fn Packer.quotes(self, games: [Game]) -> List<Quote> {
 }
 
 pub fn Packer.pack_in(self, games: [Game], quote: Quote) -> Parcel? {
-  var budget = Budget { steps: steps_per_arrangement }
+  var budget = Budget { steps: steps_per_game * games.size }
   placements = try arrange(games, quote.carton, edit budget)
   Parcel { carton: quote.carton, rate: quote.rate, placements }
 }
