@@ -2,21 +2,31 @@
 
 import ./arrange { arrange, might_hold }
 import ./layout { Budget }
-import ./parcel { Parcel, cheapest_rate }
+import ./parcel { Parcel, Placement, cheapest_rate }
 import ./shop { Carton, Game, Method, Rate }
 
-// The most that's spent on one group of games in one carton, for each game in the group.
+// The most that's spent on one group of games in one carton, for each game in the group. Once the
+// order's own budget is spent, what's left to do is done in a hurry.
 const steps_per_game = 100_000
+const hurried_steps_per_game = 1_000
 
 // A carton that might hold a group, and the rate that it would then go by.
 pub data Quote { carton: Carton, rate: Rate }
 
 pub fn Quote.cents(self) -> Int { @carton.cents + @rate.cents }
 
-// Works on one order.
-pub type Packer { cartons: List<Carton>, method: Method }
+// Works on one order. `tried` has each arrangement that was looked for, by the codes of its carton
+// and its games.
+pub type Packer {
+  cartons: List<Carton>,
+  method: Method,
+  pub budget: Budget,
+  tried: Map<(Text, List<Text>), List<Placement>?> = Map(),
+}
 
-pub fn Packer.new(cartons: [Carton], method: Method) -> Packer { Packer { cartons, method } }
+pub fn Packer.new(cartons: [Carton], method: Method, steps: Int) -> Packer {
+  Packer { cartons, method, budget: Budget { steps } }
+}
 
 // The cheapest is first. Of two that cost the same, the smaller leaves less room to rattle.
 pub fn Packer.quotes(self, games: [Game]) -> List<Quote> {
@@ -31,13 +41,27 @@ pub fn Packer.quotes(self, games: [Game]) -> List<Quote> {
   quotes.sorted_by(quote => (quote.cents(), quote.carton.inside.volume()))
 }
 
-pub fn Packer.pack_in(self, games: [Game], quote: Quote) -> Parcel? {
-  var budget = Budget { steps: steps_per_game * games.size }
-  placements = try arrange(games, quote.carton, edit budget)
-  Parcel { carton: quote.carton, rate: quote.rate, placements }
+fn Packer.search(edit self, games: [Game], carton: Carton) -> List<Placement>? {
+  steps = games.size * if @budget.is_spent() { hurried_steps_per_game } else { steps_per_game }
+  var share = Budget { steps }
+  placements = arrange(games, carton, edit share)
+  @budget.spend(steps - share.steps)
+  placements
 }
 
-pub fn Packer.pack(self, games: [Game]) -> Parcel? {
+pub fn Packer.pack_in(edit self, games: [Game], quote: Quote) -> Parcel? {
+  sorted = largest_first(games)
+  key: (Text, List<Text>) = (quote.carton.code, sorted.map(game => Text(game.code)))
+  if not @tried.has(key) {
+    placements = @search(sorted, quote.carton)
+    @tried[key] = placements
+  }
+
+  Parcel { carton: quote.carton, rate: quote.rate, placements: try @tried[key] }
+}
+
+// The cheapest parcel that's found for these games.
+pub fn Packer.pack(edit self, games: [Game]) -> Parcel? {
   for quote in @quotes(games) {
     if @pack_in(games, quote) is some(parcel) { return parcel }
   }

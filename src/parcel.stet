@@ -24,3 +24,16 @@ pub fn cheapest_rate(method: Method, carton: Carton, contents_grams: Size) -> Ra
     .filter(rate => grams <= rate.max_grams and carton.outside.fits_upright_in(rate.max_size))
     .min_by(rate => rate.cents)
 }
+
+// What plans are compared by. Of two that cost the same, the one with fewer parcels is better.
+pub data Cost { cents: Int, parcels: Int }
+
+pub Cost is Ordered
+
+pub fn Cost.plus(self, other: Cost) -> Cost {
+  Cost { cents: @cents + other.cents, parcels: @parcels + other.parcels }
+}
+
+pub fn cost_of(parcels: [Parcel]) -> Cost {
+  Cost { cents: parcels.sum(parcel => parcel.cents()), parcels: parcels.size }
+}

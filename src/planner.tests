@@ -30,6 +30,19 @@ test "games share a carton" {
   expect choice("courier EMPIRES DUNGEON") == "LARGE/15kg"
 }
 
+test "an order is split when that's cheaper" {
+  // Both fit in BOARD, but the courier charges for that as a bulky parcel.
+  expect choice("courier PLAYMAT HARBOR") == "LONG/5kg SQUARE/5kg"
+
+  // Together they'd weigh over 10 kg, and the smallest is cheaper to post by itself.
+  expect choice("post EMPIRES*2 MOSAIC") == "LARGE/medium SQUARE/small"
+}
+
+test "an order is split when it has to be" {
+  // Nothing may go on the chess set, and no carton has room for two side by side.
+  expect choice("post GLASS-CHESS*2") == "WIDE/medium WIDE/medium"
+}
+
 test "a game that fits no locker is refused, though a courier takes it" {
   expect choice("locker PLAYMAT") fails NoCarton { .. }
   expect choice("courier PLAYMAT") == "LONG/5kg"
