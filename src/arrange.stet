@@ -133,3 +133,9 @@ pub fn arrange(games: [Game], carton: Carton, edit budget: Budget) -> List<Place
 
   if layout.count() == games.size { layout.placements(games) } else { none }
 }
+
+// Places as many of the games as it can, and leaves the others out.
+pub fn fill(games: [Game], carton: Carton, edit budget: Budget) -> List<Placement> {
+  fitting = games.filter(game => game.fits_in(carton.room()))
+  fullest_layout(pieces_of(fitting, carton), carton, edit budget).placements(fitting)
+}

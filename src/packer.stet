@@ -1,6 +1,6 @@
 // Finds the cheapest parcel for a group of games that travel together.
 
-import ./arrange { arrange, might_hold }
+import ./arrange { arrange, fill, might_hold }
 import ./layout { Budget }
 import ./parcel { Parcel, Placement, cheapest_rate }
 import ./shop { Carton, Game, Method, Rate }
@@ -8,6 +8,7 @@ import ./shop { Carton, Game, Method, Rate }
 // The most that's spent on one group of games in one carton, for each game in the group. Once the
 // order's own budget is spent, what's left to do is done in a hurry.
 const steps_per_game = 100_000
+const filling_steps_per_game = 3_000
 const hurried_steps_per_game = 1_000
 
 // A carton that might hold a group, and the rate that it would then go by.
@@ -67,6 +68,27 @@ pub fn Packer.pack(edit self, games: [Game]) -> Parcel? {
   }
 
   none
+}
+
+// Parcels that each take some of these games. Each carton is filled once, and since a packer could
+// stop at any step of that, every beginning of its placing order is a parcel too.
+pub fn Packer.part_loads(edit self, games: [Game]) -> List<Parcel> {
+  var parcels = List<Parcel>()
+  for carton in copy @cartons {
+    if cheapest_rate(@method, carton, 0) is none { continue }
+    steps = if @budget.is_spent() { 0 } else { games.size * filling_steps_per_game }
+    var share = Budget { steps }, grams = 0
+    placements = fill(largest_first(games), carton, edit share)
+    @budget.spend(steps - share.steps)
+
+    for index, placement in placements {
+      grams += placement.game.grams
+      rate = cheapest_rate(@method, carton, grams) else break
+      parcels.push(Parcel { carton, rate, placements: placements[..index + 1] })
+    }
+  }
+
+  parcels
 }
 
 // Large games come first, as they're the hardest to find room for. Sorting also makes a plan the

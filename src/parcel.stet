@@ -9,6 +9,8 @@ pub data Placement { game: Game, block: Block }
 // `placements` is in the order that the packer follows.
 pub data Parcel { carton: Carton, rate: Rate, placements: List<Placement> }
 
+pub fn Parcel.games(self) -> List<Game> { @placements.map(each => each.game) }
+
 pub fn Parcel.grams(self) -> Int { @carton.grams + @placements.sum(each => each.game.grams) }
 
 pub fn Parcel.cents(self) -> Int { @carton.cents + @rate.cents }

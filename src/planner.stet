@@ -2,23 +2,40 @@
 
 import ./full_split
 import ./inspection
+import ./layout { Budget }
 import ./packer { Packer, largest_first }
-import ./parcel { Parcel }
-import ./shop { Carton, Game, Order }
+import ./parcel { Parcel, cheapest_rate }
+import ./rough_split
+import ./shop { Carton, Game, Method, Order }
 
 // About half a second of searching.
-const steps_per_order = 150_000_000
+const usual_steps = 150_000_000
 
 // No stocked carton can take this game by the order's method, even on its own.
 pub data NoCarton { game: Game }
 
-pub fn plan(cartons: [Carton], order: Order) -> List<Parcel> {
-  var packer = Packer.new(cartons, order.method, steps_per_order)
-  games = largest_first(order.games)
-  apart = games.map(game => packer.pack([game]) else fail NoCarton { game })
-  parcels: List<Parcel> = full_split.cheapest(games, edit packer)
-    else if packer.pack(games) is some(together) { [together] } else { apart }
+fn can_send(game: Game, cartons: [Carton], method: Method) -> Bool {
+  cartons.any(
+    carton => game.fits_in(carton.room()) and cheapest_rate(method, carton, game.grams) is not none
+  )
+}
 
+fn search(cartons: [Carton], order: Order, steps: Int) -> List<Parcel> {
+  games = largest_first(order.games)
+  var packer = Packer.new(cartons, order.method, steps)
+  if full_split.cheapest(games, edit packer) is some(parcels) { return parcels }
+
+  packer.budget = Budget { steps }  // A full split that gave up has spent it all.
+  rough_split.cheap(games, edit packer)
+}
+
+// With fewer steps the plan may cost more, but it keeps the same rules.
+pub fn plan(cartons: [Carton], order: Order, steps: Int = usual_steps) -> List<Parcel> {
+  for game in order.games {
+    if not can_send(game, cartons, order.method) { fail NoCarton { game } }
+  }
+
+  parcels = search(cartons, order, steps)
   if not inspection.passes(cartons, order, parcels) { panic("the plan breaks a packing rule") }
   parcels
 }

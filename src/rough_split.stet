@@ -1,0 +1,138 @@
+// Divides an order that has too many games for every split to be weighed.
+
+import ./full_split
+import ./packer { Packer, Quote }
+import ./parcel { Cost, Parcel, cost_of }
+import ./shop { Game }
+
+const max_games_repacked_in_full = 8
+const steps_to_quote_a_game = 200
+
+// Space is what runs out in some orders, and weight in others.
+type Measure = volume | weight
+
+fn Measure.of(self, parcel: Parcel) -> Int {
+  match self {
+    :volume => parcel.placements.sum(each => each.game.size.volume())
+    :weight => parcel.placements.sum(each => each.game.grams)
+  }
+}
+
+// Whether `parcel` takes more for each cent than `other` does.
+fn Measure.is_better_value(self, parcel: Parcel, other: Parcel) -> Bool {
+  i128(@of(parcel)) * other.cents() > i128(@of(other)) * parcel.cents()
+}
+
+fn without(games: [Game], parcel: Parcel) -> List<Game> {
+  var rest = copy games
+  for placement in parcel.placements {
+    _ = rest.remove(rest.find(placement.game) else panic("the parcel was filled from these games"))
+  }
+
+  rest
+}
+
+fn pack_alone(game: Game, edit packer: Packer) -> Parcel {
+  packer.pack([game]) else panic("the caller checked that each game can be sent")
+}
+
+// Keeps sending the parcel that's the best value, of those that hold the first game left. Without
+// that condition the awkward games would all be left to the end, with nothing to fill their gaps.
+fn by_best_value(games: [Game], measure: Measure, edit packer: Packer) -> List<Parcel> {
+  var left = copy games, parcels = List<Parcel>()
+  while not left.is_empty() {
+    var best = pack_alone(left[0], edit packer)
+    for parcel in packer.part_loads(left) {
+      if measure.is_better_value(parcel, best)
+          and parcel.placements.any(each => each.game == left[0]) {
+        best = parcel
+      }
+    }
+
+    left = without(left, best)
+    parcels.push(best)
+  }
+
+  parcels
+}
+
+// A way to repack that's been priced, but not yet arranged: `rest` goes by `quote`, after the
+// parcel in `packed` if there is one.
+type Idea { cost: Cost, packed: List<Parcel>, rest: List<Game>, quote: Quote }
+
+fn ideas_after(packed: [Parcel], rest: [Game], to_beat: Cost, edit packer: Packer) -> List<Idea> {
+  packer.budget.spend(steps_to_quote_a_game * rest.size)
+  packer.quotes(rest).filter_map(quote => {
+    cost = cost_of(packed).plus(Cost { cents: quote.cents(), parcels: 1 })
+    if cost < to_beat { Idea { cost, packed, rest, quote } } else { none }
+  })
+}
+
+// Looks for a way to send these games for less than `to_beat`.
+fn repack(games: [Game], to_beat: Cost, edit packer: Packer) -> List<Parcel>? {
+  if games.size <= max_games_repacked_in_full {
+    parcels = try full_split.cheapest(games, edit packer)
+    return if cost_of(parcels) < to_beat { parcels } else { none }
+  }
+
+  var ideas = ideas_after([], games, to_beat, edit packer)
+  for first in packer.part_loads(games) {
+    rest = without(games, first)
+    if not rest.is_empty() {
+      ideas.append(ideas_after([first], rest, to_beat, edit packer))
+    }
+  }
+
+  for idea in ideas.sorted_by(each => each.cost) {
+    if packer.budget.is_spent() { break }
+    if packer.pack_in(idea.rest, idea.quote) is some(last) { return idea.packed + [last] }
+  }
+
+  none
+}
+
+// The games, by their codes, that couldn't be repacked for less than these cents.
+type DeadEnds = Set<(List<Text>, Int)>
+
+// Repacks one parcel, or two together, for less. Returns false if it finds no way to.
+fn improve(edit parcels: List<Parcel>, edit dead_ends: DeadEnds, edit packer: Packer) -> Bool {
+  for second in reverse 0..parcels.size {
+    for first in reverse 0..=second {
+      if packer.budget.is_spent() { return false }
+      var opened: List<Parcel> = [parcels[second]]
+      if first != second { opened.push(parcels[first]) }
+      games = opened.flat_map(parcel => parcel.games())
+      packer.budget.spend(steps_to_quote_a_game * games.size)
+
+      key = (games.map(game => Text(game.code)).sorted(), cost_of(opened).cents)
+      if dead_ends.has(key) { continue }
+      if repack(games, cost_of(opened), edit packer) is some(better) {
+        _ = parcels.remove(second)
+        if first != second { _ = parcels.remove(first) }
+        parcels.append(better)
+        return true
+      }
+
+      dead_ends.add(key)
+    }
+  }
+
+  false
+}
+
+// Drafts a few plans, and improves them while the budget lasts. The result is never dearer than
+// sending each game on its own, or than the best single parcel that's found. Each game has to be
+// one that can be sent, and they have to be largest first.
+pub fn cheap(games: [Game], edit packer: Packer) -> List<Parcel> {
+  var drafts: List<List<Parcel>> = [games.map(game => pack_alone(game, edit packer))]
+  if packer.pack(games) is some(together) { drafts.push([together]) }
+  for measure in Measure.all { drafts.push(by_best_value(games, measure, edit packer)) }
+
+  drafts.sort_by(draft => cost_of(draft))
+  var dead_ends: DeadEnds = Set()
+  for edit draft in drafts {
+    while improve(edit draft, edit dead_ends, edit packer) {}
+  }
+
+  drafts.min_by(draft => cost_of(draft)) else panic("there's always the first draft")
+}
