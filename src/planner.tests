@@ -1,3 +1,6 @@
+import random
+import ./geometry { Extent }
+import ./shop { Rate }
 import ./samples { sample_order, sample_shop }
 
 // Each parcel's carton and rate, for an order from the sample shop.
@@ -46,4 +49,120 @@ test "an order is split when it has to be" {
 test "a game that fits no locker is refused, though a courier takes it" {
   expect choice("locker PLAYMAT") fails NoCarton { .. }
   expect choice("courier PLAYMAT") == "LONG/5kg"
+}
+
+// The rest try made-up shops, whose boxes are only a few millimeters across. That makes ties and
+// exact fits common, and lets a model follow the packer one cubic millimeter at a time.
+
+fn any_extent(edit rng: random.Rng, low: Int, high: Int) -> Extent {
+  Extent {
+    length: rng.between(low, high),
+    width: rng.between(low, high),
+    height: rng.between(low, high),
+  }
+}
+
+fn any_game(edit rng: random.Rng, number: Int) -> Game {
+  Game {
+    code: "G{number}",
+    size: any_extent(edit rng, 1, 4),
+    grams: rng.below(6),
+    max_load_grams: rng.below(15),
+    must_lie_flat: rng.chance(0.4),
+  }
+}
+
+fn any_carton(edit rng: random.Rng, number: Int) -> Carton {
+  inside = any_extent(edit rng, 3, 9)
+  Carton {
+    code: "C{number}",
+    inside,
+    outside: Extent { ..inside, height: inside.height + 1 },
+    padding: rng.below(2),
+    grams: rng.below(4),
+    max_grams: rng.between(5, 50),
+    cents: rng.below(5),
+  }
+}
+
+fn any_rate(edit rng: random.Rng, number: Int) -> Rate {
+  Rate {
+    code: "R{number}",
+    max_size: any_extent(edit rng, 6, 10),
+    max_grams: rng.between(5, 50),
+    cents: rng.below(9),
+  }
+}
+
+fn any_order(seed: u32) -> (List<Carton>, Order) {
+  var rng = random.new(seed)
+  range = List.filled_by(rng.between(1, 6), number => any_game(edit rng, number))
+  rates = List.filled_by(rng.between(1, 4), number => any_rate(edit rng, number))
+  games = List.filled_by(rng.between(1, 16), _ => range[rng.below(range.size)])
+  cartons = List.filled_by(rng.between(1, 5), number => any_carton(edit rng, number))
+  (cartons, Order { method: Method { code: "M", rates }, games })
+}
+
+const few_steps = 200_000
+
+// Packs a parcel by its list, with no help from the code's geometry.
+fn follow_by_hand(parcel: Parcel) {
+  (inside, padding) = (parcel.carton.inside, parcel.carton.padding)
+  var taken = Map<(Int, Int, Int), Int>(), beneath = List<Set<Int>>(), loads = List<Int>()
+  for step, placement in parcel.placements {
+    (game, block, size) = (placement.game, placement.block, placement.block.size)
+    expect [size.length, size.width, size.height].sorted()
+      == [game.size.length, game.size.width, game.size.height].sorted()
+    expect size.height == game.size.height or not game.must_lie_flat
+
+    var held = 0, under = Set<Int>()
+    for x in block.x..block.x + size.length {
+      for y in block.y..block.y + size.width {
+        for z in block.z..inside.height { expect not taken.has((x, y, z)) }
+        for z in block.z..block.z + size.height {
+          expect padding <= min(x, min(y, z))
+          expect max(x - inside.length, max(y - inside.width, z - inside.height)) < -padding
+          taken[(x, y, z)] = step
+        }
+
+        if block.z == padding { held += 1 }
+        if taken.get((x, y, block.z - 1)) is some(support) {
+          held += 1
+          under.add(support)
+          under.add_all(beneath[support])
+        }
+      }
+    }
+
+    expect held * 100 >= size.length * size.width * 75
+    for lower in under {
+      loads[lower] += game.grams
+      expect loads[lower] <= parcel.placements[lower].game.max_load_grams
+    }
+
+    beneath.push(under)
+    loads.push(0)
+  }
+}
+
+test "a packer can follow every plan, and it has just the games that were ordered" (seed: u32) {
+  (cartons, order) = any_order(seed)
+  parcels = plan(cartons, order, few_steps) catch _ { return }
+  for parcel in parcels { follow_by_hand(parcel) }
+
+  packed = parcels.flat_map(parcel => parcel.games())
+  expect packed.map(game => game.code).sorted() == order.games.map(game => game.code).sorted()
+}
+
+test "a plan is never dearer than sending each game on its own" (seed: u32) {
+  (cartons, order) = any_order(seed)
+  together = plan(cartons, order, few_steps) catch _ { return }
+  apart = order.games.flat_map(game => plan(cartons, Order { ..order, games: [game] }))
+  expect together.sum(parcel => parcel.cents()) <= apart.sum(parcel => parcel.cents())
+}
+
+test "a plan doesn't depend on the order that its games were listed in" (seed: u32) {
+  (cartons, order) = any_order(seed)
+  first = plan(cartons, order, few_steps) catch _ { return }
+  expect plan(cartons, Order { ..order, games: order.games.reversed() }, few_steps) == first
 }
