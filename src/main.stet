@@ -3,16 +3,21 @@
 // Answers each order from the packing bench with the cartons to use and where each game goes.
 
 import cli
+import cores
 import io
 import net
 import serving
 import tasks
+import ./intake { Intake, Job, Jobs }
 import ./planner
-import ./protocol { Request }
-import ./shop { Shop }
+import ./protocol { refusal_reply }
+import ./shop { Carton, Order, Shop }
 
 // No UDP datagram is larger, so none is dropped for its size.
 const max_datagram_size = 65_535
+
+// The planner stops itself long before this, which is only for a bug.
+const planning_limits = tasks.Limits { cpu: :total(30s) }
 
 data Options is cli.Cli {
   listen: net.Address,  // where the packing benches send their orders
@@ -21,23 +26,45 @@ data Options is cli.Cli {
 
 data Datagram { sender: net.Peer, bytes: List<u8> }
 
-fn answer(stock: Shop, request: Request) -> Text {
-  order = request.order(stock) catch refusal {
-    return protocol.refusal_reply(request.reference, refusal)
+fn plan_or_refusal(reference: Str, cartons: [Carton], order: Order) -> Text {
+  parcels = planner.plan(cartons, order) catch e {
+    return refusal_reply(reference, :no_carton(e.game.code))
   }
 
-  parcels = planner.plan(stock.cartons, order) catch e {
-    return protocol.refusal_reply(request.reference, :no_carton(e.game.code))
+  protocol.plan_reply(reference, parcels)
+}
+
+// Plans on a helper thread, so that other benches are heard meanwhile.
+fn answer(reference: Str, cartons: [Carton], order: Order) -> Text {
+  reply = tasks.isolated(
+    limits: planning_limits,
+    () => cores.compute(() => plan_or_refusal(reference, cartons, order)),
+  ) catch tasks.StopReport(report) {
+    Log.line("order {reference} couldn't be planned: {report}")
+    return refusal_reply(reference, :server_error)
   }
 
-  protocol.plan_reply(request.reference, parcels)
+  reply else refusal_reply(reference, :busy)
 }
 
 fn handle_datagram(socket: net.Socket, stock: Shop, datagram: Datagram) {
   request = protocol.read_request(datagram.bytes) else return
+  sender = datagram.sender.endpoint() else panic("a UDP sender has an address")
+  reference = request.reference
 
-  // If the reply is lost, the bench asks again.
-  _ = Udp.reply(socket, datagram.sender, answer(stock, request))
+  // If a reply is lost, the bench asks again.
+  order = request.order(stock) catch refusal {
+    _ = Udp.reply(socket, datagram.sender, refusal_reply(reference, refusal))
+    return
+  }
+
+  reply = match Intake.admit(Job { sender, request }) {
+    :admitted(_ticket) => answer(reference, stock.cartons, order)
+    :repeat => return
+    :busy => refusal_reply(reference, :busy)
+  }
+
+  _ = Udp.reply(socket, datagram.sender, reply)
 }
 
 fn next_datagram(socket: net.Socket) -> tasks.Next<Datagram> {
@@ -52,11 +79,14 @@ fn next_datagram(socket: net.Socket) -> tasks.Next<Datagram> {
 // Gives each datagram a task of its own. Returns true if it was canceled, and false if the socket
 // failed.
 fn serve(socket: net.Socket, stock: Shop) -> Bool {
-  tasks.workers<Datagram>(
-    limits: tasks.request_limits,
-    () => next_datagram(socket),
-    datagram => handle_datagram(socket, stock, datagram),
-  )
+  with Intake = Jobs.new() {
+    tasks.workers<Datagram>(
+      limits: tasks.request_limits,
+      () => next_datagram(socket),
+      datagram => handle_datagram(socket, stock, datagram),
+    )
+  }
+
   tasks.is_canceled()
 }
 

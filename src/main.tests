@@ -1,4 +1,5 @@
 // These tests run the real main on a simulated network and clock.
+import tasks
 import server/scenarios { checkpoint, run_command, send_sigterm, udp_connect_to, write_bytes }
 import ./samples { shop_json }
 
@@ -45,6 +46,23 @@ test "a datagram that isn't a request gets no reply" {
   with_server(() => {
     expect ask("bench", "refused 1 bad-request\n") == ""
     expect ask("bench", "pack 1 post CARDS").starts_with("ok 1 ")
+  })
+}
+
+test "a bench that lost its reply gets the same plan again" {
+  with_server(() => {
+    request = "pack 7 courier HARBOR*2 SPIES CARDS*3 TOWER"
+    first = ask("bench", request)
+    expect first.starts_with("ok 7 ") and ask("bench", request) == first
+  })
+}
+
+test "benches that ask at once each get their own order's plan" {
+  with_server(() => {
+    requests = List.filled_by(3, n => "pack {n % 2} post DUEL*{n + 1}")
+    alone = requests.map(request => ask("bench", request))
+    together = simulate(only: [], () => tasks.map_index(3, n => ask("bench-{n}", requests[n])))
+    expect together == alone and alone.all(reply => reply.starts_with("ok "))
   })
 }
 

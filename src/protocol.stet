@@ -15,6 +15,8 @@ pub type Refusal =
   | unknown_method(Text)
   | unknown_game(Text)
   | no_carton(Text)
+  | busy
+  | server_error
 
 // Returns none for a datagram that doesn't begin `pack REFERENCE`. Those get no reply, since two
 // servers that refused each other's refusals would never stop.
@@ -64,6 +66,8 @@ pub fn refusal_reply(reference: Str, refusal: Refusal) -> Text {
     :unknown_method(code) => "unknown-method {code}"
     :unknown_game(code) => "unknown-game {code}"
     :no_carton(code) => "no-carton {code}"
+    :busy => "busy"
+    :server_error => "server-error"
   }
 
   "refused {reference} {reason}\n"

@@ -1,0 +1,33 @@
+// Keeps track of the orders that are being planned, so that no bench can crowd out the others.
+
+import addr
+import ./protocol { Request }
+
+const max_orders_per_address = 8
+const max_orders = 256
+
+// A sender's port tells one bench's program from another's on the same machine.
+pub data Job { sender: addr.Endpoint, request: Request }
+
+// Dropping this makes room for another order, even after a panic.
+pub unique type Ticket { job: Job } cleanup Intake.finish(job)
+
+// `repeat` is a bench asking again before its answer is ready. That answer will serve for both.
+pub type Admission = admitted(Ticket) | repeat | busy
+
+pub type Jobs { running: List<Job> = [] }
+
+pub fn Jobs.new() -> Jobs { Jobs {} }
+
+pub shared port Intake = Jobs { admit, finish }
+
+pub fn Jobs.admit(edit self, job: Job) -> Admission {
+  if @running.has(job) { return :repeat }
+  from_address = @running.count(other => other.sender.address == job.sender.address)
+  if from_address >= max_orders_per_address or @running.size >= max_orders { return :busy }
+
+  @running.push(job)
+  :admitted(Ticket { job })
+}
+
+pub fn Jobs.finish(edit self, job: Job) { @running.retain(other => other != job) }
