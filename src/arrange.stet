@@ -27,6 +27,7 @@ pub fn might_hold(carton: Carton, games: [Game]) -> Bool {
 }
 
 // Tries each remaining game next, in each orientation and at each spot.
+// allow(may-not-terminate): each level places one more of at most four games.
 fn try_everything(layout: Layout, pieces: [Piece], edit budget: Budget) -> Layout? {
   if layout.count() == pieces.size { return layout }
 

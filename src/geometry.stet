@@ -1,6 +1,7 @@
 // Boxes and where they stand, in whole millimeters.
 
 import json { Json }
+import ./rules
 
 pub const max_millimeters = 10_000
 
@@ -47,10 +48,16 @@ pub fn Block.shared_area(self, other: Block) -> Int {
 
 // How much of this block's base touches the top of `lower`.
 pub fn Block.area_on(self, lower: Block) -> Int {
+  claim result == rules.contact_area(lower, self)
+
   if @z == lower.top() { @shared_area(lower) } else { 0 }
 }
 
-pub fn Block.rests_on(self, lower: Block) -> Bool { @area_on(lower) > 0 }
+pub fn Block.rests_on(self, lower: Block) -> Bool {
+  claim result == rules.supports(lower, self)
+
+  @area_on(lower) > 0
+}
 
 // A box needs three quarters of its base held up, so that it doesn't rock or lose a corner.
 pub fn Block.is_steady_on(self, held_area: Int) -> Bool {

@@ -2,6 +2,7 @@
 
 import ./geometry { Block }
 import ./parcel { Parcel, Placement }
+import ./rules
 import ./shop { Carton, Game, Order }
 
 fn is_inside_padding(block: Block, carton: Carton) -> Bool {
@@ -13,17 +14,30 @@ fn is_inside_padding(block: Block, carton: Carton) -> Bool {
 
 // Whether the block can be lowered straight down to its place. That rules out an overlap too.
 fn has_clear_way(block: Block, earlier: [Placement]) -> Bool {
+  claim result == rules.can_be_lowered(block, earlier)
+
   earlier.all(other => block.shared_area(other.block) == 0 or other.block.top() <= block.z)
 }
 
 fn is_held_up(block: Block, earlier: [Placement], carton: Carton) -> Bool {
+  claim result == rules.is_steady(block, earlier, carton)
+
+  proof sum_same(
+    earlier,
+    other => block.area_on(other.block),
+    other => rules.contact_area(other.block, block),
+  )
   block.z == carton.padding or block.is_steady_on(earlier.sum(other => block.area_on(other.block)))
 }
 
 // The whole weight of each game that rests on `base`, directly or through others.
 fn load_on(base: Block, later: [Placement]) -> Int {
+  claim result == rules.pile_on(base, later).sum(each => each.game.grams)
+
   var pile = List<Placement>()
-  for placement in later {
+  for at, placement in later {
+    invariant pile == rules.pile_on(base, later[..at])
+
     block = placement.block
     if block.rests_on(base) or pile.any(other => block.rests_on(other.block)) {
       pile.push(placement)
@@ -34,6 +48,9 @@ fn load_on(base: Block, later: [Placement]) -> Int {
 }
 
 fn is_well_placed(parcel: Parcel, step: Size) -> Bool {
+  require step < parcel.placements.size
+  claim result == rules.is_safe_step(parcel, step)
+
   Placement { game, block } = parcel.placements[step]
   earlier = parcel.placements[..step]
   game.orientations().has(block.size)
@@ -44,6 +61,8 @@ fn is_well_placed(parcel: Parcel, step: Size) -> Bool {
 }
 
 fn is_well_packed(parcel: Parcel) -> Bool {
+  claim if result { rules.is_safe(parcel) }
+
   for step in 0..parcel.placements.size {
     if not is_well_placed(parcel, step) { return false }
   }
@@ -52,6 +71,8 @@ fn is_well_packed(parcel: Parcel) -> Bool {
 }
 
 fn is_sendable(parcel: Parcel, cartons: [Carton], order: Order) -> Bool {
+  claim result == rules.is_accepted(parcel, cartons, order)
+
   cartons.has(parcel.carton)
     and order.method.rates.has(parcel.rate)
     and parcel.grams() <= min(parcel.carton.max_grams, parcel.rate.max_grams)
@@ -64,11 +85,15 @@ fn has_same_count(game: Game, order: Order, parcels: [Parcel]) -> Bool {
 }
 
 fn is_complete(order: Order, parcels: [Parcel]) -> Bool {
+  claim if result { rules.packs_exactly(order, parcels) }
+
   order.games.all(game => has_same_count(game, order, parcels))
     and parcels.all(parcel => parcel.placements.all(each => order.games.has(each.game)))
 }
 
 pub fn passes(cartons: [Carton], order: Order, parcels: [Parcel]) -> Bool {
+  claim if result { rules.is_good_plan(cartons, order, parcels) }
+
   is_complete(order, parcels)
     and parcels.all(parcel => is_well_packed(parcel) and is_sendable(parcel, cartons, order))
 }

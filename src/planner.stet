@@ -6,6 +6,7 @@ import ./layout { Budget }
 import ./packer { Packer, largest_first }
 import ./parcel { Parcel, cheapest_rate }
 import ./rough_split
+import ./rules
 import ./shop { Carton, Game, Method, Order }
 
 // About half a second of searching.
@@ -31,6 +32,8 @@ fn search(cartons: [Carton], order: Order, steps: Int) -> List<Parcel> {
 
 // With fewer steps the plan may cost more, but it keeps the same rules.
 pub fn plan(cartons: [Carton], order: Order, steps: Int = usual_steps) -> List<Parcel> {
+  claim if succeeds { rules.is_good_plan(cartons, order, result) }
+
   for game in order.games {
     if not can_send(game, cartons, order.method) { fail NoCarton { game } }
   }

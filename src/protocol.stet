@@ -1,6 +1,7 @@
 // The text of requests and replies. Each is one datagram.
 
 import ./parcel { Parcel, Placement }
+import ./rules
 import ./shop { Game, Order, Shop, is_code }
 
 // The plan for this many games fits in a datagram, however they're packed.
@@ -86,6 +87,8 @@ fn place_line(placements: [Placement], step: Size) -> Text {
 }
 
 pub fn plan_reply(reference: Str, parcels: [Parcel]) -> Text {
+  proved require every parcel in parcels { rules.is_safe(parcel) }
+
   var reply = "ok {reference} parcels {parcels.size} cents {parcels.sum(each => each.cents())}\n"
   for index, parcel in parcels {
     reply.add("parcel {index + 1} carton {parcel.carton.code} rate {parcel.rate.code}")

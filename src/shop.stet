@@ -3,6 +3,7 @@
 import json { Json }
 import settings
 import ./geometry { Extent, Offset }
+import ./rules
 
 pub const max_code_size = 40
 
@@ -35,6 +36,8 @@ fn Game.poses(self) -> [Extent; 3] {
 
 // The ways that the game may be set down, each listed once, with the lowest first.
 pub fn Game.orientations(self) -> List<Extent> {
+  claim every size: Extent { result.has(size) == rules.is_allowed_pose(self, size) }
+
   var orientations = List<Extent>()
   for pose in @poses().first_items(if @must_lie_flat { 1 } else { 3 }) {
     orientations.push_unique(pose)

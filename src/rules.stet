@@ -1,0 +1,160 @@
+// The rules of NOTES.md, as terms for claims. They use only the fields of a plan, and none of the
+// code's helpers, so that a slip in a helper can't also change the rule that it's held to.
+
+import ./geometry { Block, Extent }
+import ./parcel { Parcel, Placement }
+import ./shop { Carton, Game, Order, Rate }
+
+// Rule 1
+
+pub spec fn times_packed(game: Game, parcels: [Parcel]) -> Int {
+  parcels.sum(parcel => parcel.placements.count(each => each.game == game))
+}
+
+pub spec fn packs_exactly(order: Order, parcels: [Parcel]) -> Bool {
+  every game: Game {
+    times_packed(game, parcels) == order.games.count(each => each == game)
+  }
+}
+
+// Rule 2
+
+pub spec fn is_padded(block: Block, carton: Carton) -> Bool {
+  (padding, inside) = (carton.padding, carton.inside)
+  padding <= block.x
+    and block.x + block.size.length + padding <= inside.length
+    and padding <= block.y
+    and block.y + block.size.width + padding <= inside.width
+    and padding <= block.z
+    and block.z + block.size.height + padding <= inside.height
+}
+
+// Whether the block fills the cubic millimeter at this point.
+pub spec fn fills(block: Block, x: Int, y: Int, z: Int) -> Bool {
+  block.x <= x < block.x + block.size.length
+    and block.y <= y < block.y + block.size.width
+    and block.z <= z < block.z + block.size.height
+}
+
+pub spec fn has_no_overlap(placements: [Placement]) -> Bool {
+  every i in 0..placements.size, j in 0..i, x: Int, y: Int, z: Int {
+    not (fills(placements[i].block, x, y, z) and fills(placements[j].block, x, y, z))
+  }
+}
+
+// Rule 3
+
+pub spec fn common_length(from: Int, size: Int, other_from: Int, other_size: Int) -> Int {
+  max(0, min(from + size, other_from + other_size) - max(from, other_from))
+}
+
+// Whether one is above the other, at any distance.
+pub spec fn is_in_line(a: Block, b: Block) -> Bool {
+  common_length(a.x, a.size.length, b.x, b.size.length) > 0
+    and common_length(a.y, a.size.width, b.y, b.size.width) > 0
+}
+
+pub spec fn supports(lower: Block, upper: Block) -> Bool {
+  is_in_line(lower, upper) and lower.z + lower.size.height == upper.z
+}
+
+// The games that press on `base`, directly or through others.
+pub spec fn pile_on(base: Block, later: [Placement]) -> [Placement] {
+  last = later.last() else return []
+  pile = pile_on(base, later[..later.size - 1])
+  if supports(base, last.block) or any other in pile { supports(other.block, last.block) } {
+    pile + [last]
+  } else {
+    pile
+  }
+}
+
+pub spec fn is_uncrushed(placements: [Placement], step: Int) -> Bool {
+  require 0 <= step < placements.size
+
+  pile = pile_on(placements[step].block, placements[step + 1..])
+  pile.sum(each => each.game.grams) <= placements[step].game.max_load_grams
+}
+
+// Rule 4
+
+pub spec fn has_supports_first(placements: [Placement]) -> Bool {
+  every i in 0..placements.size, j in 0..placements.size {
+    if supports(placements[j].block, placements[i].block) { j < i }
+  }
+}
+
+// Nothing that's already in the carton is above the game's place.
+pub spec fn can_be_lowered(block: Block, earlier: [Placement]) -> Bool {
+  every other in earlier {
+    if is_in_line(other.block, block) { other.block.z + other.block.size.height <= block.z }
+  }
+}
+
+pub spec fn contact_area(lower: Block, upper: Block) -> Int {
+  if not supports(lower, upper) { return 0 }
+  common_length(lower.x, lower.size.length, upper.x, upper.size.length)
+    * common_length(lower.y, lower.size.width, upper.y, upper.size.width)
+}
+
+pub spec fn is_steady(block: Block, earlier: [Placement], carton: Carton) -> Bool {
+  block.z == carton.padding
+    or 4 * earlier.sum(other => contact_area(other.block, block))
+      >= 3 * block.size.length * block.size.width
+}
+
+// Rule 5
+
+pub spec fn has_base(size: Extent, a: Int, b: Int) -> Bool {
+  (size.length == a and size.width == b) or (size.length == b and size.width == a)
+}
+
+// The size is the game's own, and it's flat if it has to be.
+pub spec fn is_allowed_pose(game: Game, size: Extent) -> Bool {
+  Extent { length, width, height } = game.size
+  is_flat = size.height == height and has_base(size, length, width)
+  is_standing = (size.height == width and has_base(size, length, height))
+    or (size.height == length and has_base(size, width, height))
+  is_flat or (is_standing and not game.must_lie_flat)
+}
+
+// Rule 6
+
+pub spec fn takes(rate: Rate, carton: Carton, contents_grams: Int) -> Bool {
+  (box, space) = (carton.outside, rate.max_size)
+  carton.grams + contents_grams <= carton.max_grams
+    and carton.grams + contents_grams <= rate.max_grams
+    and box.height <= space.height
+    and max(box.length, box.width) <= max(space.length, space.width)
+    and min(box.length, box.width) <= min(space.length, space.width)
+}
+
+pub spec fn is_accepted(parcel: Parcel, cartons: [Carton], order: Order) -> Bool {
+  cartons.has(parcel.carton)
+    and order.method.rates.has(parcel.rate)
+    and takes(parcel.rate, parcel.carton, parcel.placements.sum(each => each.game.grams))
+}
+
+// All together
+
+pub spec fn is_safe_step(parcel: Parcel, step: Int) -> Bool {
+  require 0 <= step < parcel.placements.size
+
+  Placement { game, block } = parcel.placements[step]
+  is_padded(block, parcel.carton)
+    and is_uncrushed(parcel.placements, step)
+    and can_be_lowered(block, parcel.placements[..step])
+    and is_steady(block, parcel.placements[..step], parcel.carton)
+    and is_allowed_pose(game, block.size)
+}
+
+pub spec fn is_safe(parcel: Parcel) -> Bool {
+  has_no_overlap(parcel.placements)
+    and has_supports_first(parcel.placements)
+    and every step in 0..parcel.placements.size { is_safe_step(parcel, step) }
+}
+
+pub spec fn is_good_plan(cartons: [Carton], order: Order, parcels: [Parcel]) -> Bool {
+  packs_exactly(order, parcels)
+    and every parcel in parcels { is_safe(parcel) and is_accepted(parcel, cartons, order) }
+}
