@@ -1,6 +1,7 @@
 // A packed carton, and what it costs to send.
 
 import ./geometry { Block }
+import ./rules
 import ./shop { Carton, Game, Method, Rate }
 
 // The block is measured from the carton's inside corner, so the padding counts.
@@ -18,6 +19,16 @@ pub fn Parcel.cents(self) -> Int { @carton.cents + @rate.cents }
 // The cheapest way to send this carton with games in it that weigh `contents_grams`. Returns none
 // if that's too heavy for the carton, or if no rate takes the parcel.
 pub fn cheapest_rate(method: Method, carton: Carton, contents_grams: Size) -> Rate? {
+  claim (result is none)
+    == every rate in method.rates { not rules.takes(rate, carton, contents_grams) }
+  claim if result is some(chosen) {
+    method.rates.has(chosen)
+      and rules.takes(chosen, carton, contents_grams)
+      and every rate in method.rates {
+        if rules.takes(rate, carton, contents_grams) { chosen.cents <= rate.cents }
+      }
+  }
+
   grams = carton.grams + contents_grams
   if grams > carton.max_grams { return none }
 

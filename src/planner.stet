@@ -16,6 +16,8 @@ const usual_steps = 150_000_000
 pub data NoCarton { game: Game }
 
 fn can_send(game: Game, cartons: [Carton], method: Method) -> Bool {
+  claim if not result { not rules.can_go_alone(game, cartons, method.rates) }
+
   cartons.any(
     carton => game.fits_in(carton.room()) and cheapest_rate(method, carton, game.grams) is not none
   )
@@ -33,9 +35,20 @@ fn search(cartons: [Carton], order: Order, steps: Int) -> List<Parcel> {
 // With fewer steps the plan may cost more, but it keeps the same rules.
 pub fn plan(cartons: [Carton], order: Order, steps: Int = usual_steps) -> List<Parcel> {
   claim if succeeds { rules.is_good_plan(cartons, order, result) }
+  claim if fails {
+    every other: List<Parcel> { not rules.is_good_plan(cartons, order, other) }
+  }
 
   for game in order.games {
-    if not can_send(game, cartons, order.method) { fail NoCarton { game } }
+    if not can_send(game, cartons, order.method) {
+      prove every other: List<Parcel> { not rules.is_good_plan(cartons, order, other) } by {
+        if rules.is_good_plan(cartons, order, other) {
+          rules.good_plan_needs_each_to_go_alone(cartons, order, other, game)
+        }
+      }
+
+      fail NoCarton { game }
+    }
   }
 
   parcels = search(cartons, order, steps)

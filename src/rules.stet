@@ -158,3 +158,77 @@ pub spec fn is_good_plan(cartons: [Carton], order: Order, parcels: [Parcel]) -> 
   packs_exactly(order, parcels)
     and every parcel in parcels { is_safe(parcel) and is_accepted(parcel, cartons, order) }
 }
+
+// Rule 7
+
+pub spec fn has_room_for(carton: Carton, game: Game) -> Bool {
+  (inside, both_sides) = (carton.inside, 2 * carton.padding)
+  any size: Extent {
+    is_allowed_pose(game, size)
+      and size.length + both_sides <= inside.length
+      and size.width + both_sides <= inside.width
+      and size.height + both_sides <= inside.height
+  }
+}
+
+pub spec fn can_go_alone(game: Game, cartons: [Carton], rates: [Rate]) -> Bool {
+  any carton in cartons, rate in rates {
+    has_room_for(carton, game) and takes(rate, carton, game.grams)
+  }
+}
+
+// Company never helps a game to be sent, so one that can't go alone dooms the whole order.
+pub proof fn good_plan_needs_each_to_go_alone(
+  cartons: [Carton],
+  order: Order,
+  parcels: [Parcel],
+  game: Game,
+) {
+  require is_good_plan(cartons, order, parcels), order.games.has(game)
+  claim can_go_alone(game, cartons, order.method.rates)
+
+  prove times_packed(game, parcels) > 0
+  prove any parcel in parcels { parcel.placements.count(each => each.game == game) > 0 }
+  prove every parcel in parcels, step in 0..parcel.placements.size {
+    can_go_alone(parcel.placements[step].game, cartons, order.method.rates)
+  } by {
+    prove is_safe_step(parcel, step)
+    prove parcel.placements[step].game.grams <= parcel.placements.sum(each => each.game.grams)
+    prove has_room_for(parcel.carton, parcel.placements[step].game)
+  }
+}
+
+// What a crushed game's owner would ask of rule 3, without `pile_on`: pick out any games that each
+// rest on this one or on another that's picked, and together they weigh no more than its limit.
+pub proof fn no_heap_is_too_heavy(parcel: Parcel, step: Int, picked: Set<Placement>) {
+  require is_safe(parcel), 0 <= step < parcel.placements.size
+  require is_heap_on(parcel.placements[step].block, parcel.placements[step + 1..], picked)
+  claim parcel.placements[step + 1..].filter(each => picked.has(each)).sum(each => each.game.grams)
+    <= parcel.placements[step].game.max_load_grams
+
+  prove is_safe_step(parcel, step)
+
+  pile_has_heap(parcel.placements[step].block, parcel.placements[step + 1..], picked)
+}
+
+pub spec fn is_heap_on(base: Block, later: [Placement], picked: Set<Placement>) -> Bool {
+  every i in 0..later.size {
+    if picked.has(later[i]) {
+      supports(base, later[i].block) or any j in 0..i {
+        picked.has(later[j]) and supports(later[j].block, later[i].block)
+      }
+    }
+  }
+}
+
+proof fn pile_has_heap(base: Block, later: [Placement], picked: Set<Placement>) {
+  require is_heap_on(base, later, picked)
+  claim every each in later {
+    if picked.has(each) { pile_on(base, later).has(each) }
+  }
+
+  claim later.filter(each => picked.has(each)).sum(each => each.game.grams)
+    <= pile_on(base, later).sum(each => each.game.grams)
+
+  if later.size > 0 { pile_has_heap(base, later[..later.size - 1], picked) }
+}
