@@ -22,11 +22,6 @@ fn has_clear_way(block: Block, earlier: [Placement]) -> Bool {
 fn is_held_up(block: Block, earlier: [Placement], carton: Carton) -> Bool {
   claim result == rules.is_steady(block, earlier, carton)
 
-  proof sum_same(
-    earlier,
-    other => block.area_on(other.block),
-    other => rules.contact_area(other.block, block),
-  )
   block.z == carton.padding or block.is_steady_on(earlier.sum(other => block.area_on(other.block)))
 }
 

@@ -187,14 +187,10 @@ pub proof fn good_plan_needs_each_to_go_alone(
   require is_good_plan(cartons, order, parcels), order.games.has(game)
   claim can_go_alone(game, cartons, order.method.rates)
 
-  prove times_packed(game, parcels) > 0
-  prove any parcel in parcels { parcel.placements.count(each => each.game == game) > 0 }
   prove every parcel in parcels, step in 0..parcel.placements.size {
     can_go_alone(parcel.placements[step].game, cartons, order.method.rates)
   } by {
-    prove is_safe_step(parcel, step)
     prove parcel.placements[step].game.grams <= parcel.placements.sum(each => each.game.grams)
-    prove has_room_for(parcel.carton, parcel.placements[step].game)
   }
 }
 
@@ -205,8 +201,6 @@ pub proof fn no_heap_is_too_heavy(parcel: Parcel, step: Int, picked: Set<Placeme
   require is_heap_on(parcel.placements[step].block, parcel.placements[step + 1..], picked)
   claim parcel.placements[step + 1..].filter(each => picked.has(each)).sum(each => each.game.grams)
     <= parcel.placements[step].game.max_load_grams
-
-  prove is_safe_step(parcel, step)
 
   pile_has_heap(parcel.placements[step].block, parcel.placements[step + 1..], picked)
 }
