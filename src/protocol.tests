@@ -1,4 +1,5 @@
-import ./samples { sample_order }
+import ./geometry { Block, Extent }
+import ./samples { sample_order, sample_shop }
 
 test "an order has an entry for each copy" {
   order = sample_order("post CARDS*2 HARBOR\tCARDS\r\n")
@@ -41,4 +42,40 @@ test "codes are matched exactly" {
 test "only a datagram that begins with pack and a reference is a request" {
   expect read_request("pack #1042 post CARDS*2\n")?.reference == "#1042"
   expect read_request(each("", "pack", "pack \0", "packs 1 post CARDS", "refused 1 busy")) is none
+}
+
+fn placed(code: Str, corner: [Int; 3], sides: [Int; 3]) -> Placement {
+  game = sample_shop().game(code) else panic("that's in the sample shop")
+  size = Extent { length: sides[0], width: sides[1], height: sides[2] }
+  Placement { game, block: Block { x: corner[0], y: corner[1], z: corner[2], size } }
+}
+
+test "a reply gives each parcel's price, and each game's pose, place and supports" {
+  (cartons, rates) = (sample_shop().cartons, sample_order("post CARDS").method.rates)
+  bridge = Parcel {
+    carton: cartons[1],
+    rate: rates[0],
+    placements: [
+      placed("CARDS", [15, 15, 15], [96, 122, 22]),
+      placed("CARDS", [111, 15, 15], [96, 122, 22]),
+      placed("DICE-TIN", [40, 20, 37], [100, 100, 45]),
+    ],
+  }
+
+  on_edge = Parcel {
+    carton: cartons[7],
+    rate: rates[1],
+    placements: [placed("HARBOR", [20, 20, 20], [296, 72, 296])],
+  }
+
+  expect plan_reply("#9", [bridge, on_edge]) == """
+    ok #9 parcels 2 cents 1325
+    parcel 1 carton SMALL rate small grams 630 cents 455
+    place 1 CARDS flat at 15,15,15 size 96x122x22 on floor
+    place 2 CARDS flat at 111,15,15 size 96x122x22 on floor
+    place 3 DICE-TIN flat at 40,20,37 size 100x100x45 on 1,2
+    parcel 2 carton CUBE rate medium grams 2060 cents 870
+    place 1 HARBOR standing at 20,20,20 size 296x72x296 on floor
+
+    """
 }
