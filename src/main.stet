@@ -47,15 +47,22 @@ fn answer(reference: Str, cartons: [Carton], order: Order) -> Text {
   reply else refusal_reply(reference, :busy)
 }
 
+// If a reply is lost, the bench asks again. But some systems won't send a datagram as large as the
+// longest plans, and asking again would never help with that.
+fn send_reply(socket: net.Socket, bench: net.Peer, reference: Str, reply: Str) {
+  if Udp.reply(socket, bench, reply) is :refused {
+    Log.line("the system wouldn't send the reply of {reply.size} bytes to order {reference}")
+    _ = Udp.reply(socket, bench, refusal_reply(reference, :server_error))
+  }
+}
+
 fn handle_datagram(socket: net.Socket, stock: Shop, datagram: Datagram) {
   request = protocol.read_request(datagram.bytes) else return
   sender = datagram.sender.endpoint() else panic("a UDP sender has an address")
   reference = request.reference
 
-  // If a reply is lost, the bench asks again.
   order = request.order(stock) catch refusal {
-    _ = Udp.reply(socket, datagram.sender, refusal_reply(reference, refusal))
-    return
+    return send_reply(socket, datagram.sender, reference, refusal_reply(reference, refusal))
   }
 
   reply = match Intake.admit(Job { sender, request }) {
@@ -64,7 +71,7 @@ fn handle_datagram(socket: net.Socket, stock: Shop, datagram: Datagram) {
     :busy => refusal_reply(reference, :busy)
   }
 
-  _ = Udp.reply(socket, datagram.sender, reply)
+  send_reply(socket, datagram.sender, reference, reply)
 }
 
 fn next_datagram(socket: net.Socket) -> tasks.Next<Datagram> {

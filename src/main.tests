@@ -66,6 +66,13 @@ test "benches that ask at once each get their own order's plan" {
   })
 }
 
+test "a bench is told if the system won't send its plan" {
+  with_server(() => {
+    Udp.reply.answer_next(:refused)
+    expect ask("bench", "pack 1 post CARDS") == "refused 1 server-error\n"
+  })
+}
+
 test "the server won't start with a bad shop file, and says what's wrong" {
   (good, bad, complaint) = each(
     (`"DUEL"`, `"CARDS"`, "twice"),
