@@ -18,3 +18,13 @@
 6. The carrier takes every parcel at the price quoted: it's in a stocked carton, it fits the locker,
    and it's not too heavy for the carton or the rate.
 7. An order is never turned away as unpackable if there's a way to send it.
+
+## Other rules
+- Of two splits that cost the same, the one with fewer parcels is chosen. Of two cartons that cost
+  the same with their postage, the smaller is tried first.
+- A request that's repeated from the same port while it's still being planned gets one reply for both.
+- The games may be listed in any order, and get the same plan.
+- Games are only held up from below. The packer fills the gaps beside them, and the server doesn't
+  weigh or price that filling apart from the carton's padding.
+- The server won't start if the shop file repeats a code within a list, or has a field it doesn't know.
+- Orders that are being planned at a shutdown get no plan, and the bench asks again.
