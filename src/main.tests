@@ -1,7 +1,11 @@
 // These tests run the real main on a simulated network and clock.
+import json
+import random
 import tasks
 import server/scenarios { checkpoint, run_command, send_sigterm, udp_connect_to, write_bytes }
 import ./samples { shop_json }
+import ./shop { ShopFile }
+import /test/support/bench
 
 with scenarios
 
@@ -15,9 +19,9 @@ fn with_server(scenario: fn()) {
 }
 
 // Sends a datagram, unless it's empty, and returns the next one that arrives within a second.
-fn ask(bench: Str, request: Str) -> Text {
-  udp_connect_to(bench, 8090)
-  write_bytes(bench, request, 1s).bytes().utf8_lossy()
+fn ask(sender: Str, request: Str) -> Text {
+  udp_connect_to(sender, 8090)
+  write_bytes(sender, request, 1s).bytes().utf8_lossy()
 }
 
 test "the reply names the carton and says where each game goes" {
@@ -29,6 +33,17 @@ test "the reply names the carton and says where each game goes" {
       place 2 HARBOR flat at 12,12,92 size 296x296x72 on 1
 
       """
+  })
+}
+
+test "the text that comes back for a drawn order keeps every rule" (seed: u32) {
+  file = json.decode_strict<ShopFile>(shop_json)
+  var rng = random.new(seed)
+  slips = List.filled_by(6, n => bench.any_slip(file, n + 1, edit rng))
+  with_server(() => {
+    for slip in slips {
+      expect bench.check(file, slip, ask("bench", slip.request())) succeeds
+    }
   })
 }
 
