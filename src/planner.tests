@@ -1,6 +1,4 @@
-import random
-import ./geometry { Extent }
-import ./shop { Rate }
+import ./made_up { any_order }
 import ./samples { sample_order, sample_shop }
 
 // Each parcel's carton and rate, for an order from the sample shop.
@@ -51,57 +49,7 @@ test "a game that fits no locker is refused, though a courier takes it" {
   expect choice("courier PLAYMAT") == "LONG/5kg"
 }
 
-// The rest try made-up shops, whose boxes are only a few millimeters across. That makes ties and
-// exact fits common, and lets a model follow the packer one cubic millimeter at a time.
-
-fn any_extent(edit rng: random.Rng, low: Int, high: Int) -> Extent {
-  Extent {
-    length: rng.between(low, high),
-    width: rng.between(low, high),
-    height: rng.between(low, high),
-  }
-}
-
-fn any_game(edit rng: random.Rng, number: Int) -> Game {
-  Game {
-    code: "G{number}",
-    size: any_extent(edit rng, 1, 4),
-    grams: rng.below(6),
-    max_load_grams: rng.below(15),
-    must_lie_flat: rng.chance(0.4),
-  }
-}
-
-fn any_carton(edit rng: random.Rng, number: Int) -> Carton {
-  inside = any_extent(edit rng, 3, 9)
-  Carton {
-    code: "C{number}",
-    inside,
-    outside: Extent { ..inside, height: inside.height + 1 },
-    padding: rng.below(2),
-    grams: rng.below(4),
-    max_grams: rng.between(5, 50),
-    cents: rng.below(5),
-  }
-}
-
-fn any_rate(edit rng: random.Rng, number: Int) -> Rate {
-  Rate {
-    code: "R{number}",
-    max_size: any_extent(edit rng, 6, 10),
-    max_grams: rng.between(5, 50),
-    cents: rng.below(9),
-  }
-}
-
-fn any_order(seed: u32) -> (List<Carton>, Order) {
-  var rng = random.new(seed)
-  range = List.filled_by(rng.between(1, 6), number => any_game(edit rng, number))
-  rates = List.filled_by(rng.between(1, 4), number => any_rate(edit rng, number))
-  games = List.filled_by(rng.between(1, 16), _ => range[rng.below(range.size)])
-  cartons = List.filled_by(rng.between(1, 5), number => any_carton(edit rng, number))
-  (cartons, Order { method: Method { code: "M", rates }, games })
-}
+// The rest try made-up shops.
 
 const few_steps = 200_000
 

@@ -1,5 +1,9 @@
+import random
 import ./geometry { Block, Extent }
+import ./made_up
+import ./planner
 import ./samples { sample_order, sample_shop }
+import /test/support/bench
 
 test "an order has an entry for each copy" {
   order = sample_order("post CARDS*2 HARBOR\tCARDS\r\n")
@@ -78,4 +82,23 @@ test "a reply gives each parcel's price, and each game's pose, place and support
     place 1 HARBOR standing at 20,20,20 size 296x72x296 on floor
 
     """
+}
+
+// The budget is small, or nothing, so that the search's hurried ways are tried too.
+test "in a made-up shop, the reply to an order of any size keeps every rule" (seed: u32) {
+  var rng = random.new(seed)
+  file = made_up.any_shop(edit rng)
+  for count in [rng.between(1, 10), rng.between(11, max_games)] {
+    slip = bench.any_slip(file, count, edit rng)
+    request = read_request(slip.request()) else panic("that's a request")
+    steps = [0, 2_000, 300_000][rng.below(3)]
+    reply = plan_reply(
+      request.reference,
+      planner.plan(file.cartons, request.order(Shop.new(file)), steps),
+    ) catch planner.NoCarton(e) {
+      refusal_reply(request.reference, :no_carton(e.game.code))
+    }
+
+    expect bench.check(file, slip, reply) succeeds
+  }
 }

@@ -1,17 +1,37 @@
-// Tries the built server over real sockets, with its largest orders and a bench that floods it.
+// Tries the built server over real sockets, with drawn orders, its largest ones, and a flood.
 // This starts in an empty folder, with the program's path in PROGRAM and a free port in PORT.
 import arrays
 import exec
 import io
+import json
 import net
 import random
 import settings
 import tasks
+import /src/shop { ShopFile }
+import ./support/bench { Slip }
 
 const shop_json: [u8] = embed "../shop.json"
 
-const large_order =
-  "courier HARBOR*10 MEADOWS*15 SPIES*15 DUEL*10 TOWER*10 CARDS*20 MOSAIC*10 TYCOON*10"
+const large_order: [(Text, Int)] = [
+  ("HARBOR", 10),
+  ("MEADOWS", 15),
+  ("SPIES", 15),
+  ("DUEL", 10),
+  ("TOWER", 10),
+  ("CARDS", 20),
+  ("MOSAIC", 10),
+  ("TYCOON", 10),
+]
+
+fn large_slip(file: ShopFile, reference: Str) -> Slip {
+  games = large_order.flat_map(((code, quantity)) => {
+    List.filled(quantity, file.games.first_where(game => game.code == code) else panic("it's sold"))
+  })
+
+  method = file.methods.first_where(each => each.code == "courier") else panic("it's offered")
+  Slip { reference, method, games }
+}
 
 fn connect(port: net.Port) -> net.Socket {
   :ok(socket) = Udp.connect("127.0.0.1", port) else panic("there's no socket")
@@ -29,11 +49,17 @@ fn receive(socket: net.Socket) -> Text {
   reply.utf8_lossy()
 }
 
-// Returns how many parcels the order took.
-fn pack_a_hundred(socket: net.Socket, name: Str, order: Str) -> Int {
-  start = Clock.monotonic()
-  send(socket, "pack {name} {order}")
+fn ask(socket: net.Socket, file: ShopFile, slip: Slip) -> Text {
+  send(socket, slip.request())
   reply = receive(socket)
+  _ = bench.check(file, slip, reply) catch e { panic("{e.about}: {slip.request()}") }
+  reply
+}
+
+// Returns how many parcels the order took.
+fn pack_a_hundred(socket: net.Socket, file: ShopFile, slip: Slip) -> Int {
+  start = Clock.monotonic()
+  reply = ask(socket, file, slip)
   lines = reply.lines()
   Console.print("{lines[0]}: {reply.size} bytes in {Clock.monotonic() - start}")
   if lines.count(line => line.starts_with("place ")) != 100 { panic("it wasn't all packed") }
@@ -41,7 +67,7 @@ fn pack_a_hundred(socket: net.Socket, name: Str, order: Str) -> Int {
 }
 
 // Runs `talk` while a server with this shop file listens at `port`.
-fn with_server(shop: [u8], port: net.Port, talk: fn(net.Socket)) {
+fn with_server(shop: [u8], port: net.Port, talk: fn(net.Socket, ShopFile)) {
   io.save("shop.json", shop)
   program = Env.get("PROGRAM") else panic("PROGRAM isn't set")
   command = exec.any_program(program, ["--listen", "127.0.0.1:{port}", "--shop", "shop.json"])
@@ -49,13 +75,13 @@ fn with_server(shop: [u8], port: net.Port, talk: fn(net.Socket)) {
     else panic("the server didn't start")
   if Exec.stream(server, :output)?.next() is none { panic("the server didn't start") }
 
-  talk(connect(port))
+  talk(connect(port), json.decode_strict<ShopFile>(shop))
   if exec.stop(server, :term, 10s) is not :exited(0) { panic("the server didn't stop cleanly") }
 }
 
-fn flood(socket: net.Socket) {
-  for _ in 0..40 { send(socket, "pack same {large_order}") }
-  for n in 1..40 { send(socket, "pack {n} {large_order}") }
+fn flood(socket: net.Socket, file: ShopFile) {
+  for _ in 0..40 { send(socket, large_slip(file, "same").request()) }
+  for n in 1..40 { send(socket, large_slip(file, "{n}").request()) }
 
   replies = List.filled_by(40, _ => receive(socket))
   planned = replies.count(reply => reply.starts_with("ok "))
@@ -96,26 +122,35 @@ fn large_shop(low: Int, high: Int, max_load_grams: Int) -> Text {
     """
 }
 
+fn all_different(file: ShopFile, reference: Str) -> Slip {
+  Slip { reference, method: file.methods[0], games: file.games[..100] }
+}
+
 fn main() {
   port = settings.port("PORT") else panic("PORT isn't set")
-  with_server(shop_json, port, socket => {
-    _ = pack_a_hundred(socket, "mixed", large_order)
-    flood(socket)
+  with_server(shop_json, port, (socket, file) => {
+    _ = pack_a_hundred(socket, file, large_slip(file, "mixed"))
+    var rng = random.new(1)
+    for count in 5..=100 by 5 { _ = ask(socket, file, bench.any_slip(file, count, edit rng)) }
+    flood(socket, file)
 
     send(socket, "pack longest post{" CARDS".repeat(10_900)}")
     if receive(socket) != "refused longest too-many-games 100\n" { panic("it wasn't refused") }
   })
 
-  all_different = "post {List.filled_by(100, n => longest_code("game", n)).join(" ")}"
-  with_server(large_shop(20, 90, 20_000), port, socket => {
-    if pack_a_hundred(socket, "tiny", all_different) != 1 { panic("they fit in one carton") }
+  with_server(large_shop(20, 90, 20_000), port, (socket, file) => {
+    if pack_a_hundred(socket, file, all_different(file, "tiny")) != 1 {
+      panic("they fit in one carton")
+    }
   })
 
-  with_server(large_shop(40, 220, 600), port, socket => {
-    _ = pack_a_hundred(socket, "fragile", all_different)
+  with_server(large_shop(40, 220, 600), port, (socket, file) => {
+    _ = pack_a_hundred(socket, file, all_different(file, "fragile"))
   })
 
-  with_server(large_shop(280, 380, 0), port, socket => {
-    if pack_a_hundred(socket, "huge", all_different) != 100 { panic("no two fit in a carton") }
+  with_server(large_shop(280, 380, 0), port, (socket, file) => {
+    if pack_a_hundred(socket, file, all_different(file, "huge")) != 100 {
+      panic("no two fit in a carton")
+    }
   })
 }

@@ -1,0 +1,65 @@
+// Made-up shops, whose boxes are only a few millimeters across. That makes ties and exact fits
+// common, and lets a model work one cubic millimeter at a time.
+import random
+import ./geometry { Extent }
+import ./shop { Carton, Game, Method, Order, Rate, ShopFile }
+
+fn any_extent(edit rng: random.Rng, low: Int, high: Int) -> Extent {
+  Extent {
+    length: rng.between(low, high),
+    width: rng.between(low, high),
+    height: rng.between(low, high),
+  }
+}
+
+fn any_game(edit rng: random.Rng, number: Int) -> Game {
+  Game {
+    code: "G{number}",
+    size: any_extent(edit rng, 1, 4),
+    grams: rng.below(6),
+    max_load_grams: rng.below(15),
+    must_lie_flat: rng.chance(0.4),
+  }
+}
+
+fn any_carton(edit rng: random.Rng, number: Int) -> Carton {
+  inside = any_extent(edit rng, 3, 9)
+  Carton {
+    code: "C{number}",
+    inside,
+    outside: Extent { ..inside, height: inside.height + 1 },
+    padding: rng.below(2),
+    grams: rng.below(4),
+    max_grams: rng.between(5, 50),
+    cents: rng.below(5),
+  }
+}
+
+fn any_rate(edit rng: random.Rng, number: Int) -> Rate {
+  Rate {
+    code: "R{number}",
+    max_size: any_extent(edit rng, 6, 10),
+    max_grams: rng.between(5, 50),
+    cents: rng.below(9),
+  }
+}
+
+pub fn any_order(seed: u32) -> (List<Carton>, Order) {
+  var rng = random.new(seed)
+  range = List.filled_by(rng.between(1, 6), number => any_game(edit rng, number))
+  rates = List.filled_by(rng.between(1, 4), number => any_rate(edit rng, number))
+  games = List.filled_by(rng.between(1, 16), _ => range[rng.below(range.size)])
+  cartons = List.filled_by(rng.between(1, 5), number => any_carton(edit rng, number))
+  (cartons, Order { method: Method { code: "M", rates }, games })
+}
+
+pub fn any_shop(edit rng: random.Rng) -> ShopFile {
+  ShopFile {
+    games: List.filled_by(rng.between(1, 12), number => any_game(edit rng, number)),
+    cartons: List.filled_by(rng.between(2, 6), number => any_carton(edit rng, number)),
+    methods: List.filled_by(2, method => Method {
+      code: "M{method}",
+      rates: List.filled_by(rng.between(1, 4), number => any_rate(edit rng, number)),
+    }),
+  }
+}
