@@ -18,6 +18,7 @@
 6. The carrier takes every parcel at the price quoted: it's in a stocked carton, it fits the locker,
    and it's not too heavy for the carton or the rate.
 7. An order is never turned away as unpackable if there's a way to send it.
+8. No parcel is empty, and each goes by the cheapest rate that takes it.
 
 ## Other rules
 - Of two splits that cost the same, the one with fewer parcels is chosen. Of two cartons that cost

@@ -3,7 +3,7 @@
 import ./geometry { Block }
 import ./parcel { Parcel, Placement }
 import ./rules
-import ./shop { Carton, Game, Order }
+import ./shop { Carton, Game, Method, Order, Rate }
 
 fn is_inside_padding(block: Block, carton: Carton) -> Bool {
   carton.padding <= min(block.x, min(block.y, block.z))
@@ -56,22 +56,30 @@ fn is_well_placed(parcel: Parcel, step: Size) -> Bool {
 }
 
 fn is_well_packed(parcel: Parcel) -> Bool {
-  claim if result { rules.is_safe(parcel) }
+  claim result == rules.is_safe(parcel)
 
   for step in 0..parcel.placements.size {
     if not is_well_placed(parcel, step) { return false }
   }
 
-  not parcel.placements.is_empty()
+  true
 }
 
-fn is_sendable(parcel: Parcel, cartons: [Carton], order: Order) -> Bool {
-  claim result == rules.is_accepted(parcel, cartons, order)
+fn can_go_by(parcel: Parcel, rate: Rate) -> Bool {
+  claim result == rules.takes(rate, parcel.carton, parcel.placements.sum(each => each.game.grams))
 
-  cartons.has(parcel.carton)
-    and order.method.rates.has(parcel.rate)
-    and parcel.grams() <= min(parcel.carton.max_grams, parcel.rate.max_grams)
-    and parcel.carton.outside.fits_upright_in(parcel.rate.max_size)
+  parcel.grams() <= min(parcel.carton.max_grams, rate.max_grams)
+    and parcel.carton.outside.fits_upright_in(rate.max_size)
+}
+
+fn is_sendable(parcel: Parcel, cartons: [Carton], method: Method) -> Bool {
+  claim result == (rules.is_accepted(parcel, cartons, method) and rules.is_thrifty(parcel, method))
+
+  not parcel.placements.is_empty()
+    and cartons.has(parcel.carton)
+    and method.rates.has(parcel.rate)
+    and can_go_by(parcel, parcel.rate)
+    and not method.rates.any(rate => rate.cents < parcel.rate.cents and can_go_by(parcel, rate))
 }
 
 fn has_same_count(game: Game, order: Order, parcels: [Parcel]) -> Bool {
@@ -80,15 +88,15 @@ fn has_same_count(game: Game, order: Order, parcels: [Parcel]) -> Bool {
 }
 
 fn is_complete(order: Order, parcels: [Parcel]) -> Bool {
-  claim if result { rules.packs_exactly(order, parcels) }
+  claim result == rules.packs_exactly(order, parcels)
 
   order.games.all(game => has_same_count(game, order, parcels))
     and parcels.all(parcel => parcel.placements.all(each => order.games.has(each.game)))
 }
 
 pub fn passes(cartons: [Carton], order: Order, parcels: [Parcel]) -> Bool {
-  claim if result { rules.is_good_plan(cartons, order, parcels) }
+  claim result == rules.is_fit_to_send(cartons, order, parcels)
 
   is_complete(order, parcels)
-    and parcels.all(parcel => is_well_packed(parcel) and is_sendable(parcel, cartons, order))
+    and parcels.all(parcel => is_well_packed(parcel) and is_sendable(parcel, cartons, order.method))
 }

@@ -101,3 +101,15 @@ test "a parcel needs a stocked carton, and a rate of the order's method that tak
   order.method.rates.push(other)
   expect not passes([carton], order, [Parcel { ..good, rate: other }])
 }
+
+test "a parcel may not go by a dearer rate than it has to" {
+  good = packed([at(10, 10, 10)])
+  var order = order_of(good.placements)
+  order.method.rates.push(Rate { ..rate, code: "same" })
+  order.method.rates.push(Rate { ..rate, cents: 0, max_grams: 149 })
+  order.method.rates.push(Rate { ..rate, cents: 0, max_size: cube(129) })
+  expect passes([carton], order, [good])
+
+  order.method.rates.push(Rate { ..rate, cents: 0, max_grams: 150 })
+  expect not passes([carton], order, [good])
+}

@@ -21,13 +21,7 @@ pub fn Parcel.cents(self) -> Int { @carton.cents + @rate.cents }
 pub fn cheapest_rate(method: Method, carton: Carton, contents_grams: Size) -> Rate? {
   claim (result is none)
     == every rate in method.rates { not rules.takes(rate, carton, contents_grams) }
-  claim if result is some(chosen) {
-    method.rates.has(chosen)
-      and rules.takes(chosen, carton, contents_grams)
-      and every rate in method.rates {
-        if rules.takes(rate, carton, contents_grams) { chosen.cents <= rate.cents }
-      }
-  }
+  claim if result is some(chosen) { rules.is_cheapest(chosen, method, carton, contents_grams) }
 
   grams = carton.grams + contents_grams
   if grams > carton.max_grams { return none }

@@ -34,7 +34,7 @@ fn search(cartons: [Carton], order: Order, steps: Int) -> List<Parcel> {
 
 // With fewer steps the plan may cost more, but it keeps the same rules.
 pub fn plan(cartons: [Carton], order: Order, steps: Int = usual_steps) -> List<Parcel> {
-  claim if succeeds { rules.is_good_plan(cartons, order, result) }
+  claim if succeeds { rules.is_fit_to_send(cartons, order, result) }
   claim if fails {
     every other: List<Parcel> { not rules.is_good_plan(cartons, order, other) }
   }

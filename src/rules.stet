@@ -3,7 +3,7 @@
 
 import ./geometry { Block, Extent }
 import ./parcel { Parcel, Placement }
-import ./shop { Carton, Game, Order, Rate }
+import ./shop { Carton, Game, Method, Order, Rate }
 
 // Rule 1
 
@@ -129,10 +129,30 @@ pub spec fn takes(rate: Rate, carton: Carton, contents_grams: Int) -> Bool {
     and min(box.length, box.width) <= min(space.length, space.width)
 }
 
-pub spec fn is_accepted(parcel: Parcel, cartons: [Carton], order: Order) -> Bool {
+pub spec fn is_accepted(parcel: Parcel, cartons: [Carton], method: Method) -> Bool {
   cartons.has(parcel.carton)
-    and order.method.rates.has(parcel.rate)
+    and method.rates.has(parcel.rate)
     and takes(parcel.rate, parcel.carton, parcel.placements.sum(each => each.game.grams))
+}
+
+// Rule 8
+
+pub spec fn is_cheapest(chosen: Rate, method: Method, carton: Carton, contents_grams: Int) -> Bool {
+  method.rates.has(chosen)
+    and takes(chosen, carton, contents_grams)
+    and every rate in method.rates {
+      if takes(rate, carton, contents_grams) { chosen.cents <= rate.cents }
+    }
+}
+
+pub spec fn is_thrifty(parcel: Parcel, method: Method) -> Bool {
+  not parcel.placements.is_empty()
+    and is_cheapest(
+      parcel.rate,
+      method,
+      parcel.carton,
+      parcel.placements.sum(each => each.game.grams),
+    )
 }
 
 // All together
@@ -155,8 +175,15 @@ pub spec fn is_safe(parcel: Parcel) -> Bool {
 }
 
 pub spec fn is_good_plan(cartons: [Carton], order: Order, parcels: [Parcel]) -> Bool {
-  packs_exactly(order, parcels)
-    and every parcel in parcels { is_safe(parcel) and is_accepted(parcel, cartons, order) }
+  packs_exactly(order, parcels) and every parcel in parcels {
+    is_safe(parcel) and is_accepted(parcel, cartons, order.method)
+  }
+}
+
+// Rule 7 counts any good plan as a way to send an order, but only one like this is given out.
+pub spec fn is_fit_to_send(cartons: [Carton], order: Order, parcels: [Parcel]) -> Bool {
+  is_good_plan(cartons, order, parcels)
+    and every parcel in parcels { is_thrifty(parcel, order.method) }
 }
 
 // Rule 7
