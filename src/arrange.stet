@@ -4,6 +4,7 @@ import random
 import ./geometry { Block, Extent }
 import ./layout { Budget, Layout }
 import ./parcel { Placement }
+import ./rules
 import ./shop { Carton, Game }
 
 // Past this many, trying everything takes longer than varying a recipe, and finds no more.
@@ -12,8 +13,13 @@ const max_orientations = 6
 
 // A game with its orientations worked out.
 type Piece { game: Game, sizes: List<Extent> }
+  claim every size in @sizes { rules.is_allowed_pose(@game, size) }
+
+spec fn games_of(pieces: [Piece]) -> [Game] { pieces.map(piece => piece.game) }
 
 fn pieces_of(games: [Game], carton: Carton) -> List<Piece> {
+  claim games_of(result) == games
+
   games.map(game => Piece {
     game,
     sizes: game.orientations().filter(size => size.fits_in(carton.room())),
@@ -29,6 +35,13 @@ pub fn might_hold(carton: Carton, games: [Game]) -> Bool {
 // Tries each remaining game next, in each orientation and at each spot.
 // allow(may-not-terminate): each level places one more of at most four games.
 fn try_everything(layout: Layout, pieces: [Piece], edit budget: Budget) -> Layout? {
+  proved require layout.draws_from(games_of(pieces))
+  claim if result is some(finished) {
+    finished.carton == layout.carton
+      and finished.draws_from(games_of(pieces))
+      and finished.count() == pieces.size
+  }
+
   if layout.count() == pieces.size { return layout }
 
   for item, piece in pieces {
@@ -64,11 +77,17 @@ fn Style.rank(self, spot: Block) -> (Int, Int, Int) {
 // A quick way to pack: take the games in `sequence`, and give each its best spot in the first
 // orientation that has one, starting from its entry in `first_size`.
 type Recipe { sequence: List<Size>, first_size: List<Size>, style: Style }
+  claim every at in 0..@sequence.size, earlier in 0..at { @sequence[earlier] != @sequence[at] }
 
 // Games that have no spot are left out.
 fn Recipe.follow(self, pieces: [Piece], carton: Carton, edit budget: Budget) -> Layout {
+  claim result.carton == carton and result.draws_from(games_of(pieces))
+
   var layout = Layout.new(carton)
-  for item in @sequence {
+  for at, item in @sequence {
+    invariant layout.carton == carton and layout.draws_from(games_of(pieces))
+    invariant every each in layout.items() { @sequence[..at].has(each) }
+
     Piece { game, sizes } = pieces[item]
     for tried in 0..sizes.size {
       spots = layout.spots(sizes[(@first_size[item] + tried) % sizes.size], game.grams, edit budget)
@@ -102,6 +121,8 @@ fn Recipe.vary(edit self, pieces: [Piece], edit rng: random.Rng) {
 // Starts by laying the games flat in the order given, and keeps each variation that gets at least
 // as much in. Returns the fullest layout, once it has every game or the budget is spent.
 fn fullest_layout(pieces: [Piece], carton: Carton, edit budget: Budget) -> Layout {
+  claim result.carton == carton and result.draws_from(games_of(pieces))
+
   var recipe = Recipe {
     sequence: List.filled_by(pieces.size, item => item),
     first_size: List.filled(pieces.size, 0),
@@ -124,6 +145,10 @@ fn fullest_layout(pieces: [Piece], carton: Carton, edit budget: Budget) -> Layou
 // Returns the games in placing order, or none if no arrangement was found within the budget. The
 // carton's own weight limit is left to the caller.
 pub fn arrange(games: [Game], carton: Carton, edit budget: Budget) -> List<Placement>? {
+  claim if result is some(placements) {
+    rules.is_safe_packing(placements, carton) and rules.places_exactly(games, placements)
+  }
+
   if not might_hold(carton, games) { return none }
   pieces = pieces_of(games, carton)
   layout = if games.size <= max_games_tried_in_full {
@@ -137,6 +162,8 @@ pub fn arrange(games: [Game], carton: Carton, edit budget: Budget) -> List<Place
 
 // Places as many of the games as it can, and leaves the others out.
 pub fn fill(games: [Game], carton: Carton, edit budget: Budget) -> List<Placement> {
+  claim rules.is_safe_packing(result, carton) and rules.places_some_of(games, result)
+
   fitting = games.filter(game => game.fits_in(carton.room()))
   fullest_layout(pieces_of(fitting, carton), carton, edit budget).placements(fitting)
 }

@@ -44,7 +44,7 @@ fn load_on(base: Block, later: [Placement]) -> Int {
 
 fn is_well_placed(parcel: Parcel, step: Size) -> Bool {
   require step < parcel.placements.size
-  claim result == rules.is_safe_step(parcel, step)
+  claim result == rules.is_safe_step(parcel.placements, parcel.carton, step)
 
   Placement { game, block } = parcel.placements[step]
   earlier = parcel.placements[..step]

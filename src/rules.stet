@@ -7,13 +7,27 @@ import ./shop { Carton, Game, Method, Order, Rate }
 
 // Rule 1
 
+pub spec fn times_listed(game: Game, games: [Game]) -> Int { games.count(each => each == game) }
+
+pub spec fn times_placed(game: Game, placements: [Placement]) -> Int {
+  placements.count(each => each.game == game)
+}
+
 pub spec fn times_packed(game: Game, parcels: [Parcel]) -> Int {
-  parcels.sum(parcel => parcel.placements.count(each => each.game == game))
+  parcels.sum(parcel => times_placed(game, parcel.placements))
+}
+
+pub spec fn places_some_of(games: [Game], placements: [Placement]) -> Bool {
+  every game: Game { times_placed(game, placements) <= times_listed(game, games) }
+}
+
+pub spec fn places_exactly(games: [Game], placements: [Placement]) -> Bool {
+  every game: Game { times_placed(game, placements) == times_listed(game, games) }
 }
 
 pub spec fn packs_exactly(order: Order, parcels: [Parcel]) -> Bool {
   every game: Game {
-    times_packed(game, parcels) == order.games.count(each => each == game)
+    times_packed(game, parcels) == times_listed(game, order.games)
   }
 }
 
@@ -157,21 +171,28 @@ pub spec fn is_thrifty(parcel: Parcel, method: Method) -> Bool {
 
 // All together
 
-pub spec fn is_safe_step(parcel: Parcel, step: Int) -> Bool {
-  require 0 <= step < parcel.placements.size
+pub spec fn is_safe_step(placements: [Placement], carton: Carton, step: Int) -> Bool {
+  require 0 <= step < placements.size
 
-  Placement { game, block } = parcel.placements[step]
-  is_padded(block, parcel.carton)
-    and is_uncrushed(parcel.placements, step)
-    and can_be_lowered(block, parcel.placements[..step])
-    and is_steady(block, parcel.placements[..step], parcel.carton)
+  Placement { game, block } = placements[step]
+  is_padded(block, carton)
+    and is_uncrushed(placements, step)
+    and can_be_lowered(block, placements[..step])
+    and is_steady(block, placements[..step], carton)
     and is_allowed_pose(game, block.size)
 }
 
-pub spec fn is_safe(parcel: Parcel) -> Bool {
-  has_no_overlap(parcel.placements)
-    and has_supports_first(parcel.placements)
-    and every step in 0..parcel.placements.size { is_safe_step(parcel, step) }
+pub spec fn is_safe_packing(placements: [Placement], carton: Carton) -> Bool {
+  has_no_overlap(placements)
+    and has_supports_first(placements)
+    and every step in 0..placements.size { is_safe_step(placements, carton, step) }
+}
+
+pub spec fn is_safe(parcel: Parcel) -> Bool { is_safe_packing(parcel.placements, parcel.carton) }
+
+pub proof fn safe_steps_are_enough(placements: [Placement], carton: Carton) {
+  require every step in 0..placements.size { is_safe_step(placements, carton, step) }
+  claim is_safe_packing(placements, carton)
 }
 
 pub spec fn is_good_plan(cartons: [Carton], order: Order, parcels: [Parcel]) -> Bool {
