@@ -4,9 +4,12 @@
 // carton that hasn't been ruled out for it, and only the groups of the best split are arranged. If
 // one doesn't fit, its price goes up and the best split is worked out again.
 
+part proofs/full_split
+
 import ./packer { Packer, Quote }
 import ./parcel { Cost, Parcel }
-import ./shop { Game }
+import ./rules
+import ./shop { Carton, Game, Method }
 
 // The work about triples with each game.
 pub const max_games = 10
@@ -20,22 +23,51 @@ type Split { cost: Cost, first: Group }
 // Both lists have an entry for each group.
 type Splits { quotes: List<List<Quote>>, best: List<Split?> }
 
+spec fn is_within(part: Int, whole: Int) -> Bool { 0 < part <= whole and (part & whole) == part }
+
+spec fn is_split_of(best: Split?, group: Int) -> Bool {
+  if best is some(split) { is_within(split.first, group) }
+}
+
 fn members(games: [Game], group: Group) -> List<Game> {
+  claim result == members_of(games, group)
+
   var chosen = List<Game>()
   for index, game in games {
+    invariant chosen == members_of(games[..index], group)
+
     if ((group >> index) & 1) == 1 { chosen.push(game) }
   }
 
   chosen
 }
 
+spec fn Splits.has_splits(self) -> Bool {
+  every group in 1..@best.size { is_split_of(@best[group], group) }
+}
+
+spec fn Splits.has_quotes(self, games: [Game], cartons: [Carton], method: Method) -> Bool {
+  every group in 0..@quotes.size {
+    every quote in @quotes[group] { quote.is_for(members_of(games, group), cartons, method) }
+  }
+}
+
 // Works out a group's best split from those of smaller groups. Returns the steps that it took.
 fn Splits.update(edit self, group: Group) -> Int {
+  proved require 0 < group < @best.size
+  claim is_split_of(@best[group], group)
+  claim @best.size == (old @best).size
+    and every other in 0..@best.size { other == group or @best[other] == (old @best)[other] }
+
   // The group's lowest game has to go somewhere, so let that be the first parcel.
   others = group & (group - 1)
   var best: Split? = none, rest = 0, steps = 0
   loop {
+    invariant 0 <= rest <= others and (rest & others) == rest
+    invariant is_split_of(best, group)
+
     first = group - rest
+    proof rest_leaves_a_first_parcel(group, rest)
     if @quotes[first].first() is some(quote) and @best[rest] is some(split) {
       cost = split.cost.plus(Cost { cents: quote.cents(), parcels: 1 })
       if best is not some(known) or cost < known.cost { best = Split { cost, first } }
@@ -52,9 +84,15 @@ fn Splits.update(edit self, group: Group) -> Int {
 
 // Drops a group's cheapest carton. Returns the steps that it took.
 fn Splits.rule_out(edit self, failed: Group) -> Int {
+  proved require failed > 0, @has_splits()
+  claim @has_splits() and @best.size == (old @best).size
+  claim @quotes == (old @quotes).with_item_at(failed, (old @quotes)[failed][1..])
+
   _ = @quotes[failed].remove(0)
   var steps = @best.size
   for group in failed..@best.size {
+    invariant @has_splits() and @best.size == (old @best).size
+
     if (group & failed) == failed { steps += @update(group) }
   }
 
@@ -64,6 +102,8 @@ fn Splits.rule_out(edit self, failed: Group) -> Int {
 // Returns none if there are too many games, if the budget runs out first, or if some game can't be
 // sent at all.
 pub fn cheapest(games: [Game], edit packer: Packer) -> List<Parcel>? {
+  claim if result is some(parcels) { rules.sends(parcels, games, packer.cartons, packer.method) }
+
   if games.size > max_games { return none }
   group_count = 1 << games.size
   var splits = Splits {
@@ -71,12 +111,30 @@ pub fn cheapest(games: [Game], edit packer: Packer) -> List<Parcel>? {
     best: List.filled(group_count, Split { cost: Cost { cents: 0, parcels: 0 }, first: 0 }),
   }
 
-  for group in 1..group_count { packer.budget.spend(splits.update(group)) }
+  prove splits.has_quotes(games, packer.cartons, packer.method)
+  for group in 1..group_count {
+    invariant splits.best.size == group_count
+    invariant every done in 1..group { is_split_of(splits.best[done], done) }
+
+    packer.budget.spend(splits.update(group))
+  }
+
+  proof all_are_members(games, group_count - 1)
 
   var parcels = List<Parcel>(), left = group_count - 1
   while left != 0 {
+    invariant splits.best.size == group_count and 0 <= left < group_count
+    invariant splits.has_splits() and splits.has_quotes(games, packer.cartons, packer.method)
+    invariant rules.are_ready(parcels, packer.cartons, packer.method)
+    invariant every game: Game {
+      rules.times_packed(game, parcels) + rules.times_listed(game, members_of(games, left))
+        == rules.times_listed(game, games)
+    }
+
     if packer.budget.is_spent() { return none }
     group = (try splits.best[left]).first
+    proof members_divide(games, left, group)
+    proof group_has_a_member(games, group)
     if packer.pack_in(members(games, group), splits.quotes[group][0]) is some(parcel) {
       parcels.push(parcel)
       left -= group
@@ -87,5 +145,6 @@ pub fn cheapest(games: [Game], edit packer: Packer) -> List<Parcel>? {
     }
   }
 
+  proof none_are_members(games)
   parcels
 }

@@ -1,8 +1,12 @@
 // Finds the cheapest parcel for a group of games that travel together.
 
+part proofs/packer
+
 import ./arrange { arrange, fill, might_hold }
+import ./geometry { Block }
 import ./layout { Budget }
 import ./parcel { Parcel, Placement, cheapest_rate }
+import ./rules
 import ./shop { Carton, Game, Method, Rate }
 
 // The most that's spent on one group of games in one carton, for each game in the group. Once the
@@ -16,13 +20,25 @@ pub data Quote { carton: Carton, rate: Rate }
 
 pub fn Quote.cents(self) -> Int { @carton.cents + @rate.cents }
 
-// Works on one order. `tried` has each arrangement that was looked for, by the codes of its carton
-// and its games.
+// Works on one order. `tried` has each arrangement that was looked for, by its carton and its
+// games.
 pub type Packer {
-  cartons: List<Carton>,
-  method: Method,
+  pub readonly cartons: List<Carton>,
+  pub readonly method: Method,
   pub budget: Budget,
-  tried: Map<(Text, List<Text>), List<Placement>?> = Map(),
+  tried: Map<(Carton, List<Game>), List<Placement>?> = Map(),
+}
+  claim every key, found in @tried { is_outcome(found, key.1, key.0) }
+
+spec fn is_outcome(found: List<Placement>?, games: [Game], carton: Carton) -> Bool {
+  if found is some(placements) {
+    rules.is_safe_packing(placements, carton) and rules.places_exactly(games, placements)
+  }
+}
+
+// The carton is stocked, and the rate is the cheapest that takes it with these games in it.
+pub spec fn Quote.is_for(self, games: [Game], cartons: [Carton], method: Method) -> Bool {
+  cartons.has(@carton) and rules.is_cheapest(@rate, method, @carton, games.sum(game => game.grams))
 }
 
 pub fn Packer.new(cartons: [Carton], method: Method, steps: Int) -> Packer {
@@ -31,6 +47,8 @@ pub fn Packer.new(cartons: [Carton], method: Method, steps: Int) -> Packer {
 
 // The cheapest is first. Of two that cost the same, the smaller leaves less room to rattle.
 pub fn Packer.quotes(self, games: [Game]) -> List<Quote> {
+  claim every quote in result { quote.is_for(games, @cartons, @method) }
+
   grams = games.sum(game => game.grams)
   var quotes = List<Quote>()
   for carton in @cartons {
@@ -43,6 +61,8 @@ pub fn Packer.quotes(self, games: [Game]) -> List<Quote> {
 }
 
 fn Packer.search(edit self, games: [Game], carton: Carton) -> List<Placement>? {
+  claim is_outcome(result, games, carton)
+
   steps = games.size * if @budget.is_spent() { hurried_steps_per_game } else { steps_per_game }
   var share = Budget { steps }
   placements = arrange(games, carton, edit share)
@@ -51,18 +71,30 @@ fn Packer.search(edit self, games: [Game], carton: Carton) -> List<Placement>? {
 }
 
 pub fn Packer.pack_in(edit self, games: [Game], quote: Quote) -> Parcel? {
+  proved require not games.is_empty(), quote.is_for(games, @cartons, @method)
+  claim if result is some(parcel) {
+    rules.is_ready(parcel, @cartons, @method) and rules.places_exactly(games, parcel.placements)
+  }
+
   sorted = largest_first(games)
-  key: (Text, List<Text>) = (quote.carton.code, sorted.map(game => Text(game.code)))
+  key: (Carton, List<Game>) = (quote.carton, sorted)
   if not @tried.has(key) {
     placements = @search(sorted, quote.carton)
     @tried[key] = placements
   }
 
-  Parcel { carton: quote.carton, rate: quote.rate, placements: try @tried[key] }
+  parcel = Parcel { carton: quote.carton, rate: quote.rate, placements: try @tried[key] }
+  proof same_games_weigh_the_same(games, parcel.placements)
+  parcel
 }
 
 // The cheapest parcel that's found for these games.
 pub fn Packer.pack(edit self, games: [Game]) -> Parcel? {
+  proved require not games.is_empty()
+  claim if result is some(parcel) {
+    rules.is_ready(parcel, @cartons, @method) and rules.places_exactly(games, parcel.placements)
+  }
+
   for quote in @quotes(games) {
     if @pack_in(games, quote) is some(parcel) { return parcel }
   }
@@ -73,8 +105,16 @@ pub fn Packer.pack(edit self, games: [Game]) -> Parcel? {
 // Parcels that each take some of these games. Each carton is filled once, and since a packer could
 // stop at any step of that, every beginning of its placing order is a parcel too.
 pub fn Packer.part_loads(edit self, games: [Game]) -> List<Parcel> {
+  claim every parcel in result {
+    rules.is_ready(parcel, @cartons, @method) and rules.places_some_of(games, parcel.placements)
+  }
+
   var parcels = List<Parcel>()
   for carton in copy @cartons {
+    invariant every parcel in parcels {
+      rules.is_ready(parcel, @cartons, @method) and rules.places_some_of(games, parcel.placements)
+    }
+
     if cheapest_rate(@method, carton, 0) is none { continue }
     steps = if @budget.is_spent() { 0 } else { games.size * filling_steps_per_game }
     var share = Budget { steps }, grams = 0
@@ -82,8 +122,20 @@ pub fn Packer.part_loads(edit self, games: [Game]) -> List<Parcel> {
     @budget.spend(steps - share.steps)
 
     for index, placement in placements {
+      invariant grams == placements[..index].sum(each => each.game.grams)
+      invariant every parcel in parcels {
+        rules.is_ready(parcel, @cartons, @method) and rules.places_some_of(games, parcel.placements)
+      }
+
       grams += placement.game.grams
       rate = cheapest_rate(@method, carton, grams) else break
+      proof packer_may_stop_early(placements, carton, index + 1)
+      prove rules.is_ready(
+        Parcel { carton, rate, placements: placements[..index + 1] },
+        @cartons,
+        @method,
+      )
+      prove rules.places_some_of(games, placements[..index + 1])
       parcels.push(Parcel { carton, rate, placements: placements[..index + 1] })
     }
   }
@@ -94,5 +146,9 @@ pub fn Packer.part_loads(edit self, games: [Game]) -> List<Parcel> {
 // Large games come first, as they're the hardest to find room for. Sorting also makes a plan the
 // same whatever order its games were listed in.
 pub fn largest_first(games: [Game]) -> List<Game> {
+  claim every game: Game {
+    rules.times_listed(game, result) == rules.times_listed(game, games)
+  }
+
   games.sorted_by(game => (-game.size.volume(), game.code[..]))
 }

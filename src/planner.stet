@@ -24,6 +24,8 @@ fn can_send(game: Game, cartons: [Carton], method: Method) -> Bool {
 }
 
 fn search(cartons: [Carton], order: Order, steps: Int) -> List<Parcel> {
+  claim rules.sends(result, order.games, cartons, order.method)
+
   games = largest_first(order.games)
   var packer = Packer.new(cartons, order.method, steps)
   if full_split.cheapest(games, edit packer) is some(parcels) { return parcels }
@@ -38,6 +40,9 @@ pub fn plan(cartons: [Carton], order: Order, steps: Int = usual_steps) -> List<P
   claim if fails {
     every other: List<Parcel> { not rules.is_good_plan(cartons, order, other) }
   }
+
+  // The search is proved to need no inspection. That stays, for builds that skip the proofs.
+  claim inspection.passes never returned false
 
   for game in order.games {
     if not can_send(game, cartons, order.method) {

@@ -3,7 +3,8 @@
 import ./full_split
 import ./packer { Packer, Quote }
 import ./parcel { Cost, Parcel, cost_of }
-import ./shop { Game }
+import ./rules
+import ./shop { Carton, Game, Method }
 
 const max_games_repacked_in_full = 8
 const steps_to_quote_a_game = 200
@@ -24,8 +25,19 @@ fn Measure.is_better_value(self, parcel: Parcel, other: Parcel) -> Bool {
 }
 
 fn without(games: [Game], parcel: Parcel) -> List<Game> {
+  proved require rules.places_some_of(games, parcel.placements)
+  claim every game: Game {
+    rules.times_listed(game, result) + rules.times_placed(game, parcel.placements)
+      == rules.times_listed(game, games)
+  }
+
   var rest = copy games
-  for placement in parcel.placements {
+  for at, placement in parcel.placements {
+    invariant every game: Game {
+      rules.times_listed(game, rest) + rules.times_placed(game, parcel.placements[..at])
+        == rules.times_listed(game, games)
+    }
+
     _ = rest.remove(rest.find(placement.game) else panic("the parcel was filled from these games"))
   }
 
@@ -33,16 +45,43 @@ fn without(games: [Game], parcel: Parcel) -> List<Game> {
 }
 
 fn pack_alone(game: Game, edit packer: Packer) -> Parcel {
+  claim rules.is_ready(result, packer.cartons, packer.method)
+    and rules.places_exactly([game], result.placements)
+
   packer.pack([game]) else panic("the caller checked that each game can be sent")
+}
+
+fn each_alone(games: [Game], edit packer: Packer) -> List<Parcel> {
+  claim rules.sends(result, games, packer.cartons, packer.method)
+
+  var parcels = List<Parcel>()
+  for at, game in games {
+    invariant rules.sends(parcels, games[..at], packer.cartons, packer.method)
+
+    parcels.push(pack_alone(game, edit packer))
+  }
+
+  parcels
 }
 
 // Keeps sending the parcel that's the best value, of those that hold the first game left. Without
 // that condition the awkward games would all be left to the end, with nothing to fill their gaps.
 fn by_best_value(games: [Game], measure: Measure, edit packer: Packer) -> List<Parcel> {
+  claim rules.sends(result, games, packer.cartons, packer.method)
+
   var left = copy games, parcels = List<Parcel>()
   while not left.is_empty() {
+    invariant rules.are_ready(parcels, packer.cartons, packer.method)
+    invariant every game: Game {
+      rules.times_packed(game, parcels) + rules.times_listed(game, left)
+        == rules.times_listed(game, games)
+    }
+
     var best = pack_alone(left[0], edit packer)
     for parcel in packer.part_loads(left) {
+      invariant rules.is_ready(best, packer.cartons, packer.method)
+        and rules.places_some_of(left, best.placements)
+
       if measure.is_better_value(parcel, best)
           and parcel.placements.any(each => each.game == left[0]) {
         best = parcel
@@ -60,7 +99,24 @@ fn by_best_value(games: [Game], measure: Measure, edit packer: Packer) -> List<P
 // parcel in `packed` if there is one.
 type Idea { cost: Cost, packed: List<Parcel>, rest: List<Game>, quote: Quote }
 
+// If the rest can be arranged, the idea sends just these games.
+spec fn Idea.is_for(self, games: [Game], cartons: [Carton], method: Method) -> Bool {
+  rules.are_ready(@packed, cartons, method)
+    and not @rest.is_empty()
+    and @quote.is_for(@rest, cartons, method)
+    and every game: Game {
+      rules.times_packed(game, @packed) + rules.times_listed(game, @rest)
+        == rules.times_listed(game, games)
+    }
+}
+
 fn ideas_after(packed: [Parcel], rest: [Game], to_beat: Cost, edit packer: Packer) -> List<Idea> {
+  claim every idea in result {
+    idea.packed == packed
+      and idea.rest == rest
+      and idea.quote.is_for(rest, packer.cartons, packer.method)
+  }
+
   packer.budget.spend(steps_to_quote_a_game * rest.size)
   packer.quotes(rest).filter_map(quote => {
     cost = cost_of(packed).plus(Cost { cents: quote.cents(), parcels: 1 })
@@ -70,6 +126,8 @@ fn ideas_after(packed: [Parcel], rest: [Game], to_beat: Cost, edit packer: Packe
 
 // Looks for a way to send these games for less than `to_beat`.
 fn repack(games: [Game], to_beat: Cost, edit packer: Packer) -> List<Parcel>? {
+  claim if result is some(parcels) { rules.sends(parcels, games, packer.cartons, packer.method) }
+
   if games.size <= max_games_repacked_in_full {
     parcels = try full_split.cheapest(games, edit packer)
     return if cost_of(parcels) < to_beat { parcels } else { none }
@@ -77,6 +135,8 @@ fn repack(games: [Game], to_beat: Cost, edit packer: Packer) -> List<Parcel>? {
 
   var ideas = ideas_after([], games, to_beat, edit packer)
   for first in packer.part_loads(games) {
+    invariant every idea in ideas { idea.is_for(games, packer.cartons, packer.method) }
+
     rest = without(games, first)
     if not rest.is_empty() {
       ideas.append(ideas_after([first], rest, to_beat, edit packer))
@@ -96,12 +156,22 @@ type DeadEnds = Set<(List<Text>, Int)>
 
 // Repacks one parcel, or two together, for less. Returns false if it finds no way to.
 fn improve(edit parcels: List<Parcel>, edit dead_ends: DeadEnds, edit packer: Packer) -> Bool {
+  proved require rules.are_ready(parcels, packer.cartons, packer.method)
+  claim rules.are_ready(parcels, packer.cartons, packer.method)
+  claim every game: Game {
+    rules.times_packed(game, parcels) == rules.times_packed(game, old parcels)
+  }
+
   for second in reverse 0..parcels.size {
     for first in reverse 0..=second {
       if packer.budget.is_spent() { return false }
       var opened: List<Parcel> = [parcels[second]]
       if first != second { opened.push(parcels[first]) }
       games = opened.flat_map(parcel => parcel.games())
+      prove every game: Game {
+        rules.times_listed(game, games) == rules.times_packed(game, opened)
+      }
+
       packer.budget.spend(steps_to_quote_a_game * games.size)
 
       key = (games.map(game => Text(game.code)).sorted(), cost_of(opened).cents)
@@ -124,14 +194,25 @@ fn improve(edit parcels: List<Parcel>, edit dead_ends: DeadEnds, edit packer: Pa
 // sending each game on its own, or than the best single parcel that's found. Each game has to be
 // one that can be sent, and they have to be largest first.
 pub fn cheap(games: [Game], edit packer: Packer) -> List<Parcel> {
-  var drafts: List<List<Parcel>> = [games.map(game => pack_alone(game, edit packer))]
+  proved require not games.is_empty()
+  claim rules.sends(result, games, packer.cartons, packer.method)
+
+  var drafts: List<List<Parcel>> = [each_alone(games, edit packer)]
   if packer.pack(games) is some(together) { drafts.push([together]) }
-  for measure in Measure.all { drafts.push(by_best_value(games, measure, edit packer)) }
+  for measure in Measure.all {
+    invariant every draft in drafts { rules.sends(draft, games, packer.cartons, packer.method) }
+
+    drafts.push(by_best_value(games, measure, edit packer))
+  }
 
   drafts.sort_by(draft => cost_of(draft))
   var dead_ends: DeadEnds = Set()
   for edit draft in drafts {
-    while improve(edit draft, edit dead_ends, edit packer) {}
+    invariant every each in drafts { rules.sends(each, games, packer.cartons, packer.method) }
+
+    while improve(edit draft, edit dead_ends, edit packer) {
+      invariant rules.sends(draft, games, packer.cartons, packer.method)
+    }
   }
 
   drafts.min_by(draft => cost_of(draft)) else panic("there's always the first draft")

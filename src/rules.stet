@@ -201,6 +201,23 @@ pub spec fn is_good_plan(cartons: [Carton], order: Order, parcels: [Parcel]) -> 
   }
 }
 
+// All that's asked of one parcel, whichever games it has.
+pub spec fn is_ready(parcel: Parcel, cartons: [Carton], method: Method) -> Bool {
+  opaque
+
+  is_safe(parcel) and is_accepted(parcel, cartons, method) and is_thrifty(parcel, method)
+}
+
+pub spec fn are_ready(parcels: [Parcel], cartons: [Carton], method: Method) -> Bool {
+  every parcel in parcels { is_ready(parcel, cartons, method) }
+}
+
+// These parcels are ready to send, and hold just these games.
+pub spec fn sends(parcels: [Parcel], games: [Game], cartons: [Carton], method: Method) -> Bool {
+  are_ready(parcels, cartons, method)
+    and every game: Game { times_packed(game, parcels) == times_listed(game, games) }
+}
+
 // Rule 7 counts any good plan as a way to send an order, but only one like this is given out.
 pub spec fn is_fit_to_send(cartons: [Carton], order: Order, parcels: [Parcel]) -> Bool {
   is_good_plan(cartons, order, parcels)
