@@ -17,19 +17,47 @@ type Piece { game: Game, sizes: List<Extent> }
 
 spec fn games_of(pieces: [Piece]) -> [Game] { pieces.map(piece => piece.game) }
 
+fn piece_of(game: Game, carton: Carton) -> Piece {
+  claim result.game == game and result.is_cut_for(carton)
+
+  Piece { game, sizes: game.orientations().filter(size => size.fits_in(carton.room())) }
+}
+
+// It has some sizes if the carton has room for it, and they all fit.
+spec fn Piece.is_cut_for(self, carton: Carton) -> Bool {
+  (not rules.has_room_for(carton, @game) or not @sizes.is_empty())
+    and every size in @sizes { size.fits_in(carton.room()) }
+}
+
 fn pieces_of(games: [Game], carton: Carton) -> List<Piece> {
   claim games_of(result) == games
+  claim every piece in result { piece.is_cut_for(carton) }
 
-  games.map(game => Piece {
-    game,
-    sizes: game.orientations().filter(size => size.fits_in(carton.room())),
-  })
+  games.map(game => piece_of(game, carton))
 }
 
 // A quick test. If it's false there's no arrangement, but if it's true there may still be none.
 pub fn might_hold(carton: Carton, games: [Game]) -> Bool {
+  claim if games.size == 1 { result == rules.has_room_for(carton, games[0]) }
+
   room = carton.room()
+  proof if games.size == 1 and games[0].fits_in(room) { what_fits_is_smaller(games[0], room) }
   games.sum(game => game.size.volume()) <= room.volume() and games.all(game => game.fits_in(room))
+}
+
+proof fn what_fits_is_smaller(game: Game, room: Extent) {
+  require game.fits_in(room)
+  claim game.size.volume() <= room.volume()
+
+  prove every size: Extent {
+    if rules.is_allowed_pose(game, size) and size.fits_in(room) {
+      game.size.volume() <= room.volume()
+    }
+  } by {
+    prove size.volume() == game.size.volume()
+    prove size.length * size.width <= room.length * room.width
+    prove size.volume() <= room.volume()
+  }
 }
 
 // Tries each remaining game next, in each orientation and at each spot.
@@ -42,15 +70,29 @@ fn try_everything(layout: Layout, pieces: [Piece], edit budget: Budget) -> Layou
       and finished.count() == pieces.size
   }
 
+  claim if layout.count() == pieces.size { result is not none }
+  spec is_easy = pieces.size == 1
+    and layout.count() == 0
+    and old budget.steps > 20
+    and pieces[0].is_cut_for(layout.carton)
+    and not pieces[0].sizes.is_empty()
+  claim if is_easy { result is not none }
+
   if layout.count() == pieces.size { return layout }
 
   for item, piece in pieces {
+    invariant if is_easy { item == 0 and budget.steps > 20 }
+
     // Copies of a game are interchangeable, so they go in one after another.
     has_earlier_copy = item > 0 and pieces[item - 1].game == piece.game and not layout.has(item - 1)
     if layout.has(item) or has_earlier_copy { continue }
 
-    for size in piece.sizes {
-      for block in layout.spots(size, piece.game.grams, edit budget) {
+    for sizes_tried, size in piece.sizes {
+      invariant if is_easy { sizes_tried == 0 and budget.steps > 20 }
+
+      for spots_tried, block in layout.spots(size, piece.game.grams, edit budget) {
+        invariant if is_easy { spots_tried == 0 and budget.steps > 0 }
+
         if budget.is_spent() { return none }
         var next = copy layout
         next.add(item, piece.game, block, edit budget)
@@ -147,6 +189,10 @@ fn fullest_layout(pieces: [Piece], carton: Carton, edit budget: Budget) -> Layou
 pub fn arrange(games: [Game], carton: Carton, edit budget: Budget) -> List<Placement>? {
   claim if result is some(placements) {
     rules.is_safe_packing(placements, carton) and rules.places_exactly(games, placements)
+  }
+
+  claim if games.size == 1 and old budget.steps > 20 {
+    (result is not none) == rules.has_room_for(carton, games[0])
   }
 
   if not might_hold(carton, games) { return none }

@@ -122,6 +122,8 @@ fn Layout.land(self, neighbors: [Placed], x: Int, y: Int, size: Extent, grams: I
       and can_land(block, grams, neighbors, @padding)
   }
 
+  claim if neighbors.is_empty() { result is not none }
+
   var block = Block { x, y, z: @padding, size }, held_area = 0, is_too_heavy = false
   for at, other in neighbors {
     invariant block.x == x and block.y == y and block.size == size
@@ -163,6 +165,11 @@ fn Layout.land(self, neighbors: [Placed], x: Int, y: Int, size: Extent, grams: I
 pub fn Layout.spots(self, size: Extent, grams: Int, edit budget: Budget) -> List<Block> {
   claim every spot in result { spot.size == size and @is_spot(spot, grams) }
 
+  // An empty carton has a spot for whatever fits in it.
+  claim if @packed.is_empty() and size.fits_in(@carton.room()) {
+    not result.is_empty() and budget.steps == old budget.steps - 20
+  }
+
   var spots = List<Block>()
   if not size.fits_in(@room) { return spots }
   last_x = @padding + @room.length - size.length
@@ -178,7 +185,12 @@ pub fn Layout.spots(self, size: Extent, grams: Int, edit budget: Budget) -> List
     }
   }
 
-  for x in xs {
+  prove if @placed.is_empty() { xs.size == 1 }
+  for done, x in xs {
+    invariant if @placed.is_empty() {
+      budget.steps == old budget.steps - 20 * done and (done == 0 or not spots.is_empty())
+    }
+
     invariant every spot in spots { spot.size == size and @is_spot(spot, grams) }
 
     neighbors.clear()
@@ -195,7 +207,8 @@ pub fn Layout.spots(self, size: Extent, grams: Int, edit budget: Budget) -> List
       }
     }
 
-    for y in ys {
+    for tried, y in ys {
+      invariant if @placed.is_empty() and tried > 0 { not spots.is_empty() }
       invariant every spot in spots { spot.size == size and @is_spot(spot, grams) }
 
       if @land(neighbors, x, y, size, grams) is some(block) {

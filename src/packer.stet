@@ -33,6 +33,8 @@ pub type Packer {
 spec fn is_outcome(found: List<Placement>?, games: [Game], carton: Carton) -> Bool {
   if found is some(placements) {
     rules.is_safe_packing(placements, carton) and rules.places_exactly(games, placements)
+  } else {
+    games.size != 1 or not rules.has_room_for(carton, games[0])
   }
 }
 
@@ -49,9 +51,26 @@ pub fn Packer.new(cartons: [Carton], method: Method, steps: Int) -> Packer {
 pub fn Packer.quotes(self, games: [Game]) -> List<Quote> {
   claim every quote in result { quote.is_for(games, @cartons, @method) }
 
+  claim every later in 1..result.size, earlier in 0..later {
+    result[earlier].cents() <= result[later].cents()
+  }
+
+  claim every carton in @cartons, rate in @method.rates {
+    if might_hold(carton, games) and rules.takes(rate, carton, games.sum(game => game.grams)) {
+      any quote in result { quote.carton == carton }
+    }
+  }
+
   grams = games.sum(game => game.grams)
   var quotes = List<Quote>()
-  for carton in @cartons {
+  for at, carton in @cartons {
+    invariant every quote in quotes { quote.is_for(games, @cartons, @method) }
+    invariant every done in @cartons[..at], rate in @method.rates {
+      if might_hold(done, games) and rules.takes(rate, done, grams) {
+        any quote in quotes { quote.carton == done }
+      }
+    }
+
     if might_hold(carton, games) and cheapest_rate(@method, carton, grams) is some(rate) {
       quotes.push(Quote { carton, rate })
     }
@@ -76,6 +95,9 @@ pub fn Packer.pack_in(edit self, games: [Game], quote: Quote) -> Parcel? {
     rules.is_ready(parcel, @cartons, @method) and rules.places_exactly(games, parcel.placements)
   }
 
+  claim if result is some(parcel) { parcel.carton == quote.carton and parcel.rate == quote.rate }
+  claim if games.size == 1 and rules.has_room_for(quote.carton, games[0]) { result is not none }
+
   sorted = largest_first(games)
   key: (Carton, List<Game>) = (quote.carton, sorted)
   if not @tried.has(key) {
@@ -95,7 +117,21 @@ pub fn Packer.pack(edit self, games: [Game]) -> Parcel? {
     rules.is_ready(parcel, @cartons, @method) and rules.places_exactly(games, parcel.placements)
   }
 
-  for quote in @quotes(games) {
+  // A game on its own is packed whenever it can be, and as cheaply as it can be.
+  claim if games.size == 1 {
+    every carton in @cartons, rate in @method.rates {
+      if rules.has_room_for(carton, games[0]) and rules.takes(rate, carton, games[0].grams) {
+        result is some(parcel) and parcel.cents() <= carton.cents + rate.cents
+      }
+    }
+  }
+
+  quotes = @quotes(games)
+  for at, quote in quotes {
+    invariant if games.size == 1 {
+      every tried in quotes[..at] { not rules.has_room_for(tried.carton, games[0]) }
+    }
+
     if @pack_in(games, quote) is some(parcel) { return parcel }
   }
 
@@ -149,6 +185,8 @@ pub fn largest_first(games: [Game]) -> List<Game> {
   claim every game: Game {
     rules.times_listed(game, result) == rules.times_listed(game, games)
   }
+
+  claim result.size == games.size and every game in result { games.has(game) }
 
   games.sorted_by(game => (-game.size.volume(), game.code[..]))
 }

@@ -16,7 +16,7 @@ const usual_steps = 150_000_000
 pub data NoCarton { game: Game }
 
 fn can_send(game: Game, cartons: [Carton], method: Method) -> Bool {
-  claim if not result { not rules.can_go_alone(game, cartons, method.rates) }
+  claim result == rules.can_go_alone(game, cartons, method.rates)
 
   cartons.any(
     carton => game.fits_in(carton.room()) and cheapest_rate(method, carton, game.grams) is not none
@@ -24,6 +24,7 @@ fn can_send(game: Game, cartons: [Carton], method: Method) -> Bool {
 }
 
 fn search(cartons: [Carton], order: Order, steps: Int) -> List<Parcel> {
+  proved require rules.can_each_go_alone(order.games, cartons, order.method.rates)
   claim rules.sends(result, order.games, cartons, order.method)
 
   games = largest_first(order.games)

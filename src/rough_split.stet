@@ -31,6 +31,8 @@ fn without(games: [Game], parcel: Parcel) -> List<Game> {
       == rules.times_listed(game, games)
   }
 
+  claim every game in result { games.has(game) }
+
   var rest = copy games
   for at, placement in parcel.placements {
     invariant every game: Game {
@@ -45,13 +47,17 @@ fn without(games: [Game], parcel: Parcel) -> List<Game> {
 }
 
 fn pack_alone(game: Game, edit packer: Packer) -> Parcel {
+  proved require rules.can_go_alone(game, packer.cartons, packer.method.rates)
   claim rules.is_ready(result, packer.cartons, packer.method)
     and rules.places_exactly([game], result.placements)
+
+  claim Packer.pack never returned none
 
   packer.pack([game]) else panic("the caller checked that each game can be sent")
 }
 
 fn each_alone(games: [Game], edit packer: Packer) -> List<Parcel> {
+  proved require rules.can_each_go_alone(games, packer.cartons, packer.method.rates)
   claim rules.sends(result, games, packer.cartons, packer.method)
 
   var parcels = List<Parcel>()
@@ -67,6 +73,7 @@ fn each_alone(games: [Game], edit packer: Packer) -> List<Parcel> {
 // Keeps sending the parcel that's the best value, of those that hold the first game left. Without
 // that condition the awkward games would all be left to the end, with nothing to fill their gaps.
 fn by_best_value(games: [Game], measure: Measure, edit packer: Packer) -> List<Parcel> {
+  proved require rules.can_each_go_alone(games, packer.cartons, packer.method.rates)
   claim rules.sends(result, games, packer.cartons, packer.method)
 
   var left = copy games, parcels = List<Parcel>()
@@ -76,6 +83,8 @@ fn by_best_value(games: [Game], measure: Measure, edit packer: Packer) -> List<P
       rules.times_packed(game, parcels) + rules.times_listed(game, left)
         == rules.times_listed(game, games)
     }
+
+    invariant rules.can_each_go_alone(left, packer.cartons, packer.method.rates)
 
     var best = pack_alone(left[0], edit packer)
     for parcel in packer.part_loads(left) {
@@ -195,6 +204,7 @@ fn improve(edit parcels: List<Parcel>, edit dead_ends: DeadEnds, edit packer: Pa
 // one that can be sent, and they have to be largest first.
 pub fn cheap(games: [Game], edit packer: Packer) -> List<Parcel> {
   proved require not games.is_empty()
+  proved require rules.can_each_go_alone(games, packer.cartons, packer.method.rates)
   claim rules.sends(result, games, packer.cartons, packer.method)
 
   var drafts: List<List<Parcel>> = [each_alone(games, edit packer)]

@@ -242,6 +242,10 @@ pub spec fn can_go_alone(game: Game, cartons: [Carton], rates: [Rate]) -> Bool {
   }
 }
 
+pub spec fn can_each_go_alone(games: [Game], cartons: [Carton], rates: [Rate]) -> Bool {
+  every game in games { can_go_alone(game, cartons, rates) }
+}
+
 // Company never helps a game to be sent, so one that can't go alone dooms the whole order.
 pub proof fn good_plan_needs_each_to_go_alone(
   cartons: [Carton],
