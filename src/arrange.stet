@@ -5,7 +5,7 @@ import ./geometry { Block, Extent }
 import ./layout { Budget, Layout }
 import ./parcel { Placement }
 import ./rules
-import ./shop { Carton, Game }
+import ./shop { Carton, Game, max_order_size }
 
 // Past this many, trying everything takes longer than varying a recipe, and finds no more.
 const max_games_tried_in_full = 4
@@ -38,6 +38,7 @@ fn pieces_of(games: [Game], carton: Carton) -> List<Piece> {
 
 // A quick test. If it's false there's no arrangement, but if it's true there may still be none.
 pub fn might_hold(carton: Carton, games: [Game]) -> Bool {
+  proved require games.size <= max_order_size
   claim if games.size == 1 { result == rules.has_room_for(carton, games[0]) }
 
   room = carton.room()
@@ -63,6 +64,7 @@ proof fn what_fits_is_smaller(game: Game, room: Extent) {
 // Tries each remaining game next, in each orientation and at each spot.
 // allow(may-not-terminate): each level places one more of at most four games.
 fn try_everything(layout: Layout, pieces: [Piece], edit budget: Budget) -> Layout? {
+  proved require layout.count() <= pieces.size <= max_order_size
   proved require layout.draws_from(games_of(pieces))
   claim if result is some(finished) {
     finished.carton == layout.carton
@@ -119,14 +121,17 @@ fn Style.rank(self, spot: Block) -> (Int, Int, Int) {
 // A quick way to pack: take the games in `sequence`, and give each its best spot in the first
 // orientation that has one, starting from its entry in `first_size`.
 type Recipe { sequence: List<Size>, first_size: List<Size>, style: Style }
+  claim @first_size.size == @sequence.size and every item in @sequence { item < @sequence.size }
   claim every at in 0..@sequence.size, earlier in 0..at { @sequence[earlier] != @sequence[at] }
 
 // Games that have no spot are left out.
 fn Recipe.follow(self, pieces: [Piece], carton: Carton, edit budget: Budget) -> Layout {
+  proved require @sequence.size == pieces.size <= max_order_size
   claim result.carton == carton and result.draws_from(games_of(pieces))
 
   var layout = Layout.new(carton)
   for at, item in @sequence {
+    invariant layout.count() <= at
     invariant layout.carton == carton and layout.draws_from(games_of(pieces))
     invariant every each in layout.items() { @sequence[..at].has(each) }
 
@@ -144,6 +149,9 @@ fn Recipe.follow(self, pieces: [Piece], carton: Carton, edit budget: Budget) -> 
 
 // Makes one random change.
 fn Recipe.vary(edit self, pieces: [Piece], edit rng: random.Rng) {
+  proved require 0 < pieces.size == @sequence.size
+  claim @sequence.size == pieces.size
+
   (one, other) = (rng.below(pieces.size), rng.below(pieces.size))
   match rng.below(8) {
     0 => @style = Style.all[rng.below(Style.all.size)]
@@ -163,6 +171,7 @@ fn Recipe.vary(edit self, pieces: [Piece], edit rng: random.Rng) {
 // Starts by laying the games flat in the order given, and keeps each variation that gets at least
 // as much in. Returns the fullest layout, once it has every game or the budget is spent.
 fn fullest_layout(pieces: [Piece], carton: Carton, edit budget: Budget) -> Layout {
+  proved require pieces.size <= max_order_size
   claim result.carton == carton and result.draws_from(games_of(pieces))
 
   var recipe = Recipe {
@@ -187,6 +196,7 @@ fn fullest_layout(pieces: [Piece], carton: Carton, edit budget: Budget) -> Layou
 // Returns the games in placing order, or none if no arrangement was found within the budget. The
 // carton's own weight limit is left to the caller.
 pub fn arrange(games: [Game], carton: Carton, edit budget: Budget) -> List<Placement>? {
+  proved require games.size <= max_order_size
   claim if result is some(placements) {
     rules.is_safe_packing(placements, carton) and rules.places_exactly(games, placements)
   }
@@ -208,6 +218,7 @@ pub fn arrange(games: [Game], carton: Carton, edit budget: Budget) -> List<Place
 
 // Places as many of the games as it can, and leaves the others out.
 pub fn fill(games: [Game], carton: Carton, edit budget: Budget) -> List<Placement> {
+  proved require games.size <= max_order_size
   claim rules.is_safe_packing(result, carton) and rules.places_some_of(games, result)
 
   fitting = games.filter(game => game.fits_in(carton.room()))

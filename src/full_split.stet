@@ -25,11 +25,23 @@ type Splits { quotes: List<List<Quote>>, best: List<Split?> }
 
 spec fn is_within(part: Int, whole: Int) -> Bool { 0 < part <= whole and (part & whole) == part }
 
+// The bounds on the cost are loose, and only show that it can't overflow.
 spec fn is_split_of(best: Split?, group: Int) -> Bool {
-  if best is some(split) { is_within(split.first, group) }
+  if best is some(split) {
+    (group == 0 or is_within(split.first, group))
+      and 0 <= split.cost.parcels <= group
+      and 0 <= split.cost.cents <= 200_000_000 * group
+  }
+}
+
+spec fn is_quoted(best: Split?, quotes: [List<Quote>]) -> Bool {
+  if best is some(split) {
+    split.first < quotes.size and not quotes[split.first].is_empty()
+  }
 }
 
 fn members(games: [Game], group: Group) -> List<Game> {
+  proved require games.size <= max_games
   claim result == members_of(games, group)
 
   var chosen = List<Game>()
@@ -43,7 +55,9 @@ fn members(games: [Game], group: Group) -> List<Game> {
 }
 
 spec fn Splits.has_splits(self) -> Bool {
-  every group in 1..@best.size { is_split_of(@best[group], group) }
+  @quotes.size == @best.size <= 1 << max_games and every group in 0..@best.size {
+    is_split_of(@best[group], group) and (group == 0 or is_quoted(@best[group], @quotes))
+  }
 }
 
 spec fn Splits.has_quotes(self, games: [Game], cartons: [Carton], method: Method) -> Bool {
@@ -54,8 +68,10 @@ spec fn Splits.has_quotes(self, games: [Game], cartons: [Carton], method: Method
 
 // Works out a group's best split from those of smaller groups. Returns the steps that it took.
 fn Splits.update(edit self, group: Group) -> Int {
-  proved require 0 < group < @best.size
-  claim is_split_of(@best[group], group)
+  proved require 0 < group < @best.size, @quotes.size == @best.size <= 1 << max_games
+  proved require every smaller in 0..group { is_split_of(@best[smaller], smaller) }
+  claim 0 < result <= group
+  claim is_split_of(@best[group], group) and is_quoted(@best[group], @quotes)
   claim @best.size == (old @best).size
     and every other in 0..@best.size { other == group or @best[other] == (old @best)[other] }
 
@@ -64,7 +80,7 @@ fn Splits.update(edit self, group: Group) -> Int {
   var best: Split? = none, rest = 0, steps = 0
   loop {
     invariant 0 <= rest <= others and (rest & others) == rest
-    invariant is_split_of(best, group)
+    invariant is_split_of(best, group) and is_quoted(best, @quotes) and 0 <= steps <= rest
 
     first = group - rest
     proof rest_leaves_a_first_parcel(group, rest)
@@ -75,6 +91,7 @@ fn Splits.update(edit self, group: Group) -> Int {
 
     steps += 1
     if rest == others { break }
+    proof next_subset_is_larger(others, rest)
     rest = (rest - others) & others  // the next subset of `others`
   }
 
@@ -84,14 +101,19 @@ fn Splits.update(edit self, group: Group) -> Int {
 
 // Drops a group's cheapest carton. Returns the steps that it took.
 fn Splits.rule_out(edit self, failed: Group) -> Int {
-  proved require failed > 0, @has_splits()
+  proved require 0 < failed < @quotes.size, not @quotes[failed].is_empty(), @has_splits()
+  claim result > 0
   claim @has_splits() and @best.size == (old @best).size
   claim @quotes == (old @quotes).with_item_at(failed, (old @quotes)[failed][1..])
 
   _ = @quotes[failed].remove(0)
   var steps = @best.size
   for group in failed..@best.size {
-    invariant @has_splits() and @best.size == (old @best).size
+    invariant @best.size == (old @best).size and 0 < steps <= (group + 1) * (1 << max_games)
+    invariant every each in 0..@best.size { is_split_of(@best[each], each) }
+    invariant every each in 1..@best.size {
+      is_quoted(@best[each], @quotes) or (each >= group and is_within(failed, each))
+    }
 
     if (group & failed) == failed { steps += @update(group) }
   }
@@ -114,7 +136,8 @@ pub fn cheapest(games: [Game], edit packer: Packer) -> List<Parcel>? {
   prove splits.has_quotes(games, packer.cartons, packer.method)
   for group in 1..group_count {
     invariant splits.best.size == group_count
-    invariant every done in 1..group { is_split_of(splits.best[done], done) }
+    invariant every done in 0..group { is_split_of(splits.best[done], done) }
+    invariant every done in 1..group { is_quoted(splits.best[done], splits.quotes) }
 
     packer.budget.spend(splits.update(group))
   }
@@ -126,6 +149,7 @@ pub fn cheapest(games: [Game], edit packer: Packer) -> List<Parcel>? {
     invariant splits.best.size == group_count and 0 <= left < group_count
     invariant splits.has_splits() and splits.has_quotes(games, packer.cartons, packer.method)
     invariant rules.are_ready(parcels, packer.cartons, packer.method)
+    invariant rules.game_count(parcels) + members_of(games, left).size == games.size
     invariant every game: Game {
       rules.times_packed(game, parcels) + rules.times_listed(game, members_of(games, left))
         == rules.times_listed(game, games)

@@ -3,7 +3,7 @@
 import ./geometry { Block }
 import ./parcel { Parcel, Placement }
 import ./rules
-import ./shop { Carton, Game, Method, Order, Rate }
+import ./shop { Carton, Game, Method, Order, Rate, max_order_size }
 
 fn is_inside_padding(block: Block, carton: Carton) -> Bool {
   carton.padding <= min(block.x, min(block.y, block.z))
@@ -20,6 +20,7 @@ fn has_clear_way(block: Block, earlier: [Placement]) -> Bool {
 }
 
 fn is_held_up(block: Block, earlier: [Placement], carton: Carton) -> Bool {
+  proved require earlier.size <= max_order_size
   claim result == rules.is_steady(block, earlier, carton)
 
   block.z == carton.padding or block.is_steady_on(earlier.sum(other => block.area_on(other.block)))
@@ -27,11 +28,12 @@ fn is_held_up(block: Block, earlier: [Placement], carton: Carton) -> Bool {
 
 // The whole weight of each game that rests on `base`, directly or through others.
 fn load_on(base: Block, later: [Placement]) -> Int {
+  proved require later.size <= max_order_size
   claim result == rules.pile_on(base, later).sum(each => each.game.grams)
 
   var pile = List<Placement>()
   for at, placement in later {
-    invariant pile == rules.pile_on(base, later[..at])
+    invariant pile == rules.pile_on(base, later[..at]) and pile.size <= at
 
     block = placement.block
     if block.rests_on(base) or pile.any(other => block.rests_on(other.block)) {
@@ -43,6 +45,7 @@ fn load_on(base: Block, later: [Placement]) -> Int {
 }
 
 fn is_well_placed(parcel: Parcel, step: Size) -> Bool {
+  proved require parcel.placements.size <= max_order_size
   require step < parcel.placements.size
   claim result == rules.is_safe_step(parcel.placements, parcel.carton, step)
 
@@ -56,6 +59,7 @@ fn is_well_placed(parcel: Parcel, step: Size) -> Bool {
 }
 
 fn is_well_packed(parcel: Parcel) -> Bool {
+  proved require parcel.placements.size <= max_order_size
   claim result == rules.is_safe(parcel)
 
   for step in 0..parcel.placements.size {
@@ -66,6 +70,7 @@ fn is_well_packed(parcel: Parcel) -> Bool {
 }
 
 fn can_go_by(parcel: Parcel, rate: Rate) -> Bool {
+  proved require parcel.placements.size <= max_order_size
   claim result == rules.takes(rate, parcel.carton, parcel.placements.sum(each => each.game.grams))
 
   parcel.grams() <= min(parcel.carton.max_grams, rate.max_grams)
@@ -73,6 +78,7 @@ fn can_go_by(parcel: Parcel, rate: Rate) -> Bool {
 }
 
 fn is_sendable(parcel: Parcel, cartons: [Carton], method: Method) -> Bool {
+  proved require parcel.placements.size <= max_order_size
   claim result == (rules.is_accepted(parcel, cartons, method) and rules.is_thrifty(parcel, method))
 
   not parcel.placements.is_empty()
@@ -83,11 +89,14 @@ fn is_sendable(parcel: Parcel, cartons: [Carton], method: Method) -> Bool {
 }
 
 fn has_same_count(game: Game, order: Order, parcels: [Parcel]) -> Bool {
+  proved require rules.game_count(parcels) <= max_order_size
+
   packed = parcels.sum(parcel => parcel.placements.count(each => each.game == game))
   packed == order.games.count(each => each == game)
 }
 
 fn is_complete(order: Order, parcels: [Parcel]) -> Bool {
+  proved require rules.game_count(parcels) <= max_order_size
   claim result == rules.packs_exactly(order, parcels)
 
   order.games.all(game => has_same_count(game, order, parcels))
@@ -95,6 +104,7 @@ fn is_complete(order: Order, parcels: [Parcel]) -> Bool {
 }
 
 pub fn passes(cartons: [Carton], order: Order, parcels: [Parcel]) -> Bool {
+  proved require rules.game_count(parcels) <= max_order_size
   claim result == rules.is_fit_to_send(cartons, order, parcels)
 
   is_complete(order, parcels)

@@ -3,16 +3,26 @@
 
 part proofs/layout
 
-import ./geometry { Block, Extent }
+import ./geometry { Block, Extent, max_millimeters }
 import ./parcel { Placement }
 import ./rules
-import ./shop { Carton, Game }
+import ./shop { Carton, Game, max_order_size }
 
 // How much more searching may be done. A step is about one comparison of two blocks. Counting steps
 // and not time means that an order gets the same plan however busy the machine is.
 pub data Budget { steps: Int }
 
-pub fn Budget.spend(edit self, steps: Int) { @steps -= steps }
+// It would take centuries of searching to get here.
+pub fn too_many_steps() -> never { panic("the count of steps overflowed") }
+
+pub fn Budget.spend(edit self, steps: Int) {
+  @steps = @steps.checked_sub(steps) else too_many_steps()
+}
+
+// `share` began with `given` steps, which were lent from this budget.
+pub fn Budget.settle(edit self, given: Int, share: Budget) {
+  @spend(given.checked_sub(share.steps) else too_many_steps())
+}
 
 pub fn Budget.is_spent(self) -> Bool { @steps <= 0 }
 
@@ -31,6 +41,8 @@ pub type Layout {
   claim rules.is_safe_packing(@packed, @carton)
   claim @padding == @carton.padding and @room == @carton.room()
   claim describes(@placed, @packed) and has_safe_grams(@placed)
+  claim @placed.size <= max_order_size
+    and every each in @placed { each.spare_grams >= -1_000_000 * @placed.size }
 
 // Each entry has its game's block, and spares no more than that game can still carry.
 spec fn describes(placed: [Placed], packed: [Placement]) -> Bool {
@@ -115,7 +127,9 @@ pub fn Layout.placements(self, games: [Game]) -> List<Placement> {
 // Lowers a game into the strip of the carton that holds `neighbors`. Returns where it lands, unless
 // it would stick out of the top, rock, or crush something.
 fn Layout.land(self, neighbors: [Placed], x: Int, y: Int, size: Extent, grams: Int) -> Block? {
-  proved require size.height <= @room.height, every other in neighbors { @padding <= other.block.z }
+  proved require 0 <= x <= max_millimeters, 0 <= y <= max_millimeters, size.height <= @room.height
+  proved require neighbors.size <= max_order_size,
+    every other in neighbors { @padding <= other.block.z }
   claim if result is some(block) {
     block == Block { x, y, z: block.z, size }
       and @padding <= block.z <= @padding + @room.height - size.height
@@ -126,6 +140,7 @@ fn Layout.land(self, neighbors: [Placed], x: Int, y: Int, size: Extent, grams: I
 
   var block = Block { x, y, z: @padding, size }, held_area = 0, is_too_heavy = false
   for at, other in neighbors {
+    invariant 0 <= held_area <= at * max_millimeters * max_millimeters
     invariant block.x == x and block.y == y and block.size == size
     invariant @padding <= block.z <= @padding + @room.height - size.height
     invariant every each in neighbors[..at] {
@@ -197,6 +212,7 @@ pub fn Layout.spots(self, size: Extent, grams: Int, edit budget: Budget) -> List
     ys.clear()
     ys.push(@padding)
     for at, other in @placed {
+      invariant ys.size <= 1 + 2 * at and neighbors.size <= at
       invariant neighbors == in_strip(@placed[..at], x, size.length)
       invariant not ys.is_empty() and every y in ys { @padding <= y <= last_y }
 
@@ -226,6 +242,7 @@ pub fn Layout.spots(self, size: Extent, grams: Int, edit budget: Budget) -> List
 }
 
 pub fn Layout.add(edit self, item: Size, game: Game, block: Block, edit budget: Budget) {
+  proved require @count() < max_order_size
   proved require @is_spot(block, game.grams), rules.is_allowed_pose(game, block.size)
   claim @carton == old @carton and @packed == old @packed + [Placement { game, block }]
   claim @items() == old @items() + [item]
@@ -248,6 +265,8 @@ fn press_down(edit placed: List<Placed>, grams: Int, packed: ProofOnly<List<Plac
   proved require placed[placed.size - 1].block == packed[placed.size - 1].block
   proved require placed[placed.size - 1].spare_grams == packed[placed.size - 1].game.max_load_grams
   proved require grams == packed[placed.size - 1].game.grams
+  proved require every each in placed { each.spare_grams >= -1_000_000 * (placed.size - 1) }
+  claim every each in placed { each.spare_grams >= -1_000_000 * placed.size }
   claim describes(placed, packed)
   claim placed.map(each => each.item) == (old placed).map(each => each.item)
 

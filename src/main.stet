@@ -11,7 +11,7 @@ import tasks
 import ./intake { Intake, Job, Jobs }
 import ./planner
 import ./protocol { refusal_reply }
-import ./shop { Carton, Order, Shop }
+import ./shop { Carton, Order, Shop, max_order_size }
 
 // No UDP datagram is larger, so none is dropped for its size.
 const max_datagram_size = 65_535
@@ -27,6 +27,8 @@ data Options is cli.Cli {
 data Datagram { sender: net.Peer, bytes: List<u8> }
 
 fn plan_or_refusal(reference: Str, cartons: [Carton], order: Order) -> Text {
+  proved require order.games.size <= max_order_size
+
   parcels = planner.plan(cartons, order) catch e {
     return refusal_reply(reference, :no_carton(e.game.code))
   }
@@ -36,6 +38,8 @@ fn plan_or_refusal(reference: Str, cartons: [Carton], order: Order) -> Text {
 
 // Plans on a helper thread, so that other benches are heard meanwhile.
 fn answer(reference: Str, cartons: [Carton], order: Order) -> Text {
+  proved require order.games.size <= max_order_size
+
   reply = tasks.isolated(
     limits: planning_limits,
     () => cores.compute(() => plan_or_refusal(reference, cartons, order)),

@@ -7,7 +7,7 @@ import ./geometry { Block }
 import ./layout { Budget }
 import ./parcel { Parcel, Placement, cheapest_rate }
 import ./rules
-import ./shop { Carton, Game, Method, Rate }
+import ./shop { Carton, Game, Method, Rate, max_order_size }
 
 // The most that's spent on one group of games in one carton, for each game in the group. Once the
 // order's own budget is spent, what's left to do is done in a hurry.
@@ -49,6 +49,7 @@ pub fn Packer.new(cartons: [Carton], method: Method, steps: Int) -> Packer {
 
 // The cheapest is first. Of two that cost the same, the smaller leaves less room to rattle.
 pub fn Packer.quotes(self, games: [Game]) -> List<Quote> {
+  proved require games.size <= max_order_size
   claim every quote in result { quote.is_for(games, @cartons, @method) }
 
   claim every later in 1..result.size, earlier in 0..later {
@@ -80,16 +81,18 @@ pub fn Packer.quotes(self, games: [Game]) -> List<Quote> {
 }
 
 fn Packer.search(edit self, games: [Game], carton: Carton) -> List<Placement>? {
+  proved require games.size <= max_order_size
   claim is_outcome(result, games, carton)
 
   steps = games.size * if @budget.is_spent() { hurried_steps_per_game } else { steps_per_game }
   var share = Budget { steps }
   placements = arrange(games, carton, edit share)
-  @budget.spend(steps - share.steps)
+  @budget.settle(steps, share)
   placements
 }
 
 pub fn Packer.pack_in(edit self, games: [Game], quote: Quote) -> Parcel? {
+  proved require games.size <= max_order_size
   proved require not games.is_empty(), quote.is_for(games, @cartons, @method)
   claim if result is some(parcel) {
     rules.is_ready(parcel, @cartons, @method) and rules.places_exactly(games, parcel.placements)
@@ -112,6 +115,7 @@ pub fn Packer.pack_in(edit self, games: [Game], quote: Quote) -> Parcel? {
 
 // The cheapest parcel that's found for these games.
 pub fn Packer.pack(edit self, games: [Game]) -> Parcel? {
+  proved require games.size <= max_order_size
   proved require not games.is_empty()
   claim if result is some(parcel) {
     rules.is_ready(parcel, @cartons, @method) and rules.places_exactly(games, parcel.placements)
@@ -141,6 +145,7 @@ pub fn Packer.pack(edit self, games: [Game]) -> Parcel? {
 // Parcels that each take some of these games. Each carton is filled once, and since a packer could
 // stop at any step of that, every beginning of its placing order is a parcel too.
 pub fn Packer.part_loads(edit self, games: [Game]) -> List<Parcel> {
+  proved require games.size <= max_order_size
   claim every parcel in result {
     rules.is_ready(parcel, @cartons, @method) and rules.places_some_of(games, parcel.placements)
   }
@@ -155,7 +160,7 @@ pub fn Packer.part_loads(edit self, games: [Game]) -> List<Parcel> {
     steps = if @budget.is_spent() { 0 } else { games.size * filling_steps_per_game }
     var share = Budget { steps }, grams = 0
     placements = fill(largest_first(games), carton, edit share)
-    @budget.spend(steps - share.steps)
+    @budget.settle(steps, share)
 
     for index, placement in placements {
       invariant grams == placements[..index].sum(each => each.game.grams)

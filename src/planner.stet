@@ -7,7 +7,7 @@ import ./packer { Packer, largest_first }
 import ./parcel { Parcel, cheapest_rate }
 import ./rough_split
 import ./rules
-import ./shop { Carton, Game, Method, Order }
+import ./shop { Carton, Game, Method, Order, max_order_size }
 
 // About half a second of searching.
 const usual_steps = 150_000_000
@@ -24,6 +24,7 @@ fn can_send(game: Game, cartons: [Carton], method: Method) -> Bool {
 }
 
 fn search(cartons: [Carton], order: Order, steps: Int) -> List<Parcel> {
+  proved require order.games.size <= max_order_size
   proved require rules.can_each_go_alone(order.games, cartons, order.method.rates)
   claim rules.sends(result, order.games, cartons, order.method)
 
@@ -37,13 +38,15 @@ fn search(cartons: [Carton], order: Order, steps: Int) -> List<Parcel> {
 
 // With fewer steps the plan may cost more, but it keeps the same rules.
 pub fn plan(cartons: [Carton], order: Order, steps: Int = usual_steps) -> List<Parcel> {
+  proved require order.games.size <= max_order_size
   claim if succeeds { rules.is_fit_to_send(cartons, order, result) }
   claim if fails {
     every other: List<Parcel> { not rules.is_good_plan(cartons, order, other) }
   }
 
-  // The search is proved to need no inspection. That stays, for builds that skip the proofs.
-  claim inspection.passes never returned false
+  // This covers the inspection below, which stays for builds that skip the proofs. What's let off
+  // is a stack overflow, and a count of steps that outgrows 64 bits.
+  claim never panics except ["deep recursion", layout.too_many_steps]
 
   for game in order.games {
     if not can_send(game, cartons, order.method) {

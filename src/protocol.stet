@@ -2,10 +2,7 @@
 
 import ./parcel { Parcel, Placement }
 import ./rules
-import ./shop { Game, Order, Shop, is_code }
-
-// The plan for this many games fits in a datagram, however they're packed.
-pub const max_games = 100
+import ./shop { Game, Order, Shop, is_code, max_order_size }
 
 // `reference` is the bench's name for the order, which the reply repeats.
 pub data Request { reference: Text, words: List<List<u8>> }
@@ -43,6 +40,8 @@ fn read_quantity(digits: [u8]) -> Int fails Refusal {
 
 // Reads `METHOD ITEM…`, where an item is `CODE` or `CODE*QUANTITY`.
 pub fn Request.order(self, shop: Shop) -> Order fails Refusal {
+  claim if succeeds { result.games.size <= max_order_size }
+
   if @words.size < 2 { fail :bad_request }
   method_code = read_code(@words[0])
   method = shop.method(method_code) else fail :unknown_method(method_code)
@@ -53,7 +52,7 @@ pub fn Request.order(self, shop: Shop) -> Order fails Refusal {
     code = read_code(word)
     quantity = if suffix is some(digits) { read_quantity(digits) } else { 1 }
     game = shop.game(code) else fail :unknown_game(code)
-    if quantity > max_games - games.size { fail :too_many_games }
+    if quantity > max_order_size - games.size { fail :too_many_games }
     games.grow_by(quantity, game)
   }
 
@@ -63,7 +62,7 @@ pub fn Request.order(self, shop: Shop) -> Order fails Refusal {
 pub fn refusal_reply(reference: Str, refusal: Refusal) -> Text {
   reason: Text = match refusal {
     :bad_request => "bad-request"
-    :too_many_games => "too-many-games {max_games}"
+    :too_many_games => "too-many-games {max_order_size}"
     :unknown_method(code) => "unknown-method {code}"
     :unknown_game(code) => "unknown-game {code}"
     :no_carton(code) => "no-carton {code}"

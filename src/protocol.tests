@@ -88,7 +88,7 @@ test "a reply gives each parcel's price, and each game's pose, place and support
 test "in a made-up shop, the reply to an order of any size keeps every rule" (seed: u32) {
   var rng = random.new(seed)
   file = made_up.any_shop(edit rng)
-  for count in [rng.between(1, 10), rng.between(11, max_games)] {
+  for count in [rng.between(1, 10), rng.between(11, max_order_size)] {
     slip = bench.any_slip(file, count, edit rng)
     request = read_request(slip.request()) else panic("that's a request")
     steps = [0, 2_000, 300_000][rng.below(3)]

@@ -4,7 +4,7 @@ import ./full_split
 import ./packer { Packer, Quote }
 import ./parcel { Cost, Parcel, cost_of }
 import ./rules
-import ./shop { Carton, Game, Method }
+import ./shop { Carton, Game, Method, max_order_size }
 
 const max_games_repacked_in_full = 8
 const steps_to_quote_a_game = 200
@@ -13,6 +13,8 @@ const steps_to_quote_a_game = 200
 type Measure = volume | weight
 
 fn Measure.of(self, parcel: Parcel) -> Int {
+  proved require parcel.placements.size <= max_order_size
+
   match self {
     :volume => parcel.placements.sum(each => each.game.size.volume())
     :weight => parcel.placements.sum(each => each.game.grams)
@@ -21,6 +23,8 @@ fn Measure.of(self, parcel: Parcel) -> Int {
 
 // Whether `parcel` takes more for each cent than `other` does.
 fn Measure.is_better_value(self, parcel: Parcel, other: Parcel) -> Bool {
+  proved require parcel.placements.size <= max_order_size, other.placements.size <= max_order_size
+
   i128(@of(parcel)) * other.cents() > i128(@of(other)) * parcel.cents()
 }
 
@@ -31,6 +35,7 @@ fn without(games: [Game], parcel: Parcel) -> List<Game> {
       == rules.times_listed(game, games)
   }
 
+  claim result.size == games.size - parcel.placements.size
   claim every game in result { games.has(game) }
 
   var rest = copy games
@@ -50,8 +55,6 @@ fn pack_alone(game: Game, edit packer: Packer) -> Parcel {
   proved require rules.can_go_alone(game, packer.cartons, packer.method.rates)
   claim rules.is_ready(result, packer.cartons, packer.method)
     and rules.places_exactly([game], result.placements)
-
-  claim Packer.pack never returned none
 
   packer.pack([game]) else panic("the caller checked that each game can be sent")
 }
@@ -73,6 +76,7 @@ fn each_alone(games: [Game], edit packer: Packer) -> List<Parcel> {
 // Keeps sending the parcel that's the best value, of those that hold the first game left. Without
 // that condition the awkward games would all be left to the end, with nothing to fill their gaps.
 fn by_best_value(games: [Game], measure: Measure, edit packer: Packer) -> List<Parcel> {
+  proved require games.size <= max_order_size
   proved require rules.can_each_go_alone(games, packer.cartons, packer.method.rates)
   claim rules.sends(result, games, packer.cartons, packer.method)
 
@@ -84,6 +88,7 @@ fn by_best_value(games: [Game], measure: Measure, edit packer: Packer) -> List<P
         == rules.times_listed(game, games)
     }
 
+    invariant rules.game_count(parcels) + left.size == games.size
     invariant rules.can_each_go_alone(left, packer.cartons, packer.method.rates)
 
     var best = pack_alone(left[0], edit packer)
@@ -112,6 +117,7 @@ type Idea { cost: Cost, packed: List<Parcel>, rest: List<Game>, quote: Quote }
 spec fn Idea.is_for(self, games: [Game], cartons: [Carton], method: Method) -> Bool {
   rules.are_ready(@packed, cartons, method)
     and not @rest.is_empty()
+    and rules.game_count(@packed) + @rest.size == games.size
     and @quote.is_for(@rest, cartons, method)
     and every game: Game {
       rules.times_packed(game, @packed) + rules.times_listed(game, @rest)
@@ -120,6 +126,7 @@ spec fn Idea.is_for(self, games: [Game], cartons: [Carton], method: Method) -> B
 }
 
 fn ideas_after(packed: [Parcel], rest: [Game], to_beat: Cost, edit packer: Packer) -> List<Idea> {
+  proved require packed.size <= 1, rest.size <= max_order_size
   claim every idea in result {
     idea.packed == packed
       and idea.rest == rest
@@ -135,6 +142,7 @@ fn ideas_after(packed: [Parcel], rest: [Game], to_beat: Cost, edit packer: Packe
 
 // Looks for a way to send these games for less than `to_beat`.
 fn repack(games: [Game], to_beat: Cost, edit packer: Packer) -> List<Parcel>? {
+  proved require games.size <= max_order_size
   claim if result is some(parcels) { rules.sends(parcels, games, packer.cartons, packer.method) }
 
   if games.size <= max_games_repacked_in_full {
@@ -165,8 +173,10 @@ type DeadEnds = Set<(List<Text>, Int)>
 
 // Repacks one parcel, or two together, for less. Returns false if it finds no way to.
 fn improve(edit parcels: List<Parcel>, edit dead_ends: DeadEnds, edit packer: Packer) -> Bool {
+  proved require rules.game_count(parcels) <= max_order_size
   proved require rules.are_ready(parcels, packer.cartons, packer.method)
   claim rules.are_ready(parcels, packer.cartons, packer.method)
+  claim rules.game_count(parcels) == rules.game_count(old parcels)
   claim every game: Game {
     rules.times_packed(game, parcels) == rules.times_packed(game, old parcels)
   }
@@ -177,6 +187,7 @@ fn improve(edit parcels: List<Parcel>, edit dead_ends: DeadEnds, edit packer: Pa
       var opened: List<Parcel> = [parcels[second]]
       if first != second { opened.push(parcels[first]) }
       games = opened.flat_map(parcel => parcel.games())
+      prove games.size == rules.game_count(opened) <= rules.game_count(parcels)
       prove every game: Game {
         rules.times_listed(game, games) == rules.times_packed(game, opened)
       }
@@ -203,6 +214,7 @@ fn improve(edit parcels: List<Parcel>, edit dead_ends: DeadEnds, edit packer: Pa
 // sending each game on its own, or than the best single parcel that's found. Each game has to be
 // one that can be sent, and they have to be largest first.
 pub fn cheap(games: [Game], edit packer: Packer) -> List<Parcel> {
+  proved require games.size <= max_order_size
   proved require not games.is_empty()
   proved require rules.can_each_go_alone(games, packer.cartons, packer.method.rates)
   claim rules.sends(result, games, packer.cartons, packer.method)

@@ -17,12 +17,16 @@ pub spec fn times_packed(game: Game, parcels: [Parcel]) -> Int {
   parcels.sum(parcel => times_placed(game, parcel.placements))
 }
 
+pub spec fn game_count(parcels: [Parcel]) -> Int { parcels.sum(parcel => parcel.placements.size) }
+
 pub spec fn places_some_of(games: [Game], placements: [Placement]) -> Bool {
-  every game: Game { times_placed(game, placements) <= times_listed(game, games) }
+  placements.size <= games.size
+    and every game: Game { times_placed(game, placements) <= times_listed(game, games) }
 }
 
 pub spec fn places_exactly(games: [Game], placements: [Placement]) -> Bool {
-  every game: Game { times_placed(game, placements) == times_listed(game, games) }
+  placements.size == games.size
+    and every game: Game { times_placed(game, placements) == times_listed(game, games) }
 }
 
 pub spec fn packs_exactly(order: Order, parcels: [Parcel]) -> Bool {
@@ -205,6 +209,8 @@ pub spec fn is_good_plan(cartons: [Carton], order: Order, parcels: [Parcel]) -> 
 pub spec fn is_ready(parcel: Parcel, cartons: [Carton], method: Method) -> Bool {
   opaque
 
+  claim if result { not parcel.placements.is_empty() }
+
   is_safe(parcel) and is_accepted(parcel, cartons, method) and is_thrifty(parcel, method)
 }
 
@@ -215,6 +221,7 @@ pub spec fn are_ready(parcels: [Parcel], cartons: [Carton], method: Method) -> B
 // These parcels are ready to send, and hold just these games.
 pub spec fn sends(parcels: [Parcel], games: [Game], cartons: [Carton], method: Method) -> Bool {
   are_ready(parcels, cartons, method)
+    and game_count(parcels) == games.size
     and every game: Game { times_packed(game, parcels) == times_listed(game, games) }
 }
 

@@ -7,6 +7,9 @@ import ./rules
 
 pub const max_code_size = 40
 
+// The plan for this many games fits in a datagram, however they're packed.
+pub const max_order_size = 100
+
 // Codes are single words in a request, where `*` introduces a quantity.
 pub fn is_code(word: [u8]) -> Bool {
   1 <= word.size <= max_code_size and word.all(byte => byte is '!'..='~' and byte != '*')

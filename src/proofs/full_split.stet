@@ -2,6 +2,8 @@
 part of full_split
 
 spec fn members_of(games: [Game], group: Int) -> [Game] {
+  claim result.size <= games.size
+
   last = games.last() else return []
   earlier = members_of(games[..games.size - 1], group)
   if ((group >> (games.size - 1)) & 1) == 1 { earlier + [last] } else { earlier }
@@ -12,6 +14,11 @@ proof fn rest_leaves_a_first_parcel(group: Size, rest: Size) {
   claim is_within(group - rest, group) by bits
 }
 
+proof fn next_subset_is_larger(whole: Size, part: Size) {
+  require (part & whole) == part, part != whole
+  claim part < ((part - whole) & whole) by bits
+}
+
 proof fn bits_divide(whole: Size, part: Size, at: Int) {
   require (part & whole) == part, part <= whole, 0 <= at < max_games
   claim ((whole >> at) & 1) == ((part >> at) & 1) + (((whole - part) >> at) & 1) by bits
@@ -19,6 +26,8 @@ proof fn bits_divide(whole: Size, part: Size, at: Int) {
 
 proof fn members_divide(games: [Game], whole: Size, part: Size) {
   require games.size <= max_games, is_within(part, whole)
+  claim members_of(games, whole).size
+    == members_of(games, part).size + members_of(games, whole - part).size
   claim every game: Game {
     rules.times_listed(game, members_of(games, whole))
       == rules.times_listed(game, members_of(games, part))
