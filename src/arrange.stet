@@ -62,7 +62,6 @@ proof fn what_fits_is_smaller(game: Game, room: Extent) {
 }
 
 // Tries each remaining game next, in each orientation and at each spot.
-// allow(may-not-terminate): each level places one more of at most four games.
 fn try_everything(layout: Layout, pieces: [Piece], edit budget: Budget) -> Layout? {
   proved require layout.count() <= pieces.size <= max_order_size
   proved require layout.draws_from(games_of(pieces))
@@ -79,6 +78,10 @@ fn try_everything(layout: Layout, pieces: [Piece], edit budget: Budget) -> Layou
     and pieces[0].is_cut_for(layout.carton)
     and not pieces[0].sizes.is_empty()
   claim if is_easy { result is not none }
+
+  claim budget.steps <= old budget.steps
+  claim terminates
+  decreases pieces.size - layout.count()
 
   if layout.count() == pieces.size { return layout }
 
@@ -128,6 +131,8 @@ type Recipe { sequence: List<Size>, first_size: List<Size>, style: Style }
 fn Recipe.follow(self, pieces: [Piece], carton: Carton, edit budget: Budget) -> Layout {
   proved require @sequence.size == pieces.size <= max_order_size
   claim result.carton == carton and result.draws_from(games_of(pieces))
+
+  claim budget.steps <= old budget.steps
 
   var layout = Layout.new(carton)
   for at, item in @sequence {
@@ -183,6 +188,8 @@ fn fullest_layout(pieces: [Piece], carton: Carton, edit budget: Budget) -> Layou
   var best = recipe.follow(pieces, carton, edit budget)
   var rng = random.new(1)  // The seed is fixed, so that a repeated order gets the same plan.
   while best.count() < pieces.size and not budget.is_spent() {
+    decreases budget.steps
+
     var varied = copy recipe
     for _ in 0..=rng.below(4) { varied.vary(pieces, edit rng) }
     budget.spend(20 * pieces.size)

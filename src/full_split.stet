@@ -82,6 +82,8 @@ fn Splits.update(edit self, group: Group) -> Int {
     invariant 0 <= rest <= others and (rest & others) == rest
     invariant is_split_of(best, group) and is_quoted(best, @quotes) and 0 <= steps <= rest
 
+    decreases others - rest
+
     first = group - rest
     proof rest_leaves_a_first_parcel(group, rest)
     if @quotes[first].first() is some(quote) and @best[rest] is some(split) {
@@ -154,6 +156,8 @@ pub fn cheapest(games: [Game], edit packer: Packer) -> List<Parcel>? {
       rules.times_packed(game, parcels) + rules.times_listed(game, members_of(games, left))
         == rules.times_listed(game, games)
     }
+
+    decreases (max(packer.budget.steps, 0), left)
 
     if packer.budget.is_spent() { return none }
     group = (try splits.best[left]).first

@@ -180,6 +180,8 @@ fn Layout.land(self, neighbors: [Placed], x: Int, y: Int, size: Extent, grams: I
 pub fn Layout.spots(self, size: Extent, grams: Int, edit budget: Budget) -> List<Block> {
   claim every spot in result { spot.size == size and @is_spot(spot, grams) }
 
+  claim budget.steps <= old budget.steps
+
   // An empty carton has a spot for whatever fits in it.
   claim if @packed.is_empty() and size.fits_in(@carton.room()) {
     not result.is_empty() and budget.steps == old budget.steps - 20
@@ -246,6 +248,7 @@ pub fn Layout.add(edit self, item: Size, game: Game, block: Block, edit budget: 
   proved require @is_spot(block, game.grams), rules.is_allowed_pose(game, block.size)
   claim @carton == old @carton and @packed == old @packed + [Placement { game, block }]
   claim @items() == old @items() + [item]
+  claim budget.steps <= old budget.steps
 
   proof spot_is_safe(@placed, @packed, @carton, Placement { game, block })
   @packed = proof_only(@packed + [Placement { game, block }])

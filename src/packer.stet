@@ -101,6 +101,8 @@ pub fn Packer.pack_in(edit self, games: [Game], quote: Quote) -> Parcel? {
   claim if result is some(parcel) { parcel.carton == quote.carton and parcel.rate == quote.rate }
   claim if games.size == 1 and rules.has_room_for(quote.carton, games[0]) { result is not none }
 
+  claim @budget.steps <= old @budget.steps
+
   sorted = largest_first(games)
   key: (Carton, List<Game>) = (quote.carton, sorted)
   if not @tried.has(key) {

@@ -42,5 +42,7 @@ pub fn Cost.plus(self, other: Cost) -> Cost {
 }
 
 pub fn cost_of(parcels: [Parcel]) -> Cost {
+  claim result.cents == rules.price(parcels) and result.parcels == parcels.size
+
   Cost { cents: parcels.sum(parcel => parcel.cents()), parcels: parcels.size }
 }

@@ -47,6 +47,7 @@ pub fn plan(cartons: [Carton], order: Order, steps: Int = usual_steps) -> List<P
   // This covers the inspection below, which stays for builds that skip the proofs. What's let off
   // is a stack overflow, and a count of steps that outgrows 64 bits.
   claim never panics except ["deep recursion", layout.too_many_steps]
+  claim terminates
 
   for game in order.games {
     if not can_send(game, cartons, order.method) {

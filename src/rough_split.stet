@@ -91,6 +91,8 @@ fn by_best_value(games: [Game], measure: Measure, edit packer: Packer) -> List<P
     invariant rules.game_count(parcels) + left.size == games.size
     invariant rules.can_each_go_alone(left, packer.cartons, packer.method.rates)
 
+    decreases left.size
+
     var best = pack_alone(left[0], edit packer)
     for parcel in packer.part_loads(left) {
       invariant rules.is_ready(best, packer.cartons, packer.method)
@@ -125,12 +127,19 @@ spec fn Idea.is_for(self, games: [Game], cartons: [Carton], method: Method) -> B
     }
 }
 
+spec fn Idea.beats(self, other: Cost) -> Bool {
+  @cost < other
+    and @cost.parcels == @packed.size + 1
+    and @cost.cents == rules.price(@packed) + @quote.cents()
+}
+
 fn ideas_after(packed: [Parcel], rest: [Game], to_beat: Cost, edit packer: Packer) -> List<Idea> {
   proved require packed.size <= 1, rest.size <= max_order_size
   claim every idea in result {
     idea.packed == packed
       and idea.rest == rest
       and idea.quote.is_for(rest, packer.cartons, packer.method)
+      and idea.beats(to_beat)
   }
 
   packer.budget.spend(steps_to_quote_a_game * rest.size)
@@ -140,10 +149,16 @@ fn ideas_after(packed: [Parcel], rest: [Game], to_beat: Cost, edit packer: Packe
   })
 }
 
+spec fn is_cheaper(parcels: [Parcel], cents: Int, count: Int) -> Bool {
+  rules.price(parcels) < cents or (rules.price(parcels) == cents and parcels.size < count)
+}
+
 // Looks for a way to send these games for less than `to_beat`.
 fn repack(games: [Game], to_beat: Cost, edit packer: Packer) -> List<Parcel>? {
   proved require games.size <= max_order_size
   claim if result is some(parcels) { rules.sends(parcels, games, packer.cartons, packer.method) }
+
+  claim if result is some(parcels) { is_cheaper(parcels, to_beat.cents, to_beat.parcels) }
 
   if games.size <= max_games_repacked_in_full {
     parcels = try full_split.cheapest(games, edit packer)
@@ -152,7 +167,9 @@ fn repack(games: [Game], to_beat: Cost, edit packer: Packer) -> List<Parcel>? {
 
   var ideas = ideas_after([], games, to_beat, edit packer)
   for first in packer.part_loads(games) {
-    invariant every idea in ideas { idea.is_for(games, packer.cartons, packer.method) }
+    invariant every idea in ideas {
+      idea.is_for(games, packer.cartons, packer.method) and idea.beats(to_beat)
+    }
 
     rest = without(games, first)
     if not rest.is_empty() {
@@ -179,6 +196,12 @@ fn improve(edit parcels: List<Parcel>, edit dead_ends: DeadEnds, edit packer: Pa
   claim rules.game_count(parcels) == rules.game_count(old parcels)
   claim every game: Game {
     rules.times_packed(game, parcels) == rules.times_packed(game, old parcels)
+  }
+
+  claim if result {
+    is_cheaper(parcels, rules.price(old parcels), (old parcels).size)
+  } else {
+    parcels == old parcels
   }
 
   for second in reverse 0..parcels.size {
@@ -234,6 +257,7 @@ pub fn cheap(games: [Game], edit packer: Packer) -> List<Parcel> {
 
     while improve(edit draft, edit dead_ends, edit packer) {
       invariant rules.sends(draft, games, packer.cartons, packer.method)
+      decreases (rules.price(draft), draft.size)
     }
   }
 

@@ -173,6 +173,10 @@ pub spec fn is_thrifty(parcel: Parcel, method: Method) -> Bool {
     )
 }
 
+pub spec fn price(parcels: [Parcel]) -> Int {
+  parcels.sum(parcel => parcel.carton.cents + parcel.rate.cents)
+}
+
 // All together
 
 pub spec fn is_safe_step(placements: [Placement], carton: Carton, step: Int) -> Bool {
