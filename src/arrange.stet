@@ -62,6 +62,7 @@ proof fn what_fits_is_smaller(game: Game, room: Extent) {
 }
 
 // Tries each remaining game next, in each orientation and at each spot.
+// allow(deep-input): each level places one more of at most four games.
 fn try_everything(layout: Layout, pieces: [Piece], edit budget: Budget) -> Layout? {
   proved require layout.count() <= pieces.size <= max_order_size
   proved require layout.draws_from(games_of(pieces))

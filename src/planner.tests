@@ -1,5 +1,8 @@
+import random
 import ./made_up { any_order }
 import ./samples { sample_order, sample_shop }
+import /test/support/bench
+import /test/support/optimum
 
 // Each parcel's carton and rate, for an order from the sample shop.
 fn choice(words: Str) -> Text {
@@ -113,4 +116,40 @@ test "a plan doesn't depend on the order that its games were listed in" (seed: u
   (cartons, order) = any_order(seed)
   first = plan(cartons, order, few_steps) catch _ { return }
   expect plan(cartons, Order { ..order, games: order.games.reversed() }, few_steps) == first
+}
+
+// These compare a plan with the optimum, which a model works out with none of the server's code.
+
+fn cost(cartons: [Carton], order: Order) -> (Int, Int)? {
+  parcels = plan(cartons, order) catch _ { return none }
+  (parcels.sum(parcel => parcel.carton.cents + parcel.rate.cents), parcels.size)
+}
+
+// Past four games, the search needn't find the one order of stacking that crushes nothing.
+test "in a stacking shop, a small order gets the optimum" (seed: u32) {
+  var rng = random.new(seed)
+  for count in 1..=full_split.max_games {
+    file = optimum.any_stacking_shop(kinds: 6, is_fragile: count <= 4, edit rng)
+    slip = bench.any_slip(file, count, edit rng)
+    expect cost(file.cartons, Order { method: slip.method, games: slip.games })
+      == optimum.cheapest(slip.games, file.cartons, slip.method, optimum.holds_stack)
+  }
+}
+
+// The seeds are fixed, since the search lines games up, and the model can put them anywhere.
+test "in a made-up shop, an order of up to four games gets the optimum" {
+  set_time_limit(120s)
+  for seed in 0..200 {
+    (cartons, drawn) = any_order(u32(seed))
+    order = Order { ..drawn, games: drawn.games.first_items(4) }
+    expect cost(cartons, order)
+      == optimum.cheapest(order.games, cartons, order.method, optimum.holds_somehow)
+  }
+}
+
+test "of two cartons that cost the same, the smaller is chosen" {
+  mailer = sample_shop().cartons[0]
+  roomy = Carton { ..sample_shop().cartons[1], cents: mailer.cents }
+  cartons = each([mailer, roomy], [roomy, mailer])
+  expect plan(cartons, sample_order("post CARDS")).map(parcel => parcel.carton) == [mailer]
 }
