@@ -10,6 +10,7 @@ import settings
 import tasks
 import /src/shop { ShopFile }
 import ./support/bench { Slip }
+import ./support/optimum
 
 const shop_json: [u8] = embed "../shop.json"
 
@@ -49,17 +50,17 @@ fn receive(socket: net.Socket) -> Text {
   reply.utf8_lossy()
 }
 
-fn ask(socket: net.Socket, file: ShopFile, slip: Slip) -> Text {
+// Returns the reply, and its price if it's a plan.
+fn ask(socket: net.Socket, file: ShopFile, slip: Slip) -> (Text, Int?) {
   send(socket, slip.request())
   reply = receive(socket)
-  _ = bench.check(file, slip, reply) catch e { panic("{e.about}: {slip.request()}") }
-  reply
+  (reply, bench.check(file, slip, reply) catch e { panic("{e.about}: {slip.request()}") })
 }
 
 // Returns how many parcels the order took.
 fn pack_a_hundred(socket: net.Socket, file: ShopFile, slip: Slip) -> Int {
   start = Clock.monotonic()
-  reply = ask(socket, file, slip)
+  (reply, _) = ask(socket, file, slip)
   lines = reply.lines()
   Console.print("{lines[0]}: {reply.size} bytes in {Clock.monotonic() - start}")
   if lines.count(line => line.starts_with("place ")) != 100 { panic("it wasn't all packed") }
@@ -88,6 +89,45 @@ fn flood(socket: net.Socket, file: ShopFile) {
   busy = replies.count(reply => reply.ends_with(" busy\n"))
   if planned < 8 or busy == 0 or planned + busy != 40 { panic("the quota wasn't kept") }
   if replies.count(reply => reply.starts_with("ok same ")) != 1 { panic("a repeat was planned") }
+}
+
+// Nobody knows the optimum for these, so they're held to what they cost when this was written.
+fn stay_as_cheap_as_before(socket: net.Socket, file: ShopFile) {
+  var rng = random.new(1), total = 0
+  for count in 4..=100 by 4 {
+    slip = bench.any_slip(file, count, edit rng)
+    total += ask(socket, file, slip).1 else 0
+  }
+
+  Console.print("drawn orders from the sample shop: {total} cents")
+  if total * 100 > 126_798 * 101 { panic("large orders have become dearer") }
+}
+
+// Past ten games the split is a heuristic. When this was written, the worst of these orders was
+// 15% over its optimum, and they were 1.2% over in all. Sending each game alone is 77% over.
+fn stay_near_the_optimum(port: net.Port) {
+  var total = 0, lowest_total = 0
+  for count in 11..=100 by 2 {
+    var rng = random.new(count)
+    shop = optimum.any_stacking_shop(kinds: 3, is_fragile: rng.chance(0.5), edit rng)
+    games = List.filled_by(count, _ => shop.games[rng.below(3)])
+    slip = Slip { reference: "{count}", method: shop.methods[0], games }
+    (lowest, _) = optimum.cheapest(games, shop.cartons, slip.method, optimum.holds_stack)
+      else panic("it can be sent")
+    with_server(json.encode(shop), port, (socket, file) => {
+      cents = ask(socket, file, slip).1 else panic("it can be sent")
+      if cents < lowest or cents * 100 > lowest * 120 {
+        panic("{count} games cost {cents}, not {lowest}")
+      }
+
+      total += cents
+    })
+
+    lowest_total += lowest
+  }
+
+  Console.print("stacking shops: {total} cents, where the optimum is {lowest_total}")
+  if total * 100 > lowest_total * 102 { panic("large orders are too dear") }
 }
 
 fn longest_code(kind: Str, number: Int) -> Text { "{kind}{number}".pad_end(40, '.') }
@@ -130,8 +170,7 @@ fn main() {
   port = settings.port("PORT") else panic("PORT isn't set")
   with_server(shop_json, port, (socket, file) => {
     _ = pack_a_hundred(socket, file, large_slip(file, "mixed"))
-    var rng = random.new(1)
-    for count in 5..=100 by 5 { _ = ask(socket, file, bench.any_slip(file, count, edit rng)) }
+    stay_as_cheap_as_before(socket, file)
     flood(socket, file)
 
     send(socket, "pack longest post{" CARDS".repeat(10_900)}")
@@ -153,4 +192,6 @@ fn main() {
       panic("no two fit in a carton")
     }
   })
+
+  stay_near_the_optimum(port)
 }
