@@ -9,9 +9,12 @@ import net
 import serving
 import tasks
 import ./intake { Intake, Job, Jobs }
+import ./parcel { Parcel }
 import ./planner
 import ./protocol { refusal_reply }
+import ./rules
 import ./shop { Carton, Order, Shop, max_order_size }
+import ./wording
 
 // No UDP datagram is larger, so none is dropped for its size.
 const max_datagram_size = 65_535
@@ -28,6 +31,17 @@ data Datagram { sender: net.Peer, bytes: List<u8> }
 
 fn plan_or_refusal(reference: Str, cartons: [Carton], order: Order) -> Text {
   proved require order.games.size <= max_order_size
+
+  claim if rules.can_each_go_alone(order.games, cartons, order.method.rates) {
+    any parcels: List<Parcel> {
+      rules.is_fit_to_send(cartons, order, parcels) and result == wording.plan(reference, parcels)
+    }
+  } else {
+    any game in order.games {
+      not rules.can_go_alone(game, cartons, order.method.rates)
+        and result == "refused {reference} no-carton {game.code}\n"
+    }
+  }
 
   parcels = planner.plan(cartons, order) catch e {
     return refusal_reply(reference, :no_carton(e.game.code))

@@ -40,6 +40,11 @@ fn search(cartons: [Carton], order: Order, steps: Int) -> List<Parcel> {
 pub fn plan(cartons: [Carton], order: Order, steps: Int = usual_steps) -> List<Parcel> {
   proved require order.games.size <= max_order_size
   claim if succeeds { rules.is_fit_to_send(cartons, order, result) }
+  claim succeeds == rules.can_each_go_alone(order.games, cartons, order.method.rates)
+  claim if fails NoCarton { game } {
+    order.games.has(game) and not rules.can_go_alone(game, cartons, order.method.rates)
+  }
+
   claim if fails {
     every other: List<Parcel> { not rules.is_good_plan(cartons, order, other) }
   }

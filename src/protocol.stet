@@ -3,6 +3,7 @@
 import ./parcel { Parcel, Placement }
 import ./rules
 import ./shop { Game, Order, Shop, is_code, max_order_size }
+import ./wording
 
 // `reference` is the bench's name for the order, which the reply repeats.
 pub data Request { reference: Text, words: List<List<u8>> }
@@ -73,26 +74,64 @@ pub fn refusal_reply(reference: Str, refusal: Refusal) -> Text {
   "refused {reference} {reason}\n"
 }
 
-fn place_line(placements: [Placement], step: Size) -> Text {
-  Placement { game, block } = placements[step]
-  pose = if block.size.height == game.size.height { "flat" } else { "standing" }
+fn on_list(parcel: Parcel, step: Size) -> Text {
+  proved require step < parcel.placements.size, rules.is_safe(parcel)
+  claim result == wording.on_list(parcel, step)
+
+  block = parcel.placements[step].block
   var supports = List<Text>()
-  for index, other in placements[..step] {
+  for index, other in parcel.placements[..step] {
+    invariant supports == wording.support_numbers(parcel.placements, step, index)
+
+    invariant supports.is_empty()
+      == every each in parcel.placements[..index] { not rules.supports(each.block, block) }
+
     if block.rests_on(other.block) { supports.push("{index + 1}") }
   }
 
+  prove every end in step..=parcel.placements.size {
+    wording.support_numbers(parcel.placements, step, end) == supports
+  }
+
+  prove rules.is_safe_step(parcel.placements, parcel.carton, step)
+  prove if supports.is_empty() {
+    parcel.placements[..step].sum(each => rules.contact_area(each.block, block)) == 0
+  }
+
+  prove block.size.length * block.size.width > 0
+  prove supports.is_empty() == (block.z == parcel.carton.padding)
+  if supports.is_empty() { "floor" } else { supports.join(",") }
+}
+
+fn place_line(parcel: Parcel, step: Size) -> Text {
+  proved require step < parcel.placements.size, rules.is_safe(parcel)
+  claim result == wording.place_line(parcel, step)
+
+  Placement { game, block } = parcel.placements[step]
+  pose = if block.size.height == game.size.height { "flat" } else { "standing" }
   "place {step + 1} {game.code} {pose} at {block.x},{block.y},{block.z} size {block.size}"
-    + " on {if supports.is_empty() { "floor" } else { supports.join(",") }}\n"
+    + " on {on_list(parcel, step)}\n"
 }
 
 pub fn plan_reply(reference: Str, parcels: [Parcel]) -> Text {
   proved require every parcel in parcels { rules.is_safe(parcel) }
+  claim result == wording.plan(reference, parcels)
 
   var reply = "ok {reference} parcels {parcels.size} cents {parcels.sum(each => each.cents())}\n"
+  spec heading = reply
   for index, parcel in parcels {
+    invariant reply
+      == heading.bytes + range_list(0, index).flat_map(done => wording.parcel_lines(parcels, done))
+
     reply.add("parcel {index + 1} carton {parcel.carton.code} rate {parcel.rate.code}")
     reply.add(" grams {parcel.grams()} cents {parcel.cents()}\n")
-    for step in 0..parcel.placements.size { reply.add(place_line(parcel.placements, step)) }
+    spec so_far = reply
+    for step in 0..parcel.placements.size {
+      invariant reply
+        == so_far.bytes + range_list(0, step).flat_map(done => wording.place_line(parcel, done))
+
+      reply.add(place_line(parcel, step))
+    }
   }
 
   reply

@@ -1,0 +1,51 @@
+// The text of a plan, as README.md gives it, in terms for claims. Like the rules, it uses none of
+// the code's helpers.
+
+import ./parcel { Parcel, Placement }
+import ./rules
+
+// The numbers of the steps, before `end`, that this one rests on.
+pub spec fn support_numbers(placements: [Placement], step: Int, end: Int) -> [[u8]] {
+  require 0 <= step < placements.size, 0 <= end <= placements.size
+
+  if end == 0 { return [] }
+  earlier = support_numbers(placements, step, end - 1)
+  if rules.supports(placements[end - 1].block, placements[step].block) {
+    earlier + [signed_decimal(end)]
+  } else {
+    earlier
+  }
+}
+
+// `on` says `floor` just for a game that's on the padding. Otherwise it lists every support.
+pub spec fn on_list(parcel: Parcel, step: Int) -> [u8] {
+  require 0 <= step < parcel.placements.size
+
+  if parcel.placements[step].block.z == parcel.carton.padding { return "floor" }
+  support_numbers(parcel.placements, step, parcel.placements.size).join(",")
+}
+
+pub spec fn place_line(parcel: Parcel, step: Int) -> [u8] {
+  Placement { game, block } = parcel.placements.get(step) else return []
+  size = block.size
+  is_flat =
+    size.height == game.size.height and rules.has_base(size, game.size.length, game.size.width)
+  "place {step + 1} {game.code} ".bytes
+    + (if is_flat { "flat" } else { "standing" }).bytes
+    + " at {block.x},{block.y},{block.z} size {size.length}x{size.width}x{size.height} on ".bytes
+    + on_list(parcel, step)
+    + "\n".bytes
+}
+
+pub spec fn parcel_lines(parcels: [Parcel], index: Int) -> [u8] {
+  parcel = parcels.get(index) else return []
+  grams = parcel.carton.grams + parcel.placements.sum(each => each.game.grams)
+  "parcel {index + 1} carton {parcel.carton.code} rate {parcel.rate.code}".bytes
+    + " grams {grams} cents {parcel.carton.cents + parcel.rate.cents}\n".bytes
+    + range_list(0, parcel.placements.size).flat_map(step => place_line(parcel, step))
+}
+
+pub spec fn plan(reference: Str, parcels: [Parcel]) -> [u8] {
+  "ok {reference} parcels {parcels.size} cents {rules.price(parcels)}\n".bytes
+    + range_list(0, parcels.size).flat_map(index => parcel_lines(parcels, index))
+}
