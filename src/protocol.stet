@@ -2,7 +2,7 @@
 
 import ./parcel { Parcel, Placement }
 import ./rules
-import ./shop { Game, Order, Shop, is_code, max_order_size }
+import ./shop { Code, Game, Order, Shop, is_code, max_order_size }
 import ./wording
 
 // `reference` is the bench's name for the order, which the reply repeats.
@@ -20,17 +20,37 @@ pub type Refusal =
 // Returns none for a datagram that doesn't begin `pack REFERENCE`. Those get no reply, since two
 // servers that refused each other's refusals would never stop.
 pub fn read_request(datagram: [u8]) -> Request? {
+  claim never panics
+  spec sent = datagram.word_list()
+  claim (result is not none) == (sent.size >= 2 and sent[0] == "pack" and is_code(sent[1]))
+  claim if result is some(request) { request.reference == sent[1] and request.words == sent[2..] }
+
   words = datagram.words().list()
   if words.size < 2 or words[0] != "pack" or not is_code(words[1]) { return none }
   Request { reference: try words[1].utf8(), words: words[2..].map(word => copy word) }
 }
 
 fn read_code(word: [u8]) -> Str fails Refusal {
+  claim succeeds == is_code(word)
+  claim if succeeds { result == word }
+
   if not is_code(word) { fail :bad_request }
   word.utf8() else panic("a code is ASCII")
 }
 
+proof fn only_zeros_make_zero(digits: [u8]) {
+  require every byte in digits { '0' <= byte <= '9' }
+  claim (value_of_digits(digits, 10) == 0) == every byte in digits { byte == '0' }
+}
+
 fn read_quantity(digits: [u8]) -> Int fails Refusal {
+  claim if succeeds {
+    0 < result == wording.number(digits)
+  } else {
+    not (0 < wording.number(digits) <= max_order_size)
+  }
+
+  proof if digits.all(byte => byte.is_digit()) { only_zeros_make_zero(digits) }
   if not digits.all(byte => byte.is_digit()) or digits.all(byte => byte == '0') {
     fail :bad_request
   }
@@ -41,17 +61,41 @@ fn read_quantity(digits: [u8]) -> Int fails Refusal {
 
 // Reads `METHOD ITEM…`, where an item is `CODE` or `CODE*QUANTITY`.
 pub fn Request.order(self, shop: Shop) -> Order fails Refusal {
-  claim if succeeds { result.games.size <= max_order_size }
+  claim never panics
+  claim succeeds == wording.is_order(@words, shop)
+  claim if succeeds {
+    shop.methods.get(result.method.code) == result.method
+      and result.method.code == @words[0]
+      and result.games.size <= max_order_size
+      and every game in result.games { shop.games.get(game.code) == game }
+  }
+
+  claim if succeeds {
+    every code: Code {
+      result.games.count(game => game.code == code) == wording.copies_asked_for(code, @words[1..])
+    }
+  }
 
   if @words.size < 2 { fail :bad_request }
   method_code = read_code(@words[0])
   method = shop.method(method_code) else fail :unknown_method(method_code)
 
   var games = List<Game>()
-  for item in @words[1..] {
+  items = @words[1..]
+  for at, item in items {
+    invariant wording.are_items(items[..at], shop)
+    invariant games.size == items[..at].sum(each => wording.quantity_of(each)) <= max_order_size
+    invariant every game in games { shop.games.get(game.code) == game }
+    invariant every each: Code {
+      games.count(game => game.code == each) == wording.copies_asked_for(each, items[..at])
+    }
+
+    prove items[..at + 1].sum(each => wording.quantity_of(each))
+      <= items.sum(each => wording.quantity_of(each))
     (word, suffix) = item.cut('*')
     code = read_code(word)
     quantity = if suffix is some(digits) { read_quantity(digits) } else { 1 }
+    prove quantity == wording.quantity_of(item)
     game = shop.game(code) else fail :unknown_game(code)
     if quantity > max_order_size - games.size { fail :too_many_games }
     games.grow_by(quantity, game)

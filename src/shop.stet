@@ -92,10 +92,12 @@ pub data Method { code: Code, rates: List<Rate> }
 pub data Order { method: Method, games: List<Game> }
 
 pub type Shop {
-  games: Map<Text, Game>,
-  methods: Map<Text, Method>,
+  pub readonly games: Map<Text, Game>,
+  pub readonly methods: Map<Text, Method>,
   pub readonly cartons: List<Carton>,
 }
+  claim every code, game in @games { game.code == code }
+  claim every code, method in @methods { method.code == code }
 
 pub data ShopFile is Json { games: List<Game>, cartons: List<Carton>, methods: List<Method> }
 
@@ -113,6 +115,14 @@ fn reject_repeats(codes: [Text]) {
 }
 
 pub fn Shop.new(file: ShopFile) -> Shop {
+  claim if succeeds {
+    result.cartons == file.cartons
+      and (every _, game in result.games { file.games.has(game) })
+      and (every _, method in result.methods { file.methods.has(method) })
+      and (every game in file.games { result.games.has(game.code) })
+      and every method in file.methods { result.methods.has(method.code) }
+  }
+
   reject_repeats(file.games.map(game => game.code))
   reject_repeats(file.cartons.map(carton => carton.code))
   reject_repeats(file.methods.map(method => method.code))

@@ -1,8 +1,40 @@
-// The text of a plan, as README.md gives it, in terms for claims. Like the rules, it uses none of
-// the code's helpers.
+// The text of an order and of a plan, as README.md gives them, in terms for claims. Like the rules,
+// they use none of the code's helpers.
 
 import ./parcel { Parcel, Placement }
 import ./rules
+import ./shop { Shop }
+
+pub spec fn code_of(item: [u8]) -> [u8] { item.cut('*').0 }
+
+pub spec fn quantity_of(item: [u8]) -> Int {
+  if item.cut('*').1 is some(digits) { number(digits) } else { 1 }
+}
+
+// It's 0 if these aren't all digits.
+pub spec fn number(digits: [u8]) -> Int {
+  claim result >= 0
+
+  if every byte in digits { '0' <= byte <= '9' } { parsed_int(digits) else 0 } else { 0 }
+}
+
+pub spec fn copies_asked_for(code: [u8], items: [List<u8>]) -> Int {
+  items.sum(item => if code_of(item) == code { quantity_of(item) } else { 0 })
+}
+
+pub spec fn are_items(items: [List<u8>], shop: Shop) -> Bool {
+  every item in items {
+    quantity_of(item) > 0 and any _, game in shop.games { game.code == code_of(item) }
+  }
+}
+
+// `METHOD ITEM…`, for things that the shop lists, and for 100 games at most.
+pub spec fn is_order(words: [List<u8>], shop: Shop) -> Bool {
+  words.size >= 2
+    and (any _, method in shop.methods { method.code == words[0] })
+    and are_items(words[1..], shop)
+    and words[1..].sum(item => quantity_of(item)) <= 100
+}
 
 // The numbers of the steps, before `end`, that this one rests on.
 pub spec fn support_numbers(placements: [Placement], step: Int, end: Int) -> [[u8]] {
