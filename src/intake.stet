@@ -16,12 +16,31 @@ pub unique type Ticket { job: Job } cleanup Intake.finish(job)
 pub type Admission = admitted(Ticket) | repeat | busy
 
 pub type Jobs { running: List<Job> = [] }
+  claim @running.size <= max_orders
+  claim every address: addr.Addr { count_from(address, @running) <= max_orders_per_address }
+  claim every job: Job { @running.count_of(job) <= 1 }
+
+spec fn count_from(address: addr.Addr, jobs: [Job]) -> Int {
+  jobs.count(job => job.sender.address == address)
+}
 
 pub fn Jobs.new() -> Jobs { Jobs {} }
 
 pub shared port Intake = Jobs { admit, finish }
 
 pub fn Jobs.admit(edit self, job: Job) -> Admission {
+  claim (result is :repeat) == (old @running).has(job)
+  claim if result is :busy {
+    (old @running).size == max_orders
+      or count_from(job.sender.address, old @running) == max_orders_per_address
+  }
+
+  claim if result is :admitted(ticket) {
+    ticket.job == job and @running == old @running + [job]
+  } else {
+    @running == old @running
+  }
+
   if @running.has(job) { return :repeat }
   from_address = @running.count(other => other.sender.address == job.sender.address)
   if from_address >= max_orders_per_address or @running.size >= max_orders { return :busy }
@@ -30,4 +49,10 @@ pub fn Jobs.admit(edit self, job: Job) -> Admission {
   :admitted(Ticket { job })
 }
 
-pub fn Jobs.finish(edit self, job: Job) { @running.retain(other => other != job) }
+pub fn Jobs.finish(edit self, job: Job) {
+  claim every other: Job {
+    @running.has(other) == (other != job and (old @running).has(other))
+  }
+
+  @running.retain(other => other != job)
+}
