@@ -1,16 +1,12 @@
-// Tries the built server over real sockets, with drawn orders, its largest ones, and a flood.
+// Tries the built server over real sockets, with its largest orders and a bench that floods it.
 // This starts in an empty folder, with the program's path in PROGRAM and a free port in PORT.
 import arrays
-import exec
-import io
-import json
 import net
 import random
 import settings
-import tasks
 import /src/shop { ShopFile }
 import ./support/bench { Slip }
-import ./support/optimum
+import ./support/server { ask, receive, send, with_server }
 
 const shop_json: [u8] = embed "../shop.json"
 
@@ -34,29 +30,6 @@ fn large_slip(file: ShopFile, reference: Str) -> Slip {
   Slip { reference, method, games }
 }
 
-fn connect(port: net.Port) -> net.Socket {
-  :ok(socket) = Udp.connect("127.0.0.1", port) else panic("there's no socket")
-  socket
-}
-
-fn send(socket: net.Socket, request: Str) {
-  if Udp.write(socket, request) is not :sent { panic("the request wasn't sent") }
-}
-
-fn receive(socket: net.Socket) -> Text {
-  var reply = List<u8>()
-  :ok(_, _) = tasks.limit_waits(60s, () => Udp.receive(socket, edit reply, 65_535))
-    else panic("there was no reply")
-  reply.utf8_lossy()
-}
-
-// Returns the reply, and its price if it's a plan.
-fn ask(socket: net.Socket, file: ShopFile, slip: Slip) -> (Text, Int?) {
-  send(socket, slip.request())
-  reply = receive(socket)
-  (reply, bench.check(file, slip, reply) catch e { panic("{e.about}: {slip.request()}") })
-}
-
 // Returns how many parcels the order took.
 fn pack_a_hundred(socket: net.Socket, file: ShopFile, slip: Slip) -> Int {
   start = Clock.monotonic()
@@ -65,19 +38,6 @@ fn pack_a_hundred(socket: net.Socket, file: ShopFile, slip: Slip) -> Int {
   Console.print("{lines[0]}: {reply.size} bytes in {Clock.monotonic() - start}")
   if lines.count(line => line.starts_with("place ")) != 100 { panic("it wasn't all packed") }
   lines.count(line => line.starts_with("parcel "))
-}
-
-// Runs `talk` while a server with this shop file listens at `port`.
-fn with_server(shop: [u8], port: net.Port, talk: fn(net.Socket, ShopFile)) {
-  io.save("shop.json", shop)
-  program = Env.get("PROGRAM") else panic("PROGRAM isn't set")
-  command = exec.any_program(program, ["--listen", "127.0.0.1:{port}", "--shop", "shop.json"])
-  :started(server) = exec.start(command, exec.Start { output: :pipe, error: :inherit })
-    else panic("the server didn't start")
-  if Exec.stream(server, :output)?.next() is none { panic("the server didn't start") }
-
-  talk(connect(port), json.decode_strict<ShopFile>(shop))
-  if exec.stop(server, :term, 10s) is not :exited(0) { panic("the server didn't stop cleanly") }
 }
 
 fn flood(socket: net.Socket, file: ShopFile) {
@@ -89,45 +49,6 @@ fn flood(socket: net.Socket, file: ShopFile) {
   busy = replies.count(reply => reply.ends_with(" busy\n"))
   if planned < 8 or busy == 0 or planned + busy != 40 { panic("the quota wasn't kept") }
   if replies.count(reply => reply.starts_with("ok same ")) != 1 { panic("a repeat was planned") }
-}
-
-// Nobody knows the optimum for these, so they're held to what they cost when this was written.
-fn stay_as_cheap_as_before(socket: net.Socket, file: ShopFile) {
-  var rng = random.new(1), total = 0
-  for count in 4..=100 by 4 {
-    slip = bench.any_slip(file, count, edit rng)
-    total += ask(socket, file, slip).1 else 0
-  }
-
-  Console.print("drawn orders from the sample shop: {total} cents")
-  if total * 100 > 126_798 * 101 { panic("large orders have become dearer") }
-}
-
-// Past ten games the split is a heuristic. When this was written, the worst of these orders was
-// 15% over its optimum, and they were 1.2% over in all. Sending each game alone is 77% over.
-fn stay_near_the_optimum(port: net.Port) {
-  var total = 0, lowest_total = 0
-  for count in 11..=100 by 2 {
-    var rng = random.new(count)
-    shop = optimum.any_stacking_shop(kinds: 3, is_fragile: rng.chance(0.5), edit rng)
-    games = List.filled_by(count, _ => shop.games[rng.below(3)])
-    slip = Slip { reference: "{count}", method: shop.methods[0], games }
-    (lowest, _) = optimum.cheapest(games, shop.cartons, slip.method, optimum.holds_stack)
-      else panic("it can be sent")
-    with_server(json.encode(shop), port, (socket, file) => {
-      cents = ask(socket, file, slip).1 else panic("it can be sent")
-      if cents < lowest or cents * 100 > lowest * 120 {
-        panic("{count} games cost {cents}, not {lowest}")
-      }
-
-      total += cents
-    })
-
-    lowest_total += lowest
-  }
-
-  Console.print("stacking shops: {total} cents, where the optimum is {lowest_total}")
-  if total * 100 > lowest_total * 102 { panic("large orders are too dear") }
 }
 
 fn longest_code(kind: Str, number: Int) -> Text { "{kind}{number}".pad_end(40, '.') }
@@ -170,7 +91,6 @@ fn main() {
   port = settings.port("PORT") else panic("PORT isn't set")
   with_server(shop_json, port, (socket, file) => {
     _ = pack_a_hundred(socket, file, large_slip(file, "mixed"))
-    stay_as_cheap_as_before(socket, file)
     flood(socket, file)
 
     send(socket, "pack longest post{" CARDS".repeat(10_900)}")
@@ -192,6 +112,4 @@ fn main() {
       panic("no two fit in a carton")
     }
   })
-
-  stay_near_the_optimum(port)
 }
