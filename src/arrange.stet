@@ -49,16 +49,6 @@ pub fn might_hold(carton: Carton, games: [Game]) -> Bool {
 proof fn what_fits_is_smaller(game: Game, room: Extent) {
   require game.fits_in(room)
   claim game.size.volume() <= room.volume()
-
-  prove every size: Extent {
-    if rules.is_allowed_pose(game, size) and size.fits_in(room) {
-      game.size.volume() <= room.volume()
-    }
-  } by {
-    prove size.volume() == game.size.volume()
-    prove size.length * size.width <= room.length * room.width
-    prove size.volume() <= room.volume()
-  }
 }
 
 // Tries each remaining game next, in each orientation and at each spot.
@@ -73,6 +63,8 @@ fn try_everything(layout: Layout, pieces: [Piece], edit budget: Budget) -> Layou
   }
 
   claim if layout.count() == pieces.size { result is not none }
+
+  // A game on its own goes in the first spot that's tried, which takes 20 steps to find.
   spec is_easy = pieces.size == 1
     and layout.count() == 0
     and old budget.steps > 20
@@ -132,12 +124,10 @@ type Recipe { sequence: List<Size>, first_size: List<Size>, style: Style }
 fn Recipe.follow(self, pieces: [Piece], carton: Carton, edit budget: Budget) -> Layout {
   proved require @sequence.size == pieces.size <= max_order_size
   claim result.carton == carton and result.draws_from(games_of(pieces))
-
   claim budget.steps <= old budget.steps
 
   var layout = Layout.new(carton)
   for at, item in @sequence {
-    invariant layout.count() <= at
     invariant layout.carton == carton and layout.draws_from(games_of(pieces))
     invariant every each in layout.items() { @sequence[..at].has(each) }
 

@@ -46,8 +46,6 @@ fn members(games: [Game], group: Group) -> List<Game> {
 
   var chosen = List<Game>()
   for index, game in games {
-    invariant chosen == members_of(games[..index], group)
-
     if ((group >> index) & 1) == 1 { chosen.push(game) }
   }
 
@@ -93,7 +91,6 @@ fn Splits.update(edit self, group: Group) -> Int {
 
     steps += 1
     if rest == others { break }
-    proof next_subset_is_larger(others, rest)
     rest = (rest - others) & others  // the next subset of `others`
   }
 
@@ -111,7 +108,6 @@ fn Splits.rule_out(edit self, failed: Group) -> Int {
   _ = @quotes[failed].remove(0)
   var steps = @best.size
   for group in failed..@best.size {
-    invariant @best.size == (old @best).size and 0 < steps <= (group + 1) * (1 << max_games)
     invariant every each in 0..@best.size { is_split_of(@best[each], each) }
     invariant every each in 1..@best.size {
       is_quoted(@best[each], @quotes) or (each >= group and is_within(failed, each))
@@ -135,10 +131,8 @@ pub fn cheapest(games: [Game], edit packer: Packer) -> List<Parcel>? {
     best: List.filled(group_count, Split { cost: Cost { cents: 0, parcels: 0 }, first: 0 }),
   }
 
-  prove splits.has_quotes(games, packer.cartons, packer.method)
   for group in 1..group_count {
     invariant splits.best.size == group_count
-    invariant every done in 0..group { is_split_of(splits.best[done], done) }
     invariant every done in 1..group { is_quoted(splits.best[done], splits.quotes) }
 
     packer.budget.spend(splits.update(group))
@@ -148,7 +142,6 @@ pub fn cheapest(games: [Game], edit packer: Packer) -> List<Parcel>? {
 
   var parcels = List<Parcel>(), left = group_count - 1
   while left != 0 {
-    invariant splits.best.size == group_count and 0 <= left < group_count
     invariant splits.has_splits() and splits.has_quotes(games, packer.cartons, packer.method)
     invariant rules.are_ready(parcels, packer.cartons, packer.method)
     invariant rules.game_count(parcels) + members_of(games, left).size == games.size

@@ -41,6 +41,7 @@ pub type Layout {
   claim rules.is_safe_packing(@packed, @carton)
   claim @padding == @carton.padding and @room == @carton.room()
   claim describes(@placed, @packed) and has_safe_grams(@placed)
+  // These bounds are loose, and only show that nothing can overflow.
   claim @placed.size <= max_order_size
     and every each in @placed { each.spare_grams >= -1_000_000 * @placed.size }
 
@@ -202,7 +203,6 @@ pub fn Layout.spots(self, size: Extent, grams: Int, edit budget: Budget) -> List
     }
   }
 
-  prove if @placed.is_empty() { xs.size == 1 }
   for done, x in xs {
     invariant if @placed.is_empty() {
       budget.steps == old budget.steps - 20 * done and (done == 0 or not spots.is_empty())
@@ -227,12 +227,9 @@ pub fn Layout.spots(self, size: Extent, grams: Int, edit budget: Budget) -> List
 
     for tried, y in ys {
       invariant if @placed.is_empty() and tried > 0 { not spots.is_empty() }
-      invariant every spot in spots { spot.size == size and @is_spot(spot, grams) }
 
       if @land(neighbors, x, y, size, grams) is some(block) {
         proof only_the_strip_matters(block, grams, @placed, @padding)
-        prove rules.is_padded(block, @carton)
-        prove @is_spot(block, grams)
         spots.push(block)
       }
     }
@@ -276,8 +273,9 @@ fn press_down(edit placed: List<Placed>, grams: Int, packed: ProofOnly<List<Plac
   count = placed.size
   var is_pressed = List.filled_by(count, index => index == count - 1)
   for upper in reverse 0..count {
-    invariant is_charged(old placed, placed, is_pressed, grams)
+    // Each pressed game that has been visited has passed the weight on to all of its supports.
     invariant is_marked_down(packed, is_pressed, upper)
+    invariant is_charged(old placed, placed, is_pressed, grams)
 
     if not is_pressed[upper] { continue }
     for lower in 0..upper {
@@ -305,9 +303,6 @@ fn update_safe_grams(edit placed: List<Placed>) {
 
   for upper in 0..placed.size {
     invariant has_safe_grams(placed[..upper])
-    invariant placed.size == (old placed).size and every step in 0..placed.size {
-      placed[step] == Placed { ..(old placed)[step], safe_grams: placed[step].safe_grams }
-    }
 
     var safe_grams = placed[upper].spare_grams
     for lower in placed[..upper] {

@@ -64,13 +64,8 @@ pub fn Packer.quotes(self, games: [Game]) -> List<Quote> {
 
   grams = games.sum(game => game.grams)
   var quotes = List<Quote>()
-  for at, carton in @cartons {
+  for carton in @cartons {
     invariant every quote in quotes { quote.is_for(games, @cartons, @method) }
-    invariant every done in @cartons[..at], rate in @method.rates {
-      if might_hold(done, games) and rules.takes(rate, done, grams) {
-        any quote in quotes { quote.carton == done }
-      }
-    }
 
     if might_hold(carton, games) and cheapest_rate(@method, carton, grams) is some(rate) {
       quotes.push(Quote { carton, rate })
@@ -154,10 +149,6 @@ pub fn Packer.part_loads(edit self, games: [Game]) -> List<Parcel> {
 
   var parcels = List<Parcel>()
   for carton in copy @cartons {
-    invariant every parcel in parcels {
-      rules.is_ready(parcel, @cartons, @method) and rules.places_some_of(games, parcel.placements)
-    }
-
     if cheapest_rate(@method, carton, 0) is none { continue }
     steps = if @budget.is_spent() { 0 } else { games.size * filling_steps_per_game }
     var share = Budget { steps }, grams = 0

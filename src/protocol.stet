@@ -137,12 +137,10 @@ fn on_list(parcel: Parcel, step: Size) -> Text {
     wording.support_numbers(parcel.placements, step, end) == supports
   }
 
-  prove rules.is_safe_step(parcel.placements, parcel.carton, step)
   prove if supports.is_empty() {
     parcel.placements[..step].sum(each => rules.contact_area(each.block, block)) == 0
   }
 
-  prove block.size.length * block.size.width > 0
   prove supports.is_empty() == (block.z == parcel.carton.padding)
   if supports.is_empty() { "floor" } else { supports.join(",") }
 }

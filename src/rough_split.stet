@@ -89,7 +89,6 @@ fn by_best_value(games: [Game], measure: Measure, edit packer: Packer) -> List<P
     }
 
     invariant rules.game_count(parcels) + left.size == games.size
-    invariant rules.can_each_go_alone(left, packer.cartons, packer.method.rates)
 
     decreases left.size
 
@@ -234,8 +233,8 @@ fn improve(edit parcels: List<Parcel>, edit dead_ends: DeadEnds, edit packer: Pa
 }
 
 // Drafts a few plans, and improves them while the budget lasts. The result is never dearer than
-// sending each game on its own, or than the best single parcel that's found. Each game has to be
-// one that can be sent, and they have to be largest first.
+// sending each game on its own, or than the best single parcel that's found. The games have to be
+// largest first.
 pub fn cheap(games: [Game], edit packer: Packer) -> List<Parcel> {
   proved require games.size <= max_order_size
   proved require not games.is_empty()

@@ -198,11 +198,6 @@ pub spec fn is_safe_packing(placements: [Placement], carton: Carton) -> Bool {
 
 pub spec fn is_safe(parcel: Parcel) -> Bool { is_safe_packing(parcel.placements, parcel.carton) }
 
-pub proof fn safe_steps_are_enough(placements: [Placement], carton: Carton) {
-  require every step in 0..placements.size { is_safe_step(placements, carton, step) }
-  claim is_safe_packing(placements, carton)
-}
-
 pub spec fn is_good_plan(cartons: [Carton], order: Order, parcels: [Parcel]) -> Bool {
   packs_exactly(order, parcels) and every parcel in parcels {
     is_safe(parcel) and is_accepted(parcel, cartons, order.method)
@@ -269,8 +264,6 @@ pub proof fn good_plan_needs_each_to_go_alone(
 
   prove every parcel in parcels, step in 0..parcel.placements.size {
     can_go_alone(parcel.placements[step].game, cartons, order.method.rates)
-  } by {
-    prove parcel.placements[step].game.grams <= parcel.placements.sum(each => each.game.grams)
   }
 }
 

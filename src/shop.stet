@@ -54,10 +54,6 @@ pub fn Game.orientations(self) -> List<Extent> {
 pub fn Game.fits_in(self, space: Extent) -> Bool {
   claim result == any size: Extent { rules.is_allowed_pose(self, size) and size.fits_in(space) }
 
-  prove every pose in @poses().first_items(if @must_lie_flat { 1 } else { 3 }) {
-    rules.is_allowed_pose(self, pose) and rules.is_allowed_pose(self, pose.turned())
-  }
-
   if @must_lie_flat { return @size.fits_upright_in(space) }
   @poses().any(pose => pose.fits_upright_in(space))
 }

@@ -14,11 +14,6 @@ proof fn rest_leaves_a_first_parcel(group: Size, rest: Size) {
   claim is_within(group - rest, group) by bits
 }
 
-proof fn next_subset_is_larger(whole: Size, part: Size) {
-  require (part & whole) == part, part != whole
-  claim part < ((part - whole) & whole) by bits
-}
-
 proof fn bits_divide(whole: Size, part: Size, at: Int) {
   require (part & whole) == part, part <= whole, 0 <= at < max_games
   claim ((whole >> at) & 1) == ((part >> at) & 1) + (((whole - part) >> at) & 1) by bits
@@ -54,7 +49,6 @@ proof fn group_has_a_member(games: [Game], group: Size) {
   claim not members_of(games, group).is_empty()
 
   if games.size > 0 and ((group >> (games.size - 1)) & 1) == 0 {
-    prove group % (1 << (games.size - 1)) != 0 by { cases games.size }
     group_has_a_member(games[..games.size - 1], group)
   }
 }

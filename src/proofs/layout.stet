@@ -8,10 +8,6 @@ spec fn in_strip(placed: [Placed], x: Int, length: Int) -> [Placed] {
 proof fn only_the_strip_matters(block: Block, grams: Int, placed: [Placed], padding: Int) {
   require can_land(block, grams, in_strip(placed, block.x, block.size.length), padding)
   claim can_land(block, grams, placed, padding)
-
-  prove in_strip(placed, block.x, block.size.length)
-      .sum(each => rules.contact_area(each.block, block))
-    == placed.sum(each => rules.contact_area(each.block, block))
 }
 
 // The last game is marked, and each other one that's marked has had its weight taken off.
@@ -53,7 +49,6 @@ proof fn marked_rests_on_no_pile(
   decreases end
 
   if end > base + 1 {
-    prove packed[base + 1..end][..end - base - 2] == packed[base + 1..end - 1]
     marked_rests_on_no_pile(packed, marks, base, end - 1, upper)
     if marks[end - 1] {
       marked_rests_on_no_pile(packed, marks, base, end - 1, end - 1)
@@ -70,8 +65,6 @@ proof fn only_the_marked_are_loaded(packed: [Placement], marks: [Bool]) {
         + if marks[step] { packed[packed.size - 1].game.grams } else { 0 }
   } by {
     last = packed.size - 1
-    prove packed[step + 1..][..last - step - 1] == packed[step + 1..last]
-    prove packed[..last][step + 1..] == packed[step + 1..last]
     if not marks[step] { marked_rests_on_no_pile(packed, marks, step, last, last) }
   }
 }
@@ -83,23 +76,14 @@ proof fn spot_is_safe(placed: [Placed], packed: [Placement], carton: Carton, nex
   claim rules.is_safe_packing(packed + [next], carton)
 
   all = packed + [next]
-  prove all[..packed.size] == packed
 
   // The games that can take the new one's weight include all that it would press on.
   marks = placed.map(each => next.game.grams <= each.safe_grams) + [true]
-  prove is_marked_down(all, marks, 0)
+  prove is_marked_down(all, marks, 0)  // No game's `safe_grams` exceeds its supports'.
   only_the_marked_are_loaded(all, marks)
   prove placed.map(each => each.block) == packed.map(each => each.block)
-  prove placed.sum(each => rules.contact_area(each.block, next.block))
-    == packed.sum(each => rules.contact_area(each.block, next.block))
   prove rules.is_safe_step(all, carton, packed.size)
-  prove every step in 0..packed.size { rules.is_safe_step(all, carton, step) } by {
-    prove all[..step] == packed[..step]
-    prove rules.is_safe_step(packed, carton, step)
-    prove rules.is_uncrushed(all, step)
-  }
-
-  rules.safe_steps_are_enough(all, carton)
+  prove every step in 0..packed.size { rules.is_safe_step(all, carton, step) }
 }
 
 // Takes the last game out of both lists, and closes the gap in the items.
@@ -114,9 +98,5 @@ proof fn no_item_counts_twice(games: [Game], items: [Size], packed: [Placement])
     gone = items[last]
     closed_up = items[..last].map(item => Size(if item > gone { item - 1 } else { item }))
     no_item_counts_twice(games.without(gone), closed_up, packed[..last])
-    prove every game: Game {
-      rules.times_listed(game, games) - rules.times_listed(game, games.without(gone))
-        == rules.times_placed(game, packed) - rules.times_placed(game, packed[..last])
-    }
   }
 }
