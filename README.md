@@ -56,21 +56,40 @@ Finding the very cheapest packing is too hard in general, so the search has a fi
 - For up to 4 games in a carton, it tries every order and orientation, with each game lined up on the padding or on another game. For more, it varies a quick packing.
 - For up to 10 games in an order, it weighs every way to split them. For more, it drafts a few splits and repacks their parcels in pairs.
 
-With the sample shop, an order of six games takes under 10 ms, and one of 100 games about half a second. The slowest that we've measured, 100 different games and 60 cartons, took under 2 seconds.
+With the sample shop, an order of six games takes under 10 ms, and one of 100 games about half a second. Of 400 drawn orders in made-up shops with up to 60 cartons, the slowest took about 3 seconds, and the largest needed 145 MB.
 
 ## What's proved
-**Checked on every call.** The search isn't proved. Each plan is inspected before it's sent, and one that fails gets `server-error`. It's proved that in any plan that passes:
+These hold for every shop and every order that the server accepts.
+
+**Reading a request.** A well-formed order for up to 100 games that the shop lists is accepted, and nothing else is. It's read as just the method and the copies that it names. No datagram can make the reader panic.
+
+**Planning.** If each game could be sent on its own, the search ends with a plan, however small its budget. Otherwise the reply is `no-carton`, it names an ordered game that can't be sent, and no plan at all could meet these rules. In every plan:
 - Each game is packed exactly as many times as it was ordered.
 - Each game has its true size, is inside the padding, overlaps no other, and lies flat if it must.
 - No game's limit is exceeded by the whole weight of all that rests on it, directly or through others.
 - Each game's supports come before it, nothing placed earlier is above it, and it's on the floor or has three quarters of its base held up.
-- Each carton is stocked, each rate belongs to the order's method, and the parcel meets their limits on weight and size.
+- Each carton is stocked, none is empty, and each goes by the cheapest rate of the order's method that takes its weight and size.
 
-**Proved outright:**
-- An order gets `no-carton` only if no plan at all could meet those rules.
-- The function that picks a rate for a carton and a weight picks the cheapest that takes them.
+Each plan is also inspected for those rules before it's sent. It's proved that the inspection passes just the plans that keep them, and so that it never fails.
 
-**Only tested:** that the search always finds a plan that passes, how cheap that plan is, that a repeated order gets the same one, reading the shop file and the request, writing the reply and its totals, and the quotas. Splits of up to 6 games are compared with a model that tries them all, and plans for made-up shops are followed a millimeter at a time by another.
+**Writing a plan.** The reply's text is exactly that plan, in the form given above: the numbering, the poses, the places, the weights, the prices and the totals. `on` says `floor` just for a game on the bottom padding, and otherwise lists all of its supports.
+
+**The quotas.** The list of orders being planned never has more than 8 from one address, more than 256 in all, or a repeat. It takes any other order that there's room for.
+
+**Where the proofs stop.** They don't bound time or memory, and an order that's stopped at 30 seconds of processor time gets `server-error`. Planning is proved not to panic, unless the stack runs out or its count of steps outgrows 64 bits. The text of a plan is proved right, but that writing it can't panic is only tested.
+
+## What's only tested
+- **How cheap a plan is.** A model that shares no code with the search works out the optimum, for shops that are simple enough:
+
+  | Orders | Held to |
+  |-|-|
+  | 200 of up to 4 games, in tiny shops where the model tries every millimeter | The optimum |
+  | Drawn ones of up to 10 games that can only go in stacks, fragile only up to 4 | The optimum |
+  | 45 of 11 to 99 games, of three kinds that can only go in stacks | 20% over the optimum for each, and 2% in all |
+  | 25 of 4 to 100 games from the sample shop, whose optimum isn't known | 1% over their recorded price in all |
+
+- **The wiring in main:** that a datagram's order is the one that's planned, that its reply goes to its sender, and that its place in the quota is given back. Drawn requests go through the real server, and a bench checks each rule on the text that comes back.
+- Reading the shop file's JSON, which reason a malformed request is given, that the longest plans fit in a datagram, and that the same games in any order get the same plan.
 
 ## The code
 | In src/ | |
@@ -80,6 +99,7 @@ With the sample shop, an order of six games takes under 10 ms, and one of 100 ga
 | planner | Runs the search, and then the inspection |
 | full_split, rough_split, packer | Divide an order, and choose a carton for each part |
 | arrange, layout | Fit games into one carton |
-| inspection, rules | The check on each plan, and the rules that it's proved to enforce |
+| inspection | The check on each plan |
+| rules, wording, proofs/ | The rules and the protocol as terms for claims, and the longer lemmas |
 
-test/run.stet runs the largest orders through the built server. [NOTES.md](NOTES.md) has the open questions.
+test/run.stet runs the largest orders through the built server, and test/prices.stet checks what large orders cost. test/support has the bench that checks replies, and the model of the optimum. [NOTES.md](NOTES.md) has the open questions.
