@@ -71,6 +71,7 @@ fn words(line: Str) -> List<Str> { line.split(' ').list() }
 fn read_triple(word: Str, separator: u8) -> List<Int> {
   numbers = word.split(separator).filter_map(part => part.to_int())
   insist(numbers.size == 3 and numbers.map(n => "{n}").join("{Char(separator)}") == word, "form")
+  insist(numbers.all(n => 0 <= n <= 10_000), "form")
   numbers
 }
 

@@ -38,6 +38,7 @@ test "the bench accepts README's reply, and catches each slip in it" {
     ("15,15,15", "15,14,15", "padding"),
     ("15,15,15", "26,15,15", "padding"),
     ("15,15,15", "15,15", "form"),
+    ("15,15,15", "0,0,9223372036854775807", "form"),
     ("12,12,90", "12,12,89", "in the way"),
     ("12,12,90", "12,12,91", "unsteady"),
     ("12,12,90", "118,178,90", "unsteady"),
