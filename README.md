@@ -89,7 +89,7 @@ Each plan is also inspected for those rules before it's sent. It's proved that t
   | 25 of 4 to 100 games from the sample shop, whose optimum isn't known | 1% over their recorded price in all |
 
 - **The wiring in main:** that a datagram's order is the one that's planned, that its reply goes to its sender, and that its place in the quota is given back. Drawn requests go through the real server, and a bench checks each rule on the text that comes back.
-- Reading the shop file's JSON, which reason a malformed request is given, that the longest plans fit in a datagram, and that the same games in any order get the same plan.
+- Reading the shop file's JSON, which characters a reference or a code may have, which reason a malformed request is given, that the longest plans fit in a datagram, and that the same games in any order get the same plan.
 
 ## The code
 | In src/ | |

@@ -16,8 +16,9 @@ pub unique type Ticket { job: Job } cleanup Intake.finish(job)
 pub type Admission = admitted(Ticket) | repeat | busy
 
 pub type Jobs { running: List<Job> = [] }
-  claim @running.size <= max_orders
-  claim every address: addr.Addr { count_from(address, @running) <= max_orders_per_address }
+  // The claims have README's numbers, so that a slip in the constants can't change them too.
+  claim @running.size <= 256
+  claim every address: addr.Addr { count_from(address, @running) <= 8 }
   claim every job: Job { @running.count_of(job) <= 1 }
 
 spec fn count_from(address: addr.Addr, jobs: [Job]) -> Int {
@@ -31,8 +32,7 @@ pub shared port Intake = Jobs { admit, finish }
 pub fn Jobs.admit(edit self, job: Job) -> Admission {
   claim (result is :repeat) == (old @running).has(job)
   claim if result is :busy {
-    (old @running).size == max_orders
-      or count_from(job.sender.address, old @running) == max_orders_per_address
+    (old @running).size == 256 or count_from(job.sender.address, old @running) == 8
   }
 
   claim if result is :admitted(ticket) {
