@@ -1,4 +1,5 @@
 import random
+import ./geometry { Extent }
 import ./made_up { any_order }
 import ./samples { sample_order, sample_shop }
 import /test/support/bench
@@ -53,6 +54,32 @@ test "a game that fits no locker is refused, though a courier takes it" {
 }
 
 // The rest try made-up shops.
+
+fn box(length: Int, width: Int, height: Int) -> Extent { Extent { length, width, height } }
+
+test "four games that only just fit in the cheaper carton go in it" {
+  games = [
+    (box(345, 335, 85), 3515, 2000),
+    (box(294, 267, 79), 1945, 500),
+    (box(147, 106, 63), 267, 2000),
+    (box(129, 91, 82), 190, 8000),
+  ].map(((size, grams, max_load_grams)) => {
+    Game { code: "{size}", size, grams, max_load_grams, must_lie_flat: false }
+  })
+
+  large = sample_shop().cartons.first_where(each => each.code == "LARGE") else panic("it's stocked")
+  snug = Carton {
+    ..large,
+    code: "SNUG",
+    inside: box(422, 388, 315),
+    outside: box(430, 396, 323),
+    padding: 10,
+    cents: 187,
+  }
+
+  order = Order { ..sample_order("post CARDS"), games }
+  expect plan([large, snug], order).map(parcel => parcel.carton) == [snug]
+}
 
 const few_steps = 200_000
 
