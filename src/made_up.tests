@@ -1,7 +1,7 @@
-// Made-up shops, whose boxes are only a few millimeters across. That makes ties and exact fits
-// common, and lets a model work one cubic millimeter at a time.
+// Made-up shops. In most, the boxes are only a few millimeters across. That makes ties and exact
+// fits common, and lets a model work one cubic millimeter at a time.
 import random
-import ./geometry { Extent }
+import ./geometry { Block, Extent }
 import ./shop { Carton, Game, Method, Order, Rate, ShopFile }
 
 fn any_extent(edit rng: random.Rng, low: Int, high: Int) -> Extent {
@@ -62,4 +62,50 @@ pub fn any_shop(edit rng: random.Rng) -> ShopFile {
       rates: List.filled_by(rng.between(1, 4), number => any_rate(edit rng, number)),
     }),
   }
+}
+
+// Piles up large and small games of real sizes, each lined up on those before it. Returns them,
+// with the smallest carton that holds the pile.
+pub fn any_pile(count: Int, edit rng: random.Rng) -> (List<Game>, Carton) {
+  var blocks = List<Block>()
+  while blocks.size < count {
+    size = if rng.chance(0.5) {
+      any_extent(edit rng, 150, 400)
+    } else {
+      any_extent(edit rng, 30, 150)
+    }
+
+    xs = [0] + blocks.flat_map(other => [Int(other.x), other.right()])
+    ys = [0] + blocks.flat_map(other => [Int(other.y), other.back()])
+    var block = Block { x: xs[rng.below(xs.size)], y: ys[rng.below(ys.size)], z: 0, size }
+    block.z =
+      blocks.filter(other => block.shared_area(other) > 0).map(other => other.top()).max() else 0
+    if block.z == 0 or block.is_steady_on(blocks.sum(other => block.area_on(other))) {
+      blocks.push(block)
+    }
+  }
+
+  var inside = Extent { length: 1, width: 1, height: 1 }, games = List<Game>()
+  for number, block in blocks {
+    inside = Extent {
+      length: max(inside.length, block.right()),
+      width: max(inside.width, block.back()),
+      height: max(inside.height, block.top()),
+    }
+
+    // It can carry the games that are higher up, and no more.
+    max_load_grams = 100 * blocks.count(other => other.z >= block.top())
+    games.push(Game {
+      code: "G{number}",
+      size: block.size,
+      grams: 100,
+      max_load_grams,
+      must_lie_flat: false,
+    })
+  }
+
+  (
+    games,
+    Carton { code: "C", inside, outside: inside, padding: 0, grams: 0, max_grams: 9000, cents: 1 },
+  )
 }

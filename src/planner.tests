@@ -1,7 +1,8 @@
 import random
 import ./geometry { Extent }
-import ./made_up { any_order }
+import ./made_up { any_order, any_pile }
 import ./samples { sample_order, sample_shop }
+import ./shop { Rate }
 import /test/support/bench
 import /test/support/optimum
 
@@ -143,6 +144,17 @@ test "a plan doesn't depend on the order that its games were listed in" (seed: u
   (cartons, order) = any_order(seed)
   first = plan(cartons, order, few_steps) catch _ { return }
   expect plan(cartons, Order { ..order, games: order.games.reversed() }, few_steps) == first
+}
+
+test "up to four games that can be lined up in a carton are sent in it" (seed: u32) {
+  var rng = random.new(seed)
+  for count in [2, 3] + List.filled(20, 4) {
+    (games, carton) = any_pile(count, edit rng)
+    rate = Rate { code: "R", max_size: carton.outside, max_grams: carton.max_grams, cents: 1 }
+    order = Order { method: Method { code: "M", rates: [rate] }, games }
+    expect plan([carton], order).size == 1
+    expect plan([carton], order, steps: 0).size == 1
+  }
 }
 
 // These compare a plan with the optimum, which a model works out with none of the server's code.
