@@ -8,7 +8,7 @@ import ./rules
 import ./shop { Carton, Game, max_order_size }
 
 // Past this many, trying everything takes longer than varying a recipe, and finds no more.
-const max_games_tried_in_full = 4
+pub const max_games_tried_in_full = 4
 const max_orientations = 6
 
 // A game with its orientations worked out.

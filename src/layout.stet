@@ -12,6 +12,9 @@ import ./shop { Carton, Game, max_order_size }
 // and not time means that an order gets the same plan however busy the machine is.
 pub data Budget { steps: Int }
 
+// The budget for a search that's short enough to run to its end.
+pub const unlimited_steps = Int.max_value()
+
 // It would take centuries of searching to get here.
 pub fn too_many_steps() -> never { panic("the count of steps overflowed") }
 

@@ -2,15 +2,15 @@
 
 part proofs/packer
 
-import ./arrange { arrange, fill, might_hold }
+import ./arrange { arrange, fill, max_games_tried_in_full, might_hold }
 import ./geometry { Block }
-import ./layout { Budget }
+import ./layout { Budget, unlimited_steps }
 import ./parcel { Parcel, Placement, cheapest_rate }
 import ./rules
 import ./shop { Carton, Game, Method, Rate, max_order_size }
 
-// The most that's spent on one group of games in one carton, for each game in the group. Once the
-// order's own budget is spent, what's left to do is done in a hurry.
+// The most that's spent on one group of games in one carton, for each game in the group, if it's
+// too large to try in full. Once the order's own budget is spent, what's left is done in a hurry.
 const steps_per_game = 100_000
 const filling_steps_per_game = 3_000
 const hurried_steps_per_game = 1_000
@@ -79,7 +79,14 @@ fn Packer.search(edit self, games: [Game], carton: Carton) -> List<Placement>? {
   proved require games.size <= max_order_size
   claim is_outcome(result, games, carton)
 
-  steps = games.size * if @budget.is_spent() { hurried_steps_per_game } else { steps_per_game }
+  steps = if @budget.is_spent() {
+    games.size * hurried_steps_per_game
+  } else if games.size <= max_games_tried_in_full {
+    unlimited_steps
+  } else {
+    games.size * steps_per_game
+  }
+
   var share = Budget { steps }
   placements = arrange(games, carton, edit share)
   @budget.settle(steps, share)

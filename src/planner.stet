@@ -1,8 +1,9 @@
 // Chooses the parcels for an order.
 
+import ./arrange { max_games_tried_in_full }
 import ./full_split
 import ./inspection
-import ./layout { Budget }
+import ./layout { Budget, unlimited_steps }
 import ./packer { Packer, largest_first }
 import ./parcel { Parcel, cheapest_rate }
 import ./rough_split
@@ -29,7 +30,8 @@ fn search(cartons: [Carton], order: Order, steps: Int) -> List<Parcel> {
   claim rules.sends(result, order.games, cartons, order.method)
 
   games = largest_first(order.games)
-  var packer = Packer.new(cartons, order.method, steps)
+  first_steps = if games.size <= max_games_tried_in_full { unlimited_steps } else { steps }
+  var packer = Packer.new(cartons, order.method, first_steps)
   if full_split.cheapest(games, edit packer) is some(parcels) { return parcels }
 
   packer.budget = Budget { steps }  // A full split that gave up has spent it all.
