@@ -1,7 +1,7 @@
 import random
 import ./geometry { Extent }
 import ./made_up { any_order, any_pile }
-import ./samples { sample_order, sample_shop }
+import ./samples { many_cartons, sample_order, sample_shop }
 import ./shop { Rate }
 import /test/support/bench
 import /test/support/optimum
@@ -52,6 +52,12 @@ test "an order is split when it has to be" {
 test "a game that fits no locker is refused, though a courier takes it" {
   expect choice("locker PLAYMAT") fails NoCarton { .. }
   expect choice("courier PLAYMAT") == "LONG/5kg"
+}
+
+test "ten games aren't sent in a needless parcel, when there are many cartons to try" {
+  set_time_limit(120s)
+  order = sample_order("courier CARDS*2 DICE-TIN EMPIRES SONGBIRD*3 TOWER TYCOON*2")
+  expect cost(many_cartons(), order) == (2000, 2)
 }
 
 // The rest try made-up shops.

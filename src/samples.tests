@@ -1,7 +1,8 @@
 // What the tests share.
 import json
+import ./geometry { Extent }
 import ./protocol
-import ./shop { Order, Shop, ShopFile }
+import ./shop { Carton, Order, Shop, ShopFile }
 
 pub const shop_json: [u8] = embed "../shop.json"
 
@@ -11,4 +12,28 @@ pub fn sample_shop() -> Shop { Shop.new(json.decode_strict<ShopFile>(shop_json))
 pub fn sample_order(words: Str) -> Order {
   request = protocol.read_request("pack 1 {words}") else panic("that's a request")
   request.order(sample_shop())
+}
+
+// A range of 45 cartons, in even steps of size and price.
+pub fn many_cartons() -> List<Carton> {
+  var cartons = List<Carton>()
+  for length in 350..=550 by 100 {
+    for width in 250..=350 by 50 {
+      for height in 150..=350 by 50 {
+        size = Extent { length, width, height }
+        cents = (length + width + height) / 10
+        cartons.push(Carton {
+          code: "{size}",
+          inside: size,
+          outside: size,
+          padding: 10,
+          grams: 500,
+          max_grams: 25_000,
+          cents,
+        })
+      }
+    }
+  }
+
+  cartons
 }
