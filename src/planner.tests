@@ -165,19 +165,23 @@ test "up to four games that can be lined up in a carton are sent in it" (seed: u
 
 // These compare a plan with the optimum, which a model works out with none of the server's code.
 
-fn cost(cartons: [Carton], order: Order) -> (Int, Int)? {
-  parcels = plan(cartons, order) catch _ { return none }
+fn cost(cartons: [Carton], order: Order, steps: Int = usual_steps) -> (Int, Int)? {
+  parcels = plan(cartons, order, steps) catch _ { return none }
   (parcels.sum(parcel => parcel.carton.cents + parcel.rate.cents), parcels.size)
 }
 
 // Past four games, the search needn't find the one order of stacking that crushes nothing.
-test "in a stacking shop, a small order gets the optimum" (seed: u32) {
+test "in a stacking shop, a small order gets the optimum, whenever its budget runs out" (
+  seed: u32,
+) {
   var rng = random.new(seed)
   for count in 1..=full_split.max_games {
     file = optimum.any_stacking_shop(kinds: 6, is_fragile: count <= 4, edit rng)
     slip = bench.any_slip(file, count, edit rng)
-    expect cost(file.cartons, Order { method: slip.method, games: slip.games })
-      == optimum.cheapest(slip.games, file.cartons, slip.method, optimum.holds_stack)
+    lowest = optimum.cheapest(slip.games, file.cartons, slip.method, optimum.holds_stack)
+    for steps in [usual_steps, rng.below(2_000_000), 0] {
+      expect cost(file.cartons, Order { method: slip.method, games: slip.games }, steps) == lowest
+    }
   }
 }
 
