@@ -119,8 +119,8 @@ fn Splits.rule_out(edit self, failed: Group) -> Int {
   steps
 }
 
-// Returns none if there are too many games, if the budget runs out first, or if some game can't be
-// sent at all.
+// Returns none if there are too many games, or if some game can't be sent at all. If the budget
+// runs out, the groups that are left are arranged in a hurry.
 pub fn cheapest(games: [Game], edit packer: Packer) -> List<Parcel>? {
   claim if result is some(parcels) { rules.sends(parcels, games, packer.cartons, packer.method) }
 
@@ -150,9 +150,8 @@ pub fn cheapest(games: [Game], edit packer: Packer) -> List<Parcel>? {
         == rules.times_listed(game, games)
     }
 
-    decreases (max(packer.budget.steps, 0), left)
+    decreases (splits.quotes.sum(quotes => quotes.size), left)
 
-    if packer.budget.is_spent() { return none }
     group = (try splits.best[left]).first
     proof members_divide(games, left, group)
     proof group_has_a_member(games, group)

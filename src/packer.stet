@@ -20,8 +20,8 @@ pub data Quote { carton: Carton, rate: Rate }
 
 pub fn Quote.cents(self) -> Int { @carton.cents + @rate.cents }
 
-// Works on one order. `tried` has each arrangement that was looked for, by its carton and its
-// games.
+// Works on one order. `tried` has each arrangement that was found, or looked for with no hurry, by
+// its carton and its games.
 pub type Packer {
   pub readonly cartons: List<Carton>,
   pub readonly method: Method,
@@ -108,7 +108,9 @@ pub fn Packer.pack_in(edit self, games: [Game], quote: Quote) -> Parcel? {
   sorted = largest_first(games)
   key: (Carton, List<Game>) = (quote.carton, sorted)
   if not @tried.has(key) {
+    is_hurried = @budget.is_spent()
     placements = @search(sorted, quote.carton)
+    if is_hurried and placements is none { return none }  // A later search may have more time.
     @tried[key] = placements
   }
 

@@ -5,7 +5,7 @@ import ./full_split
 import ./inspection
 import ./layout { Budget, unlimited_steps }
 import ./packer { Packer, largest_first }
-import ./parcel { Parcel, cheapest_rate }
+import ./parcel { Parcel, cheapest_rate, cost_of }
 import ./rough_split
 import ./rules
 import ./shop { Carton, Game, Method, Order, max_order_size }
@@ -32,10 +32,13 @@ fn search(cartons: [Carton], order: Order, steps: Int) -> List<Parcel> {
   games = largest_first(order.games)
   first_steps = if games.size <= max_games_tried_in_full { unlimited_steps } else { steps }
   var packer = Packer.new(cartons, order.method, first_steps)
-  if full_split.cheapest(games, edit packer) is some(parcels) { return parcels }
+  full = full_split.cheapest(games, edit packer)
+  if full is some(parcels) and (games.is_empty() or not packer.budget.is_spent()) { return parcels }
 
-  packer.budget = Budget { steps }  // A full split that gave up has spent it all.
-  rough_split.cheap(games, edit packer)
+  // A full split that ended in a hurry can miss a group that fits, and the rough one may find it.
+  packer.budget = Budget { steps }
+  rough = rough_split.cheap(games, edit packer)
+  if full is some(parcels) and cost_of(parcels) < cost_of(rough) { parcels } else { rough }
 }
 
 // With fewer steps the plan may cost more, but it keeps the same rules.
