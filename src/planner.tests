@@ -60,6 +60,23 @@ test "ten games aren't sent in a needless parcel, when there are many cartons to
   expect cost(many_cartons(), order) == (2000, 2)
 }
 
+test "a parcel of a large order costs no more than its games would on their own" {
+  set_time_limit(120s)
+  order = sample_order("locker CARDS DICE-TIN*7 HARBOR*3 SPIES*2 TOWER TYCOON*4")
+  for parcel in plan(many_cartons(), order) {
+    (cents, _) =
+      cost(many_cartons(), Order { ..order, games: parcel.games() }) else panic("it was sent")
+    expect parcel.cents() <= cents
+  }
+}
+
+test "in a large order too, the smaller of two cartons that cost the same is chosen" {
+  set_time_limit(120s)
+  cartons = sample_shop().cartons.reversed().map(carton => Carton { ..carton, cents: 100 })
+  expect plan(cartons, sample_order("locker HARBOR*11")).map(parcel => parcel.carton.code).sorted()
+    == ["CUBE", "LARGE"]
+}
+
 // The rest try made-up shops.
 
 fn box(length: Int, width: Int, height: Int) -> Extent { Extent { length, width, height } }
