@@ -169,6 +169,20 @@ test "a plan doesn't depend on the order that its games were listed in" (seed: u
   expect plan(cartons, Order { ..order, games: order.games.reversed() }, few_steps) == first
 }
 
+test "no parcel's games would be given a cheaper carton on their own, or a smaller for the price" (
+  seed: u32,
+) {
+  (cartons, order) = any_order(seed)
+  steps = each(0, few_steps)
+  parcels = plan(cartons, order, steps) catch _ { return }
+  for parcel in parcels {
+    var packer = Packer.new(cartons, order.method, steps)
+    alone = packer.pack(parcel.games()) else continue
+    expect (parcel.cents(), parcel.carton.inside.volume())
+      <= (alone.cents(), alone.carton.inside.volume())
+  }
+}
+
 test "up to four games that can be lined up in a carton are sent in it" (seed: u32) {
   var rng = random.new(seed)
   for count in [2, 3] + List.filled(20, 4) {
