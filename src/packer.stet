@@ -20,6 +20,9 @@ pub data Quote { carton: Carton, rate: Rate }
 
 pub fn Quote.cents(self) -> Int { @carton.cents + @rate.cents }
 
+// The lowest is best. Of two that cost the same, the smaller leaves less room to rattle.
+fn Quote.rank(self) -> (Int, Int) { (@cents(), @carton.inside.volume()) }
+
 // Works on one order. `tried` has each arrangement that was found, or looked for with no hurry, by
 // its carton and its games.
 pub type Packer {
@@ -47,7 +50,7 @@ pub fn Packer.new(cartons: [Carton], method: Method, steps: Int) -> Packer {
   Packer { cartons, method, budget: Budget { steps } }
 }
 
-// The cheapest is first. Of two that cost the same, the smaller leaves less room to rattle.
+// The best is first.
 pub fn Packer.quotes(self, games: [Game]) -> List<Quote> {
   proved require games.size <= max_order_size
   claim every quote in result { quote.is_for(games, @cartons, @method) }
@@ -72,7 +75,7 @@ pub fn Packer.quotes(self, games: [Game]) -> List<Quote> {
     }
   }
 
-  quotes.sorted_by(quote => (quote.cents(), quote.carton.inside.volume()))
+  quotes.sorted_by(quote => quote.rank())
 }
 
 fn Packer.search(edit self, games: [Game], carton: Carton) -> List<Placement>? {
@@ -146,6 +149,22 @@ pub fn Packer.pack(edit self, games: [Game]) -> Parcel? {
   }
 
   none
+}
+
+// Moves a parcel's games to a better carton, if one is found that holds them.
+pub fn Packer.rebox(edit self, parcel: Parcel) -> Parcel {
+  proved require parcel.placements.size <= max_order_size, rules.is_ready(parcel, @cartons, @method)
+  claim rules.is_ready(result, @cartons, @method)
+    and rules.places_exactly(parcel.games(), result.placements)
+
+  games = parcel.games()
+  to_beat = Quote { carton: parcel.carton, rate: parcel.rate }.rank()
+  for quote in @quotes(games) {
+    if quote.rank() >= to_beat { break }
+    if @pack_in(games, quote) is some(better) { return better }
+  }
+
+  parcel
 }
 
 // Parcels that each take some of these games. Each carton is filled once, and since a packer could

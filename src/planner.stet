@@ -24,6 +24,32 @@ fn can_send(game: Game, cartons: [Carton], method: Method) -> Bool {
   )
 }
 
+// A split chooses cartons before it knows just what goes in them, and often in a hurry. So each
+// parcel then gets the budget that its games would have as an order of their own.
+fn rebox_each(parcels: [Parcel], steps: Int, edit packer: Packer) -> List<Parcel> {
+  proved require rules.game_count(parcels) <= max_order_size
+  proved require rules.are_ready(parcels, packer.cartons, packer.method)
+  claim rules.are_ready(result, packer.cartons, packer.method)
+  claim rules.game_count(result) == rules.game_count(parcels)
+  claim every game: Game {
+    rules.times_packed(game, result) == rules.times_packed(game, parcels)
+  }
+
+  var reboxed = List<Parcel>()
+  for at, parcel in parcels {
+    invariant rules.are_ready(reboxed, packer.cartons, packer.method)
+    invariant rules.game_count(reboxed) == rules.game_count(parcels[..at])
+    invariant every game: Game {
+      rules.times_packed(game, reboxed) == rules.times_packed(game, parcels[..at])
+    }
+
+    packer.budget = Budget { steps }
+    reboxed.push(packer.rebox(parcel))
+  }
+
+  reboxed
+}
+
 fn search(cartons: [Carton], order: Order, steps: Int) -> List<Parcel> {
   proved require order.games.size <= max_order_size
   proved require rules.can_each_go_alone(order.games, cartons, order.method.rates)
@@ -38,7 +64,8 @@ fn search(cartons: [Carton], order: Order, steps: Int) -> List<Parcel> {
   // A full split that ended in a hurry can miss a group that fits, and the rough one may find it.
   packer.budget = Budget { steps }
   rough = rough_split.cheap(games, edit packer)
-  if full is some(parcels) and cost_of(parcels) < cost_of(rough) { parcels } else { rough }
+  split = if full is some(parcels) and cost_of(parcels) < cost_of(rough) { parcels } else { rough }
+  rebox_each(split, steps, edit packer)
 }
 
 // With fewer steps the plan may cost more, but it keeps the same rules.
