@@ -51,6 +51,26 @@ proof fn what_fits_is_smaller(game: Game, room: Extent) {
   claim game.size.volume() <= room.volume()
 }
 
+// Two games that don't overlap are side by side, one behind the other, or one above the other.
+fn Piece.might_share(self, other: Piece, room: Extent) -> Bool {
+  @sizes.any(size => other.sizes.any(other_size => {
+    size.length + other_size.length <= room.length
+      or size.width + other_size.width <= room.width
+      or size.height + other_size.height <= room.height
+  }))
+}
+
+// Without this, every place for the small games would be tried around two that can never both fit.
+fn has_clash(pieces: [Piece], room: Extent) -> Bool {
+  claim if result { pieces.size > 1 }
+
+  for at, piece in pieces {
+    if pieces[..at].any(other => not piece.might_share(other, room)) { return true }
+  }
+
+  false
+}
+
 // Tries each remaining game next, in each orientation and at each spot.
 // allow(deep-input): each level places one more of at most four games.
 fn try_everything(layout: Layout, pieces: [Piece], edit budget: Budget) -> Layout? {
@@ -206,6 +226,7 @@ pub fn arrange(games: [Game], carton: Carton, edit budget: Budget) -> List<Place
   if not might_hold(carton, games) { return none }
   pieces = pieces_of(games, carton)
   layout = if games.size <= max_games_tried_in_full {
+    if has_clash(pieces, carton.room()) { return none }
     try try_everything(Layout.new(carton), pieces, edit budget)
   } else {
     fullest_layout(pieces, carton, edit budget)

@@ -1,4 +1,5 @@
 import ./inspection
+import ./layout { unlimited_steps }
 import ./parcel { Parcel }
 import ./shop { Method, Order, Rate }
 
@@ -16,7 +17,8 @@ fn game(length: Int, width: Int, height: Int, bears: Int = 10_000, is_flat: Bool
 
 // Whatever is found has to pass the inspection.
 fn arranged(games: [Game], carton: Carton) -> List<Placement>? {
-  var budget = Budget { steps: 100_000 * games.size }
+  steps = if games.size <= max_games_tried_in_full { unlimited_steps } else { 100_000 * games.size }
+  var budget = Budget { steps }
   placements = try arrange(games, carton, edit budget)
 
   rate = Rate { code: "R", max_size: carton.outside, max_grams: carton.max_grams, cents: 1 }
@@ -63,6 +65,17 @@ test "many copies are turned together to fill a carton exactly" {
 test "in a large group too, fragile games end up on top" {
   games = List.filled(4, game(30, 30, 20, bears: 0)) + List.filled(8, game(30, 30, 10, bears: 200))
   expect fits(games, with_room(60, 60, 40))
+}
+
+test "no search is spent on two games that can't share the carton" {
+  (large, small) = (game(30, 27, 24, is_flat: false), game(6, 5, 4, is_flat: false))
+  var budget = Budget { steps: 1_000_000 }
+  expect arrange([large, large, small, small], with_room(47, 47, 47), edit budget) is none
+  expect budget.steps == 1_000_000
+  expect fits(
+    [large, large, small, small],
+    each(with_room(48, 47, 47), with_room(47, 48, 47), with_room(47, 47, 48)),
+  )
 }
 
 type Side = Int where 1 <= it <= 40
