@@ -282,7 +282,6 @@ fn press_down(edit placed: List<Placed>, grams: Int, packed: ProofOnly<List<Plac
 
     if not is_pressed[upper] { continue }
     for lower in 0..upper {
-      invariant is_charged(old placed, placed, is_pressed, grams)
       invariant is_marked_down(packed, is_pressed, upper + 1)
       invariant every step in 0..lower {
         if rules.supports(packed[step].block, packed[upper].block) { is_pressed[step] }

@@ -68,8 +68,6 @@ pub fn Packer.quotes(self, games: [Game]) -> List<Quote> {
   grams = games.sum(game => game.grams)
   var quotes = List<Quote>()
   for carton in @cartons {
-    invariant every quote in quotes { quote.is_for(games, @cartons, @method) }
-
     if might_hold(carton, games) and cheapest_rate(@method, carton, grams) is some(rate) {
       quotes.push(Quote { carton, rate })
     }

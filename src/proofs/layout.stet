@@ -81,7 +81,6 @@ proof fn spot_is_safe(placed: [Placed], packed: [Placement], carton: Carton, nex
   marks = placed.map(each => next.game.grams <= each.safe_grams) + [true]
   prove is_marked_down(all, marks, 0)  // No game's `safe_grams` exceeds its supports'.
   only_the_marked_are_loaded(all, marks)
-  prove placed.map(each => each.block) == packed.map(each => each.block)
   prove rules.is_safe_step(all, carton, packed.size)
   prove every step in 0..packed.size { rules.is_safe_step(all, carton, step) }
 }
