@@ -52,11 +52,13 @@ Otherwise the reply is `refused REFERENCE` and a reason:
 - **methods:** each has `rates`, such as weight bands or locker sizes. A parcel goes by the cheapest one whose `max_size` and `max_grams` it meets. The carton may be turned to fit, but stays upright.
 
 ## How cheap, and how fast
-Finding the very cheapest packing is too hard in general, so the search has a fixed budget, and can miss one.
-- For up to 4 games in a carton, it tries every order and orientation, with each game lined up on the padding or on another game. For more, it varies a quick packing.
+Finding the very cheapest packing is too hard in general, so the search has a budget, and can miss one.
+- For up to 4 games in a carton, it tries every order and orientation, with each game's left and front lined up on the padding or on another game. For more, it varies a quick packing.
 - For up to 10 games in an order, it weighs every way to split them. For more, it drafts a few splits and repacks their parcels in pairs.
+- If the budget runs out, the cartons that are left get only a brief try. That never happens to an order of up to 4 games.
+- Last, each parcel's games are tried in the cartons that are cheaper, or smaller for the price, with a budget of their own.
 
-With the sample shop, an order of six games takes under 10 ms, and one of 100 games about half a second. Of 400 drawn orders in made-up shops with up to 60 cartons, the slowest took about 3 seconds, and the largest needed 145 MB.
+With the sample shop, an order of six games usually takes under 10 ms, and one of 100 games about half a second. In made-up shops with up to 60 cartons, drawn orders have taken up to about 3 seconds and 145 MB. An order of 100 different games that was built to be slow took 14 seconds. Orders wait their turn for a core, so a small one can be held up by large ones.
 
 ## What's proved
 These hold for every shop and every order that the server accepts.
@@ -67,7 +69,7 @@ These hold for every shop and every order that the server accepts.
 - Each game is packed exactly as many times as it was ordered.
 - Each game has its true size, is inside the padding, overlaps no other, and lies flat if it must.
 - No game's limit is exceeded by the whole weight of all that rests on it, directly or through others.
-- Each game's supports come before it, nothing placed earlier is above it, and it's on the floor or has three quarters of its base held up.
+- Each game's supports come before it, nothing placed earlier is above it, and it's on the floor or has three quarters of its base held up. Whether a pile is balanced isn't checked.
 - Each carton is stocked, none is empty, and each goes by the cheapest rate of the order's method that takes its weight and size.
 
 Each plan is also inspected for those rules before it's sent. It's proved that the inspection passes just the plans that keep them, and so that it never fails.
@@ -84,10 +86,12 @@ Each plan is also inspected for those rules before it's sent. It's proved that t
   | Orders | Held to |
   |-|-|
   | 200 of up to 4 games, in tiny shops where the model tries every millimeter | The optimum |
-  | Drawn ones of up to 10 games that can only go in stacks, fragile only up to 4 | The optimum |
+  | Drawn ones of up to 4 games, with a carton that just holds them lined up | One parcel |
+  | Drawn ones of up to 10 games that can only go in stacks, fragile only up to 4 | The optimum, for any budget |
   | 45 of 11 to 99 games, of three kinds that can only go in stacks | 20% over the optimum for each, and 2% in all |
   | 25 of 4 to 100 games from the sample shop, whose optimum isn't known | 1% over their recorded price in all |
 
+- That no parcel's games would be given a better carton on their own.
 - **The wiring in main:** that a datagram's order is the one that's planned, that its reply goes to its sender, and that its place in the quota is given back. Drawn requests go through the real server, and a bench checks each rule on the text that comes back.
 - Reading the shop file's JSON, which characters a reference or a code may have, which reason a malformed request is given, that the longest plans fit in a datagram, and that the same games in any order get the same plan.
 

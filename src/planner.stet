@@ -25,7 +25,7 @@ fn can_send(game: Game, cartons: [Carton], method: Method) -> Bool {
 }
 
 // A split chooses cartons before it knows just what goes in them, and often in a hurry. So each
-// parcel then gets the budget that its games would have as an order of their own.
+// parcel is then tried in the better cartons, with a budget of its own.
 fn rebox_each(parcels: [Parcel], steps: Int, edit packer: Packer) -> List<Parcel> {
   proved require rules.game_count(parcels) <= max_order_size
   proved require rules.are_ready(parcels, packer.cartons, packer.method)
