@@ -34,6 +34,8 @@ A plan has a `parcel` line for each carton, with its packed weight and its price
 - `size` is the game as it's placed: left to right, front to back, and upward.
 - `on` lists the steps that it rests on, or is `floor` for the bottom padding.
 
+**When you pack, fill the gap under an overhang before you put anything on it.** Up to a quarter of a game's base may stick out past its supports, and the server doesn't check that a pile is balanced.
+
 Otherwise the reply is `refused REFERENCE` and a reason:
 
 | Reason | Meaning |
