@@ -36,6 +36,20 @@ test "the reply names the carton and says where each game goes" {
   })
 }
 
+test "the order in README.md gets the reply that it shows" {
+  with_server(() => {
+    expect ask("bench", "pack 1043 courier PLAYMAT SONGBIRD SPIES\n") == """
+      ok 1043 parcels 2 cents 1575
+      parcel 1 carton DOUBLE rate 5kg grams 3130 cents 795
+      place 1 SONGBIRD flat at 12,12,12 size 296x296x78 on floor
+      place 2 SPIES flat at 12,12,90 size 230x160x55 on 1
+      parcel 2 carton LONG rate 5kg grams 950 cents 780
+      place 1 PLAYMAT flat at 15,15,15 size 630x75x75 on floor
+
+      """
+  })
+}
+
 test "the text that comes back for a drawn order keeps every rule" (seed: u32) {
   file = json.decode_strict<ShopFile>(shop_json)
   var rng = random.new(seed)

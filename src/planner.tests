@@ -54,6 +54,16 @@ test "a game that fits no locker is refused, though a courier takes it" {
   expect choice("courier PLAYMAT") == "LONG/5kg"
 }
 
+test "five or six games aren't split when one carton holds them for less" {
+  set_time_limit(120s)
+  (words, cents) = each(
+    ("post DUEL MOSAIC*2 SONGBIRD TOWER TYCOON", 935),
+    ("courier DUEL EMPIRES HARBOR RAILWAYS TYCOON*2", 1130),
+    ("locker MOSAIC*2 SONGBIRD SPIES TYCOON", 739),
+  )
+  expect cost(sample_shop().cartons, sample_order(words)) == (cents, 1)
+}
+
 test "ten games aren't sent in a needless parcel, when there are many cartons to try" {
   set_time_limit(120s)
   order = sample_order("courier CARDS*2 DICE-TIN EMPIRES SONGBIRD*3 TOWER TYCOON*2")
