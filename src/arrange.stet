@@ -11,6 +11,11 @@ import ./shop { Carton, Game, max_order_size }
 pub const max_games_tried_in_full = 4
 const max_orientations = 6
 
+// A variation has up to 4 changes. While the layout gets no fuller, that limit rises to 20.
+const gentle_changes = 4
+const bold_changes = 20
+const tries_per_change = 5
+
 // A game with its orientations worked out.
 type Piece { game: Game, sizes: List<Extent> }
   claim every size in @sizes { rules.is_allowed_pose(@game, size) }
@@ -140,13 +145,20 @@ type Recipe { sequence: List<Size>, first_size: List<Size>, style: Style }
   claim @first_size.size == @sequence.size and every item in @sequence { item < @sequence.size }
   claim every at in 0..@sequence.size, earlier in 0..at { @sequence[earlier] != @sequence[at] }
 
-// Games that have no spot are left out.
-fn Recipe.follow(self, pieces: [Piece], carton: Carton, edit budget: Budget) -> Layout {
+// Games that have no spot are left out. It stops once it's plain that those that go in will have
+// less volume than `to_match`.
+fn Recipe.follow(
+  self,
+  pieces: [Piece],
+  carton: Carton,
+  to_match: Int,
+  edit budget: Budget,
+) -> Layout {
   proved require @sequence.size == pieces.size <= max_order_size
   claim result.carton == carton and result.draws_from(games_of(pieces))
   claim budget.steps <= old budget.steps
 
-  var layout = Layout.new(carton)
+  var layout = Layout.new(carton), most_volume = pieces.sum(piece => piece.game.size.volume())
   for at, item in @sequence {
     invariant layout.carton == carton and layout.draws_from(games_of(pieces))
     invariant every each in layout.items() { @sequence[..at].has(each) }
@@ -158,13 +170,16 @@ fn Recipe.follow(self, pieces: [Piece], carton: Carton, edit budget: Budget) -> 
       layout.add(item, game, block, edit budget)
       break
     }
+
+    if not layout.has(item) { most_volume -= game.size.volume() }
+    if most_volume < to_match { break }
   }
 
   layout
 }
 
-// Makes one random change.
-fn Recipe.vary(edit self, pieces: [Piece], edit rng: random.Rng) {
+// Makes one random change to the recipe that gave this layout.
+fn Recipe.vary(edit self, pieces: [Piece], layout: Layout, edit rng: random.Rng) {
   proved require 0 < pieces.size == @sequence.size
   claim @sequence.size == pieces.size
 
@@ -172,7 +187,11 @@ fn Recipe.vary(edit self, pieces: [Piece], edit rng: random.Rng) {
   match rng.below(8) {
     0 => @style = Style.all[rng.below(Style.all.size)]
     1 => @sequence.swap(one, other)
-    2 | 3 => @sequence.insert(other, @sequence.remove(one))
+    2 => @sequence.insert(other, @sequence.remove(one))
+    3 => {
+      left_out = @sequence.find_where(item => not layout.has(item)) else one
+      @sequence.insert(other, @sequence.remove(left_out))
+    }
     4 | 5 => @first_size[one] = rng.below(max_orientations)
     else => {
       // Copies of a game pack best in rows, so they're turned together.
@@ -196,15 +215,22 @@ fn fullest_layout(pieces: [Piece], carton: Carton, edit budget: Budget) -> Layou
     style: :layers,
   }
 
-  var best = recipe.follow(pieces, carton, edit budget)
+  var best = recipe.follow(pieces, carton, 0, edit budget), stuck_tries = 0
   var rng = random.new(1)  // The seed is fixed, so that a repeated order gets the same plan.
   while best.count() < pieces.size and not budget.is_spent() {
     decreases budget.steps
 
     var varied = copy recipe
-    for _ in 0..=rng.below(4) { varied.vary(pieces, edit rng) }
+    max_changes = gentle_changes + stuck_tries / tries_per_change
+    for _ in 0..=rng.below(max_changes) { varied.vary(pieces, best, edit rng) }
     budget.spend(20 * pieces.size)
-    layout = varied.follow(pieces, carton, edit budget)
+    layout = varied.follow(pieces, carton, best.volume(), edit budget)
+    if layout.volume() > best.volume() {
+      stuck_tries = 0
+    } else if max_changes < bold_changes {
+      stuck_tries += 1
+    }
+
     if layout.volume() >= best.volume() { (recipe, best) = (varied, layout) }
   }
 
