@@ -1,10 +1,7 @@
 # Notes
 
 ## Open questions
-- **Is a cheaper plan worth a longer wait?** Past 4 games the search can miss one. From the sample
-  shop, `post DUEL MOSAIC*2 SONGBIRD TOWER TYCOON` costs 1410 cents, and a search that's three times
-  as long finds 935. `post HARBOR*14` costs 60 cents more than 15 do. We keep the quick answer, since
-  thirty times the effort can take seconds, and saved about 0.1% on drawn orders of 5 or 6 games.
+None.
 
 ## Rules that must always hold
 1. Every game that was ordered is packed exactly once, and nothing else is.
@@ -17,8 +14,11 @@
    and it's not too heavy for the carton or the rate.
 7. An order is never turned away as unpackable if there's a way to send it.
 8. No parcel is empty, and each goes by the cheapest rate that takes it.
+9. The same games by the same method always get the same plan, however busy the server is.
 
 ## Other rules
+- A cheaper plan is worth a longer wait, but never a bent rule. With the sample shop, an order of up
+  to 10 games may take a second, and one of 100 games two seconds. Up to 4 games are answered at once.
 - A pile needn't be balanced. Three quarters of each game's base is held up, and the packer fills
   the gap under an overhang before putting anything on it.
 - A game that bridges others is charged in full to each of them.

@@ -57,6 +57,7 @@ Otherwise the reply is `refused REFERENCE` and a reason:
 Finding the very cheapest packing is too hard in general, so the search has a budget, and can miss one.
 - For up to 4 games in a carton, it tries every order and orientation, with each game's left and front lined up on the padding or on another game. For more, it varies a quick packing.
 - For up to 10 games in an order, it weighs every way to split them. For more, it drafts a few splits and repacks their parcels in pairs.
+- While the budget lasts, groups of games that would save money by sharing a carton get longer and longer searches.
 - If the budget runs out, the cartons that are left get only a brief try. That never happens to an order of up to 4 games.
 - Last, each parcel's games are tried in the cartons that are cheaper, or smaller for the price, with a budget of their own.
 
@@ -104,6 +105,7 @@ Each plan is also inspected for those rules before it's sent. It's proved that t
 | shop, geometry, parcel | The shop file, boxes, and packed cartons with their prices |
 | planner | Runs the search, and then the inspection |
 | full_split, rough_split, packer | Divide an order, and choose a carton for each part |
+| refine | Spends the rest of the budget on a cheaper plan |
 | arrange, layout | Fit games into one carton |
 | inspection | The check on each plan |
 | rules, wording, proofs/ | The rules and the protocol as terms for claims, and the longer lemmas |

@@ -65,7 +65,7 @@ fn Piece.might_share(self, other: Piece, room: Extent) -> Bool {
   }))
 }
 
-// Without this, every place for the small games would be tried around two that can never both fit.
+// Without this, a whole search would be spent around two games that can never both fit.
 fn has_clash(pieces: [Piece], room: Extent) -> Bool {
   claim if result { pieces.size > 1 }
 
@@ -215,8 +215,10 @@ fn fullest_layout(pieces: [Piece], carton: Carton, edit budget: Budget) -> Layou
     style: :layers,
   }
 
+  // With this seed a repeated order gets the same plan, and a longer search doesn't retrace a
+  // shorter one.
+  var rng = random.new(budget.steps)
   var best = recipe.follow(pieces, carton, 0, edit budget), stuck_tries = 0
-  var rng = random.new(1)  // The seed is fixed, so that a repeated order gets the same plan.
   while best.count() < pieces.size and not budget.is_spent() {
     decreases budget.steps
 
@@ -251,8 +253,8 @@ pub fn arrange(games: [Game], carton: Carton, edit budget: Budget) -> List<Place
 
   if not might_hold(carton, games) { return none }
   pieces = pieces_of(games, carton)
+  if has_clash(pieces, carton.room()) { return none }
   layout = if games.size <= max_games_tried_in_full {
-    if has_clash(pieces, carton.room()) { return none }
     try try_everything(Layout.new(carton), pieces, edit budget)
   } else {
     fullest_layout(pieces, carton, edit budget)

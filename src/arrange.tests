@@ -71,6 +71,7 @@ test "no search is spent on two games that can't share the carton" {
   (large, small) = (game(30, 27, 24, is_flat: false), game(6, 5, 4, is_flat: false))
   var budget = Budget { steps: 1_000_000 }
   expect arrange([large, large, small, small], with_room(47, 47, 47), edit budget) is none
+  expect arrange([large, large] + List.filled(5, small), with_room(47, 47, 47), edit budget) is none
   expect budget.steps == 1_000_000
   expect fits(
     [large, large, small, small],

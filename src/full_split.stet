@@ -120,8 +120,9 @@ fn Splits.rule_out(edit self, failed: Group) -> Int {
 }
 
 // Returns none if there are too many games, or if some game can't be sent at all. If the budget
-// runs out, the groups that are left are arranged in a hurry.
-pub fn cheapest(games: [Game], edit packer: Packer) -> List<Parcel>? {
+// runs out, the groups that are left are arranged in a hurry. But if there's already a plan to
+// beat, it gives up then, or as soon as no split could cost less.
+pub fn cheapest(games: [Game], edit packer: Packer, to_beat: Cost? = none) -> List<Parcel>? {
   claim if result is some(parcels) { rules.sends(parcels, games, packer.cartons, packer.method) }
 
   if games.size > max_games { return none }
@@ -152,6 +153,7 @@ pub fn cheapest(games: [Game], edit packer: Packer) -> List<Parcel>? {
 
     decreases (splits.quotes.sum(quotes => quotes.size), left)
 
+    if to_beat is some(known) and (try splits.best[group_count - 1]).cost >= known { return none }
     group = (try splits.best[left]).first
     proof members_divide(games, left, group)
     proof group_has_a_member(games, group)
@@ -159,6 +161,7 @@ pub fn cheapest(games: [Game], edit packer: Packer) -> List<Parcel>? {
       parcels.push(parcel)
       left -= group
     } else {
+      if to_beat is not none and packer.budget.is_spent() { return none }
       packer.budget.spend(splits.rule_out(group))
       parcels.clear()
       left = group_count - 1

@@ -10,10 +10,22 @@ import ./rules
 import ./shop { Carton, Game, Method, Rate, max_order_size }
 
 // The most that's spent on one group of games in one carton, for each game in the group, if it's
-// too large to try in full. Once the order's own budget is spent, what's left is done in a hurry.
-const steps_per_game = 100_000
-const filling_steps_per_game = 3_000
+// too large to try in full.
+pub table Effort | steps_per_game: Int {
+  brief          | 10_000
+  usual          | 100_000
+  long           | 400_000
+  longer         | 1_600_000
+  longest        | 6_400_000
+}
+
+// A search can overrun the order's budget by this much, which takes about a tenth of a second.
+const max_steps_per_search = 25_000_000
+
+// Once the order's own budget is spent, what's left is done in a hurry.
 const hurried_steps_per_game = 1_000
+const filling_steps_per_game = 3_000
+const lookup_steps_per_game = 50
 
 // A carton that might hold a group, and the rate that it would then go by.
 pub data Quote { carton: Carton, rate: Rate }
@@ -23,15 +35,19 @@ pub fn Quote.cents(self) -> Int { @carton.cents + @rate.cents }
 // The lowest is best. Of two that cost the same, the smaller leaves less room to rattle.
 fn Quote.rank(self) -> (Int, Int) { (@cents(), @carton.inside.volume()) }
 
+// The searches for one group in one carton: how many steps each was given, and what the last found.
+type Searches { steps: List<Int> = [], found: List<Placement>? = none }
+
 // Works on one order. `tried` has each arrangement that was found, or looked for with no hurry, by
 // its carton and its games.
 pub type Packer {
   pub readonly cartons: List<Carton>,
   pub readonly method: Method,
   pub budget: Budget,
-  tried: Map<(Carton, List<Game>), List<Placement>?> = Map(),
+  pub effort: Effort = :usual,
+  tried: Map<(Carton, List<Game>), Searches> = Map(),
 }
-  claim every key, found in @tried { is_outcome(found, key.1, key.0) }
+  claim every key, searches in @tried { is_outcome(searches.found, key.1, key.0) }
 
 spec fn is_outcome(found: List<Placement>?, games: [Game], carton: Carton) -> Bool {
   if found is some(placements) {
@@ -76,22 +92,34 @@ pub fn Packer.quotes(self, games: [Game]) -> List<Quote> {
   quotes.sorted_by(quote => quote.rank())
 }
 
+fn Packer.steps_for(self, games: [Game]) -> Int {
+  proved require games.size <= max_order_size
+
+  if @budget.is_spent() { return games.size * hurried_steps_per_game }
+  if games.size <= max_games_tried_in_full { return unlimited_steps }
+  min(games.size * @effort.steps_per_game, max_steps_per_search)
+}
+
+// No search is run twice, and none is run for games that are known to fit.
 fn Packer.search(edit self, games: [Game], carton: Carton) -> List<Placement>? {
   proved require games.size <= max_order_size
   claim is_outcome(result, games, carton)
+  claim @budget.steps <= old @budget.steps
 
-  steps = if @budget.is_spent() {
-    games.size * hurried_steps_per_game
-  } else if games.size <= max_games_tried_in_full {
-    unlimited_steps
-  } else {
-    games.size * steps_per_game
-  }
+  @budget.spend(games.size * lookup_steps_per_game)
+  key: (Carton, List<Game>) = (carton, copy games)
+  (steps, is_hurried) = (@steps_for(games), @budget.is_spent())
+  earlier = @tried.get(key) else Searches {}
+  if earlier.found is not none or earlier.steps.has(steps) { return earlier.found }
 
   var share = Budget { steps }
-  placements = arrange(games, carton, edit share)
+  found = arrange(games, carton, edit share)
   @budget.settle(steps, share)
-  placements
+  if found is not none or not is_hurried {
+    @tried[key] = Searches { steps: copy earlier.steps + [steps], found }
+  }
+
+  found
 }
 
 pub fn Packer.pack_in(edit self, games: [Game], quote: Quote) -> Parcel? {
@@ -106,16 +134,8 @@ pub fn Packer.pack_in(edit self, games: [Game], quote: Quote) -> Parcel? {
 
   claim @budget.steps <= old @budget.steps
 
-  sorted = largest_first(games)
-  key: (Carton, List<Game>) = (quote.carton, sorted)
-  if not @tried.has(key) {
-    is_hurried = @budget.is_spent()
-    placements = @search(sorted, quote.carton)
-    if is_hurried and placements is none { return none }  // A later search may have more time.
-    @tried[key] = placements
-  }
-
-  parcel = Parcel { carton: quote.carton, rate: quote.rate, placements: try @tried[key] }
+  placements = try @search(largest_first(games), quote.carton)
+  parcel = Parcel { carton: quote.carton, rate: quote.rate, placements }
   proof same_games_weigh_the_same(games, parcel.placements)
   parcel
 }

@@ -6,6 +6,7 @@ import ./inspection
 import ./layout { Budget, unlimited_steps }
 import ./packer { Packer, largest_first }
 import ./parcel { Parcel, cheapest_rate, cost_of }
+import ./refine
 import ./rough_split
 import ./rules
 import ./shop { Carton, Game, Method, Order, max_order_size }
@@ -35,6 +36,7 @@ fn rebox_each(parcels: [Parcel], steps: Int, edit packer: Packer) -> List<Parcel
     rules.times_packed(game, result) == rules.times_packed(game, parcels)
   }
 
+  packer.effort = :usual
   var reboxed = List<Parcel>()
   for at, parcel in parcels {
     invariant rules.are_ready(reboxed, packer.cartons, packer.method)
@@ -50,22 +52,34 @@ fn rebox_each(parcels: [Parcel], steps: Int, edit packer: Packer) -> List<Parcel
   reboxed
 }
 
+// A first plan, for games that are largest first.
+fn draft(games: [Game], steps: Int, edit packer: Packer) -> List<Parcel> {
+  proved require games.size <= max_order_size
+  proved require rules.can_each_go_alone(games, packer.cartons, packer.method.rates)
+  claim rules.sends(result, games, packer.cartons, packer.method)
+
+  packer.effort = :brief
+  full = full_split.cheapest(games, edit packer)
+  if full is some(parcels) and (games.is_empty() or not packer.budget.is_spent()) { return parcels }
+
+  // A full split that ended in a hurry can miss a group that fits, and the rough one may find it.
+  (packer.budget, packer.effort) = (Budget { steps }, :usual)
+  rough = rough_split.cheap(games, edit packer)
+  if full is some(parcels) and cost_of(parcels) < cost_of(rough) { parcels } else { rough }
+}
+
 fn search(cartons: [Carton], order: Order, steps: Int) -> List<Parcel> {
   proved require order.games.size <= max_order_size
   proved require rules.can_each_go_alone(order.games, cartons, order.method.rates)
   claim rules.sends(result, order.games, cartons, order.method)
 
   games = largest_first(order.games)
-  first_steps = if games.size <= max_games_tried_in_full { unlimited_steps } else { steps }
-  var packer = Packer.new(cartons, order.method, first_steps)
-  full = full_split.cheapest(games, edit packer)
-  if full is some(parcels) and (games.is_empty() or not packer.budget.is_spent()) { return parcels }
-
-  // A full split that ended in a hurry can miss a group that fits, and the rough one may find it.
-  packer.budget = Budget { steps }
-  rough = rough_split.cheap(games, edit packer)
-  split = if full is some(parcels) and cost_of(parcels) < cost_of(rough) { parcels } else { rough }
-  rebox_each(split, steps, edit packer)
+  is_tried_in_full = games.size <= max_games_tried_in_full
+  var packer =
+    Packer.new(cartons, order.method, if is_tried_in_full { unlimited_steps } else { steps })
+  first = draft(games, steps, edit packer)
+  if is_tried_in_full { return first }
+  rebox_each(refine.improved(first, games, edit packer), steps, edit packer)
 }
 
 // With fewer steps the plan may cost more, but it keeps the same rules.

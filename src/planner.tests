@@ -64,6 +64,16 @@ test "five or six games aren't split when one carton holds them for less" {
   expect cost(sample_shop().cartons, sample_order(words)) == (cents, 1)
 }
 
+test "games that only just share a carton get a longer search, if the budget allows" {
+  set_time_limit(120s)
+  (words, cents) = each(
+    ("courier DUEL MOSAIC*2 SONGBIRD TYCOON", 1130),
+    ("locker DUEL*2 DUNGEON HARBOR MOSAIC RAILWAYS TOWER", 739),
+    ("post CARDS DUEL*2 DUNGEON RAILWAYS*2 SPIES*3 TOWER", 1435),
+  )
+  expect cost(sample_shop().cartons, sample_order(words)) == (cents, 1)
+}
+
 test "ten games aren't sent in a needless parcel, when there are many cartons to try" {
   set_time_limit(120s)
   order = sample_order("courier CARDS*2 DICE-TIN EMPIRES SONGBIRD*3 TOWER TYCOON*2")
