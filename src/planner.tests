@@ -74,6 +74,17 @@ test "games that only just share a carton get a longer search, if the budget all
   expect cost(sample_shop().cartons, sample_order(words)) == (cents, 1)
 }
 
+test "many copies are divided as well as a packer could divide them by hand" {
+  set_time_limit(120s)
+  (words, cents, parcels) = each(
+    ("post HARBOR*14", 2610, 3),
+    ("post HARBOR*20", 3480, 4),
+    ("post RAILWAYS*11", 2305, 2),
+    ("post EMPIRES*4 HARBOR*6 TYCOON*4", 3305, 3),
+  )
+  expect cost(sample_shop().cartons, sample_order(words)) == (cents, parcels)
+}
+
 test "ten games aren't sent in a needless parcel, when there are many cartons to try" {
   set_time_limit(120s)
   order = sample_order("courier CARDS*2 DICE-TIN EMPIRES SONGBIRD*3 TOWER TYCOON*2")
