@@ -247,6 +247,15 @@ test "in a stacking shop, a small order gets the optimum, whenever its budget ru
   }
 }
 
+test "in a stacking shop, many copies of a few games get the optimum" (seed: u32) {
+  var rng = random.new(seed)
+  (kinds, max_copies) = each((1, 100), (2, 24), (3, 8))
+  file = optimum.any_stacking_shop(kinds, is_fragile: kinds == 1, edit rng)
+  games = file.games.flat_map(game => List.filled(rng.between(4, max_copies), game))
+  expect cost(file.cartons, Order { method: file.methods[0], games }, 20_000_000)
+    == optimum.cheapest(games, file.cartons, file.methods[0], optimum.holds_stack)
+}
+
 // The seeds are fixed, since the search lines games up, and the model can put them anywhere.
 test "in a made-up shop, an order of up to four games gets the optimum" {
   set_time_limit(120s)

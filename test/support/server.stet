@@ -7,7 +7,7 @@ import tasks
 import /src/shop { ShopFile }
 import ./bench { Slip }
 
-fn connect(port: net.Port) -> net.Socket {
+pub fn connect(port: net.Port) -> net.Socket {
   :ok(socket) = Udp.connect("127.0.0.1", port) else panic("there's no socket")
   socket
 }
