@@ -15,6 +15,8 @@ None.
 7. An order is never turned away as unpackable if there's a way to send it.
 8. No parcel is empty, and each goes by the cheapest rate that takes it.
 9. The same games by the same method always get the same plan, however busy the server is.
+10. With the sample shop, an order of up to 40 copies of one game never costs more than the same
+    copies asked for as two orders.
 
 ## Other rules
 - A cheaper plan is worth a longer wait, but never a bent rule. With the sample shop, an order of up

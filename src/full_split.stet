@@ -1,4 +1,5 @@
-// Weighs every way to divide a few games into parcels.
+// Weighs every way to divide some games into parcels: a few different ones, or many copies of a
+// few.
 //
 // Arranging games is far slower than pricing them. So each group is assumed to fit the cheapest
 // carton that hasn't been ruled out for it, and only the groups of the best split are arranged. If
@@ -6,29 +7,37 @@
 
 part proofs/full_split
 
+import ./layout { Budget }
 import ./packer { Packer, Quote }
 import ./parcel { Cost, Parcel }
 import ./rules
-import ./shop { Carton, Game, Method }
+import ./shop { Carton, Game, Method, max_order_size }
 
-// The work about triples with each game.
-pub const max_games = 10
+// The work is in pairs of a group and a part of it. This allows for 12 different games, 11 copies
+// each of three, 37 each of two, or a whole order of one.
+const max_pairs = 600_000
 
-// A set of games, with a bit for each.
+const steps_to_quote_a_carton = 100
+
+type Kind { game: Game, copies: Size }
+
+// Some copies of each kind. Copies are interchangeable, so a group is a number with a digit for
+// each kind that counts them. The first kind has the lowest digit, and taking a part out of a group
+// subtracts their numbers.
 type Group = Size
+
+fn Kind.base(self) -> Int { @copies + 1 }
 
 // The best split of a group: what it costs, and which games go in its first parcel.
 type Split { cost: Cost, first: Group }
 
-// Both lists have an entry for each group.
-type Splits { quotes: List<List<Quote>>, best: List<Split?> }
-
-spec fn is_within(part: Int, whole: Int) -> Bool { 0 < part <= whole and (part & whole) == part }
+// `quotes` and `best` have an entry for each group.
+type Splits { kinds: List<Kind>, quotes: List<List<Quote>>, best: List<Split?> }
 
 // The bounds on the cost are loose, and only show that it can't overflow.
-spec fn is_split_of(best: Split?, group: Int) -> Bool {
+spec fn is_split_of(best: Split?, kinds: [Kind], group: Int) -> Bool {
   if best is some(split) {
-    (group == 0 or is_within(split.first, group))
+    (group == 0 or (0 < split.first <= group and is_within(kinds, group - split.first, group)))
       and 0 <= split.cost.parcels <= group
       and 0 <= split.cost.cents <= 200_000_000 * group
   }
@@ -40,95 +49,164 @@ spec fn is_quoted(best: Split?, quotes: [List<Quote>]) -> Bool {
   }
 }
 
-fn members(games: [Game], group: Group) -> List<Game> {
-  proved require games.size <= max_games
-  claim result == members_of(games, group)
+fn kinds_of(games: [Game]) -> List<Kind> {
+  claim result.sum(kind => kind.copies) == games.size
+  claim every game: Game { copies_of(game, result) == rules.times_listed(game, games) }
 
-  var chosen = List<Game>()
-  for index, game in games {
-    if ((group >> index) & 1) == 1 { chosen.push(game) }
+  var kinds = List<Kind>()
+  for at, game in games {
+    invariant kinds.sum(kind => kind.copies) == at
+    invariant every each: Game {
+      copies_of(each, kinds) == rules.times_listed(each, games[..at])
+    }
+
+    if kinds.find_where(kind => kind.game == game) is some(known) {
+      kinds[known].copies += 1
+    } else {
+      kinds.push(Kind { game, copies: 1 })
+    }
+  }
+
+  kinds
+}
+
+// Returns none if there are too many to weigh.
+fn count_groups(kinds: [Kind]) -> Int? {
+  proved require are_few(kinds)
+  claim if result is some(count) { count == group_count_of(kinds) and count <= max_pairs }
+
+  var groups = 1, pairs = 1
+  for at, kind in reverse kinds {
+    invariant groups == group_count_of(kinds[at..]) and groups <= pairs <= max_pairs
+
+    groups *= kind.base()
+    pairs *= kind.base() * (kind.base() + 1) / 2
+    if pairs > max_pairs { return none }
+  }
+
+  groups
+}
+
+fn members(kinds: [Kind], group: Group) -> List<Game> {
+  proved require are_few(kinds)
+  claim result == members_of(kinds, group)
+
+  var chosen = List<Game>(), digits = group
+  for at, kind in kinds {
+    invariant chosen + members_of(kinds[at..], digits) == members_of(kinds, group)
+
+    chosen.grow_by(digits % kind.base(), kind.game)
+    digits /= kind.base()
   }
 
   chosen
 }
 
+// What can be left of a group once a parcel is taken out, in rising order. If `takes_first`, that
+// parcel has a copy of the group's first game.
+// allow(deep-input): each level takes one kind, and at most 12 are weighed.
+fn rests_of(kinds: [Kind], group: Group, takes_first: Bool) -> List<Group> {
+  proved require are_few(kinds), group < group_count_of(kinds)
+  claim every rest in result {
+    is_within(kinds, rest, group)
+      and rest <= group
+      and (rest < group or group == 0 or not takes_first)
+  }
+
+  claim terminates
+  decreases kinds.size
+
+  kind = kinds.first() else return [0]
+  copies = group % kind.base()
+  most = if takes_first and copies > 0 { copies - 1 } else { copies }
+  var rests = List<Group>()
+  for higher in rests_of(kinds[1..], group / kind.base(), takes_first and copies == 0) {
+    for kept in 0..=most { rests.push(higher * kind.base() + kept) }
+  }
+
+  rests
+}
+
+spec fn Splits.is_sized(self) -> Bool {
+  are_few(@kinds)
+    and @quotes.size == @best.size == group_count_of(@kinds)
+    and @best.size <= max_pairs
+}
+
 spec fn Splits.has_splits(self) -> Bool {
-  @quotes.size == @best.size <= 1 << max_games and every group in 0..@best.size {
-    is_split_of(@best[group], group) and (group == 0 or is_quoted(@best[group], @quotes))
+  @is_sized() and every group in 0..@best.size {
+    is_split_of(@best[group], @kinds, group) and (group == 0 or is_quoted(@best[group], @quotes))
   }
 }
 
-spec fn Splits.has_quotes(self, games: [Game], cartons: [Carton], method: Method) -> Bool {
+spec fn Splits.has_quotes(self, cartons: [Carton], method: Method) -> Bool {
   every group in 0..@quotes.size {
-    every quote in @quotes[group] { quote.is_for(members_of(games, group), cartons, method) }
+    every quote in @quotes[group] { quote.is_for(members_of(@kinds, group), cartons, method) }
   }
 }
 
-// Works out a group's best split from those of smaller groups. Returns the steps that it took.
-fn Splits.update(edit self, group: Group) -> Int {
-  proved require 0 < group < @best.size, @quotes.size == @best.size <= 1 << max_games
-  proved require every smaller in 0..group { is_split_of(@best[smaller], smaller) }
-  claim 0 < result <= group
-  claim is_split_of(@best[group], group) and is_quoted(@best[group], @quotes)
+// The least that it can cost to send `first` as one parcel, and `rest` by its best split.
+fn Splits.cost_of(self, first: Group, rest: Group) -> Cost? {
+  proved require @is_sized(), first < @quotes.size, rest < @best.size
+  proved require is_split_of(@best[rest], @kinds, rest)
+
+  quote = try @quotes[first].first()
+  split = try @best[rest]
+  split.cost.plus(Cost { cents: quote.cents(), parcels: 1 })
+}
+
+// Works out a group's best split from those of smaller groups.
+fn Splits.update(edit self, group: Group, edit budget: Budget) {
+  proved require 0 < group < @best.size, @is_sized()
+  proved require every smaller in 0..group { is_split_of(@best[smaller], @kinds, smaller) }
+  claim is_split_of(@best[group], @kinds, group) and is_quoted(@best[group], @quotes)
   claim @best.size == (old @best).size
     and every other in 0..@best.size { other == group or @best[other] == (old @best)[other] }
 
-  // The group's lowest game has to go somewhere, so let that be the first parcel.
-  others = group & (group - 1)
-  var best: Split? = none, rest = 0, steps = 0
-  loop {
-    invariant 0 <= rest <= others and (rest & others) == rest
-    invariant is_split_of(best, group) and is_quoted(best, @quotes) and 0 <= steps <= rest
+  // The group's first game has to go somewhere, so let that be the first parcel.
+  rests = rests_of(@kinds, group, takes_first: true)
+  var best: Split? = none
+  for rest in rests {
+    invariant is_split_of(best, @kinds, group) and is_quoted(best, @quotes)
 
-    decreases others - rest
-
-    first = group - rest
-    proof rest_leaves_a_first_parcel(group, rest)
-    if @quotes[first].first() is some(quote) and @best[rest] is some(split) {
-      cost = split.cost.plus(Cost { cents: quote.cents(), parcels: 1 })
-      if best is not some(known) or cost < known.cost { best = Split { cost, first } }
-    }
-
-    steps += 1
-    if rest == others { break }
-    rest = (rest - others) & others  // the next subset of `others`
+    cost = @cost_of(group - rest, rest) else continue
+    if best is not some(known) or cost < known.cost { best = Split { cost, first: group - rest } }
   }
 
   @best[group] = best
-  steps
+  budget.spend(20 * @kinds.size + rests.size)
 }
 
-// Drops a group's cheapest carton. Returns the steps that it took.
-fn Splits.rule_out(edit self, failed: Group) -> Int {
+// Drops a group's cheapest carton. Prices only rise, so a split whose own hasn't is still the best.
+fn Splits.rule_out(edit self, failed: Group, edit budget: Budget) {
   proved require 0 < failed < @quotes.size, not @quotes[failed].is_empty(), @has_splits()
-  claim result > 0
   claim @has_splits() and @best.size == (old @best).size
   claim @quotes == (old @quotes).with_item_at(failed, (old @quotes)[failed][1..])
 
   _ = @quotes[failed].remove(0)
-  var steps = @best.size
+  budget.spend(3 * @best.size)
   for group in failed..@best.size {
-    invariant every each in 0..@best.size { is_split_of(@best[each], each) }
-    invariant every each in 1..@best.size {
-      is_quoted(@best[each], @quotes) or (each >= group and is_within(failed, each))
-    }
+    invariant @is_sized()
+    invariant every each in 0..@best.size { is_split_of(@best[each], @kinds, each) }
+    invariant every each in 1..group { is_quoted(@best[each], @quotes) }
 
-    if (group & failed) == failed { steps += @update(group) }
+    split = @best[group] else continue
+    if @cost_of(split.first, group - split.first) != split.cost { @update(group, edit budget) }
   }
-
-  steps
 }
 
-// Returns none if there are too many games, or if some game can't be sent at all. If the budget
-// runs out, the groups that are left are arranged in a hurry. But if there's already a plan to
-// beat, it gives up then, or as soon as no split could cost less.
+// Returns none if there are too many ways to weigh, or if some game can't be sent at all. If the
+// budget runs out, the groups that are left are arranged in a hurry. But if there's already a plan
+// to beat, it gives up then, or as soon as no split could cost less.
 pub fn cheapest(games: [Game], edit packer: Packer, to_beat: Cost? = none) -> List<Parcel>? {
+  proved require games.size <= max_order_size
   claim if result is some(parcels) { rules.sends(parcels, games, packer.cartons, packer.method) }
 
-  if games.size > max_games { return none }
-  group_count = 1 << games.size
+  kinds = kinds_of(games)
+  group_count = try count_groups(kinds)
   var splits = Splits {
-    quotes: List.filled_by(group_count, group => packer.quotes(members(games, group))),
+    kinds,
+    quotes: List.filled_by(group_count, group => packer.quotes(members(kinds, group))),
     best: List.filled(group_count, Split { cost: Cost { cents: 0, parcels: 0 }, first: 0 }),
   }
 
@@ -136,18 +214,19 @@ pub fn cheapest(games: [Game], edit packer: Packer, to_beat: Cost? = none) -> Li
     invariant splits.best.size == group_count
     invariant every done in 1..group { is_quoted(splits.best[done], splits.quotes) }
 
-    packer.budget.spend(splits.update(group))
+    packer.budget.spend(steps_to_quote_a_carton * packer.cartons.size)
+    splits.update(group, edit packer.budget)
   }
 
-  proof all_are_members(games, group_count - 1)
+  proof all_are_members(kinds)
 
   var parcels = List<Parcel>(), left = group_count - 1
   while left != 0 {
-    invariant splits.has_splits() and splits.has_quotes(games, packer.cartons, packer.method)
+    invariant splits.has_splits() and splits.has_quotes(packer.cartons, packer.method)
     invariant rules.are_ready(parcels, packer.cartons, packer.method)
-    invariant rules.game_count(parcels) + members_of(games, left).size == games.size
+    invariant rules.game_count(parcels) + members_of(kinds, left).size == games.size
     invariant every game: Game {
-      rules.times_packed(game, parcels) + rules.times_listed(game, members_of(games, left))
+      rules.times_packed(game, parcels) + rules.times_listed(game, members_of(kinds, left))
         == rules.times_listed(game, games)
     }
 
@@ -155,19 +234,19 @@ pub fn cheapest(games: [Game], edit packer: Packer, to_beat: Cost? = none) -> Li
 
     if to_beat is some(known) and (try splits.best[group_count - 1]).cost >= known { return none }
     group = (try splits.best[left]).first
-    proof members_divide(games, left, group)
-    proof group_has_a_member(games, group)
-    if packer.pack_in(members(games, group), splits.quotes[group][0]) is some(parcel) {
+    proof members_divide(kinds, left, left - group)
+    proof group_has_a_member(kinds, group)
+    if packer.pack_in(members(kinds, group), splits.quotes[group][0]) is some(parcel) {
       parcels.push(parcel)
       left -= group
     } else {
       if to_beat is not none and packer.budget.is_spent() { return none }
-      packer.budget.spend(splits.rule_out(group))
+      splits.rule_out(group, edit packer.budget)
       parcels.clear()
       left = group_count - 1
     }
   }
 
-  proof none_are_members(games)
+  proof none_are_members(kinds)
   parcels
 }

@@ -1,7 +1,7 @@
 import json
 import random
 import ./parcel { cost_of }
-import ./samples { shop_json }
+import ./samples { sample_order, shop_json }
 import ./shop { ShopFile }
 
 // A slow model, which puts the next game in each group in turn, and in a new one.
@@ -26,9 +26,30 @@ fn cheapest_of_all(games: [Game], groups: [List<Game>], edit packer: Packer) -> 
 test "it finds the cheapest of all splits, and then the one with fewest parcels" (seed: u32) {
   file = json.decode<ShopFile>(shop_json)
   var rng = random.new(seed)
-  games = List.filled_by(rng.between(1, 6), _ => file.games[rng.below(file.games.size)])
+  range = rng.sample(file.games, each(2, file.games.size))
+  games = List.filled_by(rng.between(1, 6), _ => range[rng.below(range.size)])
   var packer = Packer.new(file.cartons, file.methods[rng.below(file.methods.size)], 1 << 40)
 
   found = cheapest(games, edit packer).map(parcels => cost_of(parcels))
   expect found.map(cost => (cost.cents, cost.parcels)) == cheapest_of_all(games, [], edit packer)
+}
+
+test "it weighs up to 12 different games, or more that are copies" {
+  file = json.decode<ShopFile>(shop_json)
+  (kinds, most) = each((12, 1), (4, 5), (3, 11), (2, 37))
+  expect count_groups(file.games[..kinds].map(game => Kind { game, copies: most })) is not none
+  expect count_groups(file.games[..kinds].map(game => Kind { game, copies: most + 1 })) is none
+}
+
+test "with a plan to beat, it returns only a cheaper one, and gives up when the budget is spent" {
+  file = json.decode<ShopFile>(shop_json)
+  games = sample_order("post HARBOR*14").games
+  var packer = Packer.new(file.cartons, file.methods[1], 1 << 40)
+  lowest = Cost { cents: 2610, parcels: 3 }
+  expect cheapest(games, edit packer, lowest) is none
+  expect cheapest(games, edit packer, Cost { ..lowest, cents: 2611 }).map(plan => cost_of(plan))
+    == lowest
+
+  var hurried = Packer.new(file.cartons, file.methods[1], 0)
+  expect cheapest(games, edit hurried, Cost { ..lowest, cents: 2611 }) is none
 }

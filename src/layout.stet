@@ -22,6 +22,10 @@ pub fn Budget.spend(edit self, steps: Int) {
   @steps = @steps.checked_sub(steps) else too_many_steps()
 }
 
+pub fn Budget.add(edit self, steps: Int) {
+  @steps = @steps.checked_add(steps) else too_many_steps()
+}
+
 // `share` began with `given` steps, which were lent from this budget.
 pub fn Budget.settle(edit self, given: Int, share: Budget) {
   @spend(given.checked_sub(share.steps) else too_many_steps())

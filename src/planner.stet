@@ -14,6 +14,9 @@ import ./shop { Carton, Game, Method, Order, max_order_size }
 // About half a second of searching.
 const usual_steps = 150_000_000
 
+// Every split of this many games is weighed, even if the budget runs out on the way.
+const max_games_split_in_full = 10
+
 // No stocked carton can take this game by the order's method, even on its own.
 pub data NoCarton { game: Game }
 
@@ -59,12 +62,18 @@ fn draft(games: [Game], steps: Int, edit packer: Packer) -> List<Parcel> {
   claim rules.sends(result, games, packer.cartons, packer.method)
 
   packer.effort = :brief
-  full = full_split.cheapest(games, edit packer)
+  full = if games.size <= max_games_split_in_full {
+    full_split.cheapest(games, edit packer)
+  } else {
+    none
+  }
+
   if full is some(parcels) and (games.is_empty() or not packer.budget.is_spent()) { return parcels }
 
   // A full split that ended in a hurry can miss a group that fits, and the rough one may find it.
   (packer.budget, packer.effort) = (Budget { steps }, :usual)
   rough = rough_split.cheap(games, edit packer)
+  packer.budget.add(steps / 3 * 2)  // It may have spent everything, and has yet to be refined.
   if full is some(parcels) and cost_of(parcels) < cost_of(rough) { parcels } else { rough }
 }
 

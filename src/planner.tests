@@ -237,7 +237,7 @@ test "in a stacking shop, a small order gets the optimum, whenever its budget ru
   seed: u32,
 ) {
   var rng = random.new(seed)
-  for count in 1..=full_split.max_games {
+  for count in 1..=max_games_split_in_full {
     file = optimum.any_stacking_shop(kinds: 6, is_fragile: count <= 4, edit rng)
     slip = bench.any_slip(file, count, edit rng)
     lowest = optimum.cheapest(slip.games, file.cartons, slip.method, optimum.holds_stack)

@@ -8,10 +8,11 @@ import ./full_split
 import ./packer { Effort, Packer }
 import ./parcel { Parcel, cost_of }
 import ./rules
-import ./shop { Game }
+import ./shop { Game, max_order_size }
 
 // The games have to be largest first.
 pub fn improved(draft: [Parcel], games: [Game], edit packer: Packer) -> List<Parcel> {
+  proved require games.size <= max_order_size
   proved require rules.sends(draft, games, packer.cartons, packer.method)
   claim rules.sends(result, games, packer.cartons, packer.method)
 

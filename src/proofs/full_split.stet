@@ -1,54 +1,73 @@
-// How a group's bits stand for its games.
+// How a group's digits stand for its games.
 part of full_split
 
-spec fn members_of(games: [Game], group: Int) -> [Game] {
-  claim result.size <= games.size
+spec fn are_few(kinds: [Kind]) -> Bool { kinds.sum(kind => kind.copies) <= max_order_size }
 
-  last = games.last() else return []
-  earlier = members_of(games[..games.size - 1], group)
-  if ((group >> (games.size - 1)) & 1) == 1 { earlier + [last] } else { earlier }
+spec fn copies_of(game: Game, kinds: [Kind]) -> Int {
+  kinds.sum(kind => if kind.game == game { kind.copies } else { 0 })
 }
 
-proof fn rest_leaves_a_first_parcel(group: Size, rest: Size) {
-  require group > 0, (rest & (group & (group - 1))) == rest
-  claim is_within(group - rest, group) by bits
+spec fn group_count_of(kinds: [Kind]) -> Int {
+  claim result >= 1
+
+  kind = kinds.first() else return 1
+  (kind.copies + 1) * group_count_of(kinds[1..])
 }
 
-proof fn bits_divide(whole: Size, part: Size, at: Int) {
-  require (part & whole) == part, part <= whole, 0 <= at < max_games
-  claim ((whole >> at) & 1) == ((part >> at) & 1) + (((whole - part) >> at) & 1) by bits
+spec fn members_of(kinds: [Kind], group: Int) -> [Game] {
+  require group >= 0
+  claim result.size <= kinds.sum(kind => kind.copies)
+
+  kind = kinds.first() else return []
+  base = kind.copies + 1
+  List.filled(group % base, kind.game) + members_of(kinds[1..], group / base)
 }
 
-proof fn members_divide(games: [Game], whole: Size, part: Size) {
-  require games.size <= max_games, is_within(part, whole)
-  claim members_of(games, whole).size
-    == members_of(games, part).size + members_of(games, whole - part).size
+// The part has no more copies of any kind than the whole does.
+spec fn is_within(kinds: [Kind], part: Int, whole: Int) -> Bool {
+  kind = kinds.first() else return true
+  base = kind.copies + 1
+  part % base <= whole % base and is_within(kinds[1..], part / base, whole / base)
+}
+
+proof fn members_divide(kinds: [Kind], whole: Int, part: Int) {
+  require 0 <= part <= whole, is_within(kinds, part, whole)
+  claim members_of(kinds, whole).size
+    == members_of(kinds, part).size + members_of(kinds, whole - part).size
   claim every game: Game {
-    rules.times_listed(game, members_of(games, whole))
-      == rules.times_listed(game, members_of(games, part))
-        + rules.times_listed(game, members_of(games, whole - part))
+    rules.times_listed(game, members_of(kinds, whole))
+      == rules.times_listed(game, members_of(kinds, part))
+        + rules.times_listed(game, members_of(kinds, whole - part))
   }
 
-  if games.size > 0 {
-    members_divide(games[..games.size - 1], whole, part)
-    bits_divide(whole, part, games.size - 1)
+  if kinds.first() is some(kind) {
+    base = kind.copies + 1
+    digits_subtract(whole, part, base)
+    members_divide(kinds[1..], whole / base, part / base)
   }
 }
 
-proof fn none_are_members(games: [Game]) { claim members_of(games, 0).is_empty() }
-
-proof fn all_are_members(games: [Game], group: Size) {
-  require games.size <= max_games, every at in 0..games.size { ((group >> at) & 1) == 1 }
-  claim members_of(games, group) == games
-
-  if games.size > 0 { all_are_members(games[..games.size - 1], group) }
+proof fn digits_subtract(whole: Int, part: Int, base: Int) {
+  require 0 <= part <= whole, base > 0, part % base <= whole % base
+  claim (whole - part) % base == whole % base - part % base
+  claim (whole - part) / base == whole / base - part / base
 }
 
-proof fn group_has_a_member(games: [Game], group: Size) {
-  require games.size <= max_games, group % (1 << games.size) != 0
-  claim not members_of(games, group).is_empty()
+proof fn none_are_members(kinds: [Kind]) { claim members_of(kinds, 0).is_empty() }
 
-  if games.size > 0 and ((group >> (games.size - 1)) & 1) == 0 {
-    group_has_a_member(games[..games.size - 1], group)
+proof fn all_are_members(kinds: [Kind]) {
+  spec all = members_of(kinds, group_count_of(kinds) - 1)
+  claim all.size == kinds.sum(kind => kind.copies)
+  claim every game: Game { rules.times_listed(game, all) == copies_of(game, kinds) }
+
+  if kinds.size > 0 { all_are_members(kinds[1..]) }
+}
+
+proof fn group_has_a_member(kinds: [Kind], group: Int) {
+  require 0 < group < group_count_of(kinds)
+  claim not members_of(kinds, group).is_empty()
+
+  if kinds.first() is some(kind) and group % (kind.copies + 1) == 0 {
+    group_has_a_member(kinds[1..], group / (kind.copies + 1))
   }
 }
