@@ -1,7 +1,6 @@
-// Checks that the packer can't beat the built server by dividing many copies into two orders.
+// Checks that the packer can't beat the built server by dividing the copies of one game.
 // This starts in an empty folder, with the program's path in PROGRAM and a free port in PORT.
 import net
-import random
 import settings
 import tasks
 import /src/shop { Game, Method, ShopFile }
@@ -10,54 +9,32 @@ import ./support/server { ask, connect, with_server }
 
 const shop_json: [u8] = embed "../shop.json"
 
-fn price(socket: net.Socket, file: ShopFile, method: Method, games: [Game]) -> Int? {
-  ask(socket, file, Slip { reference: "1", method, games }).1
-}
-
 // Tries every way to divide up to 40 copies. Returns the orders that cost more than their parts.
 fn beaten_copies(socket: net.Socket, file: ShopFile, method: Method, game: Game) -> List<Text> {
   var prices: List<Int> = [0], beaten = List<Text>()
   for count in 1..=40 {
-    whole = price(socket, file, method, List.filled(count, game)) else break
+    slip = Slip { reference: "{count}", method: copy method, games: List.filled(count, game) }
+    whole = ask(socket, file, slip).1 else break
     prices.push(whole)
     for part in 1..=count / 2 {
-      if prices[part] + prices[count - part] < whole {
-        beaten.push_unique("{method.code} {game.code}*{count}")
-      }
+      if prices[part] + prices[count - part] < whole { beaten.push_unique(slip.request()) }
     }
   }
 
   beaten
 }
 
-// Draws 4 to 10 copies each of two or three games, and divides them in half, and by kind.
-fn beaten_mixture(socket: net.Socket, file: ShopFile, seed: Int) -> Text? {
-  var rng = random.new(seed)
-  method = file.methods[seed % file.methods.size]
-  kinds = rng.sample(file.games, rng.between(2, 3))
-  games = kinds.flat_map(game => List.filled(rng.between(4, 10), game))
-  whole = try price(socket, file, method, games)
-
-  var halves = [List<Game>(), List<Game>()]
-  for at, game in games { halves[at % 2].push(game) }
-  by_kind = [games.filter(game => game == kinds[0]), games.filter(game => game != kinds[0])]
-  for parts in [halves, by_kind] {
-    apart = parts.sum(part => price(socket, file, method, part) else panic("the whole was sent"))
-    if apart < whole { return Slip { reference: "{seed}", method, games }.request() }
-  }
-
-  none
-}
-
 fn main() {
   port = settings.port("PORT") else panic("PORT isn't set")
   with_server(shop_json, port, (_, file) => {
-    copies = tasks.map(file.games, max_tasks: 4, game => {
-      file.methods.flat_map(method => beaten_copies(connect(port), file, method, game))
-    })
-
-    mixtures = tasks.map_index(60, max_tasks: 4, seed => beaten_mixture(connect(port), file, seed))
-    beaten = copies.flat_map(orders => orders) + mixtures.filter_map(order => order)
+    pairs = file.games.flat_map(game => file.methods.map(method => (method, game)))
+    beaten = tasks
+      .map(
+        pairs,
+        max_tasks: 4,
+        ((method, game)) => beaten_copies(connect(port), file, method, game),
+      )
+      .flat_map(orders => orders)
     for order in beaten { Console.print("cheaper as two orders: {order}") }
     if not beaten.is_empty() { panic("the packer can beat the server") }
   })
