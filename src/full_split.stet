@@ -87,6 +87,12 @@ fn count_groups(kinds: [Kind]) -> Int? {
   groups
 }
 
+pub fn can_weigh(games: [Game]) -> Bool {
+  proved require games.size <= max_order_size
+
+  count_groups(kinds_of(games)) is not none
+}
+
 fn members(kinds: [Kind], group: Group) -> List<Game> {
   proved require are_few(kinds)
   claim result == members_of(kinds, group)

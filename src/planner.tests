@@ -85,6 +85,13 @@ test "many copies are divided as well as a packer could divide them by hand" {
   expect cost(sample_shop().cartons, sample_order(words)) == (cents, parcels)
 }
 
+test "an order with too many copies to weigh at once is weighed a few parcels at a time" {
+  set_time_limit(120s)
+  order = sample_order("courier DUNGEON*5 HARBOR*5 SONGBIRD*11 TYCOON*5")
+  expect not full_split.can_weigh(order.games)
+  expect cost(sample_shop().cartons, order, 30_000_000) == (7845, 7)
+}
+
 test "ten games aren't sent in a needless parcel, when there are many cartons to try" {
   set_time_limit(120s)
   order = sample_order("courier CARDS*2 DICE-TIN EMPIRES SONGBIRD*3 TOWER TYCOON*2")

@@ -4,27 +4,101 @@
 // only just fit from those that don't. So every group that would save money gets a brief search
 // before any gets a longer one.
 
+import random
 import ./full_split
-import ./packer { Effort, Packer }
+import ./packer { Effort, Packer, largest_first }
 import ./parcel { Parcel, cost_of }
 import ./rules
 import ./shop { Game, max_order_size }
 
-// The games have to be largest first.
+const picks_per_parcel = 3
+const steps_to_pick_a_parcel = 2_000
+
+// Some of a plan's parcels, opened to be divided again, and those that stay shut. `games` is what
+// came out.
+type Pick { games: List<Game> = [], opened: List<Parcel> = [], shut: List<Parcel> = [] }
+
+// Opens parcels at random, as many as a full split can weigh together.
+fn pick_from(parcels: [Parcel], edit rng: random.Rng) -> Pick {
+  proved require rules.game_count(parcels) <= max_order_size
+  claim every parcel in result.shut { parcels.has(parcel) }
+  claim rules.game_count(result.opened) == result.games.size
+  claim rules.game_count(result.shut) + result.games.size == rules.game_count(parcels)
+  claim every game: Game {
+    rules.times_packed(game, result.shut) + rules.times_listed(game, result.games)
+      == rules.times_packed(game, parcels)
+  }
+
+  var shuffled = copy parcels, pick = Pick {}
+  rng.shuffle(edit shuffled)
+  for at, parcel in shuffled {
+    invariant every each in pick.shut { parcels.has(each) }
+    invariant rules.game_count(pick.opened) == pick.games.size
+    invariant rules.game_count(pick.shut) + pick.games.size == rules.game_count(shuffled[..at])
+    invariant every game: Game {
+      rules.times_packed(game, pick.shut) + rules.times_listed(game, pick.games)
+        == rules.times_packed(game, shuffled[..at])
+    }
+
+    games = pick.games + parcel.games()
+    if full_split.can_weigh(games) {
+      pick.games = games
+      pick.opened.push(parcel)
+    } else {
+      pick.shut.push(parcel)
+    }
+  }
+
+  pick
+}
+
+// The games that couldn't be divided for less than these cents.
+type DeadEnds = Set<(List<Game>, Int)>
+
+// Divides some of the parcels again, and then others, or all of them at once if it can.
+fn redivide(
+  edit parcels: List<Parcel>,
+  games: ProofOnly<[Game]>,
+  edit rng: random.Rng,
+  edit packer: Packer,
+) {
+  proved require games.size <= max_order_size
+  proved require rules.sends(parcels, games, packer.cartons, packer.method)
+  claim rules.sends(parcels, games, packer.cartons, packer.method)
+
+  var dead_ends: DeadEnds = Set()
+  for _ in 0..picks_per_parcel * parcels.size {
+    invariant rules.sends(parcels, games, packer.cartons, packer.method)
+
+    if packer.budget.is_spent() { return }
+    packer.budget.spend(steps_to_pick_a_parcel * parcels.size)
+    pick = pick_from(parcels, edit rng)
+    loose = largest_first(pick.games)
+    var cost = cost_of(pick.opened)
+    if dead_ends.has((loose, cost.cents)) { continue }
+
+    if full_split.cheapest(loose, edit packer, cost) is some(better) {
+      cost = cost_of(better)
+      parcels = pick.shut + better
+    }
+
+    if pick.shut.is_empty() { return }
+    dead_ends.add((loose, cost.cents))
+  }
+}
+
 pub fn improved(draft: [Parcel], games: [Game], edit packer: Packer) -> List<Parcel> {
   proved require games.size <= max_order_size
   proved require rules.sends(draft, games, packer.cartons, packer.method)
   claim rules.sends(result, games, packer.cartons, packer.method)
 
   var parcels = copy draft
+  var rng = random.new(1)  // The seed is fixed, so that a repeated order gets the same plan.
   for effort in Effort.all {
     invariant rules.sends(parcels, games, packer.cartons, packer.method)
 
-    if packer.budget.is_spent() { break }
     packer.effort = effort
-    if full_split.cheapest(games, edit packer, cost_of(parcels)) is some(better) {
-      parcels = better
-    }
+    redivide(edit parcels, proof_only(games), edit rng, edit packer)
   }
 
   parcels
