@@ -202,6 +202,9 @@ pub fn Layout.spots(self, size: Extent, grams: Int, edit budget: Budget) -> List
 
   prove every other in @placed { rules.is_padded(other.block, @carton) }
   var xs: List<Int> = [@padding], ys = List<Int>(), neighbors = List<Placed>()
+  xs.reserve(2 * @placed.size)
+  ys.reserve(1 + 2 * @placed.size)
+  neighbors.reserve(@placed.size)
   for other in @placed {
     invariant not xs.is_empty() and every x in xs { @padding <= x <= last_x }
 
