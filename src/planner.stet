@@ -73,7 +73,7 @@ fn draft(games: [Game], steps: Int, edit packer: Packer) -> List<Parcel> {
   // A full split that ended in a hurry can miss a group that fits, and the rough one may find it.
   (packer.budget, packer.effort) = (Budget { steps }, :usual)
   rough = rough_split.cheap(games, edit packer)
-  packer.budget.add(steps / 3 * 2)  // It may have spent everything, and has yet to be refined.
+  packer.budget.add(steps)  // It may have spent everything, and has yet to be refined.
   if full is some(parcels) and cost_of(parcels) < cost_of(rough) { parcels } else { rough }
 }
 

@@ -7,9 +7,12 @@
 import random
 import ./full_split
 import ./packer { Effort, Packer, largest_first }
-import ./parcel { Parcel, cost_of }
+import ./parcel { Cost, Parcel, cost_of }
 import ./rules
 import ./shop { Game, max_order_size }
+
+// An order that needs more parts has many kinds of game, and its parts would have little in common.
+const max_parts = 4
 
 const picks_per_parcel = 3
 const steps_to_pick_a_parcel = 2_000
@@ -87,12 +90,64 @@ fn redivide(
   }
 }
 
+// Deals the games out like cards, so that the hands are as alike as they can be.
+fn deal(games: [Game], count: Int) -> List<List<Game>> {
+  proved require count > 0
+  claim result.sum(hand => hand.size) == games.size
+  claim every game: Game {
+    result.sum(hand => rules.times_listed(game, hand)) == rules.times_listed(game, games)
+  }
+
+  var hands = List.filled(count, List<Game>())
+  for at, game in games {
+    invariant hands.size == count and hands.sum(hand => hand.size) == at
+    invariant every each: Game {
+      hands.sum(hand => rules.times_listed(each, hand)) == rules.times_listed(each, games[..at])
+    }
+
+    hands[at % count].push(game)
+  }
+
+  hands
+}
+
+// Does what a packer might with an order that's too large to weigh: divides it into the fewest like
+// orders that aren't. Returns none unless that costs less than `to_beat`.
+fn in_like_parts(games: [Game], to_beat: Cost, edit packer: Packer) -> List<Parcel>? {
+  proved require games.size <= max_order_size
+  claim if result is some(parcels) { rules.sends(parcels, games, packer.cartons, packer.method) }
+
+  if full_split.can_weigh(games) { return none }
+  for count in 2..=max_parts {
+    hands = deal(games, count)
+    if not hands.all(hand => full_split.can_weigh(hand)) { continue }
+
+    var parcels = List<Parcel>()
+    for at, hand in hands {
+      invariant rules.are_ready(parcels, packer.cartons, packer.method)
+      invariant rules.game_count(parcels) == hands[..at].sum(each => each.size)
+      invariant every game: Game {
+        rules.times_packed(game, parcels) == hands[..at].sum(each => rules.times_listed(game, each))
+      }
+
+      if packer.budget.is_spent() { return none }
+      parcels.append(try full_split.cheapest(hand, edit packer, to_beat))
+    }
+
+    return if cost_of(parcels) < to_beat { parcels } else { none }
+  }
+
+  none
+}
+
+// The games have to be largest first.
 pub fn improved(draft: [Parcel], games: [Game], edit packer: Packer) -> List<Parcel> {
   proved require games.size <= max_order_size
   proved require rules.sends(draft, games, packer.cartons, packer.method)
   claim rules.sends(result, games, packer.cartons, packer.method)
 
-  var parcels = copy draft
+  packer.effort = :brief
+  var parcels = in_like_parts(games, cost_of(draft), edit packer) else copy draft
   var rng = random.new(1)  // The seed is fixed, so that a repeated order gets the same plan.
   for effort in Effort.all {
     invariant rules.sends(parcels, games, packer.cartons, packer.method)
