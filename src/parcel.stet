@@ -2,7 +2,7 @@
 
 import ./geometry { Block }
 import ./rules
-import ./shop { Carton, Game, Method, Rate }
+import ./shop { Carton, Game, Method, Rate, max_order_size }
 
 // The block is measured from the carton's inside corner, so the padding counts.
 pub data Placement { game: Game, block: Block }
@@ -42,6 +42,7 @@ pub fn Cost.plus(self, other: Cost) -> Cost {
 }
 
 pub fn cost_of(parcels: [Parcel]) -> Cost {
+  proved require parcels.size <= max_order_size
   claim result.cents == rules.price(parcels) and result.parcels == parcels.size
 
   Cost { cents: parcels.sum(parcel => parcel.cents()), parcels: parcels.size }

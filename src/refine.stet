@@ -24,7 +24,7 @@ type Pick { games: List<Game> = [], opened: List<Parcel> = [], shut: List<Parcel
 // Opens parcels at random, as many as a full split can weigh together.
 fn pick_from(parcels: [Parcel], edit rng: random.Rng) -> Pick {
   proved require rules.game_count(parcels) <= max_order_size
-  claim every parcel in result.shut { parcels.has(parcel) }
+  claim every parcel in result.opened + result.shut { parcels.has(parcel) }
   claim rules.game_count(result.opened) == result.games.size
   claim rules.game_count(result.shut) + result.games.size == rules.game_count(parcels)
   claim every game: Game {
@@ -35,7 +35,7 @@ fn pick_from(parcels: [Parcel], edit rng: random.Rng) -> Pick {
   var shuffled = copy parcels, pick = Pick {}
   rng.shuffle(edit shuffled)
   for at, parcel in shuffled {
-    invariant every each in pick.shut { parcels.has(each) }
+    invariant every each in pick.opened + pick.shut { parcels.has(each) }
     invariant rules.game_count(pick.opened) == pick.games.size
     invariant rules.game_count(pick.shut) + pick.games.size == rules.game_count(shuffled[..at])
     invariant every game: Game {

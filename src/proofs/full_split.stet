@@ -20,7 +20,7 @@ spec fn members_of(kinds: [Kind], group: Int) -> [Game] {
 
   kind = kinds.first() else return []
   base = kind.copies + 1
-  List.filled(group % base, kind.game) + members_of(kinds[1..], group / base)
+  range_list(0, group % base).map(_ => kind.game) + members_of(kinds[1..], group / base)
 }
 
 // The part has no more copies of any kind than the whole does.
