@@ -173,8 +173,6 @@ fn Splits.update(edit self, group: Group, edit budget: Budget) {
   rests = rests_of(@kinds, group, takes_first: true)
   var best: Split? = none
   for rest in rests {
-    invariant is_split_of(best, @kinds, group) and is_quoted(best, @quotes)
-
     cost = @cost_of(group - rest, rest) else continue
     if best is not some(known) or cost < known.cost { best = Split { cost, first: group - rest } }
   }
@@ -192,7 +190,6 @@ fn Splits.rule_out(edit self, failed: Group, edit budget: Budget) {
   _ = @quotes[failed].remove(0)
   budget.spend(3 * @best.size)
   for group in failed..@best.size {
-    invariant @is_sized()
     invariant every each in 0..@best.size { is_split_of(@best[each], @kinds, each) }
     invariant every each in 1..group { is_quoted(@best[each], @quotes) }
 

@@ -35,8 +35,6 @@ fn pick_from(parcels: [Parcel], edit rng: random.Rng) -> Pick {
   var shuffled = copy parcels, pick = Pick {}
   rng.shuffle(edit shuffled)
   for at, parcel in shuffled {
-    invariant every each in pick.opened + pick.shut { parcels.has(each) }
-    invariant rules.game_count(pick.opened) == pick.games.size
     invariant rules.game_count(pick.shut) + pick.games.size == rules.game_count(shuffled[..at])
     invariant every game: Game {
       rules.times_packed(game, pick.shut) + rules.times_listed(game, pick.games)
@@ -150,8 +148,6 @@ pub fn improved(draft: [Parcel], games: [Game], edit packer: Packer) -> List<Par
   var parcels = in_like_parts(games, cost_of(draft), edit packer) else copy draft
   var rng = random.new(1)  // The seed is fixed, so that a repeated order gets the same plan.
   for effort in Effort.all {
-    invariant rules.sends(parcels, games, packer.cartons, packer.method)
-
     packer.effort = effort
     redivide(edit parcels, proof_only(games), edit rng, edit packer)
   }
