@@ -20,11 +20,11 @@ fn stay_as_cheap_as_before(socket: net.Socket, file: ShopFile) {
   }
 
   Console.print("drawn orders from the sample shop: {total} cents")
-  if total * 100 > 126_798 * 101 { panic("large orders have become dearer") }
+  if total * 100 > 125_713 * 101 { panic("large orders have become dearer") }
 }
 
-// Past ten games the split is a heuristic. When this was written, the worst of these orders was
-// 15% over its optimum, and they were 1.2% over in all. Sending each game alone is 77% over.
+// Many of these orders have too many copies to be weighed at once. When this was written, they were
+// 82 cents over their optimum in all. Sending each game alone is 77% over.
 fn stay_near_the_optimum(port: net.Port) {
   var total = 0, lowest_total = 0
   for count in 11..=100 by 2 {
@@ -36,7 +36,7 @@ fn stay_near_the_optimum(port: net.Port) {
       else panic("it can be sent")
     with_server(json.encode(shop), port, (socket, file) => {
       cents = ask(socket, file, slip).1 else panic("it can be sent")
-      if cents < lowest or cents * 100 > lowest * 120 {
+      if cents < lowest or cents * 100 > lowest * 102 {
         panic("{count} games cost {cents}, not {lowest}")
       }
 
@@ -47,7 +47,7 @@ fn stay_near_the_optimum(port: net.Port) {
   }
 
   Console.print("stacking shops: {total} cents, where the optimum is {lowest_total}")
-  if total * 100 > lowest_total * 102 { panic("large orders are too dear") }
+  if total * 1000 > lowest_total * 1001 { panic("large orders are too dear") }
 }
 
 fn main() {

@@ -41,6 +41,7 @@ fn pack_a_hundred(socket: net.Socket, file: ShopFile, slip: Slip) -> Int {
 }
 
 fn flood(socket: net.Socket, file: ShopFile) {
+  (unhurried, _) = ask(socket, file, large_slip(file, "alone"))
   for _ in 0..40 { send(socket, large_slip(file, "same").request()) }
   for n in 1..40 { send(socket, large_slip(file, "{n}").request()) }
 
@@ -49,6 +50,11 @@ fn flood(socket: net.Socket, file: ShopFile) {
   busy = replies.count(reply => reply.ends_with(" busy\n"))
   if planned < 8 or busy == 0 or planned + busy != 40 { panic("the quota wasn't kept") }
   if replies.count(reply => reply.starts_with("ok same ")) != 1 { panic("a repeat was planned") }
+  if replies.any(
+    reply => reply.starts_with("ok ") and reply.lines()[1..] != unhurried.lines()[1..]
+  ) {
+    panic("a busy server gave another plan")
+  }
 }
 
 fn longest_code(kind: Str, number: Int) -> Text { "{kind}{number}".pad_end(40, '.') }

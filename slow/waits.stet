@@ -1,0 +1,81 @@
+// Checks how long the built server keeps the bench waiting. It needs a machine that's otherwise
+// idle. Run it in an empty folder, with the program's path in PROGRAM and a free port in PORT.
+import json
+import net
+import random
+import settings
+import /src/geometry { Extent }
+import /src/shop { Carton, Game, Method, Rate, ShopFile }
+import /test/support/bench { Slip }
+import /test/support/server { ask, with_server }
+
+const shop_json: [u8] = embed "../shop.json"
+
+fn expect_within(limit: Duration, socket: net.Socket, file: ShopFile, slips: [Slip]) {
+  var longest = 0s
+  for slip in slips {
+    start = Clock.monotonic()
+    _ = ask(socket, file, slip)
+    longest = max(longest, Clock.monotonic() - start)
+  }
+
+  Console.print("{slips[0].games.size} games: at most {longest}, of {limit}")
+  if longest > limit { panic("the bench waited too long") }
+}
+
+fn any_extent(edit rng: random.Rng, low: Int, high: Int) -> Extent {
+  Extent {
+    length: rng.between(low, high),
+    width: rng.between(low, high),
+    height: rng.between(low, high),
+  }
+}
+
+// Its 100 games go two bulky and two small to a parcel, in the dearest carton. The other 59 are
+// tall enough for that but would crush one, which it takes a full search of each to find out.
+fn slow_shop(edit rng: random.Rng) -> ShopFile {
+  games = List.filled_by(100, n => Game {
+    code: "G{n}",
+    size: if n % 2 == 0 { any_extent(edit rng, 280, 300) } else { any_extent(edit rng, 40, 80) },
+    grams: 1000,
+    max_load_grams: if n % 2 == 0 { 0 } else { 20_000 },
+    must_lie_flat: false,
+  })
+
+  cartons = List.filled_by(60, n => {
+    size = Extent { length: if n == 59 { 640 } else { 400 + 2 * n }, width: 400 + n, height: 640 }
+    Carton {
+      code: "C{n}",
+      inside: size,
+      outside: size,
+      padding: 10,
+      grams: 0,
+      max_grams: 4000,
+      cents: 50 + n,
+    }
+  })
+
+  rate = Rate { code: "R", max_size: cartons[59].outside, max_grams: 4000, cents: 900 }
+  ShopFile { games, cartons, methods: [Method { code: "post", rates: [rate] }] }
+}
+
+fn main() {
+  port = settings.port("PORT") else panic("PORT isn't set")
+  var rng = random.new(1)
+  with_server(shop_json, port, (socket, file) => {
+    for (count, limit) in [(4, 50ms), (10, 1s), (100, 2s)] {
+      expect_within(
+        limit,
+        socket,
+        file,
+        List.filled_by(60, _ => bench.any_slip(file, count, edit rng)),
+      )
+    }
+  })
+
+  // The server stops an order at 30 seconds.
+  with_server(json.encode(slow_shop(edit rng)), port, (socket, file) => {
+    slip = Slip { reference: "slow", method: file.methods[0], games: file.games }
+    expect_within(20s, socket, file, [slip])
+  })
+}
