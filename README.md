@@ -56,12 +56,21 @@ Otherwise the reply is `refused REFERENCE` and a reason:
 ## How cheap, and how fast
 Finding the very cheapest packing is too hard in general, so the search has a budget, and can miss one.
 - For up to 4 games in a carton, it tries every order and orientation, with each game's left and front lined up on the padding or on another game. For more, it varies a quick packing.
-- For up to 10 games in an order, it weighs every way to split them. For more, it drafts a few splits and repacks their parcels in pairs.
+- It weighs every way to split an order of up to 10 games. For a larger one, it first drafts a few splits and repacks their parcels in pairs.
+- Then it weighs every split of a larger order too, if that has at most 12 games, or is mostly copies: any number of one game, 37 each of two, 11 each of three or 5 each of four. Past that, it tries the order in two to four like parts, and weighs a few parcels at a time.
 - While the budget lasts, groups of games that would save money by sharing a carton get longer and longer searches.
-- If the budget runs out, the cartons that are left get only a brief try. That never happens to an order of up to 4 games.
+- If the budget runs out, a larger order keeps the best plan so far, and a first split is finished in a hurry. That never happens to an order of up to 4 games.
 - Last, each parcel's games are tried in the cartons that are cheaper, or smaller for the price, with a budget of their own.
 
-With the sample shop, an order of six games usually takes under 10 ms, and one of 100 games about half a second. In made-up shops with up to 60 cartons, drawn orders have taken up to about 3 seconds and 145 MB. An order of 100 different games that was built to be slow took 14 seconds. Orders wait their turn for a core, so a small one can be held up by large ones.
+With the sample shop, up to 40 copies of one game never cost more than the same copies in two orders.
+
+**Where it can still miss.** The figures are for drawn orders from the sample shop.
+- **Five or more games that only just fit in a carton** may be split, or sent in a dearer one. Other searches beat it on 7 of 3,000 orders of 5 to 10 games, and all 7 had 9 or 10. For one, `locker CARDS DUEL DUNGEON MEADOWS*2 RAILWAYS SONGBIRD SPIES TOWER` costs 1123 cents, though one LARGE holds it for 739.
+- **A large mixture may be cheaper as two orders,** since the budget ends before every split is weighed. Dividing each order in three different ways beat 16 of 200 orders of 31 to 100 games of two to five kinds. It beat none of 300 with 11 to 30 games of two to four kinds.
+- **An order of more than 12 games, of many kinds,** is only improved a few parcels at a time, and is often a little dearer than it could be.
+- **A fit that needs a game off those lines,** such as one that's centered on a smaller game, is never tried.
+
+With the sample shop, an order of up to 4 games takes about a millisecond at most. Half of those of 5 to 10 games take a few milliseconds, and the rest up to about 0.7 seconds. A larger one takes up to about 1.4 seconds. In made-up shops with up to 60 cartons, drawn orders have taken up to about 3 seconds and 145 MB. Orders of 100 different games, half of them bulky and fragile, that were built to be slow in such a shop have taken 6 to 14 seconds. Orders wait their turn for a core, so a small one can be held up by large ones.
 
 ## What's proved
 These hold for every shop and every order that the server accepts.
@@ -84,17 +93,22 @@ Each plan is also inspected for those rules before it's sent. It's proved that t
 **Where the proofs stop.** They don't bound time or memory, and an order that's stopped at 30 seconds of processor time gets `server-error`. Planning is proved not to panic, unless the stack runs out or its count of steps outgrows 64 bits. The text of a plan is proved right, but that writing it can't panic is only tested.
 
 ## What's only tested
-- **How cheap a plan is.** A model that shares no code with the search works out the optimum, for shops that are simple enough:
+- **How cheap a plan is.** Where a shop is simple enough, a model that shares no code with the search works out the optimum:
 
   | Orders | Held to |
   |-|-|
   | 200 of up to 4 games, in tiny shops where the model tries every millimeter | The optimum |
   | Drawn ones of up to 4 games, with a carton that just holds them lined up | One parcel |
   | Drawn ones of up to 10 games that can only go in stacks, fragile only up to 4 | The optimum, for any budget |
-  | 45 of 11 to 99 games, of three kinds that can only go in stacks | 20% over the optimum for each, and 2% in all |
+  | Drawn ones that can only go in stacks: up to 100 copies of one game, 24 each of two, or 8 each of three | The optimum |
+  | 45 of 11 to 99 games, of three kinds that can only go in stacks | 2% over the optimum for each, and 0.1% in all |
+  | About 2,500 of 5 to 10 games from the sample shop, which were first piled into one carton | One parcel |
+  | Every one of up to 40 copies of one game from the sample shop | No more than any two orders for the same copies |
+  | 150 of 4 to 10 copies each of two or three games from the sample shop | No more than their halves, or than one game apart from the rest |
   | 25 of 4 to 100 games from the sample shop, whose optimum isn't known | 1% over their recorded price in all |
 
-- That no parcel's games would be given a better carton on their own.
+- That a search of the usual length finds no better carton for any parcel's games. As an order of their own they'd get longer ones, which may.
+- How long an order takes, and that a busy server gives the same plan as an idle one.
 - **The wiring in main:** that a datagram's order is the one that's planned, that its reply goes to its sender, and that its place in the quota is given back. Drawn requests go through the real server, and a bench checks each rule on the text that comes back.
 - Reading the shop file's JSON, which characters a reference or a code may have, which reason a malformed request is given, that the longest plans fit in a datagram, and that the same games in any order get the same plan.
 
@@ -110,4 +124,8 @@ Each plan is also inspected for those rules before it's sent. It's proved that t
 | inspection | The check on each plan |
 | rules, wording, proofs/ | The rules and the protocol as terms for claims, and the longer lemmas |
 
-test/run.stet runs the largest orders through the built server, and test/prices.stet checks what large orders cost. test/support has the bench that checks replies, and the model of the optimum. [NOTES.md](NOTES.md) has the open questions.
+test/run.stet runs the largest orders through the built server, and the other scripts in test/ check what orders cost. test/support has the bench that checks replies, and the model of the optimum. [NOTES.md](NOTES.md) has the rules.
+
+The scripts in slow/ check waits and mixed orders, and the gate doesn't run them. After a change to the search, build the server as above, and run each one from tmp/:
+
+    PROGRAM=$PWD/whichbox PORT=7071 stet run ../slow/waits.stet

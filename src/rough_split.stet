@@ -1,4 +1,4 @@
-// Divides an order that has too many games for every split to be weighed.
+// Drafts a split for an order that may have too many games for every split to be weighed.
 
 import ./full_split
 import ./packer { Packer, Quote }
