@@ -98,8 +98,8 @@ fn Packer.steps_for(self, games: [Game]) -> Int {
   if @budget.is_spent() { return games.size * hurried_steps_per_game }
   if games.size <= max_games_tried_in_full { return unlimited_steps }
 
-  // Copies of one game have few arrangements, so they stop at a long search. That leaves an order
-  // of them the budget for every search that its parts would get, so it finds whatever they would.
+  // Copies of one game have few arrangements, so they stop at a long search. With more, an order of
+  // them could run out of budget before a search that its parts get, and cost more than they do.
   is_uniform = games.all(game => game == games[0])
   most = if is_uniform { Effort.long } else { Effort.longest }
   min(games.size * min(@effort.steps_per_game, most.steps_per_game), max_steps_per_search)
