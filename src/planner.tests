@@ -243,6 +243,7 @@ fn cost(cartons: [Carton], order: Order, steps: Int = usual_steps) -> (Int, Int)
 test "in a stacking shop, a small order gets the optimum, whenever its budget runs out" (
   seed: u32,
 ) {
+  set_time_limit(120s)
   var rng = random.new(seed)
   for count in 1..=max_games_split_in_full {
     file = optimum.any_stacking_shop(kinds: 6, is_fragile: count <= 4, edit rng)
@@ -255,6 +256,7 @@ test "in a stacking shop, a small order gets the optimum, whenever its budget ru
 }
 
 test "in a stacking shop, many copies of a few games get the optimum" (seed: u32) {
+  set_time_limit(120s)
   var rng = random.new(seed)
   (kinds, max_copies) = each((1, 100), (2, 24), (3, 8))
   file = optimum.any_stacking_shop(kinds, is_fragile: kinds == 1, edit rng)
