@@ -1,7 +1,9 @@
 # Notes
 
 ## Open questions
-None.
+- A take is cancelled after its carton was counted again. Its cartons are added to the new count, as
+  rule 11 says, even if the carton was uncounted when it was taken. So a stocktake has to leave out
+  the cartons of takes that are still standing, or a later cancel counts them twice. Is that wanted?
 
 ## Rules that must always hold
 1. Every game that was ordered is packed exactly once, and nothing else is.
@@ -12,20 +14,38 @@ None.
 5. A game that must lie flat does.
 6. The carrier takes every parcel at the price quoted: it's in a stocked carton, it fits the locker,
    and it's not too heavy for the carton or the rate.
-7. An order is never turned away as unpackable if there's a way to send it.
+7. An order is never turned away as unpackable if there's a way to send it, whatever the counts.
 8. No parcel is empty, and each goes by the cheapest rate that takes it.
-9. The same games by the same method always get the same plan, however busy the server is.
-10. With the sample shop, an order of up to 40 copies of one game never costs more than the same
-    copies asked for as two orders.
+9. The same games, method and counts always get the same new plan, however busy the server is.
+10. With the sample shop, and while no carton is short, an order of up to 40 copies of one game never
+    costs more than the same copies asked for as two orders.
+11. No carton is promised twice or lost. Each count is its last stocktake, plus deliveries and
+    cancelled cartons since, less those taken since. It's never below 0, however requests are
+    repeated, overlap or are cut off.
+12. An order is never refused for want of cartons if the shelf has a separate carton that could send
+    each game.
+13. An order gets its usual plan, the one that ignores the counts, whenever the shelf can supply it.
+14. A change is saved before it's acknowledged, and requests that overlap act as if they came one at
+    a time.
+15. A `count` or `take` that's among the last 10,000 to succeed is never done again. Its repeat gets
+    the same reply, unless it has been cancelled.
 
 ## Other rules
 - A cheaper plan is worth a longer wait, but never a bent rule. With the sample shop, an order of up
-  to 10 games may take a second, and one of 100 games two seconds. Up to 4 games are answered at once.
+  to 10 games may take a second, and one of 100 games two seconds, or twice that if a carton is
+  short. Up to 4 games are answered at once.
 - A pile needn't be balanced. Three quarters of each game's base is held up, and the packer fills
   the gap under an overhang before putting anything on it.
 - A game that bridges others is charged in full to each of them.
 - A carton stays upright in a locker.
-- Cartons aren't counted. Every carton in the shop file is taken to be on the shelf.
+- Without `--data`, a new request gets `no-shelf` even if it's malformed.
+- A malformed request gets `bad-request` even if its reference is used. Any other that differs gets
+  `reference-used`, even if it names something unknown, or the take has been cancelled.
+- Two takes are the same if they have the same method and copies, so `DUEL DUEL` repeats `DUEL*2`.
+  A repeat needs no place in the quotas.
+- A reference's age is from when it first succeeded. A repeat or a cancel doesn't renew it, and a
+  take that's been forgotten can't be cancelled.
+- Deliveries and cancels may bring a count past 100000.
 - Orders are planned in turn, and small ones don't go first.
 - Of two splits that cost the same, the one with fewer parcels is chosen. Of two cartons that cost
   the same with their postage, the smaller is tried first.
