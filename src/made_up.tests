@@ -2,6 +2,7 @@
 // fits common, and lets a model work one cubic millimeter at a time.
 import random
 import ./geometry { Block, Extent }
+import ./shelf { Shelf }
 import ./shop { Carton, Game, Method, Order, Rate, ShopFile }
 
 fn any_extent(edit rng: random.Rng, low: Int, high: Int) -> Extent {
@@ -108,4 +109,16 @@ pub fn any_pile(count: Int, edit rng: random.Rng) -> (List<Game>, Carton) {
     games,
     Carton { code: "C", inside, outside: inside, padding: 0, grams: 0, max_grams: 9000, cents: 1 },
   )
+}
+
+// Most of the cartons are counted, and small counts are the commonest.
+pub fn any_shelf(cartons: [Carton], most: Int, edit rng: random.Rng) -> Shelf {
+  var shelf = Shelf {}
+  for carton in cartons {
+    if rng.chance(0.8) {
+      shelf.counts[carton.code] = rng.between(0, rng.between(1, most))
+    }
+  }
+
+  shelf
 }

@@ -3,6 +3,7 @@
 
 import ./geometry { Block, Extent }
 import ./parcel { Parcel, Placement }
+import ./shelf { Shelf }
 import ./shop { Carton, Game, Method, Order, Rate }
 
 // Rule 1
@@ -265,6 +266,20 @@ pub proof fn good_plan_needs_each_to_go_alone(
   prove every parcel in parcels, step in 0..parcel.placements.size {
     can_go_alone(parcel.placements[step].game, cartons, order.method.rates)
   }
+}
+
+// Rule 11
+
+pub spec fn cartons_used(code: Str, parcels: [Parcel]) -> Int {
+  parcels.count(parcel => parcel.carton.code == code)
+}
+
+pub spec fn has_enough(shelf: Shelf, code: Str, wanted: Int) -> Bool {
+  if shelf.counts.get(code) is some(left) { wanted <= left }
+}
+
+pub spec fn is_supplied(parcels: [Parcel], shelf: Shelf) -> Bool {
+  every code: Text { has_enough(shelf, code, cartons_used(code, parcels)) }
 }
 
 // What a crushed game's owner would ask of rule 3, without `pile_on`: pick out any games that each

@@ -2,6 +2,7 @@
 import json
 import ./geometry { Extent }
 import ./protocol
+import ./shelf { Shelf }
 import ./shop { Carton, Order, Shop, ShopFile }
 
 pub const shop_json: [u8] = embed "../shop.json"
@@ -36,4 +37,14 @@ pub fn many_cartons() -> List<Carton> {
   }
 
   cartons
+}
+
+// Reads `CARTON COUNT CARTON COUNT…`.
+pub fn shelf_of(counts: Str) -> Shelf {
+  var shelf = Shelf {}
+  for pair in counts.words().list().chunks(2) {
+    shelf.counts[pair[0]] = pair[1].to_int() else panic("that's a count")
+  }
+
+  shelf
 }

@@ -59,6 +59,30 @@ fn can_go_alone(game: Game, cartons: [Carton], method: Method) -> Bool {
   })
 }
 
+// Whether the shelf has a separate carton for each game. By Hall's theorem it does, unless some set
+// of cartons is outnumbered by the games that can go in no others. This tries every set.
+pub fn has_a_carton_each(
+  games: [Game],
+  cartons: [Carton],
+  method: Method,
+  counts: Map<Text, Size>,
+) -> Bool {
+  for set in 0..1 << cartons.size {
+    var supply = 0, others = List<Carton>()
+    for at, carton in cartons {
+      if (set >> at) & 1 == 1 {
+        supply += counts.get(carton.code) else games.size
+      } else {
+        others.push(carton)
+      }
+    }
+
+    if games.count(game => not can_go_alone(game, others, method)) > supply { return false }
+  }
+
+  true
+}
+
 // A game in the carton. `beneath` has every step that it presses on, directly or through others.
 data Packed { game: Game, low: List<Int>, high: List<Int>, beneath: Set<Int>, load: Int = 0 }
 
