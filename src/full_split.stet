@@ -5,12 +5,13 @@
 // carton that hasn't been ruled out for it, and only the groups of the best split are arranged. If
 // one doesn't fit, its price goes up and the best split is worked out again.
 
-part proofs/full_split
+part rationing, proofs/full_split
 
 import ./layout { Budget }
 import ./packer { Packer, Quote }
 import ./parcel { Cost, Parcel }
 import ./rules
+import ./shelf { Shelf, cartons_used }
 import ./shop { Carton, Game, Method, max_order_size }
 
 // The work is in pairs of a group and a part of it. This allows for 12 different games, 11 copies
@@ -198,26 +199,33 @@ fn Splits.rule_out(edit self, failed: Group, edit budget: Budget) {
   }
 }
 
-// Returns none if there are too many ways to weigh, or if some game can't be sent at all. If the
+// Returns none if there are too many ways to weigh, or if the shelf can supply none of them. If the
 // budget runs out, the groups that are left are arranged in a hurry. But if there's already a plan
-// to beat, it gives up then, or as soon as no split could cost less.
-pub fn cheapest(games: [Game], edit packer: Packer, to_beat: Cost? = none) -> List<Parcel>? {
+// to beat, or a carton has run short, it gives up then. It also does once no split could cost less.
+pub fn cheapest(
+  games: [Game],
+  shelf: Shelf,
+  edit packer: Packer,
+  to_beat: Cost? = none,
+) -> List<Parcel>? {
   proved require games.size <= max_order_size
   claim if result is some(parcels) { rules.sends(parcels, games, packer.cartons, packer.method) }
+  claim if result is some(parcels) { rules.is_supplied(parcels, shelf) }
 
   kinds = kinds_of(games)
   group_count = try count_groups(kinds)
   var splits = Splits {
     kinds,
-    quotes: List.filled_by(group_count, group => packer.quotes(members(kinds, group))),
+    quotes: List.filled_by(group_count, group => packer.quotes(members(kinds, group), shelf)),
     best: List.filled(group_count, Split { cost: Cost { cents: 0, parcels: 0 }, first: 0 }),
   }
 
+  carton_count = packer.cartons.count(carton => shelf.has(carton.code))
   for group in 1..group_count {
     invariant splits.best.size == group_count
     invariant every done in 1..group { is_quoted(splits.best[done], splits.quotes) }
 
-    packer.budget.spend(steps_to_quote_a_carton * packer.cartons.size)
+    packer.budget.spend(steps_to_quote_a_carton * carton_count)
     splits.update(group, edit packer.budget)
   }
 
@@ -227,6 +235,7 @@ pub fn cheapest(games: [Game], edit packer: Packer, to_beat: Cost? = none) -> Li
   while left != 0 {
     invariant splits.has_splits() and splits.has_quotes(packer.cartons, packer.method)
     invariant rules.are_ready(parcels, packer.cartons, packer.method)
+    invariant rules.is_supplied(parcels, shelf)
     invariant rules.game_count(parcels) + members_of(kinds, left).size == games.size
     invariant every game: Game {
       rules.times_packed(game, parcels) + rules.times_listed(game, members_of(kinds, left))
@@ -237,6 +246,12 @@ pub fn cheapest(games: [Game], edit packer: Packer, to_beat: Cost? = none) -> Li
 
     if to_beat is some(known) and (try splits.best[group_count - 1]).cost >= known { return none }
     group = (try splits.best[left]).first
+    code = splits.quotes[group][0].carton.code
+    used = cartons_used(code, parcels)
+    if not shelf.has(code, used + 1) {
+      return rationed(splits, code, used, shelf, to_beat, edit packer)
+    }
+
     proof members_divide(kinds, left, left - group)
     proof group_has_a_member(kinds, group)
     if packer.pack_in(members(kinds, group), splits.quotes[group][0]) is some(parcel) {

@@ -1,8 +1,11 @@
 import json
 import random
+import ./made_up { any_shelf }
 import ./parcel { cost_of }
 import ./samples { sample_order, shop_json }
 import ./shop { ShopFile }
+import /test/support/bench
+import /test/support/optimum
 
 // A slow model, which puts the next game in each group in turn, and in a new one.
 fn cheapest_of_all(games: [Game], groups: [List<Game>], edit packer: Packer) -> (Int, Int)? {
@@ -30,7 +33,7 @@ test "it finds the cheapest of all splits, and then the one with fewest parcels"
   games = List.filled_by(rng.between(1, 6), _ => range[rng.below(range.size)])
   var packer = Packer.new(file.cartons, file.methods[rng.below(file.methods.size)], 1 << 40)
 
-  found = cheapest(games, edit packer).map(parcels => cost_of(parcels))
+  found = cheapest(games, Shelf {}, edit packer).map(parcels => cost_of(parcels))
   expect found.map(cost => (cost.cents, cost.parcels)) == cheapest_of_all(games, [], edit packer)
 }
 
@@ -46,10 +49,28 @@ test "with a plan to beat, it returns only a cheaper one, and gives up when the 
   games = sample_order("post HARBOR*14").games
   var packer = Packer.new(file.cartons, file.methods[1], 1 << 40)
   lowest = Cost { cents: 2610, parcels: 3 }
-  expect cheapest(games, edit packer, lowest) is none
-  expect cheapest(games, edit packer, Cost { ..lowest, cents: 2611 }).map(plan => cost_of(plan))
+  expect cheapest(games, Shelf {}, edit packer, lowest) is none
+  expect cheapest(games, Shelf {}, edit packer, Cost { ..lowest, cents: 2611 })
+      .map(plan => cost_of(plan))
     == lowest
 
   var hurried = Packer.new(file.cartons, file.methods[1], 0)
-  expect cheapest(games, edit hurried, Cost { ..lowest, cents: 2611 }) is none
+  expect cheapest(games, Shelf {}, edit hurried, Cost { ..lowest, cents: 2611 }) is none
+}
+
+test "in a stacking shop, it finds the cheapest split that the shelf can supply" (seed: u32) {
+  set_time_limit(120s)
+  var rng = random.new(seed)
+  (kinds, max_games) = each((1, 30), (2, 14), (6, 7))
+  file = optimum.any_stacking_shop(kinds, is_fragile: kinds == 1, edit rng)
+  slip = bench.any_slip(file, rng.between(2, max_games), edit rng)
+  shelf = any_shelf(file.cartons, 4, edit rng)
+  var packer = Packer.new(file.cartons, slip.method, 1 << 40)
+
+  found = cheapest(slip.games, shelf, edit packer)
+  if found is some(parcels) { expect shelf.supplies(parcels) }
+  expect found.map(parcels => (cost_of(parcels).cents, parcels.size))
+    == optimum.cheapest_from_shelf(
+      slip.games, file.cartons, slip.method, shelf.counts, optimum.holds_stack,
+    )
 }

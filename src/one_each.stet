@@ -53,7 +53,7 @@ pub fn parcels(games: [Game], shelf: Shelf, edit packer: Packer) -> List<Parcel>
     rules.sends(parcels, games, packer.cartons, packer.method) and rules.is_supplied(parcels, shelf)
   }
 
-  options = games.map(game => packer.quotes([game]))
+  options = games.map(game => packer.quotes([game], Shelf {}))
   var chosen = List<Quote>()
   for _ in games {
     if not choose_next(options, shelf, edit chosen) { return none }

@@ -7,6 +7,7 @@ import ./geometry { Block }
 import ./layout { Budget, unlimited_steps }
 import ./parcel { Parcel, Placement, cheapest_rate }
 import ./rules
+import ./shelf { Shelf }
 import ./shop { Carton, Game, Method, Rate, max_order_size }
 
 // The most that's spent on one group of games in one carton, for each game in the group, if it's
@@ -66,17 +67,20 @@ pub fn Packer.new(cartons: [Carton], method: Method, steps: Int) -> Packer {
   Packer { cartons, method, budget: Budget { steps } }
 }
 
-// The best is first.
-pub fn Packer.quotes(self, games: [Game]) -> List<Quote> {
+// The best is first. Cartons that have run out are left out.
+pub fn Packer.quotes(self, games: [Game], shelf: Shelf) -> List<Quote> {
   proved require games.size <= max_order_size
   claim every quote in result { quote.is_for(games, @cartons, @method) }
+  claim every quote in result { rules.has_enough(shelf, quote.carton.code, 1) }
 
   claim every later in 1..result.size, earlier in 0..later {
     result[earlier].cents() <= result[later].cents()
   }
 
   claim every carton in @cartons, rate in @method.rates {
-    if might_hold(carton, games) and rules.takes(rate, carton, games.sum(game => game.grams)) {
+    if rules.has_enough(shelf, carton.code, 1)
+        and might_hold(carton, games)
+        and rules.takes(rate, carton, games.sum(game => game.grams)) {
       any quote in result { quote.carton == carton }
     }
   }
@@ -84,6 +88,7 @@ pub fn Packer.quotes(self, games: [Game]) -> List<Quote> {
   grams = games.sum(game => game.grams)
   var quotes = List<Quote>()
   for carton in @cartons {
+    if not shelf.has(carton.code) { continue }
     if might_hold(carton, games) and cheapest_rate(@method, carton, grams) is some(rate) {
       quotes.push(Quote { carton, rate })
     }
@@ -162,7 +167,7 @@ pub fn Packer.pack(edit self, games: [Game]) -> Parcel? {
     }
   }
 
-  quotes = @quotes(games)
+  quotes = @quotes(games, Shelf {})
   for at, quote in quotes {
     invariant if games.size == 1 {
       every tried in quotes[..at] { not rules.has_room_for(tried.carton, games[0]) }
@@ -182,7 +187,7 @@ pub fn Packer.rebox(edit self, parcel: Parcel) -> Parcel {
 
   games = parcel.games()
   to_beat = Quote { carton: parcel.carton, rate: parcel.rate }.rank()
-  for quote in @quotes(games) {
+  for quote in @quotes(games, Shelf {}) {
     if quote.rank() >= to_beat { break }
     if @pack_in(games, quote) is some(better) { return better }
   }

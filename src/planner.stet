@@ -9,6 +9,7 @@ import ./parcel { Parcel, cheapest_rate, cost_of }
 import ./refine
 import ./rough_split
 import ./rules
+import ./shelf { Shelf }
 import ./shop { Carton, Game, Method, Order, max_order_size }
 
 // About half a second of searching.
@@ -63,7 +64,7 @@ fn draft(games: [Game], steps: Int, edit packer: Packer) -> List<Parcel> {
 
   packer.effort = :brief
   full = if games.size <= max_games_split_in_full {
-    full_split.cheapest(games, edit packer)
+    full_split.cheapest(games, Shelf {}, edit packer)
   } else {
     none
   }

@@ -9,6 +9,7 @@ import ./full_split
 import ./packer { Effort, Packer, largest_first }
 import ./parcel { Cost, Parcel, cost_of }
 import ./rules
+import ./shelf { Shelf }
 import ./shop { Game, max_order_size }
 
 // An order that needs more parts has many kinds of game, and its parts would have little in common.
@@ -78,7 +79,7 @@ fn redivide(
     var cost = cost_of(pick.opened)
     if dead_ends.has((loose, cost.cents)) { continue }
 
-    if full_split.cheapest(loose, edit packer, cost) is some(better) {
+    if full_split.cheapest(loose, Shelf {}, edit packer, cost) is some(better) {
       cost = cost_of(better)
       parcels = pick.shut + better
     }
@@ -129,7 +130,7 @@ fn in_like_parts(games: [Game], to_beat: Cost, edit packer: Packer) -> List<Parc
       }
 
       if packer.budget.is_spent() { return none }
-      parcels.append(try full_split.cheapest(hand, edit packer, to_beat))
+      parcels.append(try full_split.cheapest(hand, Shelf {}, edit packer, to_beat))
     }
 
     return if cost_of(parcels) < to_beat { parcels } else { none }

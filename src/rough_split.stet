@@ -4,6 +4,7 @@ import ./full_split
 import ./packer { Packer, Quote }
 import ./parcel { Cost, Parcel, cost_of }
 import ./rules
+import ./shelf { Shelf }
 import ./shop { Carton, Game, Method, max_order_size }
 
 const max_games_repacked_in_full = 8
@@ -142,7 +143,7 @@ fn ideas_after(packed: [Parcel], rest: [Game], to_beat: Cost, edit packer: Packe
   }
 
   packer.budget.spend(steps_to_quote_a_game * rest.size)
-  packer.quotes(rest).filter_map(quote => {
+  packer.quotes(rest, Shelf {}).filter_map(quote => {
     cost = cost_of(packed).plus(Cost { cents: quote.cents(), parcels: 1 })
     if cost < to_beat { Idea { cost, packed, rest, quote } } else { none }
   })
@@ -160,7 +161,7 @@ fn repack(games: [Game], to_beat: Cost, edit packer: Packer) -> List<Parcel>? {
   claim if result is some(parcels) { is_cheaper(parcels, to_beat.cents, to_beat.parcels) }
 
   if games.size <= max_games_repacked_in_full {
-    parcels = try full_split.cheapest(games, edit packer)
+    parcels = try full_split.cheapest(games, Shelf {}, edit packer)
     return if cost_of(parcels) < to_beat { parcels } else { none }
   }
 

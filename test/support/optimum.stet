@@ -56,6 +56,59 @@ pub fn cheapest(
   best[parts.size - 1]
 }
 
+// The same, with only so many of some cartons. It tries each carton for each part in turn.
+pub fn cheapest_from_shelf(
+  games: [Game],
+  cartons: [Carton],
+  method: Method,
+  counts: Map<Text, Size>,
+  holds: fn(Carton, [Game]) -> Bool,
+) -> (Int, Int)? {
+  kinds =
+    games.sorted_by(game => game.code).chunks_by(game => game.code).map(run => (run[0], run.size))
+  var parts: List<List<Int>> = [[]]
+  for (_, copies) in kinds {
+    parts = parts.flat_map(part => List.filled_by(copies + 1, count => part + [count]))
+  }
+
+  // Every parcel that could be sent: its part, its carton and its price.
+  var parcels = List<(Int, Int, Int)>()
+  for at in 1..parts.size {
+    var contents = List<Game>()
+    for kind, count in parts[at] { contents.grow_by(count, kinds[kind].0) }
+    for size, carton in cartons {
+      if parcel_cents(contents, [carton], method, holds) is some(cents) {
+        parcels.push((at, size, cents))
+      }
+    }
+  }
+
+  // For each part, the least that it costs for each list of cartons that it would leave.
+  full_shelf = cartons.map(carton => counts.get(carton.code))
+  var ways = List.filled(parts.size, Map<List<Int>, (Int, Int)>())
+  ways[0][full_shelf.map(count => count else games.size)] = (0, 0)
+  for at in 1..parts.size {
+    var found = Map<List<Int>, (Int, Int)>()
+    for (first, size, cents) in parcels {
+      if List.filled_by(kinds.size, kind => parts[first][kind] > parts[at][kind]).has(true) {
+        continue
+      }
+
+      for before, cost in ways[at - first] {
+        if before[size] == 0 { continue }
+        var after = copy before
+        if full_shelf[size] is not none { after[size] -= 1 }
+        total = (cost.0 + cents, cost.1 + 1)
+        if found.get(after) is not some(known) or total < known { found[after] = total }
+      }
+    }
+
+    ways[at] = found
+  }
+
+  ways[parts.size - 1].values().min()
+}
+
 // Stacking shops
 
 // In a stacking shop, games are flat squares of nearly a carton's width. So they can only go in one
