@@ -209,8 +209,9 @@ pub fn cheapest(
   to_beat: Cost? = none,
 ) -> List<Parcel>? {
   proved require games.size <= max_order_size
-  claim if result is some(parcels) { rules.sends(parcels, games, packer.cartons, packer.method) }
-  claim if result is some(parcels) { rules.is_supplied(parcels, shelf) }
+  claim if result is some(parcels) {
+    rules.sends_from(shelf, parcels, games, packer.cartons, packer.method)
+  }
 
   kinds = kinds_of(games)
   group_count = try count_groups(kinds)

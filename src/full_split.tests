@@ -11,7 +11,7 @@ import /test/support/optimum
 fn cheapest_of_all(games: [Game], groups: [List<Game>], edit packer: Packer) -> (Int, Int)? {
   if games.is_empty() {
     var cents = 0
-    for group in groups { cents += (try packer.pack(group)).cents() }
+    for group in groups { cents += (try packer.pack(group, Shelf {})).cents() }
     return (cents, groups.size)
   }
 

@@ -50,7 +50,7 @@ fn choose_next(options: [List<Quote>], shelf: Shelf, edit chosen: List<Quote>) -
 // While nothing runs short, each game gets its cheapest carton.
 pub fn parcels(games: [Game], shelf: Shelf, edit packer: Packer) -> List<Parcel>? {
   claim if result is some(parcels) {
-    rules.sends(parcels, games, packer.cartons, packer.method) and rules.is_supplied(parcels, shelf)
+    rules.sends_from(shelf, parcels, games, packer.cartons, packer.method)
   }
 
   options = games.map(game => packer.quotes([game], Shelf {}))

@@ -151,23 +151,27 @@ pub fn Packer.pack_in(edit self, games: [Game], quote: Quote) -> Parcel? {
 }
 
 // The cheapest parcel that's found for these games.
-pub fn Packer.pack(edit self, games: [Game]) -> Parcel? {
+pub fn Packer.pack(edit self, games: [Game], shelf: Shelf) -> Parcel? {
   proved require games.size <= max_order_size
   proved require not games.is_empty()
   claim if result is some(parcel) {
     rules.is_ready(parcel, @cartons, @method) and rules.places_exactly(games, parcel.placements)
   }
 
+  claim if result is some(parcel) { rules.has_enough(shelf, parcel.carton.code, 1) }
+
   // A game on its own is packed whenever it can be, and as cheaply as it can be.
   claim if games.size == 1 {
     every carton in @cartons, rate in @method.rates {
-      if rules.has_room_for(carton, games[0]) and rules.takes(rate, carton, games[0].grams) {
+      if rules.has_enough(shelf, carton.code, 1)
+          and rules.has_room_for(carton, games[0])
+          and rules.takes(rate, carton, games[0].grams) {
         result is some(parcel) and parcel.cents() <= carton.cents + rate.cents
       }
     }
   }
 
-  quotes = @quotes(games, Shelf {})
+  quotes = @quotes(games, shelf)
   for at, quote in quotes {
     invariant if games.size == 1 {
       every tried in quotes[..at] { not rules.has_room_for(tried.carton, games[0]) }
@@ -179,15 +183,16 @@ pub fn Packer.pack(edit self, games: [Game]) -> Parcel? {
   none
 }
 
-// Moves a parcel's games to a better carton, if one is found that holds them.
-pub fn Packer.rebox(edit self, parcel: Parcel) -> Parcel {
+// Moves a parcel's games to a better carton from the shelf, if one is found that holds them.
+pub fn Packer.rebox(edit self, parcel: Parcel, shelf: Shelf) -> Parcel {
   proved require parcel.placements.size <= max_order_size, rules.is_ready(parcel, @cartons, @method)
   claim rules.is_ready(result, @cartons, @method)
     and rules.places_exactly(parcel.games(), result.placements)
+  claim result.carton == parcel.carton or rules.has_enough(shelf, result.carton.code, 1)
 
   games = parcel.games()
   to_beat = Quote { carton: parcel.carton, rate: parcel.rate }.rank()
-  for quote in @quotes(games, Shelf {}) {
+  for quote in @quotes(games, shelf) {
     if quote.rank() >= to_beat { break }
     if @pack_in(games, quote) is some(better) { return better }
   }
@@ -197,15 +202,17 @@ pub fn Packer.rebox(edit self, parcel: Parcel) -> Parcel {
 
 // Parcels that each take some of these games. Each carton is filled once, and since a packer could
 // stop at any step of that, every beginning of its placing order is a parcel too.
-pub fn Packer.part_loads(edit self, games: [Game]) -> List<Parcel> {
+pub fn Packer.part_loads(edit self, games: [Game], shelf: Shelf) -> List<Parcel> {
   proved require games.size <= max_order_size
   claim every parcel in result {
     rules.is_ready(parcel, @cartons, @method) and rules.places_some_of(games, parcel.placements)
   }
 
+  claim every parcel in result { rules.has_enough(shelf, parcel.carton.code, 1) }
+
   var parcels = List<Parcel>()
   for carton in copy @cartons {
-    if cheapest_rate(@method, carton, 0) is none { continue }
+    if not shelf.has(carton.code) or cheapest_rate(@method, carton, 0) is none { continue }
     steps = if @budget.is_spent() { 0 } else { games.size * filling_steps_per_game }
     var share = Budget { steps }, grams = 0
     placements = fill(largest_first(games), carton, edit share)

@@ -16,6 +16,10 @@ pub fn Parcel.grams(self) -> Int { @carton.grams + @placements.sum(each => each.
 
 pub fn Parcel.cents(self) -> Int { @carton.cents + @rate.cents }
 
+pub fn carton_codes(parcels: [Parcel]) -> List<Text> {
+  parcels.map(parcel => Text(parcel.carton.code))
+}
+
 // The cheapest way to send this carton with games in it that weigh `contents_grams`. Returns none
 // if that's too heavy for the carton, or if no rate takes the parcel.
 pub fn cheapest_rate(method: Method, carton: Carton, contents_grams: Size) -> Rate? {

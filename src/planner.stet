@@ -9,7 +9,7 @@ import ./parcel { Parcel, cheapest_rate, cost_of }
 import ./refine
 import ./rough_split
 import ./rules
-import ./shelf { Shelf }
+import ./shelf { Shelf, cartons_used }
 import ./shop { Carton, Game, Method, Order, max_order_size }
 
 // About half a second of searching.
@@ -21,6 +21,9 @@ const max_games_split_in_full = 10
 // No stocked carton can take this game by the order's method, even on its own.
 pub data NoCarton { game: Game }
 
+// The order's usual plan needs more of this carton than are left, and no other plan was found.
+pub data OutOfCartons { carton: Carton }
+
 fn can_send(game: Game, cartons: [Carton], method: Method) -> Bool {
   claim result == rules.can_go_alone(game, cartons, method.rates)
 
@@ -31,10 +34,11 @@ fn can_send(game: Game, cartons: [Carton], method: Method) -> Bool {
 
 // A split chooses cartons before it knows just what goes in them, and often in a hurry. So each
 // parcel is then tried in the better cartons, with a budget of its own.
-fn rebox_each(parcels: [Parcel], steps: Int, edit packer: Packer) -> List<Parcel> {
+fn rebox_each(parcels: [Parcel], shelf: Shelf, steps: Int, edit packer: Packer) -> List<Parcel> {
   proved require rules.game_count(parcels) <= max_order_size
   proved require rules.are_ready(parcels, packer.cartons, packer.method)
-  claim rules.are_ready(result, packer.cartons, packer.method)
+  proved require rules.is_supplied(parcels, shelf)
+  claim rules.are_ready(result, packer.cartons, packer.method) and rules.is_supplied(result, shelf)
   claim rules.game_count(result) == rules.game_count(parcels)
   claim every game: Game {
     rules.times_packed(game, result) == rules.times_packed(game, parcels)
@@ -44,27 +48,29 @@ fn rebox_each(parcels: [Parcel], steps: Int, edit packer: Packer) -> List<Parcel
   var reboxed = List<Parcel>()
   for at, parcel in parcels {
     invariant rules.are_ready(reboxed, packer.cartons, packer.method)
+    invariant rules.is_supplied(reboxed + parcels[at..], shelf)
     invariant rules.game_count(reboxed) == rules.game_count(parcels[..at])
     invariant every game: Game {
       rules.times_packed(game, reboxed) == rules.times_packed(game, parcels[..at])
     }
 
     packer.budget = Budget { steps }
-    reboxed.push(packer.rebox(parcel))
+    reboxed.push(packer.rebox(parcel, shelf.without(reboxed).without(parcels[at..])))
   }
 
   reboxed
 }
 
 // A first plan, for games that are largest first.
-fn draft(games: [Game], steps: Int, edit packer: Packer) -> List<Parcel> {
+fn draft(games: [Game], shelf: Shelf, steps: Int, edit packer: Packer) -> List<Parcel>? {
   proved require games.size <= max_order_size
-  proved require rules.can_each_go_alone(games, packer.cartons, packer.method.rates)
-  claim rules.sends(result, games, packer.cartons, packer.method)
+  claim if result is some(parcels) {
+    rules.sends_from(shelf, parcels, games, packer.cartons, packer.method)
+  }
 
   packer.effort = :brief
   full = if games.size <= max_games_split_in_full {
-    full_split.cheapest(games, Shelf {}, edit packer)
+    full_split.cheapest(games, shelf, edit packer)
   } else {
     none
   }
@@ -73,26 +79,32 @@ fn draft(games: [Game], steps: Int, edit packer: Packer) -> List<Parcel> {
 
   // A full split that ended in a hurry can miss a group that fits, and the rough one may find it.
   (packer.budget, packer.effort) = (Budget { steps }, :usual)
-  rough = rough_split.cheap(games, edit packer)
+  rough = rough_split.cheap(games, shelf, edit packer)
   packer.budget.add(steps)  // It may have spent everything, and has yet to be refined.
-  if full is some(parcels) and cost_of(parcels) < cost_of(rough) { parcels } else { rough }
+  if full is some(first) and rough is some(second) and cost_of(first) < cost_of(second) {
+    return first
+  }
+
+  rough else full
 }
 
-fn search(cartons: [Carton], order: Order, steps: Int) -> List<Parcel> {
+fn search(cartons: [Carton], order: Order, shelf: Shelf, steps: Int) -> List<Parcel>? {
   proved require order.games.size <= max_order_size
-  proved require rules.can_each_go_alone(order.games, cartons, order.method.rates)
-  claim rules.sends(result, order.games, cartons, order.method)
+  claim if result is some(parcels) {
+    rules.sends_from(shelf, parcels, order.games, cartons, order.method)
+  }
 
   games = largest_first(order.games)
   is_tried_in_full = games.size <= max_games_tried_in_full
   var packer =
     Packer.new(cartons, order.method, if is_tried_in_full { unlimited_steps } else { steps })
-  first = draft(games, steps, edit packer)
-  if is_tried_in_full { return first }
-  rebox_each(refine.improved(first, games, edit packer), steps, edit packer)
+  first = try draft(games, shelf, steps, edit packer)
+  best = if is_tried_in_full { first } else { refine.improved(first, games, shelf, edit packer) }
+  rebox_each(best, shelf, steps, edit packer)
 }
 
-// With fewer steps the plan may cost more, but it keeps the same rules.
+// The order's usual plan, which ignores the counts. With fewer steps it may cost more, but it keeps
+// the same rules.
 pub fn plan(cartons: [Carton], order: Order, steps: Int = usual_steps) -> List<Parcel> {
   proved require order.games.size <= max_order_size
   claim if succeeds { rules.is_fit_to_send(cartons, order, result) }
@@ -122,7 +134,27 @@ pub fn plan(cartons: [Carton], order: Order, steps: Int = usual_steps) -> List<P
     }
   }
 
-  parcels = search(cartons, order, steps)
+  parcels = search(cartons, order, Shelf {}, steps) else panic("each game can go alone")
+  if not inspection.passes(cartons, order, parcels) { panic("the plan breaks a packing rule") }
+  parcels
+}
+
+// The usual plan if the shelf can supply it, and otherwise the cheapest that's found within the
+// counts. Of those, only the ones in `shelf.scarce_for(order.games.size)` make any difference.
+pub fn plan_from_shelf(
+  cartons: [Carton],
+  order: Order,
+  usual: [Parcel],
+  shelf: Shelf,
+  steps: Int = usual_steps,
+) -> List<Parcel> {
+  proved require order.games.size <= max_order_size
+
+  short = cartons.first_where(
+    carton => not shelf.has(carton.code, cartons_used(carton.code, usual))
+  ) else return usual
+  parcels = search(cartons, order, shelf.scarce_for(order.games.size), steps)
+    else fail OutOfCartons { carton: short }
   if not inspection.passes(cartons, order, parcels) { panic("the plan breaks a packing rule") }
   parcels
 }

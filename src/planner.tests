@@ -1,7 +1,7 @@
 import random
 import ./geometry { Extent }
-import ./made_up { any_order, any_pile }
-import ./samples { many_cartons, sample_order, sample_shop }
+import ./made_up { any_order, any_pile, any_shelf }
+import ./samples { many_cartons, sample_order, sample_shop, shelf_of }
 import ./shop { Rate }
 import /test/support/bench
 import /test/support/optimum
@@ -215,7 +215,7 @@ test "no parcel's games would be given a cheaper carton on their own, or a small
   parcels = plan(cartons, order, steps) catch _ { return }
   for parcel in parcels {
     var packer = Packer.new(cartons, order.method, steps)
-    alone = packer.pack(parcel.games()) else continue
+    alone = packer.pack(parcel.games(), Shelf {}) else continue
     expect (parcel.cents(), parcel.carton.inside.volume())
       <= (alone.cents(), alone.carton.inside.volume())
   }
@@ -281,4 +281,130 @@ test "of two cartons that cost the same, the smaller is chosen" {
   roomy = Carton { ..sample_shop().cartons[1], cents: mailer.cents }
   cartons = each([mailer, roomy], [roomy, mailer])
   expect plan(cartons, sample_order("post CARDS")).map(parcel => parcel.carton) == [mailer]
+}
+
+// The rest are planned from a shelf that has counts.
+
+fn from_shelf(
+  cartons: [Carton],
+  order: Order,
+  shelf: Shelf,
+  steps: Int = usual_steps,
+) -> List<Parcel> {
+  plan_from_shelf(cartons, order, plan(cartons, order, steps), shelf, steps)
+}
+
+// The price and the cartons, for an order from the sample shop.
+fn choice_from(counts: Str, words: Str) -> Text {
+  parcels = from_shelf(
+    sample_shop().cartons,
+    sample_order(words),
+    shelf_of(counts),
+  ) catch OutOfCartons(e) {
+    return "out of {e.carton.code}"
+  }
+
+  "{cost_of(parcels).cents} {parcels.map(parcel => parcel.carton.code).sorted().join(" ")}"
+}
+
+test "an order goes in other cartons, or is split another way, when a carton is short" {
+  set_time_limit(120s)
+  (counts, words, expected) = each(
+    ("SQUARE 1", "post HARBOR", "475 SQUARE"),
+    ("SQUARE 0", "post HARBOR", "800 DOUBLE"),
+    ("SQUARE 1 CUBE 1", "post HARBOR*10", "1805 CUBE LARGE"),
+    ("SQUARE 1 CUBE 1", "post HARBOR*20", "3605 DOUBLE LARGE LARGE LARGE"),
+    ("WIDE 1", "post EMPIRES GLASS-CHESS", "1780 LARGE WIDE"),
+    ("BOARD 1", "courier CROKINOLE*2", "out of BOARD"),
+  )
+  expect choice_from(counts, words) == expected
+}
+
+test "a refusal names the first carton in the shop file that the usual plan is short of" {
+  // LONG is named, though it's for want of a BOARD that there's no other plan.
+  expect choice_from("BOARD 0 LONG 0 MAILER 0", "courier CROKINOLE PLAYMAT*2") == "out of LONG"
+}
+
+test "a plan from any shelf keeps every rule, and is only refused without a carton each" (
+  seed: u32,
+) {
+  set_time_limit(120s)
+  var rng = random.new(seed)
+  (cartons, order) = any_order(seed)
+  steps = each(0, few_steps)
+  usual = plan(cartons, order, steps) catch _ { return }
+  shelf = any_shelf(cartons, order.games.size, edit rng)
+  parcels = plan_from_shelf(cartons, order, usual, shelf, steps) catch _ {
+    expect not bench.has_a_carton_each(order.games, cartons, order.method, shelf.counts)
+    return
+  }
+
+  for parcel in parcels { follow_by_hand(parcel) }
+  for code, left in shelf.counts {
+    expect parcels.count(parcel => parcel.carton.code == code) <= left
+  }
+
+  if shelf.supplies(usual) { expect parcels == usual }
+
+  // Nothing else matters: not the order of the games or the counts, nor a count that's ample.
+  var other = Shelf { counts: Map.of_pairs([("GONE", Size(0))]) }
+  for carton in reverse cartons {
+    other.counts[carton.code] = shelf.counts.get(carton.code) else order.games.size
+  }
+
+  expect from_shelf(cartons, Order { ..order, games: order.games.reversed() }, other, steps)
+    == parcels
+}
+
+test "cartons that have run out cost no more than leaving them out of the shop file" (seed: u32) {
+  var rng = random.new(seed)
+  (cartons, order) = any_order(seed)
+  usual = plan(cartons, order, few_steps) catch _ { return }
+  gone = usual[rng.below(usual.size)].carton
+  (cents, _) = cost(cartons.filter(carton => carton != gone), order, few_steps) else return
+  expect cost_of(plan_from_shelf(cartons, order, usual, shelf_of("{gone.code} 0"), few_steps)).cents
+    <= cents
+}
+
+fn cost_from(
+  shelf: Shelf,
+  cartons: [Carton],
+  order: Order,
+  steps: Int = usual_steps,
+) -> (Int, Int)? {
+  parcels = from_shelf(cartons, order, shelf, steps) catch _ { return none }
+  (cost_of(parcels).cents, parcels.size)
+}
+
+test "in a made-up shop, an order of up to four games gets the optimum within the counts" {
+  set_time_limit(120s)
+  for seed in 0..200 {
+    var rng = random.new(seed)
+    (cartons, drawn) = any_order(u32(seed))
+    order = Order { ..drawn, games: drawn.games.first_items(4) }
+    shelf = any_shelf(cartons, 2, edit rng)
+    lowest = optimum.cheapest_from_shelf(
+      order.games, cartons, order.method, shelf.counts, optimum.holds_somehow,
+    )
+    expect cost_from(shelf, cartons, order, steps: 0) == lowest
+  }
+}
+
+test "in a stacking shop, a small order gets the optimum within the counts" (seed: u32) {
+  set_time_limit(120s)
+  var rng = random.new(seed)
+  count = each(2, 4, 7, 10)
+  file = optimum.any_stacking_shop(kinds: 4, is_fragile: count <= 4, edit rng)
+  slip = bench.any_slip(file, count, edit rng)
+  shelf = any_shelf(file.cartons, 3, edit rng)
+  expect cost_from(shelf, file.cartons, Order { method: slip.method, games: slip.games })
+    == optimum.cheapest_from_shelf(
+      slip.games, file.cartons, slip.method, shelf.counts, optimum.holds_stack,
+    )
+}
+
+test "of two cartons that cost the same, the smaller is chosen while there's one left" {
+  cartons = sample_shop().cartons.map(carton => Carton { ..carton, cents: 100, max_grams: 2400 })
+  parcels = from_shelf(cartons, sample_order("locker HARBOR*2"), shelf_of("SQUARE 1"))
+  expect parcels.map(parcel => parcel.carton.code).sorted() == ["DOUBLE", "SQUARE"]
 }

@@ -54,38 +54,40 @@ fn pick_from(parcels: [Parcel], edit rng: random.Rng) -> Pick {
   pick
 }
 
-// The games that couldn't be divided for less than these cents.
-type DeadEnds = Set<(List<Game>, Int)>
+// The games that couldn't be divided for less than these cents, while these cartons had run out.
+type DeadEnds = Set<(List<Game>, Int, Text)>
 
 // Divides some of the parcels again, and then others, or all of them at once if it can.
 fn redivide(
   edit parcels: List<Parcel>,
   games: ProofOnly<[Game]>,
+  shelf: Shelf,
   edit rng: random.Rng,
   edit packer: Packer,
 ) {
   proved require games.size <= max_order_size
-  proved require rules.sends(parcels, games, packer.cartons, packer.method)
-  claim rules.sends(parcels, games, packer.cartons, packer.method)
+  proved require rules.sends_from(shelf, parcels, games, packer.cartons, packer.method)
+  claim rules.sends_from(shelf, parcels, games, packer.cartons, packer.method)
 
   var dead_ends: DeadEnds = Set()
   for _ in 0..picks_per_parcel * parcels.size {
-    invariant rules.sends(parcels, games, packer.cartons, packer.method)
+    invariant rules.sends_from(shelf, parcels, games, packer.cartons, packer.method)
 
     if packer.budget.is_spent() { return }
     packer.budget.spend(steps_to_pick_a_parcel * parcels.size)
     pick = pick_from(parcels, edit rng)
     loose = largest_first(pick.games)
+    spare = shelf.without(pick.shut)
     var cost = cost_of(pick.opened)
-    if dead_ends.has((loose, cost.cents)) { continue }
+    if dead_ends.has((loose, cost.cents, spare.run_out())) { continue }
 
-    if full_split.cheapest(loose, Shelf {}, edit packer, cost) is some(better) {
+    if full_split.cheapest(loose, spare, edit packer, cost) is some(better) {
       cost = cost_of(better)
       parcels = pick.shut + better
     }
 
     if pick.shut.is_empty() { return }
-    dead_ends.add((loose, cost.cents))
+    dead_ends.add((loose, cost.cents, spare.run_out()))
   }
 }
 
@@ -112,9 +114,11 @@ fn deal(games: [Game], count: Int) -> List<List<Game>> {
 
 // Does what a packer might with an order that's too large to weigh: divides it into the fewest like
 // orders that aren't. Returns none unless that costs less than `to_beat`.
-fn in_like_parts(games: [Game], to_beat: Cost, edit packer: Packer) -> List<Parcel>? {
+fn in_like_parts(games: [Game], to_beat: Cost, shelf: Shelf, edit packer: Packer) -> List<Parcel>? {
   proved require games.size <= max_order_size
-  claim if result is some(parcels) { rules.sends(parcels, games, packer.cartons, packer.method) }
+  claim if result is some(parcels) {
+    rules.sends_from(shelf, parcels, games, packer.cartons, packer.method)
+  }
 
   if full_split.can_weigh(games) { return none }
   for count in 2..=max_parts {
@@ -124,13 +128,14 @@ fn in_like_parts(games: [Game], to_beat: Cost, edit packer: Packer) -> List<Parc
     var parcels = List<Parcel>()
     for at, hand in hands {
       invariant rules.are_ready(parcels, packer.cartons, packer.method)
+      invariant rules.is_supplied(parcels, shelf)
       invariant rules.game_count(parcels) == hands[..at].sum(each => each.size)
       invariant every game: Game {
         rules.times_packed(game, parcels) == hands[..at].sum(each => rules.times_listed(game, each))
       }
 
       if packer.budget.is_spent() { return none }
-      parcels.append(try full_split.cheapest(hand, Shelf {}, edit packer, to_beat))
+      parcels.append(try full_split.cheapest(hand, shelf.without(parcels), edit packer, to_beat))
     }
 
     return if cost_of(parcels) < to_beat { parcels } else { none }
@@ -140,17 +145,17 @@ fn in_like_parts(games: [Game], to_beat: Cost, edit packer: Packer) -> List<Parc
 }
 
 // The games have to be largest first.
-pub fn improved(draft: [Parcel], games: [Game], edit packer: Packer) -> List<Parcel> {
+pub fn improved(draft: [Parcel], games: [Game], shelf: Shelf, edit packer: Packer) -> List<Parcel> {
   proved require games.size <= max_order_size
-  proved require rules.sends(draft, games, packer.cartons, packer.method)
-  claim rules.sends(result, games, packer.cartons, packer.method)
+  proved require rules.sends_from(shelf, draft, games, packer.cartons, packer.method)
+  claim rules.sends_from(shelf, result, games, packer.cartons, packer.method)
 
   packer.effort = :brief
-  var parcels = in_like_parts(games, cost_of(draft), edit packer) else copy draft
+  var parcels = in_like_parts(games, cost_of(draft), shelf, edit packer) else copy draft
   var rng = random.new(1)  // The seed is fixed, so that a repeated order gets the same plan.
   for effort in Effort.all {
     packer.effort = effort
-    redivide(edit parcels, proof_only(games), edit rng, edit packer)
+    redivide(edit parcels, proof_only(games), shelf, edit rng, edit packer)
   }
 
   parcels

@@ -4,8 +4,12 @@ fn cents_in_like_parts(words: Str, to_beat: Int) -> Int? {
   order = sample_order(words)
   var packer = Packer.new(sample_shop().cartons, order.method, 1 << 40)
   packer.effort = :brief
-  in_like_parts(largest_first(order.games), Cost { cents: to_beat, parcels: 0 }, edit packer)
-    .map(parcels => cost_of(parcels).cents)
+  in_like_parts(
+    largest_first(order.games),
+    Cost { cents: to_beat, parcels: 0 },
+    Shelf {},
+    edit packer,
+  ).map(parcels => cost_of(parcels).cents)
 }
 
 test "an order that's too large to weigh is tried in like parts, and kept if that's cheaper" {

@@ -1,8 +1,9 @@
 // Drafts a split for an order that may have too many games for every split to be weighed.
 
 import ./full_split
+import ./one_each
 import ./packer { Packer, Quote }
-import ./parcel { Cost, Parcel, cost_of }
+import ./parcel { Cost, Parcel, carton_codes, cost_of }
 import ./rules
 import ./shelf { Shelf }
 import ./shop { Carton, Game, Method, max_order_size }
@@ -52,38 +53,36 @@ fn without(games: [Game], parcel: Parcel) -> List<Game> {
   rest
 }
 
-fn pack_alone(game: Game, edit packer: Packer) -> Parcel {
-  proved require rules.can_go_alone(game, packer.cartons, packer.method.rates)
-  claim rules.is_ready(result, packer.cartons, packer.method)
-    and rules.places_exactly([game], result.placements)
+// How many cartons on the shelf could send this game, as far as that matters among so many games.
+fn cartons_for(game: Game, game_count: Size, shelf: Shelf, packer: Packer) -> Int {
+  proved require game_count <= max_order_size
 
-  packer.pack([game]) else panic("the caller checked that each game can be sent")
-}
-
-fn each_alone(games: [Game], edit packer: Packer) -> List<Parcel> {
-  proved require rules.can_each_go_alone(games, packer.cartons, packer.method.rates)
-  claim rules.sends(result, games, packer.cartons, packer.method)
-
-  var parcels = List<Parcel>()
-  for at, game in games {
-    invariant rules.sends(parcels, games[..at], packer.cartons, packer.method)
-
-    parcels.push(pack_alone(game, edit packer))
+  var count = 0
+  for quote in packer.quotes([game], shelf) {
+    count = min(count + (shelf.counts.get(quote.carton.code) else game_count), game_count)
   }
 
-  parcels
+  count
 }
 
 // Keeps sending the parcel that's the best value, of those that hold the first game left. Without
 // that condition the awkward games would all be left to the end, with nothing to fill their gaps.
-fn by_best_value(games: [Game], measure: Measure, edit packer: Packer) -> List<Parcel> {
+// Returns none if the cartons run out.
+fn by_best_value(
+  games: [Game],
+  measure: Measure,
+  shelf: Shelf,
+  edit packer: Packer,
+) -> List<Parcel>? {
   proved require games.size <= max_order_size
-  proved require rules.can_each_go_alone(games, packer.cartons, packer.method.rates)
-  claim rules.sends(result, games, packer.cartons, packer.method)
+  claim if result is some(parcels) {
+    rules.sends_from(shelf, parcels, games, packer.cartons, packer.method)
+  }
 
   var left = copy games, parcels = List<Parcel>()
   while not left.is_empty() {
     invariant rules.are_ready(parcels, packer.cartons, packer.method)
+    invariant rules.is_supplied(parcels, shelf)
     invariant every game: Game {
       rules.times_packed(game, parcels) + rules.times_listed(game, left)
         == rules.times_listed(game, games)
@@ -93,10 +92,12 @@ fn by_best_value(games: [Game], measure: Measure, edit packer: Packer) -> List<P
 
     decreases left.size
 
-    var best = pack_alone(left[0], edit packer)
-    for parcel in packer.part_loads(left) {
+    spare = shelf.without(parcels)
+    var best = try packer.pack([left[0]], spare)
+    for parcel in packer.part_loads(left, spare) {
       invariant rules.is_ready(best, packer.cartons, packer.method)
         and rules.places_some_of(left, best.placements)
+        and rules.has_enough(spare, best.carton.code, 1)
 
       if measure.is_better_value(parcel, best)
           and parcel.placements.any(each => each.game == left[0]) {
@@ -127,23 +128,36 @@ spec fn Idea.is_for(self, games: [Game], cartons: [Carton], method: Method) -> B
     }
 }
 
+spec fn Idea.is_supplied_by(self, shelf: Shelf) -> Bool {
+  code = @quote.carton.code
+  rules.is_supplied(@packed, shelf)
+    and rules.has_enough(shelf, code, rules.cartons_used(code, @packed) + 1)
+}
+
 spec fn Idea.beats(self, other: Cost) -> Bool {
   @cost < other
     and @cost.parcels == @packed.size + 1
     and @cost.cents == rules.price(@packed) + @quote.cents()
 }
 
-fn ideas_after(packed: [Parcel], rest: [Game], to_beat: Cost, edit packer: Packer) -> List<Idea> {
-  proved require packed.size <= 1, rest.size <= max_order_size
+fn ideas_after(
+  packed: [Parcel],
+  rest: [Game],
+  to_beat: Cost,
+  shelf: Shelf,
+  edit packer: Packer,
+) -> List<Idea> {
+  proved require packed.size <= 1, rest.size <= max_order_size, rules.is_supplied(packed, shelf)
   claim every idea in result {
     idea.packed == packed
       and idea.rest == rest
       and idea.quote.is_for(rest, packer.cartons, packer.method)
       and idea.beats(to_beat)
+      and idea.is_supplied_by(shelf)
   }
 
   packer.budget.spend(steps_to_quote_a_game * rest.size)
-  packer.quotes(rest, Shelf {}).filter_map(quote => {
+  packer.quotes(rest, shelf.without(packed)).filter_map(quote => {
     cost = cost_of(packed).plus(Cost { cents: quote.cents(), parcels: 1 })
     if cost < to_beat { Idea { cost, packed, rest, quote } } else { none }
   })
@@ -154,26 +168,30 @@ spec fn is_cheaper(parcels: [Parcel], cents: Int, count: Int) -> Bool {
 }
 
 // Looks for a way to send these games for less than `to_beat`.
-fn repack(games: [Game], to_beat: Cost, edit packer: Packer) -> List<Parcel>? {
+fn repack(games: [Game], to_beat: Cost, shelf: Shelf, edit packer: Packer) -> List<Parcel>? {
   proved require games.size <= max_order_size
-  claim if result is some(parcels) { rules.sends(parcels, games, packer.cartons, packer.method) }
+  claim if result is some(parcels) {
+    rules.sends_from(shelf, parcels, games, packer.cartons, packer.method)
+  }
 
   claim if result is some(parcels) { is_cheaper(parcels, to_beat.cents, to_beat.parcels) }
 
   if games.size <= max_games_repacked_in_full {
-    parcels = try full_split.cheapest(games, Shelf {}, edit packer)
+    parcels = try full_split.cheapest(games, shelf, edit packer)
     return if cost_of(parcels) < to_beat { parcels } else { none }
   }
 
-  var ideas = ideas_after([], games, to_beat, edit packer)
-  for first in packer.part_loads(games) {
+  var ideas = ideas_after([], games, to_beat, shelf, edit packer)
+  for first in packer.part_loads(games, shelf) {
     invariant every idea in ideas {
-      idea.is_for(games, packer.cartons, packer.method) and idea.beats(to_beat)
+      idea.is_for(games, packer.cartons, packer.method)
+        and idea.beats(to_beat)
+        and idea.is_supplied_by(shelf)
     }
 
     rest = without(games, first)
     if not rest.is_empty() {
-      ideas.append(ideas_after([first], rest, to_beat, edit packer))
+      ideas.append(ideas_after([first], rest, to_beat, shelf, edit packer))
     }
   }
 
@@ -185,14 +203,22 @@ fn repack(games: [Game], to_beat: Cost, edit packer: Packer) -> List<Parcel>? {
   none
 }
 
-// The games, by their codes, that couldn't be repacked for less than these cents.
-type DeadEnds = Set<(List<Text>, Int)>
+// The games, by their codes, that couldn't be repacked for less than these cents, while these
+// cartons had run out.
+type DeadEnds = Set<(List<Text>, Int, Text)>
 
 // Repacks one parcel, or two together, for less. Returns false if it finds no way to.
-fn improve(edit parcels: List<Parcel>, edit dead_ends: DeadEnds, edit packer: Packer) -> Bool {
+fn improve(
+  edit parcels: List<Parcel>,
+  shelf: Shelf,
+  edit dead_ends: DeadEnds,
+  edit packer: Packer,
+) -> Bool {
   proved require rules.game_count(parcels) <= max_order_size
   proved require rules.are_ready(parcels, packer.cartons, packer.method)
+  proved require rules.is_supplied(parcels, shelf)
   claim rules.are_ready(parcels, packer.cartons, packer.method)
+    and rules.is_supplied(parcels, shelf)
   claim rules.game_count(parcels) == rules.game_count(old parcels)
   claim every game: Game {
     rules.times_packed(game, parcels) == rules.times_packed(game, old parcels)
@@ -204,6 +230,8 @@ fn improve(edit parcels: List<Parcel>, edit dead_ends: DeadEnds, edit packer: Pa
     parcels == old parcels
   }
 
+  unused = shelf.without(parcels)
+  run_out = unused.run_out()
   for second in reverse 0..parcels.size {
     for first in reverse 0..=second {
       if packer.budget.is_spent() { return false }
@@ -217,9 +245,11 @@ fn improve(edit parcels: List<Parcel>, edit dead_ends: DeadEnds, edit packer: Pa
 
       packer.budget.spend(steps_to_quote_a_game * games.size)
 
-      key = (games.map(game => Text(game.code)).sorted(), cost_of(opened).cents)
+      key = (games.map(game => Text(game.code)).sorted(), cost_of(opened).cents, run_out)
       if dead_ends.has(key) { continue }
-      if repack(games, cost_of(opened), edit packer) is some(better) {
+      var spare = copy unused
+      spare.put_back(carton_codes(opened))
+      if repack(games, cost_of(opened), spare, edit packer) is some(better) {
         _ = parcels.remove(second)
         if first != second { _ = parcels.remove(first) }
         parcels.append(better)
@@ -233,33 +263,47 @@ fn improve(edit parcels: List<Parcel>, edit dead_ends: DeadEnds, edit packer: Pa
   false
 }
 
-// Drafts a few plans, and improves them while the budget lasts. The result is never dearer than
-// sending each game on its own, or than the best single parcel that's found. The games have to be
-// largest first.
-pub fn cheap(games: [Game], edit packer: Packer) -> List<Parcel> {
+// Drafts a few plans, and improves them while the budget lasts. While no carton is short, the
+// result is never dearer than sending each game on its own, or than the best single parcel that's
+// found. The games have to be largest first.
+pub fn cheap(games: [Game], shelf: Shelf, edit packer: Packer) -> List<Parcel>? {
   proved require games.size <= max_order_size
   proved require not games.is_empty()
-  proved require rules.can_each_go_alone(games, packer.cartons, packer.method.rates)
-  claim rules.sends(result, games, packer.cartons, packer.method)
+  claim if result is some(parcels) {
+    rules.sends_from(shelf, parcels, games, packer.cartons, packer.method)
+  }
 
-  var drafts: List<List<Parcel>> = [each_alone(games, edit packer)]
-  if packer.pack(games) is some(together) { drafts.push([together]) }
+  var drafts = List<List<Parcel>>()
+  if one_each.parcels(games, shelf, edit packer) is some(apart) { drafts.push(apart) }
+  if packer.pack(games, shelf) is some(together) { drafts.push([together]) }
+
+  // Games that have few cartons to choose from go first, before others use those up.
+  neediest_first = games
+    .map(game => (cartons_for(game, games.size, shelf, packer), copy game))
+    .sorted_by(pair => pair.0)
+    .map(pair => pair.1)
   for measure in Measure.all {
-    invariant every draft in drafts { rules.sends(draft, games, packer.cartons, packer.method) }
+    invariant every draft in drafts {
+      rules.sends_from(shelf, draft, games, packer.cartons, packer.method)
+    }
 
-    drafts.push(by_best_value(games, measure, edit packer))
+    if by_best_value(neediest_first, measure, shelf, edit packer) is some(draft) {
+      drafts.push(draft)
+    }
   }
 
   drafts.sort_by(draft => cost_of(draft))
   var dead_ends: DeadEnds = Set()
   for edit draft in drafts {
-    invariant every each in drafts { rules.sends(each, games, packer.cartons, packer.method) }
+    invariant every each in drafts {
+      rules.sends_from(shelf, each, games, packer.cartons, packer.method)
+    }
 
-    while improve(edit draft, edit dead_ends, edit packer) {
-      invariant rules.sends(draft, games, packer.cartons, packer.method)
+    while improve(edit draft, shelf, edit dead_ends, edit packer) {
+      invariant rules.sends_from(shelf, draft, games, packer.cartons, packer.method)
       decreases (rules.price(draft), draft.size)
     }
   }
 
-  drafts.min_by(draft => cost_of(draft)) else panic("there's always the first draft")
+  drafts.min_by(draft => cost_of(draft))
 }

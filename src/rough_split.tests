@@ -8,7 +8,7 @@ fn costs(words: Str, steps: Int = 5_000_000) -> (Cost, Cost?) {
   var packer = Packer.new(sample_shop().cartons, order.method, steps)
   var thorough = Packer.new(sample_shop().cartons, order.method, 1 << 40)
   full = full_split.cheapest(games, Shelf {}, edit thorough).map(parcels => cost_of(parcels))
-  (cost_of(cheap(games, edit packer)), full)
+  (cost_of(cheap(games, Shelf {}, edit packer) else panic("it can be sent")), full)
 }
 
 test "it matches the full split on everyday orders" {

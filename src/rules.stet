@@ -282,6 +282,16 @@ pub spec fn is_supplied(parcels: [Parcel], shelf: Shelf) -> Bool {
   every code: Text { has_enough(shelf, code, cartons_used(code, parcels)) }
 }
 
+pub spec fn sends_from(
+  shelf: Shelf,
+  parcels: [Parcel],
+  games: [Game],
+  cartons: [Carton],
+  method: Method,
+) -> Bool {
+  sends(parcels, games, cartons, method) and is_supplied(parcels, shelf)
+}
+
 // What a crushed game's owner would ask of rule 3, without `pile_on`: pick out any games that each
 // rest on this one or on another that's picked, and together they weigh no more than its limit.
 pub proof fn no_heap_is_too_heavy(parcel: Parcel, step: Int, picked: Set<Placement>) {

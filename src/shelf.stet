@@ -24,3 +24,33 @@ pub fn Shelf.supplies(self, parcels: [Parcel]) -> Bool {
 
   @counts.all((code, left) => cartons_used(code, parcels) <= left)
 }
+
+// What's left once these parcels are packed.
+pub fn Shelf.without(self, parcels: [Parcel]) -> Shelf {
+  proved require rules.is_supplied(parcels, self)
+  claim every code: Text {
+    result.counts.get(code)
+      == @counts.get(code).map(left => left - rules.cartons_used(code, parcels))
+  }
+
+  var counts = copy @counts
+  for code, edit left in counts { left -= cartons_used(code, parcels) }
+  Shelf { counts }
+}
+
+// Puts back one carton for each of these codes. One that's uncounted stays so.
+pub fn Shelf.put_back(edit self, codes: [Text]) {
+  for code, edit left in @counts { left += codes.count(each => each == code) }
+}
+
+// Just the counts that could matter to an order of this many games.
+pub fn Shelf.scarce_for(self, game_count: Size) -> Shelf {
+  var counts = copy @counts
+  counts.retain((_, left) => left < game_count)
+  Shelf { counts }
+}
+
+// The codes of the cartons that have run out, as one text.
+pub fn Shelf.run_out(self) -> Text {
+  @counts.filter_map((code, left) => if left == 0 { code } else { none }).join(" ")
+}
