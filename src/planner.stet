@@ -4,8 +4,8 @@ import ./arrange { max_games_tried_in_full }
 import ./full_split
 import ./inspection
 import ./layout { Budget, unlimited_steps }
-import ./packer { Packer, largest_first }
-import ./parcel { Parcel, cheapest_rate, cost_of }
+import ./packer { Effort, Packer, largest_first }
+import ./parcel { Cost, Parcel, cheapest_rate, cost_of }
 import ./refine
 import ./rough_split
 import ./rules
@@ -88,6 +88,23 @@ fn draft(games: [Game], shelf: Shelf, steps: Int, edit packer: Packer) -> List<P
   rough else full
 }
 
+// For when no draft was found, because the games only just fit in the cartons that are left.
+fn squeeze(games: [Game], shelf: Shelf, edit packer: Packer) -> List<Parcel>? {
+  proved require games.size <= max_order_size
+  claim if result is some(parcels) {
+    rules.sends_from(shelf, parcels, games, packer.cartons, packer.method)
+  }
+
+  // Any plan beats this, but it makes the search stop when the budget is spent.
+  no_plan = Cost { cents: Int.max_value(), parcels: 0 }
+  for effort in Effort.all {
+    packer.effort = effort
+    if full_split.cheapest(games, shelf, edit packer, no_plan) is some(parcels) { return parcels }
+  }
+
+  none
+}
+
 fn search(cartons: [Carton], order: Order, shelf: Shelf, steps: Int) -> List<Parcel>? {
   proved require order.games.size <= max_order_size
   claim if result is some(parcels) {
@@ -98,7 +115,7 @@ fn search(cartons: [Carton], order: Order, shelf: Shelf, steps: Int) -> List<Par
   is_tried_in_full = games.size <= max_games_tried_in_full
   var packer =
     Packer.new(cartons, order.method, if is_tried_in_full { unlimited_steps } else { steps })
-  first = try draft(games, shelf, steps, edit packer)
+  first = try (draft(games, shelf, steps, edit packer) else squeeze(games, shelf, edit packer))
   best = if is_tried_in_full { first } else { refine.improved(first, games, shelf, edit packer) }
   rebox_each(best, shelf, steps, edit packer)
 }

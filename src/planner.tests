@@ -408,3 +408,13 @@ test "of two cartons that cost the same, the smaller is chosen while there's one
   parcels = from_shelf(cartons, sample_order("locker HARBOR*2"), shelf_of("SQUARE 1"))
   expect parcels.map(parcel => parcel.carton.code).sorted() == ["DOUBLE", "SQUARE"]
 }
+
+test "an order is packed tightly, at any price, if that's all that the shelf allows" {
+  set_time_limit(120s)
+
+  // At the best price for each, the first cartons would go out half full.
+  expect choice_from(
+    "MAILER 0 SMALL 0 FLAT 0 SQUARE 0 DOUBLE 0 WIDE 0 CUBE 0 LARGE 3",
+    "post HARBOR*21",
+  ) == "4305 LARGE LARGE LARGE"
+}

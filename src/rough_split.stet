@@ -23,11 +23,17 @@ fn Measure.of(self, parcel: Parcel) -> Int {
   }
 }
 
-// Whether `parcel` takes more for each cent than `other` does.
-fn Measure.is_better_value(self, parcel: Parcel, other: Parcel) -> Bool {
+// A draft saves cents, unless that would use up the cartons with games still to pack.
+type Saving = cents | cartons
+
+// Whether `parcel` takes more than `other` does, for each cent or for its one carton.
+fn Measure.is_better_value(self, saving: Saving, parcel: Parcel, other: Parcel) -> Bool {
   proved require parcel.placements.size <= max_order_size, other.placements.size <= max_order_size
 
-  i128(@of(parcel)) * other.cents() > i128(@of(other)) * parcel.cents()
+  match saving {
+    :cents => i128(@of(parcel)) * other.cents() > i128(@of(other)) * parcel.cents()
+    :cartons => @of(parcel) > @of(other)
+  }
 }
 
 fn without(games: [Game], parcel: Parcel) -> List<Game> {
@@ -71,6 +77,7 @@ fn cartons_for(game: Game, game_count: Size, shelf: Shelf, packer: Packer) -> In
 fn by_best_value(
   games: [Game],
   measure: Measure,
+  saving: Saving,
   shelf: Shelf,
   edit packer: Packer,
 ) -> List<Parcel>? {
@@ -99,7 +106,7 @@ fn by_best_value(
         and rules.places_some_of(left, best.placements)
         and rules.has_enough(spare, best.carton.code, 1)
 
-      if measure.is_better_value(parcel, best)
+      if measure.is_better_value(saving, parcel, best)
           and parcel.placements.any(each => each.game == left[0]) {
         best = parcel
       }
@@ -287,9 +294,9 @@ pub fn cheap(games: [Game], shelf: Shelf, edit packer: Packer) -> List<Parcel>? 
       rules.sends_from(shelf, draft, games, packer.cartons, packer.method)
     }
 
-    if by_best_value(neediest_first, measure, shelf, edit packer) is some(draft) {
-      drafts.push(draft)
-    }
+    found = by_best_value(neediest_first, measure, :cents, shelf, edit packer)
+      else by_best_value(neediest_first, measure, :cartons, shelf, edit packer)
+    if found is some(draft) { drafts.push(draft) }
   }
 
   drafts.sort_by(draft => cost_of(draft))

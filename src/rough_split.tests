@@ -1,5 +1,5 @@
 import ./packer { largest_first }
-import ./samples { sample_order, sample_shop }
+import ./samples { sample_order, sample_shop, shelf_of }
 
 // The cost of a rough split, and then of a full one if the order is small enough.
 fn costs(words: Str, steps: Int = 5_000_000) -> (Cost, Cost?) {
@@ -40,4 +40,12 @@ test "heavy games are divided to suit the weight bands" {
 test "with no budget at all, games still share cartons" {
   // Seven stand on edge in LARGE.
   expect costs("locker HARBOR*20", steps: 0).0 == Cost { cents: 3 * (240 + 499), parcels: 3 }
+}
+
+test "cartons are filled whatever the postage, if the best value would use them up too soon" {
+  order = sample_order("post HARBOR*21")
+  shelf = shelf_of("SQUARE 0 DOUBLE 0 WIDE 0 CUBE 0 LARGE 3")
+  var packer = Packer.new(sample_shop().cartons, order.method, 5_000_000)
+  expect by_best_value(order.games, :volume, :cents, shelf, edit packer) is none
+  expect cheap(order.games, shelf, edit packer)?.size == 3
 }
