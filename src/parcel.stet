@@ -14,6 +14,8 @@ pub fn Parcel.games(self) -> List<Game> { @placements.map(each => each.game) }
 
 pub fn Parcel.grams(self) -> Int { @carton.grams + @placements.sum(each => each.game.grams) }
 
+pub fn Parcel.volume(self) -> Int { @placements.sum(each => each.game.size.volume()) }
+
 pub fn Parcel.cents(self) -> Int { @carton.cents + @rate.cents }
 
 pub fn carton_codes(parcels: [Parcel]) -> List<Text> {

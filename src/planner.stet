@@ -61,6 +61,12 @@ fn rebox_each(parcels: [Parcel], shelf: Shelf, steps: Int, edit packer: Packer) 
   reboxed
 }
 
+// Of two plans that cost the same, it's the first.
+fn cheaper(take first: List<Parcel>?, take second: List<Parcel>?) -> List<Parcel>? {
+  if first is some(one) and second is some(other) and cost_of(other) < cost_of(one) { return other }
+  first else second
+}
+
 // A first plan, for games that are largest first.
 fn draft(games: [Game], shelf: Shelf, steps: Int, edit packer: Packer) -> List<Parcel>? {
   proved require games.size <= max_order_size
@@ -81,11 +87,7 @@ fn draft(games: [Game], shelf: Shelf, steps: Int, edit packer: Packer) -> List<P
   (packer.budget, packer.effort) = (Budget { steps }, :usual)
   rough = rough_split.cheap(games, shelf, edit packer)
   packer.budget.add(steps)  // It may have spent everything, and has yet to be refined.
-  if full is some(first) and rough is some(second) and cost_of(first) < cost_of(second) {
-    return first
-  }
-
-  rough else full
+  cheaper(rough, full)
 }
 
 // For when no draft was found, because the games only just fit in the cartons that are left.
@@ -156,6 +158,35 @@ pub fn plan(cartons: [Carton], order: Order, steps: Int = usual_steps) -> List<P
   parcels
 }
 
+// Does what a packer might: keeps as much of the usual plan as the shelf can supply, fullest
+// parcels first, and plans the other games again. Returns none if nothing can be kept.
+fn patch(
+  cartons: [Carton],
+  order: Order,
+  usual: [Parcel],
+  shelf: Shelf,
+  steps: Int,
+) -> List<Parcel>? {
+  proved require order.games.size <= max_order_size
+  proved require rules.sends(usual, order.games, cartons, order.method)
+  claim if result is some(parcels) {
+    rules.sends_from(shelf, parcels, order.games, cartons, order.method)
+  }
+
+  var kept = List<Parcel>(), loose = List<Game>()
+  fullest_first = usual.sorted_by(parcel => -parcel.volume())
+  for parcel in fullest_first {
+    if shelf.has(parcel.carton.code, cartons_used(parcel.carton.code, kept) + 1) {
+      kept.push(parcel)
+    } else {
+      loose.append(parcel.games())
+    }
+  }
+
+  if kept.is_empty() { return none }
+  kept + try search(cartons, Order { ..order, games: loose }, shelf.without(kept), steps)
+}
+
 // The usual plan if the shelf can supply it, and otherwise the cheapest that's found within the
 // counts. Of those, only the ones in `shelf.scarce_for(order.games.size)` make any difference.
 pub fn plan_from_shelf(
@@ -170,7 +201,9 @@ pub fn plan_from_shelf(
   short = cartons.first_where(
     carton => not shelf.has(carton.code, cartons_used(carton.code, usual))
   ) else return usual
-  parcels = search(cartons, order, shelf.scarce_for(order.games.size), steps)
+  scarce = shelf.scarce_for(order.games.size)
+  afresh = search(cartons, order, scarce, steps)
+  parcels = cheaper(afresh, patch(cartons, order, usual, scarce, steps / 4))
     else fail OutOfCartons { carton: short }
   if not inspection.passes(cartons, order, parcels) { panic("the plan breaks a packing rule") }
   parcels

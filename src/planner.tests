@@ -418,3 +418,25 @@ test "an order is packed tightly, at any price, if that's all that the shelf all
     "post HARBOR*21",
   ) == "4305 LARGE LARGE LARGE"
 }
+
+test "one carton short, an order costs no more than moving its emptiest parcel's games" (
+  seed: u32,
+) {
+  set_time_limit(120s)
+  (cartons, order) = any_order(seed)
+  usual = plan(cartons, order, few_steps) catch _ { return }
+  moved = usual.sorted_by(parcel => -parcel.volume())[usual.size - 1]
+  others = cartons.filter(carton => carton != moved.carton)
+  if moved.placements.size > 4 { return }
+  instead = plan(others, Order { ..order, games: moved.games() }) catch _ { return }
+
+  // The shelf has those cartons and no others.
+  var shelf = Shelf {}
+  for carton in cartons {
+    shelf.counts[carton.code] = cartons_used(carton.code, usual + instead)
+  }
+
+  shelf.counts[moved.carton.code] -= 1
+  expect cost_of(plan_from_shelf(cartons, order, usual, shelf, few_steps)).cents
+    <= cost_of(usual + instead).cents - moved.cents()
+}

@@ -18,7 +18,7 @@ fn Measure.of(self, parcel: Parcel) -> Int {
   proved require parcel.placements.size <= max_order_size
 
   match self {
-    :volume => parcel.placements.sum(each => each.game.size.volume())
+    :volume => parcel.volume()
     :weight => parcel.placements.sum(each => each.game.grams)
   }
 }
