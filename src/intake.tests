@@ -3,7 +3,7 @@ with Intake = Jobs.new()
 fn job(sender: Str, reference: Int) -> Job {
   Job {
     sender: addr.Endpoint.read(sender) else panic("that's an address and a port"),
-    request: Request { reference: "{reference}", words: [] },
+    request: Request { verb: :pack, reference: "{reference}", words: [] },
   }
 }
 

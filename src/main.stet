@@ -1,4 +1,4 @@
-// whichbox --listen HOST:PORT --shop FILE
+// whichbox --listen HOST:PORT --shop FILE [--data FOLDER]
 //
 // Answers each order from the packing bench with the cartons to use and where each game goes.
 
@@ -8,12 +8,14 @@ import io
 import net
 import serving
 import tasks
+import server/saved_state
 import ./intake { Intake, Job, Jobs }
 import ./parcel { Parcel }
 import ./planner
-import ./protocol { refusal_reply }
+import ./protocol { Refusal, refusal_reply }
 import ./rules
 import ./shop { Carton, Order, Shop, max_order_size }
+import ./storeroom { database }
 import ./wording
 
 // No UDP datagram is larger, so none is dropped for its size.
@@ -25,6 +27,7 @@ const planning_limits = tasks.Limits { cpu: :total(30s) }
 data Options is cli.Cli {
   listen: net.Address,  // where the packing benches send their orders
   shop: cli.File,       // the JSON file of games, cartons and delivery methods
+  data: cli.File?,      // the folder where the shelf's counts are kept
 }
 
 data Datagram { sender: net.Peer, bytes: List<u8> }
@@ -74,22 +77,42 @@ fn send_reply(socket: net.Socket, bench: net.Peer, reference: Str, reply: Str) {
   }
 }
 
-fn handle_datagram(socket: net.Socket, stock: Shop, datagram: Datagram) {
+// Plans an order, if there's room in the quotas. Returns none if it's already being planned.
+fn admit(job: Job, stock: Shop) -> Text? {
+  order = job.request.order(stock)
+  match Intake.admit(job) {
+    :admitted(_ticket) => answer(job.request.reference, stock.cartons, order)
+    :repeat => none
+    :busy => fail Refusal.busy
+  }
+}
+
+fn respond_without_shelf(job: Job, stock: Shop) -> Text? {
+  if job.request.verb is not :pack { fail Refusal.no_shelf }
+  admit(job, stock)
+}
+
+fn respond_with_shelf(job: Job, stock: Shop) -> Text? {
+  match job.request.verb {
+    :pack => admit(job, stock)
+    :count => storeroom.count(stock, job.request)
+    :shelf => storeroom.shelf(stock, job.request)
+  } catch storeroom.Unsure(_) {
+    none  // The bench asks again, and then finds out.
+  }
+}
+
+// Returns a request's reply, or none if it gets none.
+type Respond = concurrent fn(Job) -> Text? fails Refusal
+
+fn handle_datagram(socket: net.Socket, datagram: Datagram, respond: Respond) {
   request = protocol.read_request(datagram.bytes) else return
   sender = datagram.sender.endpoint() else panic("a UDP sender has an address")
-  reference = request.reference
-
-  order = request.order(stock) catch refusal {
-    return send_reply(socket, datagram.sender, reference, refusal_reply(reference, refusal))
+  reply = respond(Job { sender, request }) catch refusal {
+    refusal_reply(request.reference, refusal)
   }
 
-  reply = match Intake.admit(Job { sender, request }) {
-    :admitted(_ticket) => answer(reference, stock.cartons, order)
-    :repeat => return
-    :busy => refusal_reply(reference, :busy)
-  }
-
-  send_reply(socket, datagram.sender, reference, reply)
+  send_reply(socket, datagram.sender, request.reference, reply else return)
 }
 
 fn next_datagram(socket: net.Socket) -> tasks.Next<Datagram> {
@@ -103,29 +126,45 @@ fn next_datagram(socket: net.Socket) -> tasks.Next<Datagram> {
 
 // Gives each datagram a task of its own. Returns true if it was canceled, and false if the socket
 // failed.
-fn serve(socket: net.Socket, stock: Shop) -> Bool {
-  with Intake = Jobs.new() {
-    tasks.workers<Datagram>(
-      limits: tasks.request_limits,
-      () => next_datagram(socket),
-      datagram => handle_datagram(socket, stock, datagram),
-    )
-  }
+fn serve(socket: net.Socket, respond: Respond) -> Bool {
+  tasks.workers<Datagram>(
+    limits: tasks.request_limits,
+    () => next_datagram(socket),
+    datagram => handle_datagram(socket, datagram, respond),
+  )
 
   tasks.is_canceled()
 }
 
-// The exit code is 2 for a bad option or shop file, and 1 if the socket can't be used.
-fn main() -> u8 {
-  options = cli.read<Options>("whichbox") catch e { return cli.report(e) }
-  stock = shop.load(options.shop.path()) catch e { return io.report(2, "whichbox: {e}") }
+fn listen(address: net.Address, respond: Respond) -> u8 {
   _serving = serving.begin()
-  socket = net.listen_udp(options.listen.host, options.listen.port) catch e {
+  socket = net.listen_udp(address.host, address.port) catch e {
     return io.report(1, "whichbox: {e}")
   }
 
-  Console.line("listening on {options.listen}")
+  Console.line("listening on {address}")
   was_told_to_stop =
-    tasks.cancel_when(() => serve(socket, stock), () => { _ = Signal.wait_for_term() })
+    tasks.cancel_when(() => serve(socket, respond), () => { _ = Signal.wait_for_term() })
   if was_told_to_stop { 0 } else { io.report(1, "whichbox: the socket failed") }
+}
+
+// The exit code is 2 for a bad option, shop file or data folder, and 1 if the socket can't be used
+// or the shelf can't be closed.
+fn main() -> u8 {
+  options = cli.read<Options>("whichbox") catch e { return cli.report(e) }
+  stock = shop.load(options.shop.path()) catch e { return io.report(2, "whichbox: {e}") }
+  with Intake = Jobs.new() {
+    folder =
+      options.data else return listen(options.listen, job => respond_without_shelf(job, stock))
+    store = database.open_in(folder.path()) catch e {
+      return io.report(2, "whichbox: {e.detail()}")
+    }
+
+    with saved_state.Store = take store {
+      database.upkeep()
+          .run(() => listen(options.listen, job => respond_with_shelf(job, stock))) catch e {
+        io.report(1, "whichbox: {e.detail()}")
+      }
+    }
+  }
 }

@@ -2,7 +2,10 @@
 import json
 import random
 import tasks
-import server/scenarios { checkpoint, run_command, send_sigterm, udp_connect_to, write_bytes }
+import server/scenarios {
+  checkpoint, power_loss, run_command, send_sigterm, set_disk_fault, start, udp_connect_to, wait,
+  write_bytes,
+}
 import ./samples { shop_json }
 import ./shop { ShopFile }
 import /test/support/bench
@@ -128,5 +131,81 @@ test "SIGTERM stops the server at once" {
     since = checkpoint()
     send_sigterm()
     expect since.exit_codes() == [0] and checkpoint().at - since.at < 1000
+  })
+}
+
+// The rest have a shelf.
+
+fn with_shelf(scenario: fn()) {
+  scenarios.run(
+    main,
+    settings: ["--listen", "127.0.0.1:8090", "--shop", "shop.json", "--data", "shelf"],
+    files: [("shop.json", shop_json)],
+    scenario,
+  )
+}
+
+// The cartons that are counted, as `CODE N CODE N…`.
+fn counted() -> Text {
+  ask("clerk", "shelf s")
+    .lines()
+    .filter(line => line.contains(" left "))
+    .map(line => line.replace("carton ", "").replace(" left", ""))
+    .join(" ")
+}
+
+test "without a data folder, only pack is answered" {
+  with_server(() => {
+    for request in ["count 1 CUBE 1", "shelf 1"] {
+      expect ask("bench", request) == "refused 1 no-shelf\n"
+    }
+  })
+}
+
+test "the shelf lists each carton in the shop file's order, and outlasts a power failure" {
+  with_shelf(() => {
+    expect ask("bench", "count c1 WIDE +2") == "ok c1 carton WIDE left 2\n"
+    expect ask("bench", "count c2 SQUARE 0") == "ok c2 carton SQUARE left 0\n"
+    power_loss()
+    start([])
+    expect ask("bench", "count c1 WIDE +2") == "ok c1 carton WIDE left 2\n"
+    expect ask("bench", "shelf s extra") == "refused s bad-request\n"
+    expect ask("bench", "shelf s") == """
+      ok s cartons 10
+      carton MAILER uncounted
+      carton SMALL uncounted
+      carton FLAT uncounted
+      carton SQUARE left 0
+      carton DOUBLE uncounted
+      carton LONG uncounted
+      carton WIDE left 2
+      carton CUBE uncounted
+      carton LARGE uncounted
+      carton BOARD uncounted
+
+      """
+  })
+}
+
+test "a count that can't be saved is refused, and can be sent again" {
+  with_shelf(() => {
+    expect ask("bench", "count c1 WIDE 2") == "ok c1 carton WIDE left 2\n"
+    set_disk_fault(:full)
+    expect ask("bench", "count c2 WIDE +1") == "refused c2 server-error\n"
+    expect ask("bench", "count c1 WIDE 2") == "ok c1 carton WIDE left 2\n" and counted() == "WIDE 2"
+    set_disk_fault(:ok)
+    wait(10s)
+    expect ask("bench", "count c2 WIDE +1") == "ok c2 carton WIDE left 3\n"
+  })
+}
+
+test "SIGTERM stops a server that has a shelf at once" {
+  with_shelf(() => {
+    _ = ask("bench", "count c1 WIDE 2")
+    since = checkpoint()
+    send_sigterm()
+    expect since.exit_codes() == [0] and checkpoint().at - since.at < 1000
+    start([])
+    expect counted() == "WIDE 2"
   })
 }

@@ -2,11 +2,22 @@
 
 import ./parcel { Parcel, Placement }
 import ./rules
-import ./shop { Code, Game, Order, Shop, is_code, max_order_size }
+import ./shelf { Shelf }
+import ./shop { Carton, Code, Game, Order, Shop, is_code, max_order_size }
 import ./wording
 
-// `reference` is the bench's name for the order, which the reply repeats.
-pub data Request { reference: Text, words: List<List<u8>> }
+const max_tally = 100_000
+
+pub type Verb = pack | count | shelf
+
+// `reference` is the bench's name for the request, which the reply repeats.
+pub data Request { verb: Verb, reference: Text, words: List<List<u8>> }
+
+// A stocktake or a delivery.
+pub data Tally { carton: Text, number: Size, is_delivery: Bool }
+
+// What a request that's remembered asks for, however it was spelled.
+pub type Asked = count(Tally)
 
 pub type Refusal =
   | bad_request
@@ -14,20 +25,28 @@ pub type Refusal =
   | unknown_method(Text)
   | unknown_game(Text)
   | no_carton(Text)
+  | unknown_carton(Text)
+  | reference_used
+  | no_shelf
   | busy
   | server_error
 
-// Returns none for a datagram that doesn't begin `pack REFERENCE`. Those get no reply, since two
+// Returns none for a datagram that doesn't begin `VERB REFERENCE`. Those get no reply, since two
 // servers that refused each other's refusals would never stop.
 pub fn read_request(datagram: [u8]) -> Request? {
   claim never panics
   spec sent = datagram.word_list()
-  claim (result is not none) == (sent.size >= 2 and sent[0] == "pack" and is_code(sent[1]))
-  claim if result is some(request) { request.reference == sent[1] and request.words == sent[2..] }
+  claim (result is not none) == (sent.size >= 2 and wording.is_verb(sent[0]) and is_code(sent[1]))
+  claim if result is some(request) {
+    wording.verb(request.verb) == sent[0]
+      and request.reference == sent[1]
+      and request.words == sent[2..]
+  }
 
   words = datagram.words().list()
-  if words.size < 2 or words[0] != "pack" or not is_code(words[1]) { return none }
-  Request { reference: try words[1].utf8(), words: words[2..].map(word => copy word) }
+  if words.size < 2 or not is_code(words[1]) { return none }
+  verb = try Verb.from_name(try words[0].utf8())
+  Request { verb, reference: try words[1].utf8(), words: words[2..].map(word => copy word) }
 }
 
 fn read_code(word: [u8]) -> Str fails Refusal {
@@ -104,6 +123,35 @@ pub fn Request.order(self, shop: Shop) -> Order fails Refusal {
   Order { method, games }
 }
 
+// Reads `CARTON N` or `CARTON +N`.
+pub fn Request.tally(self) -> Tally fails Refusal {
+  [carton, amount] = @words else fail :bad_request
+  digits = amount.strip_prefix("+") else amount
+  if not digits.all(byte => byte.is_digit()) { fail :bad_request }
+  number = digits.to_int() else fail :bad_request
+  if number > max_tally { fail :bad_request }
+  Tally { carton: read_code(carton), number, is_delivery: digits.size < amount.size }
+}
+
+pub fn count_reply(reference: Str, carton: Str, left: Size) -> Text {
+  "ok {reference} carton {carton} left {left}\n"
+}
+
+pub fn shelf_reply(reference: Str, cartons: [Carton], shelf: Shelf) -> Text {
+  var reply = "ok {reference} cartons {cartons.size}\n"
+  for carton in cartons {
+    count: Text = if shelf.counts.get(carton.code) is some(left) {
+      "left {left}"
+    } else {
+      "uncounted"
+    }
+
+    reply.add("carton {carton.code} {count}\n")
+  }
+
+  reply
+}
+
 pub fn refusal_reply(reference: Str, refusal: Refusal) -> Text {
   reason: Text = match refusal {
     :bad_request => "bad-request"
@@ -111,6 +159,9 @@ pub fn refusal_reply(reference: Str, refusal: Refusal) -> Text {
     :unknown_method(code) => "unknown-method {code}"
     :unknown_game(code) => "unknown-game {code}"
     :no_carton(code) => "no-carton {code}"
+    :unknown_carton(code) => "unknown-carton {code}"
+    :reference_used => "reference-used"
+    :no_shelf => "no-shelf"
     :busy => "busy"
     :server_error => "server-error"
   }

@@ -43,9 +43,11 @@ test "codes are matched exactly" {
   expect sample_order("post cards") fails Refusal.unknown_game("cards")
 }
 
-test "only a datagram that begins with pack and a reference is a request" {
+test "only a datagram that begins with a verb and a reference is a request" {
   expect read_request("pack #1042 post CARDS*2\n")?.reference == "#1042"
-  expect read_request(each("", "pack", "pack \0", "packs 1 post CARDS", "refused 1 busy")) is none
+  expect read_request(
+    each("", "pack", "pack \0", "packs 1 post CARDS", "count", "shelf *", "refused 1 busy")
+  ) is none
 }
 
 fn placed(code: Str, corner: [Int; 3], sides: [Int; 3]) -> Placement {
@@ -101,4 +103,30 @@ test "in a made-up shop, the reply to an order of any size keeps every rule" (se
 
     expect bench.check(file, slip, reply) succeeds
   }
+}
+
+fn tally_of(words: Str) -> Tally {
+  (read_request("count 1 {words}") else panic("that's a request")).tally()
+}
+
+test "a count is from 0 to 100000, and a delivery has a plus sign" {
+  expect tally_of("CUBE 0") == Tally { carton: "CUBE", number: 0, is_delivery: false }
+  expect tally_of("CUBE +100000") == Tally { carton: "CUBE", number: 100_000, is_delivery: true }
+
+  words = each(
+    "",
+    "CUBE",
+    "CUBE -1",
+    "CUBE -0",
+    "CUBE +",
+    "CUBE ++1",
+    "CUBE +-1",
+    "CUBE 1.0",
+    "CUBE 100001",
+    "CUBE +100001",
+    "CUBE 99999999999999999999",
+    "CUBE 1 1",
+    "CUBE*2 1",
+  )
+  expect tally_of(words) fails Refusal.bad_request
 }

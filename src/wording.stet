@@ -2,8 +2,19 @@
 // they use none of the code's helpers.
 
 import ./parcel { Parcel, Placement }
+import ./protocol { Verb }
 import ./rules
 import ./shop { Shop }
+
+pub spec fn is_verb(word: [u8]) -> Bool { word == "pack" or word == "count" or word == "shelf" }
+
+pub spec fn verb(verb: Verb) -> [u8] {
+  match verb {
+    :pack => "pack"
+    :count => "count"
+    :shelf => "shelf"
+  }
+}
 
 pub spec fn code_of(item: [u8]) -> [u8] { item.cut('*').0 }
 
