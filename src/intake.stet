@@ -1,7 +1,7 @@
 // Keeps track of the orders that are being planned, so that no bench can crowd out the others.
 
 import addr
-import ./protocol { Request }
+import ./protocol { Refusal, Request }
 
 const max_orders_per_address = 8
 const max_orders = 256
@@ -55,4 +55,13 @@ pub fn Jobs.finish(edit self, job: Job) {
   }
 
   @running.retain(other => other != job)
+}
+
+// Returns none for a repeat, which gets no reply of its own.
+pub fn ticket_for(job: Job) -> Ticket? fails Refusal {
+  match take Intake.admit(job) {
+    :admitted(ticket) => ticket
+    :repeat => none
+    :busy => fail :busy
+  }
 }

@@ -3,26 +3,19 @@
 // Answers each order from the packing bench with the cartons to use and where each game goes.
 
 import cli
-import cores
 import io
 import net
 import serving
 import tasks
 import server/saved_state
 import ./intake { Intake, Job, Jobs }
-import ./parcel { Parcel }
-import ./planner
+import ./offer
 import ./protocol { Refusal, refusal_reply }
-import ./rules
-import ./shop { Carton, Order, Shop, max_order_size }
+import ./shop { Shop }
 import ./storeroom { database }
-import ./wording
 
 // No UDP datagram is larger, so none is dropped for its size.
 const max_datagram_size = 65_535
-
-// The planner stops itself long before this, which is only for a bug.
-const planning_limits = tasks.Limits { cpu: :total(30s) }
 
 data Options is cli.Cli {
   listen: net.Address,  // where the packing benches send their orders
@@ -31,42 +24,6 @@ data Options is cli.Cli {
 }
 
 data Datagram { sender: net.Peer, bytes: List<u8> }
-
-fn plan_or_refusal(reference: Str, cartons: [Carton], order: Order) -> Text {
-  proved require order.games.size <= max_order_size
-
-  claim if rules.can_each_go_alone(order.games, cartons, order.method.rates) {
-    any parcels: List<Parcel> {
-      rules.is_fit_to_send(cartons, order, parcels) and result == wording.plan(reference, parcels)
-    }
-  } else {
-    any game in order.games {
-      not rules.can_go_alone(game, cartons, order.method.rates)
-        and result == "refused {reference} no-carton {game.code}\n"
-    }
-  }
-
-  parcels = planner.plan(cartons, order) catch e {
-    return refusal_reply(reference, :no_carton(e.game.code))
-  }
-
-  protocol.plan_reply(reference, parcels)
-}
-
-// Plans on a helper thread, so that other benches are heard meanwhile.
-fn answer(reference: Str, cartons: [Carton], order: Order) -> Text {
-  proved require order.games.size <= max_order_size
-
-  reply = tasks.isolated(
-    limits: planning_limits,
-    () => cores.compute(() => plan_or_refusal(reference, cartons, order)),
-  ) catch tasks.StopReport(report) {
-    Log.line("order {reference} couldn't be planned: {report}")
-    return refusal_reply(reference, :server_error)
-  }
-
-  reply else refusal_reply(reference, :busy)
-}
 
 // If a reply is lost, the bench asks again. But some systems won't send a datagram as large as the
 // longest plans, and asking again would never help with that.
@@ -77,24 +34,16 @@ fn send_reply(socket: net.Socket, bench: net.Peer, reference: Str, reply: Str) {
   }
 }
 
-// Plans an order, if there's room in the quotas. Returns none if it's already being planned.
-fn admit(job: Job, stock: Shop) -> Text? {
-  order = job.request.order(stock)
-  match Intake.admit(job) {
-    :admitted(_ticket) => answer(job.request.reference, stock.cartons, order)
-    :repeat => none
-    :busy => fail Refusal.busy
-  }
-}
-
 fn respond_without_shelf(job: Job, stock: Shop) -> Text? {
   if job.request.verb is not :pack { fail Refusal.no_shelf }
-  admit(job, stock)
+  order = job.request.order(stock)
+  _ticket = try intake.ticket_for(job)
+  offer.usual(job.request.reference, stock.cartons, order).reply
 }
 
 fn respond_with_shelf(job: Job, stock: Shop) -> Text? {
   match job.request.verb {
-    :pack => admit(job, stock)
+    :pack => storeroom.pack(stock, job)
     :count => storeroom.count(stock, job.request)
     :shelf => storeroom.shelf(stock, job.request)
   } catch storeroom.Unsure(_) {

@@ -209,3 +209,20 @@ test "SIGTERM stops a server that has a shelf at once" {
     expect counted() == "WIDE 2"
   })
 }
+
+test "pack quotes from the shelf as it stands, whatever its reference, and takes nothing" {
+  with_shelf(() => {
+    _ = ask("bench", "count c1 BOARD 1")
+    for _ in 0..2 {
+      expect ask("bench", "pack c1 courier CROKINOLE").starts_with("ok c1 parcels 1 cents 3380\n")
+      expect ask("bench", "pack c1 courier CROKINOLE*2") == "refused c1 out-of-cartons BOARD\n"
+    }
+
+    // The shelf makes no difference to this.
+    expect ask("bench", "pack 1 post CROKINOLE*2") == "refused 1 no-carton CROKINOLE\n"
+
+    _ = ask("bench", "count c2 SQUARE 0")
+    expect ask("bench", "pack 1 post HARBOR").starts_with("ok 1 parcels 1 cents 800\n")
+    expect counted() == "SQUARE 0 BOARD 1"
+  })
+}

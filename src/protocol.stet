@@ -25,6 +25,7 @@ pub type Refusal =
   | unknown_method(Text)
   | unknown_game(Text)
   | no_carton(Text)
+  | out_of_cartons(Text)
   | unknown_carton(Text)
   | reference_used
   | no_shelf
@@ -159,6 +160,7 @@ pub fn refusal_reply(reference: Str, refusal: Refusal) -> Text {
     :unknown_method(code) => "unknown-method {code}"
     :unknown_game(code) => "unknown-game {code}"
     :no_carton(code) => "no-carton {code}"
+    :out_of_cartons(code) => "out-of-cartons {code}"
     :unknown_carton(code) => "unknown-carton {code}"
     :reference_used => "reference-used"
     :no_shelf => "no-shelf"

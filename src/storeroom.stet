@@ -3,7 +3,9 @@
 import error
 import server/rules as store_rules
 import server/saved_state
+import ./intake { Job }
 import ./ledger { Ledger }
+import ./offer
 import ./protocol { Refusal, Request }
 import ./shop { Shop }
 
@@ -40,4 +42,13 @@ pub fn count(stock: Shop, request: Request) -> Text {
 pub fn shelf(stock: Shop, request: Request) -> Text {
   if not request.words.is_empty() { fail Refusal.bad_request }
   protocol.shelf_reply(request.reference, stock.cartons, database.state().shelf)
+}
+
+pub fn pack(stock: Shop, job: Job) -> Text? {
+  reference = job.request.reference
+  order = job.request.order(stock)
+  _ticket = try intake.ticket_for(job)
+  usual = offer.usual(reference, stock.cartons, order)
+  counts = copy database.state().shelf
+  offer.from_shelf(reference, stock.cartons, order, usual, counts).reply
 }
