@@ -2,13 +2,15 @@
 
 import server/saved_state
 import server/store
-import ./protocol { Asked, Refusal, Tally }
+import ./offer { Offer }
+import ./parcel { carton_codes }
+import ./protocol { Asked, Refusal, Tally, Wish }
 import ./shelf { Shelf }
 
 const max_receipts = 10_000
 
-// A `count` or `take` that succeeded.
-data Receipt { asked: Asked, reply: Text }
+// A `count` or `take` that succeeded. `cartons` has a code for each one that a take was given.
+data Receipt { asked: Asked, reply: Text, cartons: List<Text> = [], is_cancelled: Bool = false }
 
 // `references` numbers the receipts from the oldest, and `issued` is the next one's number.
 pub type Ledger {
@@ -26,10 +28,13 @@ pub Ledger is saved_state.Stored {
 
 pub fn Ledger.new() -> Ledger { Ledger {} }
 
+pub fn Ledger.is_used(self, reference: Str) -> Bool { @receipts.has(reference) }
+
 // The reply that this request has already had, or none if its reference is new.
 pub fn Ledger.earlier_reply(self, reference: Str, asked: Asked) -> Text? fails Refusal {
   receipt = try @receipts.get(reference)
   if receipt.asked != asked { fail :reference_used }
+  if receipt.is_cancelled { fail :cancelled }
   receipt.reply
 }
 
@@ -53,4 +58,33 @@ pub fn Ledger.count(edit self, reference: Str, tally: Tally) -> Text fails Refus
   reply = protocol.count_reply(reference, tally.carton, before + tally.number)
   @remember(reference, Receipt { asked: :count(tally), reply })
   reply
+}
+
+// Takes the offer's cartons, unless it's a repeat, and returns the reply. Returns none if the
+// counts have changed so that the order has to be planned again.
+pub fn Ledger.accept(edit self, reference: Str, wish: Wish, offer: Offer) -> Text? fails Refusal {
+  if @earlier_reply(reference, :take(wish)) is some(reply) { return reply }
+  if not offer.stands(@shelf) { return none }
+
+  @shelf = @shelf.without(offer.parcels)
+  @remember(reference, Receipt {
+    asked: :take(wish),
+    reply: offer.reply,
+    cartons: carton_codes(offer.parcels),
+  })
+
+  offer.reply
+}
+
+// The cartons that a take was given, or none if it has been cancelled.
+pub fn Ledger.held_for(self, reference: Str) -> List<Text>? fails Refusal {
+  receipt = @receipts.get(reference) else fail :unknown_order
+  if receipt.asked is not :take(_) { fail :unknown_order }
+  if receipt.is_cancelled { none } else { receipt.cartons }
+}
+
+pub fn Ledger.cancel(edit self, reference: Str) fails Refusal {
+  cartons = @held_for(reference) else return
+  @shelf.put_back(cartons)
+  _ = @receipts.update(reference, receipt => { receipt.is_cancelled = true })
 }

@@ -5,6 +5,7 @@
 import cli
 import io
 import net
+import semaphore
 import serving
 import tasks
 import server/saved_state
@@ -12,7 +13,7 @@ import ./intake { Intake, Job, Jobs }
 import ./offer
 import ./protocol { Refusal, refusal_reply }
 import ./shop { Shop }
-import ./storeroom { database }
+import ./storeroom { Turns, database }
 
 // No UDP datagram is larger, so none is dropped for its size.
 const max_datagram_size = 65_535
@@ -44,6 +45,8 @@ fn respond_without_shelf(job: Job, stock: Shop) -> Text? {
 fn respond_with_shelf(job: Job, stock: Shop) -> Text? {
   match job.request.verb {
     :pack => storeroom.pack(stock, job)
+    :take => storeroom.take_order(stock, job)
+    :cancel => storeroom.cancel(job.request)
     :count => storeroom.count(stock, job.request)
     :shelf => storeroom.shelf(stock, job.request)
   } catch storeroom.Unsure(_) {
@@ -109,7 +112,7 @@ fn main() -> u8 {
       return io.report(2, "whichbox: {e.detail()}")
     }
 
-    with saved_state.Store = take store {
+    with saved_state.Store = take store, Turns = semaphore.Semaphore.new(1) {
       database.upkeep()
           .run(() => listen(options.listen, job => respond_with_shelf(job, stock))) catch e {
         io.report(1, "whichbox: {e.detail()}")

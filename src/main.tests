@@ -3,8 +3,8 @@ import json
 import random
 import tasks
 import server/scenarios {
-  checkpoint, power_loss, run_command, send_sigterm, set_disk_fault, start, udp_connect_to, wait,
-  write_bytes,
+  checkpoint, kill, power_loss, run_command, send_sigterm, set_disk_fault, start, udp_connect_to,
+  wait, write_bytes,
 }
 import ./samples { shop_json }
 import ./shop { ShopFile }
@@ -156,7 +156,7 @@ fn counted() -> Text {
 
 test "without a data folder, only pack is answered" {
   with_server(() => {
-    for request in ["count 1 CUBE 1", "shelf 1"] {
+    for request in ["count 1 CUBE 1", "shelf 1", "take 1 post CARDS", "cancel 1"] {
       expect ask("bench", request) == "refused 1 no-shelf\n"
     }
   })
@@ -224,5 +224,116 @@ test "pack quotes from the shelf as it stands, whatever its reference, and takes
     _ = ask("bench", "count c2 SQUARE 0")
     expect ask("bench", "pack 1 post HARBOR").starts_with("ok 1 parcels 1 cents 800\n")
     expect counted() == "SQUARE 0 BOARD 1"
+  })
+}
+
+// The price and the cartons of a plan.
+fn summary(reply: Str) -> Text {
+  words = reply.lines().map(line => line.words().list())
+  cartons = words.filter(line => line[0] == "parcel").map(line => line[3]).sorted()
+  "{words[0][5]} {cartons.join(" ")}"
+}
+
+fn first_cases() {
+  expect ask("bench", "shelf s").lines().count(line => line.ends_with(" uncounted")) == 10
+  expect summary(ask("bench", "pack 1043 courier PLAYMAT SONGBIRD SPIES")) == "1575 DOUBLE LONG"
+  expect ask("bench", "count c1 SQUARE 1") == "ok c1 carton SQUARE left 1\n"
+  expect ask("bench", "count c2 TUBE 5") == "refused c2 unknown-carton TUBE\n"
+  expect ask("bench", "count c2 SQUARE -1") == "refused c2 bad-request\n"
+
+  for (bench, verb) in [("bench", "pack"), ("bench", "take"), ("other", "take")] {
+    expect ask(bench, "{verb} 2001 post HARBOR") == """
+      ok 2001 parcels 1 cents 475
+      parcel 1 carton SQUARE rate small grams 1590 cents 475
+      place 1 HARBOR flat at 15,15,15 size 296x296x72 on floor
+
+      """
+  }
+
+  expect counted() == "SQUARE 0"
+  expect ask("bench", "take 2002 post HARBOR") == """
+    ok 2002 parcels 1 cents 800
+    parcel 1 carton DOUBLE rate medium grams 1680 cents 800
+    place 1 HARBOR flat at 12,12,12 size 296x296x72 on floor
+
+    """
+
+  expect ask("bench", "count c1 SQUARE 1") == "ok c1 carton SQUARE left 1\n"
+  expect counted() == "SQUARE 0"
+  expect ask("bench", "take 2001 post DUEL") == "refused 2001 reference-used\n"
+  for _ in 0..2 { expect ask("bench", "cancel 2001") == "ok 2001 cancelled\n" }
+  expect counted() == "SQUARE 1"
+  expect ask("bench", "take 2001 post HARBOR") == "refused 2001 cancelled\n"
+  expect ask("bench", "cancel c1") == "refused c1 unknown-order\n"
+}
+
+test "a day at the benches, from an empty folder to a crash" {
+  set_time_limit(120s)
+  with_shelf(() => {
+    first_cases()
+
+    _ = ask("bench", "count c3 CUBE 1")
+    expect summary(ask("bench", "pack 2003 post HARBOR*10")) == "1805 CUBE LARGE"
+    expect summary(ask("bench", "pack 2003 post HARBOR*20")) == "3605 DOUBLE LARGE LARGE LARGE"
+    expect counted() == "SQUARE 1 CUBE 1"
+
+    _ = ask("bench", "count c4 WIDE 1")
+    chess = ask("bench", "take 2004 post EMPIRES GLASS-CHESS")
+    expect summary(chess) == "1780 LARGE WIDE"
+    expect chess.contains("cents 845\nplace 1 GLASS-CHESS")
+      and chess.contains("cents 935\nplace 1 EMPIRES")
+
+    _ = ask("bench", "count c5 BOARD 1")
+    expect ask("bench", "take 2005 courier CROKINOLE*2") == "refused 2005 out-of-cartons BOARD\n"
+    expect counted().ends_with("BOARD 1")
+    expect ask("bench", "take 2005 post CROKINOLE") == "refused 2005 no-carton CROKINOLE\n"
+    for _ in 0..2 {
+      expect ask("bench", "count c6 BOARD +2") == "ok c6 carton BOARD left 3\n"
+    }
+
+    expect summary(ask("bench", "take 2005 courier CROKINOLE*2")) == "6760 BOARD BOARD"
+    expect counted().ends_with("BOARD 1")
+
+    race = tasks.map_index(2, n => ask("bench-{n}", "take {2006 + n} courier CROKINOLE")).sorted()
+    expect summary(race[0]) == "3380 BOARD" and race[1].ends_with(" out-of-cartons BOARD\n")
+
+    kill()
+    start([])
+    expect counted() == "SQUARE 1 WIDE 0 CUBE 1 BOARD 0"
+    expect ask("bench", "take 2004 post GLASS-CHESS EMPIRES") == chess
+    expect ask("bench", "cancel 2004") == "ok 2004 cancelled\n"
+    expect counted() == "SQUARE 1 WIDE 1 CUBE 1 BOARD 0"
+  })
+}
+
+test "a take is repeated by the same copies, and its reference is closed to anything else" {
+  with_shelf(() => {
+    first = ask("bench", "take 1 post DUEL*2 CARDS")
+    expect first.starts_with("ok 1 ") and ask("bench", "take 1 post DUEL CARDS*01 DUEL") == first
+    for other in [
+      "take 1 post DUEL CARDS",
+      "take 1 locker DUEL*2 CARDS",
+      "take 1 post LUDO",
+      "take 1 post DUEL*101",
+      "count 1 CUBE 1",
+      "count 1 TUBE 1",
+    ] {
+      expect ask("bench", other) == "refused 1 reference-used\n"
+    }
+
+    for malformed in ["take 1", "take 1 post DUEL*0", "count 1 CUBE", "cancel 1 now"] {
+      expect ask("bench", malformed) == "refused 1 bad-request\n"
+    }
+
+    expect ask("bench", "take 2 post LUDO") == "refused 2 unknown-game LUDO\n"
+    expect ask("bench", "cancel 2") == "refused 2 unknown-order\n"
+  })
+}
+
+test "cancelled cartons are added to the latest count" {
+  with_shelf(() => {
+    _ = ask("bench", "take 1 courier CROKINOLE*2")
+    _ = ask("bench", "count c BOARD 5")
+    expect ask("bench", "cancel 1") == "ok 1 cancelled\n" and counted() == "BOARD 7"
   })
 }

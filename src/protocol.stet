@@ -8,7 +8,7 @@ import ./wording
 
 const max_tally = 100_000
 
-pub type Verb = pack | count | shelf
+pub type Verb = pack | take | cancel | count | shelf
 
 // `reference` is the bench's name for the request, which the reply repeats.
 pub data Request { verb: Verb, reference: Text, words: List<List<u8>> }
@@ -16,8 +16,11 @@ pub data Request { verb: Verb, reference: Text, words: List<List<u8>> }
 // A stocktake or a delivery.
 pub data Tally { carton: Text, number: Size, is_delivery: Bool }
 
+// An order by its codes alone, which mean the same whatever the shop file now lists.
+pub data Wish { method: Text, copies: Map<Text, Int> }
+
 // What a request that's remembered asks for, however it was spelled.
-pub type Asked = count(Tally)
+pub type Asked = count(Tally) | take(Wish)
 
 pub type Refusal =
   | bad_request
@@ -28,6 +31,8 @@ pub type Refusal =
   | out_of_cartons(Text)
   | unknown_carton(Text)
   | reference_used
+  | cancelled
+  | unknown_order
   | no_shelf
   | busy
   | server_error
@@ -124,6 +129,22 @@ pub fn Request.order(self, shop: Shop) -> Order fails Refusal {
   Order { method, games }
 }
 
+// Reads the same words as `order` does, without the shop file.
+pub fn Request.wish(self) -> Wish fails Refusal {
+  if @words.size < 2 { fail :bad_request }
+  var wish = Wish { method: read_code(@words[0]), copies: Map() }, total = 0
+  for item in @words[1..] {
+    (word, suffix) = item.cut('*')
+    code = read_code(word)
+    quantity = if suffix is some(digits) { read_quantity(digits) } else { 1 }
+    if quantity > max_order_size - total { fail :too_many_games }
+    total += quantity
+    wish.copies.get_or_insert(code, 0) += quantity
+  }
+
+  wish
+}
+
 // Reads `CARTON N` or `CARTON +N`.
 pub fn Request.tally(self) -> Tally fails Refusal {
   [carton, amount] = @words else fail :bad_request
@@ -137,6 +158,8 @@ pub fn Request.tally(self) -> Tally fails Refusal {
 pub fn count_reply(reference: Str, carton: Str, left: Size) -> Text {
   "ok {reference} carton {carton} left {left}\n"
 }
+
+pub fn cancel_reply(reference: Str) -> Text { "ok {reference} cancelled\n" }
 
 pub fn shelf_reply(reference: Str, cartons: [Carton], shelf: Shelf) -> Text {
   var reply = "ok {reference} cartons {cartons.size}\n"
@@ -163,6 +186,8 @@ pub fn refusal_reply(reference: Str, refusal: Refusal) -> Text {
     :out_of_cartons(code) => "out-of-cartons {code}"
     :unknown_carton(code) => "unknown-carton {code}"
     :reference_used => "reference-used"
+    :cancelled => "cancelled"
+    :unknown_order => "unknown-order"
     :no_shelf => "no-shelf"
     :busy => "busy"
     :server_error => "server-error"

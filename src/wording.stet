@@ -6,11 +6,15 @@ import ./protocol { Verb }
 import ./rules
 import ./shop { Shop }
 
-pub spec fn is_verb(word: [u8]) -> Bool { word == "pack" or word == "count" or word == "shelf" }
+pub spec fn is_verb(word: [u8]) -> Bool {
+  word == "pack" or word == "take" or word == "cancel" or word == "count" or word == "shelf"
+}
 
 pub spec fn verb(verb: Verb) -> [u8] {
   match verb {
     :pack => "pack"
+    :take => "take"
+    :cancel => "cancel"
     :count => "count"
     :shelf => "shelf"
   }
