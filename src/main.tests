@@ -4,7 +4,7 @@ import random
 import tasks
 import server/scenarios {
   checkpoint, kill, power_loss, run_command, send_sigterm, set_disk_fault, start, udp_connect_to,
-  wait, write_bytes,
+  wait, write_bytes, write_file,
 }
 import ./samples { shop_json }
 import ./shop { ShopFile }
@@ -335,5 +335,146 @@ test "cancelled cartons are added to the latest count" {
     _ = ask("bench", "take 1 courier CROKINOLE*2")
     _ = ask("bench", "count c BOARD 5")
     expect ask("bench", "cancel 1") == "ok 1 cancelled\n" and counted() == "BOARD 7"
+  })
+}
+
+test "replies and counts outlast a change to the shop file" {
+  with_shelf(() => {
+    requests = ["count c BOARD 3", "take 1 courier CROKINOLE"]
+    replies = requests.map(request => ask("bench", request))
+    kill()
+    write_file(
+      "shop.json",
+      shop_json.replace("BOARD", "TRAY").replace("CROKINOLE", "CARROM").replace("courier", "van"),
+    )
+    start([])
+    expect requests.map(request => ask("bench", request)) == replies
+    expect ask("bench", "count d BOARD 1") == "refused d unknown-carton BOARD\n" and counted() == ""
+    expect ask("bench", "cancel 1") == "ok 1 cancelled\n"
+
+    kill()
+    write_file("shop.json", shop_json)
+    start([])
+    expect counted() == "BOARD 3"
+  })
+}
+
+// Sends each from a bench of its own, all at once.
+fn ask_together(requests: [Text]) -> List<Text> {
+  tasks.map_index(requests.size, n => ask("bench-{n}", requests[n]))
+}
+
+// Each order's best plan depends on what the others have taken.
+const rush: List<Text> = [
+  "take 1 post HARBOR",
+  "take 1 post HARBOR",
+  "take 2 post HARBOR",
+  "take 3 post HARBOR",
+  "cancel 0",
+  "count c3 DOUBLE +1",
+]
+
+fn prepare_for_rush() {
+  for request in ["count c1 SQUARE 1", "count c2 DOUBLE 0", "take 0 post HARBOR"] {
+    expect ask("bench", request).starts_with("ok ")
+  }
+}
+
+// What the rush gives if it comes in this order, worked out by hand: each reply's first line, and
+// then the counts.
+fn one_at_a_time(sequence: [Int]) -> List<Text> {
+  var squares = 0, doubles = 0, seen = List.filled(rush.size, Text())
+  for at in sequence {
+    if at == 4 {
+      (squares, seen[at]) = (squares + 1, "ok 0 cancelled")
+    } else if at == 5 {
+      (doubles, seen[at]) = (doubles + 1, "ok c3 carton DOUBLE left 1")
+    } else if at < 2 and seen[1 - at] != "" {
+      seen[at] = seen[1 - at]
+    } else {
+      cents = if squares > 0 { 475 } else if doubles > 0 { 800 } else { 845 }
+      if cents == 475 { squares -= 1 }
+      if cents == 800 { doubles -= 1 }
+      seen[at] = "ok {max(at, 1)} parcels 1 cents {cents}"
+    }
+  }
+
+  seen + ["SQUARE {squares} DOUBLE {doubles}"]
+}
+
+fn could_come_one_at_a_time(replies: [Text]) -> Bool {
+  seen = replies.map(reply => Text(reply.cut('\n').0)) + [counted()]
+  var sequences: List<List<Int>> = [[]]
+  for next in 0..rush.size {
+    sequences = sequences.flat_map(
+      so_far => List.filled_by(next + 1, at => so_far[..at] + [next] + so_far[at..])
+    )
+  }
+
+  sequences.any(sequence => one_at_a_time(sequence) == seen)
+}
+
+test "requests that overlap act as if they came one at a time" {
+  set_time_limit(120s)
+  with_shelf(() => {
+    prepare_for_rush()
+    expect could_come_one_at_a_time(simulate(only: [], () => ask_together(rush)))
+  })
+}
+
+test "whatever fails, what was acknowledged stays, and asking again does nothing twice" {
+  set_time_limit(120s)
+  with_shelf(() => {
+    prepare_for_rush()
+    first = simulate(() => ask_together(rush))
+
+    // New benches ask, since a late reply may still be on its way to the old ones.
+    again = rush.map(request => ask("clerk", request))
+    for n, reply in first {
+      if reply.starts_with("ok ") { expect again[n] == reply }
+    }
+
+    power_loss()
+    start([])
+    expect could_come_one_at_a_time(again)
+  })
+}
+
+test "a take is planned again if a cheaper carton arrives before it's saved" {
+  with_shelf(() => {
+    prepare_for_rush()
+    set_disk_fault(:slow(400ms))
+    replies = tasks.map_index(2, n => {
+      wait(100ms * n)
+      ask("bench-{n}", ["count c3 DOUBLE +1", "take 1 post HARBOR"][n])
+    })
+
+    expect summary(replies[1]) == "800 DOUBLE" and counted() == "SQUARE 0 DOUBLE 0"
+  })
+}
+
+test "a take is answered though the counts never stop changing" {
+  with_shelf(() => {
+    _ = ask("bench", "count c WIDE 1")
+    set_disk_fault(:slow(50ms))
+    others = ["MAILER", "SMALL", "FLAT", "SQUARE", "DOUBLE", "LONG", "CUBE", "BOARD"]
+    replies = tasks.map_index(40, n => {
+      wait(40ms * n)
+      if n == 3 { return ask("bench", "take 1 post EMPIRES GLASS-CHESS") }
+      ask("bench-{n}", "count c{n} {others[n % 8]} {n / 8 % 2}")
+    })
+
+    // The bench only waits for a second, and the counts go on for longer.
+    expect summary(replies[3]) == "1780 LARGE WIDE"
+  })
+}
+
+test "the server won't start on data that it can't read" {
+  with_shelf(() => {
+    prepare_for_rush()
+    kill()
+    for file in ["state.0", "state.1"] { write_file("shelf/{file}", "not a journal".repeat(20)) }
+    result = run_command("--listen 127.0.0.1:8090 --shop shop.json --data shelf")
+    expect result.exit_code == 2 and result.stderr.contains("damaged")
   })
 }
