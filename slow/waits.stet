@@ -7,7 +7,7 @@ import settings
 import /src/geometry { Extent }
 import /src/shop { Carton, Game, Method, Rate, ShopFile }
 import /test/support/bench { Slip }
-import /test/support/server { ask, with_server }
+import /test/support/server { ask, ask_from, run_short, with_server, with_shelf }
 
 const shop_json: [u8] = embed "../shop.json"
 
@@ -20,6 +20,20 @@ fn expect_within(limit: Duration, socket: net.Socket, file: ShopFile, slips: [Sl
   }
 
   Console.print("{slips[0].games.size} games: at most {longest}, of {limit}")
+  if longest > limit { panic("the bench waited too long") }
+}
+
+// Each order is short of every carton in its usual plan.
+fn expect_short_within(limit: Duration, socket: net.Socket, file: ShopFile, slips: [Slip]) {
+  var longest = 0s, rng = random.new(1)
+  for slip in slips {
+    counts = run_short(socket, file, slip, edit rng)
+    start = Clock.monotonic()
+    _ = ask_from(counts, socket, file, slip)
+    longest = max(longest, Clock.monotonic() - start)
+  }
+
+  Console.print("{slips[0].games.size} games, short of cartons: at most {longest}, of {limit}")
   if longest > limit { panic("the bench waited too long") }
 }
 
@@ -74,8 +88,21 @@ fn main() {
   })
 
   // The server stops an order at 30 seconds.
-  with_server(json.encode(slow_shop(edit rng)), port, (socket, file) => {
+  slow = json.encode(slow_shop(edit rng))
+  with_server(slow, port, (socket, file) => {
     slip = Slip { reference: "slow", method: file.methods[0], games: file.games }
     expect_within(20s, socket, file, [slip])
+  })
+
+  with_shelf(shop_json, port, (socket, file) => {
+    for (count, limit) in [(4, 50ms), (10, 2s), (100, 4s)] {
+      slips = List.filled_by(60, _ => bench.any_slip(file, count, edit rng))
+      expect_short_within(limit, socket, file, slips)
+    }
+  })
+
+  with_shelf(slow, port, (socket, file) => {
+    slip = Slip { reference: "slow", method: file.methods[0], games: file.games }
+    expect_short_within(40s, socket, file, [slip])
   })
 }

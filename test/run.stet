@@ -6,7 +6,9 @@ import random
 import settings
 import /src/shop { ShopFile }
 import ./support/bench { Slip }
-import ./support/server { ask, receive, send, with_server }
+import ./support/server {
+  ask, ask_from, cartons_in, receive, restock, run_short, send, with_server, with_shelf,
+}
 
 const shop_json: [u8] = embed "../shop.json"
 
@@ -55,6 +57,40 @@ fn flood(socket: net.Socket, file: ShopFile) {
   ) {
     panic("a busy server gave another plan")
   }
+}
+
+fn as_take(slip: Slip) -> Text { "take{slip.request().trim_prefix("pack")}" }
+
+fn take_a_hundred(socket: net.Socket, file: ShopFile, slip: Slip) {
+  var rng = random.new(1)
+  counts = run_short(socket, file, slip, edit rng)
+  start = Clock.monotonic()
+  (quote, cents) = ask_from(counts, socket, file, slip)
+  Console.print("short of cartons, {quote.lines()[0]}: in {Clock.monotonic() - start}")
+  send(socket, as_take(slip))
+  if cents is none or receive(socket) != quote { panic("it wasn't taken as it was quoted") }
+}
+
+// Quotes and takes share the quota, and large takes that overlap never share a carton.
+fn flood_the_shelf(socket: net.Socket, file: ShopFile) {
+  restock(
+    socket,
+    Map.of(
+      file.cartons,
+      carton => (Text(carton.code), Size(if carton.code == "LARGE" { 20 } else { 1000 })),
+    ),
+  )
+  for n in 0..20 {
+    slip = large_slip(file, "flood{n}")
+    send(socket, if n % 2 == 0 { as_take(slip) } else { slip.request() })
+  }
+
+  replies = List.filled_by(20, _ => receive(socket))
+  if replies.count(reply => reply.starts_with("ok ")) != 8 { panic("the quota wasn't kept") }
+  taken = replies.filter(reply => [0, 2, 4, 6].any(n => reply.starts_with("ok flood{n} ")))
+  used = taken.flat_map(reply => cartons_in(reply)).count(code => code == "LARGE")
+  send(socket, "shelf s")
+  if not receive(socket).contains("LARGE left {20 - used}\n") { panic("a carton was lost") }
 }
 
 fn longest_code(kind: Str, number: Int) -> Text { "{kind}{number}".pad_end(40, '.') }
@@ -117,5 +153,14 @@ fn main() {
     if pack_a_hundred(socket, file, all_different(file, "huge")) != 100 {
       panic("no two fit in a carton")
     }
+  })
+
+  with_shelf(shop_json, port, (socket, file) => {
+    take_a_hundred(socket, file, large_slip(file, "mixed"))
+    flood_the_shelf(socket, file)
+  })
+
+  with_shelf(large_shop(40, 220, 600), port, (socket, file) => {
+    take_a_hundred(socket, file, all_different(file, "fragile"))
   })
 }
