@@ -147,9 +147,7 @@ spec fn Splits.has_splits(self) -> Bool {
 }
 
 spec fn Splits.has_quotes(self, cartons: [Carton], method: Method) -> Bool {
-  every group in 0..@quotes.size {
-    every quote in @quotes[group] { quote.is_for(members_of(@kinds, group), cartons, method) }
-  }
+  are_quotes(@quotes, @kinds, cartons, method)
 }
 
 // The least that it can cost to send `first` as one parcel, and `rest` by its best split.

@@ -5,6 +5,7 @@ import server/store
 import ./offer { Offer }
 import ./parcel { carton_codes }
 import ./protocol { Asked, Refusal, Tally, Wish }
+import ./rules
 import ./shelf { Shelf }
 
 const max_receipts = 10_000
@@ -28,10 +29,27 @@ pub Ledger is saved_state.Stored {
 
 pub fn Ledger.new() -> Ledger { Ledger {} }
 
+spec fn Ledger.left(self, code: Str) -> Size? { @shelf.counts.get(code) }
+
+// The request has been done, and gets this reply from now on.
+spec fn Ledger.has_done(self, reference: Str, asked: Asked, reply: Text) -> Bool {
+  @receipts.row(reference) is some(receipt)
+    and receipt.asked == asked
+    and receipt.reply == reply
+    and not receipt.is_cancelled
+}
+
 pub fn Ledger.is_used(self, reference: Str) -> Bool { @receipts.has(reference) }
 
 // The reply that this request has already had, or none if its reference is new.
 pub fn Ledger.earlier_reply(self, reference: Str, asked: Asked) -> Text? fails Refusal {
+  claim match @receipts.row(reference) {
+    none => succeeds and result is none
+    some(known) if known.asked != asked => fails Refusal.reference_used
+    some(known) if known.is_cancelled => fails Refusal.cancelled
+    some(known) => succeeds and result == known.reply
+  }
+
   receipt = try @receipts.get(reference)
   if receipt.asked != asked { fail :reference_used }
   if receipt.is_cancelled { fail :cancelled }
@@ -39,18 +57,35 @@ pub fn Ledger.earlier_reply(self, reference: Str, asked: Asked) -> Text? fails R
 }
 
 fn Ledger.remember(edit self, reference: Str, take receipt: Receipt) {
-  @receipts.insert(reference, receipt)
-  @references.insert(@issued, reference)
+  claim @receipts.row(reference) is some(row) and identical(row, receipt)
+
   if @references.get(@issued - max_receipts) is some(oldest) {
     @receipts.remove(oldest)
     @references.remove(@issued - max_receipts)
   }
 
+  @receipts.insert(reference, receipt)
+  @references.insert(@issued, reference)
   @issued += 1
 }
 
 // Records a stocktake or a delivery, unless it's a repeat. Returns the reply.
 pub fn Ledger.count(edit self, reference: Str, tally: Tally) -> Text fails Refusal {
+  spec is_new = (old @receipts).row(reference) is none
+  claim if succeeds { @has_done(reference, :count(tally), result) }
+  claim if not is_new { identical(self, old self) }
+  claim if is_new {
+    succeeds
+      and @left(tally.carton) is some(left)
+      and left
+        == tally.number + (if tally.is_delivery { (old self).left(tally.carton) else 0 } else { 0 })
+      and result == "ok {reference} carton {tally.carton} left {left}\n"
+  }
+
+  claim every other: Text {
+    other == tally.carton or @left(other) == (old self).left(other)
+  }
+
   if @earlier_reply(reference, :count(tally)) is some(reply) { return reply }
 
   before = if tally.is_delivery { @shelf.counts.get(tally.carton) else 0 } else { 0 }
@@ -63,6 +98,18 @@ pub fn Ledger.count(edit self, reference: Str, tally: Tally) -> Text fails Refus
 // Takes the offer's cartons, unless it's a repeat, and returns the reply. Returns none if the
 // counts have changed so that the order has to be planned again.
 pub fn Ledger.accept(edit self, reference: Str, wish: Wish, offer: Offer) -> Text? fails Refusal {
+  spec is_taken = (old @receipts).row(reference) is none and offer.stands(old @shelf)
+  claim if succeeds and result is some(reply) { @has_done(reference, :take(wish), reply) }
+  claim if not is_taken { identical(self, old self) }
+  claim if is_taken {
+    succeeds and result == offer.reply and every code: Text {
+      @left(code)
+          == (old self).left(code).map(left => left - rules.cartons_used(code, offer.parcels))
+        and @receipts.row(reference) is some(receipt)
+        and receipt.cartons.count(each => each == code) == rules.cartons_used(code, offer.parcels)
+    }
+  }
+
   if @earlier_reply(reference, :take(wish)) is some(reply) { return reply }
   if not offer.stands(@shelf) { return none }
 
@@ -84,6 +131,21 @@ pub fn Ledger.held_for(self, reference: Str) -> List<Text>? fails Refusal {
 }
 
 pub fn Ledger.cancel(edit self, reference: Str) fails Refusal {
+  spec before = (old @receipts).row(reference)
+  claim succeeds == (before is some(receipt) and receipt.asked is :take(_))
+  claim if succeeds {
+    @receipts.row(reference) is some(receipt) and receipt.is_cancelled
+  }
+
+  claim if succeeds and before is some(receipt) and not receipt.is_cancelled {
+    every code: Text {
+      @left(code)
+        == (old self).left(code).map(left => left + receipt.cartons.count(each => each == code))
+    }
+  } else {
+    identical(self, old self)
+  }
+
   cartons = @held_for(reference) else return
   @shelf.put_back(cartons)
   _ = @receipts.update(reference, receipt => { receipt.is_cancelled = true })

@@ -18,8 +18,18 @@ const usual_limit = 30s
 // for the order's usual plan.
 pub data Offer { parcels: List<Parcel>, reply: Text, scarce: Shelf? }
 
+// The plan keeps every packing rule, and the reply gives just that plan.
+pub spec fn Offer.is_for(self, reference: Str, cartons: [Carton], order: Order) -> Bool {
+  rules.is_fit_to_send(cartons, order, @parcels)
+    and rules.sends(@parcels, order.games, cartons, order.method)
+    and @reply == wording.plan(reference, @parcels)
+}
+
 // Whether the order would get this same plan from the shelf as it now is.
 pub fn Offer.stands(self, shelf: Shelf) -> Bool {
+  claim if result { rules.is_supplied(@parcels, shelf) }
+  claim if @scarce is none and rules.is_supplied(@parcels, shelf) { result }
+
   if not shelf.supplies(@parcels) { return false }
   @scarce is not some(counts)
     or counts == shelf.scarce_for(@parcels.sum(parcel => parcel.placements.size))
@@ -29,8 +39,7 @@ fn plan_usual(reference: Str, cartons: [Carton], order: Order) -> Offer fails Re
   proved require order.games.size <= max_order_size
   claim succeeds == rules.can_each_go_alone(order.games, cartons, order.method.rates)
   claim if succeeds {
-    rules.is_fit_to_send(cartons, order, result.parcels)
-      and result.reply == wording.plan(reference, result.parcels)
+    result.is_for(reference, cartons, order)
   } else {
     any game in order.games {
       not rules.can_go_alone(game, cartons, order.method.rates)
@@ -50,6 +59,16 @@ fn plan_short(
   shelf: Shelf,
 ) -> Offer fails Refusal {
   proved require order.games.size <= max_order_size
+  proved require rules.sends(usual, order.games, cartons, order.method)
+  claim if succeeds {
+    result.is_for(reference, cartons, order) and rules.is_supplied(result.parcels, shelf)
+  } else {
+    not rules.has_a_carton_each(order.games, cartons, order.method.rates, shelf)
+      and any carton in cartons {
+        rules.is_first_short(carton, cartons, usual, shelf)
+          and fails Refusal.out_of_cartons(carton.code)
+      }
+  }
 
   parcels = planner.plan_from_shelf(cartons, order, usual, shelf) catch e {
     fail :out_of_cartons(e.carton.code)
@@ -77,6 +96,7 @@ fn on_helper(reference: Str, limit: Duration, plan: pure fn() -> Offer fails Ref
 
 pub fn usual(reference: Str, cartons: [Carton], order: Order) -> Offer fails Refusal {
   proved require order.games.size <= max_order_size
+  claim if succeeds { result.is_for(reference, cartons, order) }
 
   on_helper(reference, usual_limit, () => plan_usual(reference, cartons, order))
 }
@@ -90,6 +110,12 @@ pub fn from_shelf(
   shelf: Shelf,
 ) -> Offer fails Refusal {
   proved require order.games.size <= max_order_size
+  proved require rules.sends(usual_offer.parcels, order.games, cartons, order.method)
+  claim if succeeds and usual_offer.is_for(reference, cartons, order) {
+    result.is_for(reference, cartons, order) and rules.is_supplied(result.parcels, shelf)
+  }
+
+  claim if rules.is_supplied(usual_offer.parcels, shelf) { succeeds and result == usual_offer }
 
   if shelf.supplies(usual_offer.parcels) { return usual_offer }
   on_helper(

@@ -71,7 +71,9 @@ pub fn Packer.new(cartons: [Carton], method: Method, steps: Int) -> Packer {
 pub fn Packer.quotes(self, games: [Game], shelf: Shelf) -> List<Quote> {
   proved require games.size <= max_order_size
   claim every quote in result { quote.is_for(games, @cartons, @method) }
-  claim every quote in result { rules.has_enough(shelf, quote.carton.code, 1) }
+  claim every quote in result {
+    rules.has_enough(shelf, quote.carton.code, 1) and might_hold(quote.carton, games)
+  }
 
   claim every later in 1..result.size, earlier in 0..later {
     result[earlier].cents() <= result[later].cents()

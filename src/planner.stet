@@ -63,6 +63,11 @@ fn rebox_each(parcels: [Parcel], shelf: Shelf, steps: Int, edit packer: Packer) 
 
 // Of two plans that cost the same, it's the first.
 fn cheaper(take first: List<Parcel>?, take second: List<Parcel>?) -> List<Parcel>? {
+  proved require if first is some(one) { one.size <= max_order_size }
+  proved require if second is some(other) { other.size <= max_order_size }
+  claim (result == first or result == second)
+    and (result is none) == (first is none and second is none)
+
   if first is some(one) and second is some(other) and cost_of(other) < cost_of(one) { return other }
   first else second
 }
@@ -73,6 +78,8 @@ fn draft(games: [Game], shelf: Shelf, steps: Int, edit packer: Packer) -> List<P
   claim if result is some(parcels) {
     rules.sends_from(shelf, parcels, games, packer.cartons, packer.method)
   }
+
+  claim if rules.is_easy(games, packer.cartons, packer.method.rates, shelf) { result is not none }
 
   packer.effort = :brief
   full = if games.size <= max_games_split_in_full {
@@ -113,6 +120,8 @@ fn search(cartons: [Carton], order: Order, shelf: Shelf, steps: Int) -> List<Par
     rules.sends_from(shelf, parcels, order.games, cartons, order.method)
   }
 
+  claim if rules.is_easy(order.games, cartons, order.method.rates, shelf) { result is not none }
+
   games = largest_first(order.games)
   is_tried_in_full = games.size <= max_games_tried_in_full
   var packer =
@@ -127,6 +136,7 @@ fn search(cartons: [Carton], order: Order, shelf: Shelf, steps: Int) -> List<Par
 pub fn plan(cartons: [Carton], order: Order, steps: Int = usual_steps) -> List<Parcel> {
   proved require order.games.size <= max_order_size
   claim if succeeds { rules.is_fit_to_send(cartons, order, result) }
+  claim if succeeds { rules.sends(result, order.games, cartons, order.method) }
   claim succeeds == rules.can_each_go_alone(order.games, cartons, order.method.rates)
   claim if fails NoCarton { game } {
     order.games.has(game) and not rules.can_go_alone(game, cartons, order.method.rates)
@@ -175,7 +185,14 @@ fn patch(
 
   var kept = List<Parcel>(), loose = List<Game>()
   fullest_first = usual.sorted_by(parcel => -parcel.volume())
-  for parcel in fullest_first {
+  for at, parcel in fullest_first {
+    invariant rules.are_ready(kept, cartons, order.method) and rules.is_supplied(kept, shelf)
+    invariant rules.game_count(kept) + loose.size == rules.game_count(fullest_first[..at])
+    invariant every game: Game {
+      rules.times_packed(game, kept) + rules.times_listed(game, loose)
+        == rules.times_packed(game, fullest_first[..at])
+    }
+
     if shelf.has(parcel.carton.code, cartons_used(parcel.carton.code, kept) + 1) {
       kept.push(parcel)
     } else {
@@ -197,6 +214,17 @@ pub fn plan_from_shelf(
   steps: Int = usual_steps,
 ) -> List<Parcel> {
   proved require order.games.size <= max_order_size
+  proved require rules.sends(usual, order.games, cartons, order.method)
+  claim if succeeds {
+    rules.is_fit_to_send(cartons, order, result) and rules.is_supplied(result, shelf)
+  }
+
+  claim if succeeds { rules.sends(result, order.games, cartons, order.method) }
+  claim if rules.is_supplied(usual, shelf) { succeeds and result == usual }
+  claim if rules.has_a_carton_each(order.games, cartons, order.method.rates, shelf) { succeeds }
+  claim if fails OutOfCartons { carton } { rules.is_first_short(carton, cartons, usual, shelf) }
+  claim never panics except ["deep recursion", layout.too_many_steps]
+  claim terminates
 
   short = cartons.first_where(
     carton => not shelf.has(carton.code, cartons_used(carton.code, usual))

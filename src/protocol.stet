@@ -131,9 +131,23 @@ pub fn Request.order(self, shop: Shop) -> Order fails Refusal {
 
 // Reads the same words as `order` does, without the shop file.
 pub fn Request.wish(self) -> Wish fails Refusal {
+  claim never panics
+  claim if succeeds {
+    result.method == @words[0] and every code: Code {
+      (result.copies.get(code) else 0) == wording.copies_asked_for(code, @words[1..])
+    }
+  }
+
   if @words.size < 2 { fail :bad_request }
   var wish = Wish { method: read_code(@words[0]), copies: Map() }, total = 0
-  for item in @words[1..] {
+  items = @words[1..]
+  for at, item in items {
+    invariant 0 <= total <= max_order_size
+      and every _, copies in wish.copies { 0 <= copies <= total }
+    invariant every each: Code {
+      (wish.copies.get(each) else 0) == wording.copies_asked_for(each, items[..at])
+    }
+
     (word, suffix) = item.cut('*')
     code = read_code(word)
     quantity = if suffix is some(digits) { read_quantity(digits) } else { 1 }
@@ -147,6 +161,14 @@ pub fn Request.wish(self) -> Wish fails Refusal {
 
 // Reads `CARTON N` or `CARTON +N`.
 pub fn Request.tally(self) -> Tally fails Refusal {
+  claim never panics
+  claim succeeds == (@words.size == 2 and is_code(@words[0]) and wording.is_tally(@words[1]))
+  claim if succeeds {
+    result.carton == @words[0]
+      and result.number == wording.number(wording.without_plus(@words[1]))
+      and result.is_delivery == (@words[1][0] == '+')
+  }
+
   [carton, amount] = @words else fail :bad_request
   digits = amount.strip_prefix("+") else amount
   if not digits.all(byte => byte.is_digit()) { fail :bad_request }
@@ -177,6 +199,11 @@ pub fn shelf_reply(reference: Str, cartons: [Carton], shelf: Shelf) -> Text {
 }
 
 pub fn refusal_reply(reference: Str, refusal: Refusal) -> Text {
+  claim if refusal is :no_carton(code) { result == "refused {reference} no-carton {code}\n" }
+  claim if refusal is :out_of_cartons(code) {
+    result == "refused {reference} out-of-cartons {code}\n"
+  }
+
   reason: Text = match refusal {
     :bad_request => "bad-request"
     :too_many_games => "too-many-games {max_order_size}"

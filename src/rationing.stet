@@ -8,82 +8,140 @@ part of full_split
 
 const steps_to_check_a_split = 10
 
-// `carton` is none for the bottom tier. `prices` has the cost of each group as one parcel.
-type Tier { carton: Text?, prices: List<Cost?> = [], best: List<Split?> = [] }
+// A carton and its postage.
+type Price = Int where 0 <= it <= 200_000_000
+
+// `carton` is none for the bottom tier. `prices` has the price of each group as one parcel.
+type Tier { carton: Text?, prices: List<Price?>, best: List<Split?> }
+
+fn Tier.new(take carton: Text?, group_count: Size) -> Tier {
+  Tier { carton, prices: List.filled(group_count, none), best: List.filled(group_count, none) }
+}
 
 // A split's cost may be out of date, and is then too low.
 type Rations { kinds: List<Kind>, quotes: List<List<Quote>>, tiers: List<Tier> }
 
 // The best carton for a group, of those that a tier has and that haven't been ruled out.
 fn Rations.quote(self, tier: Size, group: Group) -> Quote? {
+  proved require tier < @tiers.size, group < @quotes.size
+  claim if result is some(quote) { @quotes[group].has(quote) }
+
+  only = @tiers[tier].carton
   @quotes[group].first_where(quote => {
-    if @tiers[tier].carton is some(code) { return quote.carton.code == code }
+    if only is some(code) { return quote.carton.code == code }
     not @tiers.any(other => other.carton is some(code) and quote.carton.code == code)
   })
 }
 
-fn Rations.price(self, tier: Size, group: Group) -> Cost? {
-  // A scarce carton may stay on the shelf.
-  if group == 0 and tier > 0 { return Cost { cents: 0, parcels: 0 } }
-  if group == 0 { return none }
-  Cost { cents: (try @quote(tier, group)).cents(), parcels: 1 }
+fn Rations.reprice(edit self, tier: Size, group: Group) {
+  proved require @has_splits(), tier < @tiers.size, group < @quotes.size
+  claim @has_splits() and @tiers.size == (old @tiers).size
+
+  @tiers[tier].prices[group] = @quote(tier, group).map(quote => Price(quote.cents()))
 }
 
 // Where the games go that a tier's first parcel doesn't take.
 fn tier_below(tier: Size) -> Size { max(tier - 1, 0) }
 
 fn Rations.cost_of(self, tier: Size, first: Group, rest: Group) -> Cost? {
-  price = try @tiers[tier].prices[first]
-  split = try @tiers[tier_below(tier)].best[rest]
-  split.cost.plus(price)
+  proved require @has_splits(), tier < @tiers.size, first + rest < @quotes.size
+  claim if result is some(cost) { is_cost_of(cost, first + rest) and (first > 0 or tier > 0) }
+
+  below = try @tiers[tier_below(tier)].best[rest]
+
+  // A scarce carton may stay on the shelf.
+  if first == 0 {
+    return if tier > 0 { below.cost } else { none }
+  }
+
+  below.cost.plus(Cost { cents: try @tiers[tier].prices[first], parcels: 1 })
 }
 
 // What can be left of a group once a parcel, or nothing, is taken out.
 fn Rations.rests(self, group: Group, edit budget: Budget) -> List<Group> {
+  proved require @has_splits(), group < @quotes.size
+  claim every rest in result { rest <= group and is_within(@kinds, rest, group) }
+  claim budget.steps <= old budget.steps
+
   rests = rests_of(@kinds, group, takes_first: false)
   budget.spend(20 * @kinds.size + rests.size)
   rests.filter(rest => rest == group or not @quotes[group - rest].is_empty())
 }
 
-fn Rations.best_of(self, tier: Size, group: Group, rests: [Group], edit budget: Budget) -> Split? {
-  if group == 0 {
-    return Split { cost: Cost { cents: 0, parcels: 0 }, first: 0 }
+// Works out a group's best split from those in the tier below.
+fn Rations.update(edit self, tier: Size, group: Group, rests: [Group], edit budget: Budget) {
+  proved require @has_splits(), tier < @tiers.size, group < @quotes.size
+  proved require every rest in rests { rest <= group and is_within(@kinds, rest, group) }
+  claim @has_splits() and @tiers.size == (old @tiers).size
+  claim budget.steps <= old budget.steps
+
+  var best: Split? = if group == 0 {
+    Split { cost: Cost { cents: 0, parcels: 0 }, first: 0 }
+  } else {
+    none
   }
 
-  var best: Split? = none
   for rest in rests {
+    invariant is_tier_split(best, @kinds, tier, group)
+
     cost = @cost_of(tier, group - rest, rest) else continue
     if best is not some(known) or cost < known.cost { best = Split { cost, first: group - rest } }
   }
 
+  @tiers[tier].best[group] = best
   budget.spend(steps_to_check_a_split + rests.size)
-  best
 }
 
 // Adds a tier for each of these cartons that's left, and works out every split again.
 fn Rations.ration(edit self, code: Str, left: Size, edit budget: Budget) {
-  @tiers.grow_by(left, Tier { carton: code })
-  for edit tier in @tiers { (tier.prices, tier.best) = ([], []) }
+  proved require @has_splits()
+  claim @has_splits() and budget.steps <= old budget.steps
+
+  @tiers.grow_by(left, Tier.new(Text(code), @quotes.size))
   for group in 0..@quotes.size {
+    invariant @has_splits()
+
     rests = @rests(group, edit budget)
-    for tier in 0..@tiers.size {
-      @tiers[tier].prices.push(@price(tier, group))
-      @tiers[tier].best.push(@best_of(tier, group, rests, edit budget))
+    count = @tiers.size
+    for tier in 0..count {
+      invariant @has_splits() and @tiers.size == count
+
+      @reprice(tier, group)
+      @update(tier, group, rests, edit budget)
     }
   }
 }
 
 fn Rations.rule_out(edit self, group: Group, failed: Quote) {
+  proved require @has_splits(), group < @quotes.size
+  claim @has_splits() and @quotes.size == (old @quotes).size
+  claim every each in 0..@quotes.size {
+    every quote in @quotes[each] { (old @quotes)[each].has(quote) }
+  }
+
   @quotes[group].retain(quote => quote.carton.code != failed.carton.code)
-  for tier in 0..@tiers.size { @tiers[tier].prices[group] = @price(tier, group) }
+  count = @tiers.size
+  for tier in 0..count {
+    invariant @has_splits() and @tiers.size == count
+
+    @reprice(tier, group)
+  }
 }
 
 // Brings the whole order's best split up to date, and only those others that it depends on. Returns
 // its cost, or none if there's no split or the budget runs out.
 fn Rations.settle(edit self, edit budget: Budget) -> Cost? {
+  proved require @has_splits()
+  claim @has_splits()
+  claim if result is not none { 0 < old budget.steps and budget.steps < old budget.steps }
+
   (top, whole) = (@tiers.size - 1, @quotes.size - 1)
-  var trail: List<(Size, Group)> = [(top, whole)]
+  var trail = List<(Size, Group)>()
   while not budget.is_spent() {
+    invariant @has_splits() and @tiers.size == top + 1 and budget.steps <= old budget.steps
+    invariant every step in trail { step.0 <= top and step.1 <= whole }
+    decreases budget.steps
+
     budget.spend(steps_to_check_a_split)
     (tier, group) = trail.last() else (top, whole)
     if group == 0 { return (try @tiers[top].best[whole]).cost }
@@ -91,7 +149,8 @@ fn Rations.settle(edit self, edit budget: Budget) -> Cost? {
     if @cost_of(tier, split.first, group - split.first) == split.cost {
       trail.push((tier_below(tier), group - split.first))
     } else {
-      @tiers[tier].best[group] = @best_of(tier, group, @rests(group, edit budget), edit budget)
+      rests = @rests(group, edit budget)
+      @update(tier, group, rests, edit budget)
       _ = trail.pop()
     }
   }
@@ -102,17 +161,39 @@ fn Rations.settle(edit self, edit budget: Budget) -> Cost? {
 // Packs the best split. If a parcel doesn't fit, or its carton has run out, it notes that for the
 // next try and returns none.
 fn Rations.pack(edit self, shelf: Shelf, edit packer: Packer) -> List<Parcel>? {
-  var parcels = List<Parcel>(), tier = @tiers.size - 1, left = @quotes.size - 1
+  proved require @has_splits(), are_quotes(@quotes, @kinds, packer.cartons, packer.method)
+  claim @has_splits() and are_quotes(@quotes, @kinds, packer.cartons, packer.method)
+  claim packer.budget.steps <= old packer.budget.steps
+  spec games = members_of(old @kinds, group_count_of(old @kinds) - 1)
+  claim if result is some(parcels) {
+    rules.sends_from(shelf, parcels, games, packer.cartons, packer.method)
+  }
+
+  var parcels = List<Parcel>(), tier: Size = @tiers.size - 1, left = @quotes.size - 1
   while left != 0 {
+    invariant tier < @tiers.size and 0 <= left < @quotes.size
+    invariant packer.budget.steps <= old packer.budget.steps
+    invariant rules.are_ready(parcels, packer.cartons, packer.method)
+    invariant rules.is_supplied(parcels, shelf)
+    invariant rules.game_count(parcels) + members_of(@kinds, left).size == games.size
+    invariant every game: Game {
+      rules.times_packed(game, parcels) + rules.times_listed(game, members_of(@kinds, left))
+        == rules.times_listed(game, games)
+    }
+
+    decreases (tier, left)
+
     group = (try @tiers[tier].best[left]).first
     if group != 0 {
       quote = try @quote(tier, group)
-      code = quote.carton.code
-      if not shelf.has(code, cartons_used(code, parcels) + 1) {
-        @ration(code, cartons_used(code, parcels), edit packer.budget)
+      used = cartons_used(quote.carton.code, parcels)
+      if not shelf.has(quote.carton.code, used + 1) {
+        @ration(quote.carton.code, used, edit packer.budget)
         return none
       }
 
+      proof members_divide(@kinds, left, left - group)
+      proof group_has_a_member(@kinds, group)
       parcel = packer.pack_in(members(@kinds, group), quote) else {
         @rule_out(group, quote)
         return none
@@ -124,27 +205,34 @@ fn Rations.pack(edit self, shelf: Shelf, edit packer: Packer) -> List<Parcel>? {
     (tier, left) = (tier_below(tier), left - group)
   }
 
+  proof none_are_members(@kinds)
   parcels
 }
 
 // Carries on from splits that need more than the `left` cartons with this code. Returns none if the
 // shelf can supply no split, or none for less than `to_beat`, or if the budget runs out.
 fn rationed(
-  take splits: Splits,
+  splits: Splits,
   code: Str,
   left: Size,
   shelf: Shelf,
   to_beat: Cost?,
   edit packer: Packer,
 ) -> List<Parcel>? {
-  var rations = Rations {
-    kinds: splits.kinds,
-    quotes: splits.quotes,
-    tiers: [Tier { carton: none }],
+  proved require splits.is_sized(), splits.has_quotes(packer.cartons, packer.method)
+  spec games = members_of(splits.kinds, group_count_of(splits.kinds) - 1)
+  claim if result is some(parcels) {
+    rules.sends_from(shelf, parcels, games, packer.cartons, packer.method)
   }
 
+  bottom = Tier.new(none, splits.quotes.size)
+  var rations = Rations { kinds: splits.kinds, quotes: splits.quotes, tiers: [bottom] }
   rations.ration(code, left, edit packer.budget)
   loop {
+    invariant rations.has_splits() and rations.kinds == splits.kinds
+    invariant are_quotes(rations.quotes, rations.kinds, packer.cartons, packer.method)
+    decreases max(packer.budget.steps, 0)
+
     cost = try rations.settle(edit packer.budget)
     if to_beat is some(known) and cost >= known { return none }
     if rations.pack(shelf, edit packer) is some(parcels) { return parcels }

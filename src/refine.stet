@@ -28,6 +28,10 @@ fn pick_from(parcels: [Parcel], edit rng: random.Rng) -> Pick {
   claim every parcel in result.opened + result.shut { parcels.has(parcel) }
   claim rules.game_count(result.opened) == result.games.size
   claim rules.game_count(result.shut) + result.games.size == rules.game_count(parcels)
+  claim every code: Text {
+    rules.cartons_used(code, result.shut) <= rules.cartons_used(code, parcels)
+  }
+
   claim every game: Game {
     rules.times_packed(game, result.shut) + rules.times_listed(game, result.games)
       == rules.times_packed(game, parcels)
@@ -37,6 +41,10 @@ fn pick_from(parcels: [Parcel], edit rng: random.Rng) -> Pick {
   rng.shuffle(edit shuffled)
   for at, parcel in shuffled {
     invariant rules.game_count(pick.shut) + pick.games.size == rules.game_count(shuffled[..at])
+    invariant every code: Text {
+      rules.cartons_used(code, pick.shut) <= rules.cartons_used(code, shuffled[..at])
+    }
+
     invariant every game: Game {
       rules.times_packed(game, pick.shut) + rules.times_listed(game, pick.games)
         == rules.times_packed(game, shuffled[..at])

@@ -254,6 +254,10 @@ fn improve(
 
       key = (games.map(game => Text(game.code)).sorted(), cost_of(opened).cents, run_out)
       if dead_ends.has(key) { continue }
+      prove every code: Text {
+        carton_codes(opened).count(each => each == code) <= rules.cartons_used(code, parcels)
+      }
+
       var spare = copy unused
       spare.put_back(carton_codes(opened))
       if repack(games, cost_of(opened), spare, edit packer) is some(better) {
@@ -279,6 +283,8 @@ pub fn cheap(games: [Game], shelf: Shelf, edit packer: Packer) -> List<Parcel>? 
   claim if result is some(parcels) {
     rules.sends_from(shelf, parcels, games, packer.cartons, packer.method)
   }
+
+  claim if rules.is_easy(games, packer.cartons, packer.method.rates, shelf) { result is not none }
 
   var drafts = List<List<Parcel>>()
   if one_each.parcels(games, shelf, edit packer) is some(apart) { drafts.push(apart) }

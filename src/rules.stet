@@ -292,6 +292,60 @@ pub spec fn sends_from(
   sends(parcels, games, cartons, method) and is_supplied(parcels, shelf)
 }
 
+pub spec fn is_short(carton: Carton, parcels: [Parcel], shelf: Shelf) -> Bool {
+  not has_enough(shelf, carton.code, cartons_used(carton.code, parcels))
+}
+
+pub spec fn is_first_short(
+  carton: Carton,
+  cartons: [Carton],
+  parcels: [Parcel],
+  shelf: Shelf,
+) -> Bool {
+  is_short(carton, parcels, shelf) and any at in 0..cartons.size {
+    cartons[at] == carton
+      and every earlier in cartons[..at] { not is_short(earlier, parcels, shelf) }
+  }
+}
+
+// Rule 12
+
+pub spec fn can_go_in(game: Game, carton: Carton, rates: [Rate]) -> Bool {
+  has_room_for(carton, game) and any rate in rates { takes(rate, carton, game.grams) }
+}
+
+// Each of the games is paired with a carton that could send it, and the shelf has all of those.
+pub spec fn is_carton_each(
+  pairs: [(Game, Carton)],
+  games: [Game],
+  cartons: [Carton],
+  rates: [Rate],
+  shelf: Shelf,
+) -> Bool {
+  (every game: Game {
+    times_listed(game, pairs.map(pair => pair.0)) == times_listed(game, games)
+  })
+    and (every pair in pairs { cartons.has(pair.1) and can_go_in(pair.0, pair.1, rates) })
+    and every code: Text {
+      has_enough(shelf, code, pairs.count(pair => pair.1.code == code))
+    }
+}
+
+pub spec fn has_a_carton_each(
+  games: [Game],
+  cartons: [Carton],
+  rates: [Rate],
+  shelf: Shelf,
+) -> Bool {
+  any pairs: List<(Game, Carton)> { is_carton_each(pairs, games, cartons, rates, shelf) }
+}
+
+// What the search has to find a plan for, however small its budget.
+pub spec fn is_easy(games: [Game], cartons: [Carton], rates: [Rate], shelf: Shelf) -> Bool {
+  has_a_carton_each(games, cartons, rates, shelf)
+    or (shelf.counts.is_empty() and can_each_go_alone(games, cartons, rates))
+}
+
 // What a crushed game's owner would ask of rule 3, without `pile_on`: pick out any games that each
 // rest on this one or on another that's picked, and together they weigh no more than its limit.
 pub proof fn no_heap_is_too_heavy(parcel: Parcel, step: Int, picked: Set<Placement>) {

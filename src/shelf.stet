@@ -40,11 +40,23 @@ pub fn Shelf.without(self, parcels: [Parcel]) -> Shelf {
 
 // Puts back one carton for each of these codes. One that's uncounted stays so.
 pub fn Shelf.put_back(edit self, codes: [Text]) {
+  require every code, left in @counts { left + codes.count(each => each == code) <= 1 << 56 }
+  claim never panics
+  claim every code: Text {
+    @counts.get(code)
+      == (old @counts).get(code).map(left => left + codes.count(each => each == code))
+  }
+
   for code, edit left in @counts { left += codes.count(each => each == code) }
 }
 
 // Just the counts that could matter to an order of this many games.
 pub fn Shelf.scarce_for(self, game_count: Size) -> Shelf {
+  claim every code: Text {
+    result.counts.get(code)
+      == if @counts.get(code) is some(left) and left < game_count { some(left) } else { none }
+  }
+
   var counts = copy @counts
   counts.retain((_, left) => left < game_count)
   Shelf { counts }

@@ -3,13 +3,13 @@
 import error
 import semaphore
 import tasks
-import server/rules as store_rules
+import server/rules
 import server/saved_state
 import ./intake { Job }
 import ./ledger { Ledger }
 import ./offer { Offer }
 import ./protocol { Refusal, Request, Wish }
-import ./shop { Order, Shop }
+import ./shop { Order, Shop, max_order_size }
 
 pub const database = saved_state.Database<Ledger>.new()
 
@@ -28,10 +28,7 @@ fn in_turn<T: Owned>(work: fn() -> T fails Refusal | Unsure) -> T {
 
 // Returns once the change is on disk.
 fn save<T: Copy + Owned>(reference: Str, change: pure fn(edit Ledger) -> T fails Refusal) -> T {
-  database.change(
-    store_rules.no_caller(),
-    (ledger, _) => change(edit ledger),
-  ) catch error.Error(e) {
+  database.change(rules.no_caller(), (ledger, _) => change(edit ledger)) catch error.Error(e) {
     Log.line("request {reference} couldn't be saved: {e}")
     if e.had_no_effect() { fail Refusal.server_error }
     fail Unsure {}
@@ -71,6 +68,9 @@ type Taking { reference: Text, wish: Wish, order: Order, usual: Offer }
 // Plans from the shelf as it stands, and takes the cartons if that's still the plan when it's
 // ready.
 fn Taking.attempt(self, stock: Shop, has_turn: Bool) -> Text? {
+  proved require @order.games.size <= max_order_size
+  proved require @usual.is_for(@reference, stock.cartons, @order)
+
   // These come from one moment, or a repeat could be refused for the cartons that it was given.
   (earlier, counts) = {
     saved = database.state()

@@ -51,6 +51,16 @@ pub spec fn is_order(words: [List<u8>], shop: Shop) -> Bool {
     and words[1..].sum(item => quantity_of(item)) <= 100
 }
 
+pub spec fn without_plus(amount: [u8]) -> [u8] {
+  if amount.size > 0 and amount[0] == '+' { amount[1..] } else { amount }
+}
+
+// `N` or `+N`, from 0 to 100000.
+pub spec fn is_tally(amount: [u8]) -> Bool {
+  digits = without_plus(amount)
+  (every byte in digits { '0' <= byte <= '9' }) and parsed_int(digits) is some(n) and n <= 100_000
+}
+
 // The numbers of the steps, before `end`, that this one rests on.
 pub spec fn support_numbers(placements: [Placement], step: Int, end: Int) -> [[u8]] {
   require 0 <= step < placements.size, 0 <= end <= placements.size

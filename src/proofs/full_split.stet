@@ -71,3 +71,43 @@ proof fn group_has_a_member(kinds: [Kind], group: Int) {
     group_has_a_member(kinds[1..], group / (kind.copies + 1))
   }
 }
+
+// What rationing keeps true.
+
+spec fn are_quotes(
+  quotes: [List<Quote>],
+  kinds: [Kind],
+  cartons: [Carton],
+  method: Method,
+) -> Bool {
+  every group in 0..quotes.size {
+    every quote in quotes[group] { quote.is_for(members_of(kinds, group), cartons, method) }
+  }
+}
+
+// These bounds are loose, and only show that a cost can't overflow.
+spec fn is_cost_of(cost: Cost, group: Int) -> Bool {
+  0 <= cost.parcels <= group and 0 <= cost.cents <= 200_000_000 * group
+}
+
+spec fn is_tier_split(best: Split?, kinds: [Kind], tier: Int, group: Int) -> Bool {
+  if best is some(split) {
+    is_cost_of(split.cost, group)
+      and split.first <= group
+      and (split.first == 0 or is_within(kinds, group - split.first, group))
+      and (split.first > 0 or tier > 0 or group == 0)
+  }
+}
+
+spec fn Rations.has_splits(self) -> Bool {
+  are_few(@kinds)
+    and @quotes.size == group_count_of(@kinds)
+    and @quotes.size <= max_pairs
+    and @tiers.size > 0
+    and every tier in 0..@tiers.size {
+      @tiers[tier].prices.size == @tiers[tier].best.size == @quotes.size
+        and every group in 0..@quotes.size {
+          is_tier_split(@tiers[tier].best[group], @kinds, tier, group)
+        }
+    }
+}
