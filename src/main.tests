@@ -478,3 +478,63 @@ test "the server won't start on data that it can't read" {
     expect result.exit_code == 2 and result.stderr.contains("damaged")
   })
 }
+
+// A clerk keeps the counts on paper, from nothing but the requests and their replies.
+test "the shelf always shows what a clerk who hears every reply would have" (seed: u32) {
+  file = json.decode_strict<ShopFile>(shop_json)
+  var rng = random.new(seed), counts = Map<Text, Size>()
+  var done = Map<Text, (Text, Text)>(), held = Map<Text, List<Text>>()
+  with_shelf(() => {
+    for _ in 0..40 {
+      reference = "r{rng.below(25)}"
+      slip = bench.Slip { ..bench.any_slip(file, rng.between(1, 3), edit rng), reference }
+      (code, number) = (file.cartons[rng.below(file.cartons.size)].code, rng.below(3))
+      request: Text = match rng.below(5) {
+        0 => "cancel {reference}"
+        1 if done.get(reference) is some(earlier) => earlier.0
+        1 => "count {reference} {code} {number}"
+        2 => "count {reference} {code} +{number}"
+        else => "take{slip.request().trim_prefix("pack")}"
+      }
+
+      reply = ask("bench", request)
+      if request.starts_with("cancel") {
+        is_take = done.get(reference) is some(earlier) and earlier.0.starts_with("take")
+        expect reply
+          == if is_take {
+            "ok {reference} cancelled\n"
+          } else {
+            "refused {reference} unknown-order\n"
+          }
+
+        for carton in held.swap_remove(reference) else [] {
+          if edit counts.get(carton) is some(left) { left += 1 }
+        }
+      } else if done.get(reference) is some(earlier) {
+        // Two drawn takes may list the same games differently, so only an exact repeat is judged.
+        is_cancelled = request.starts_with("take") and not held.has(reference)
+        if request == earlier.0 {
+          expect reply == if is_cancelled { "refused {reference} cancelled\n" } else { earlier.1 }
+        }
+      } else if request.starts_with("count") {
+        counts[code] = number + if request.contains("+") { counts.get(code) else 0 } else { 0 }
+        done[reference] = (request, reply)
+      } else if reply.contains(" out-of-cartons ") {
+        expect not bench.has_a_carton_each(slip.games, file.cartons, slip.method, counts)
+      } else if bench.check(file, slip, reply) is not none {
+        cartons = summary(reply).words().list()[1..].map(word => Text(word))
+        for carton in cartons {
+          if edit counts.get(carton) is some(left) {
+            expect left > 0
+            left -= 1
+          }
+        }
+
+        (done[reference], held[reference]) = ((request, reply), cartons)
+      }
+
+      on_paper = file.cartons.filter_map(carton => "{carton.code} {try counts.get(carton.code)}")
+      expect counted() == on_paper.join(" ")
+    }
+  })
+}
