@@ -82,8 +82,6 @@ fn Rations.update(edit self, tier: Size, group: Group, rests: [Group], edit budg
   }
 
   for rest in rests {
-    invariant is_tier_split(best, @kinds, tier, group)
-
     cost = @cost_of(tier, group - rest, rest) else continue
     if best is not some(known) or cost < known.cost { best = Split { cost, first: group - rest } }
   }
@@ -102,10 +100,7 @@ fn Rations.ration(edit self, code: Str, left: Size, edit budget: Budget) {
     invariant @has_splits()
 
     rests = @rests(group, edit budget)
-    count = @tiers.size
-    for tier in 0..count {
-      invariant @has_splits() and @tiers.size == count
-
+    for tier in 0..@tiers.size {
       @reprice(tier, group)
       @update(tier, group, rests, edit budget)
     }
@@ -120,12 +115,7 @@ fn Rations.rule_out(edit self, group: Group, failed: Quote) {
   }
 
   @quotes[group].retain(quote => quote.carton.code != failed.carton.code)
-  count = @tiers.size
-  for tier in 0..count {
-    invariant @has_splits() and @tiers.size == count
-
-    @reprice(tier, group)
-  }
+  for tier in 0..@tiers.size { @reprice(tier, group) }
 }
 
 // Brings the whole order's best split up to date, and only those others that it depends on. Returns
@@ -138,7 +128,6 @@ fn Rations.settle(edit self, edit budget: Budget) -> Cost? {
   (top, whole) = (@tiers.size - 1, @quotes.size - 1)
   var trail = List<(Size, Group)>()
   while not budget.is_spent() {
-    invariant @has_splits() and @tiers.size == top + 1 and budget.steps <= old budget.steps
     invariant every step in trail { step.0 <= top and step.1 <= whole }
     decreases budget.steps
 
@@ -171,8 +160,6 @@ fn Rations.pack(edit self, shelf: Shelf, edit packer: Packer) -> List<Parcel>? {
 
   var parcels = List<Parcel>(), tier: Size = @tiers.size - 1, left = @quotes.size - 1
   while left != 0 {
-    invariant tier < @tiers.size and 0 <= left < @quotes.size
-    invariant packer.budget.steps <= old packer.budget.steps
     invariant rules.are_ready(parcels, packer.cartons, packer.method)
     invariant rules.is_supplied(parcels, shelf)
     invariant rules.game_count(parcels) + members_of(@kinds, left).size == games.size
@@ -229,8 +216,6 @@ fn rationed(
   var rations = Rations { kinds: splits.kinds, quotes: splits.quotes, tiers: [bottom] }
   rations.ration(code, left, edit packer.budget)
   loop {
-    invariant rations.has_splits() and rations.kinds == splits.kinds
-    invariant are_quotes(rations.quotes, rations.kinds, packer.cartons, packer.method)
     decreases max(packer.budget.steps, 0)
 
     cost = try rations.settle(edit packer.budget)

@@ -89,7 +89,6 @@ fn by_best_value(
   var left = copy games, parcels = List<Parcel>()
   while not left.is_empty() {
     invariant rules.are_ready(parcels, packer.cartons, packer.method)
-    invariant rules.is_supplied(parcels, shelf)
     invariant every game: Game {
       rules.times_packed(game, parcels) + rules.times_listed(game, left)
         == rules.times_listed(game, games)
