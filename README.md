@@ -1,9 +1,9 @@
 # Which Box for This Order
-A UDP server for a board game shop's packing bench. Send it an order's item codes and its delivery method, and it replies with the cheapest cartons that it can pack, and where each game goes. It splits the order when that's cheaper or necessary.
+A UDP server for a board game shop's packing bench. Send it an order's item codes and its delivery method, and it replies with the cheapest cartons that it can pack, and where each game goes. It splits the order when that's cheaper or necessary. It can also count the cartons on the shelf, for all the benches together.
 
 ## Running it
     stet build -o tmp/whichbox
-    tmp/whichbox --listen 127.0.0.1:7070 --shop shop.json
+    tmp/whichbox --listen 127.0.0.1:7070 --shop shop.json --data data
 
 Then, in another bash:
 
@@ -20,14 +20,24 @@ The reply is:
     parcel 2 carton LONG rate 5kg grams 950 cents 780
     place 1 PLAYMAT flat at 15,15,15 size 630x75x75 on floor
 
-Listen only on the shop's own network. Nobody signs in, and a reply is larger than its request, so on an open network a forged sender could use it to flood someone else. SIGTERM stops the server. It exits with 2 for a bad option or shop file, and with 1 if it can't listen.
+Listen only on the shop's own network. Nobody signs in, and a reply is larger than its request, so on an open network a forged sender could use it to flood someone else. SIGTERM stops the server. It exits with 2 for a bad option or shop file, and with 1 if it can't listen, or can't close its data.
+
+`--data FOLDER` is where the shelf is kept. Without it nothing is counted or saved, and only `pack` is answered. Each change is on disk before it's acknowledged. If the data is damaged, or another server is using it, the server exits with 2. A missing or empty folder starts an empty shelf, unless `DATA_THERE=1` is set. The server makes no backups, and says so in its log.
 
 ## The protocol
 A request is one datagram of ASCII words, and so is its reply.
 
     pack REFERENCE METHOD CODE CODE*QUANTITY ...
+    take REFERENCE METHOD CODE CODE*QUANTITY ...
+    cancel REFERENCE
+    count REFERENCE CARTON N
+    count REFERENCE CARTON +N
+    shelf REFERENCE
 
-REFERENCE is the bench's name for the order, and the reply repeats it. References and codes have 1 to 40 characters, with no space or `*`, and their case matters. A datagram that doesn't begin with `pack REFERENCE` gets no reply. The server saves nothing, so if no reply comes, ask again: the same games by the same method always get the same plan.
+REFERENCE is the bench's name for the request, and the reply repeats it. References and codes have 1 to 40 characters, with no space or `*`, and their case matters. A datagram that doesn't begin with one of those five words and a reference gets no reply. If no reply comes, ask again.
+
+### Plans
+`pack` is a quote from the shelf as it stands, and takes nothing. The same games, method and counts always get the same plan.
 
 A plan has a `parcel` line for each carton, with its packed weight and its price, which is the carton and the postage together. Its `place` lines follow, in placing order:
 - `at X,Y,Z` is the game's left, front, bottom corner, in millimeters from that corner of the carton's inside. The carton's length runs from left to right.
@@ -36,16 +46,32 @@ A plan has a `parcel` line for each carton, with its packed weight and its price
 
 **When you pack, fill the gap under an overhang before you put anything on it.** Up to a quarter of a game's base may stick out past its supports, and the server doesn't check that a pile is balanced.
 
-Otherwise the reply is `refused REFERENCE` and a reason:
+### The shelf
+- `count` records a stocktake, or with `+N` a delivery. N is 0 to 100000, and the reply is `ok REFERENCE carton CARTON left TOTAL`. A carton that's never been counted is unlimited, and a delivery starts it from 0. One that leaves the shop file keeps its count.
+- `shelf` replies `ok REFERENCE cartons N`, and then `carton CODE left N` or `carton CODE uncounted` for each carton, in the shop file's order.
+- `take` replies as `pack` would, and takes the plan's cartons off the shelf, all or none.
+- `cancel` puts that take's cartons back, only once, and replies `ok REFERENCE cancelled` each time. They're added to the count as it now stands, and uncounted cartons stay uncounted.
+
+A `count` or `take` that succeeded is remembered by its reference. The same request again, from any bench and with its games in any order, gets the same reply and changes nothing, even if the shop file has changed. The last 10,000 such references are kept, and an older one is new again. Refusals aren't remembered, and `pack` and `shelf` may use any reference.
+
+Requests that overlap act as if they came one at a time. So a `cancel` that overtakes its `take` gets `unknown-order`: wait for the take's reply first. If the disk fails so that a change may or may not have been saved, there's no reply, and asking again settles it.
+
+### Refusals
+A refusal is `refused REFERENCE` and a reason:
 
 | Reason | Meaning |
 |-|-|
-| `bad-request` | There's no method or no item, or a word is malformed |
-| `unknown-method CODE`, `unknown-game CODE` | The shop file doesn't list it |
+| `bad-request` | A word is missing, extra or malformed |
+| `unknown-method CODE`, `unknown-game CODE`, `unknown-carton CODE` | The shop file doesn't list it |
 | `too-many-games 100` | An order may have 100 games, counting copies |
-| `no-carton CODE` | This game can't go by this method in any carton, even alone |
-| `busy` | 8 orders from this address, or 256 in all, are being planned. Ask again shortly |
-| `server-error` | Something went wrong, and the server has logged it |
+| `no-carton CODE` | This game can't go by this method in any carton, even alone, whatever the counts |
+| `out-of-cartons CODE` | No plan was found within the counts. This is the first carton in the shop file of which the usual plan needs more than are left |
+| `reference-used` | A different `count` or `take` has this reference |
+| `cancelled` | This take has been cancelled |
+| `unknown-order` | There's no take with this reference to cancel |
+| `no-shelf` | The server was started without `--data` |
+| `busy` | 8 orders from this address, or 256 in all, are being planned, counting both `pack` and `take`. Ask again shortly |
+| `server-error` | Something went wrong, such as a full disk, and the server has logged it. If a take's plan was too long to send, its cartons are still taken, so cancel it |
 
 ## The shop file
 [shop.json](shop.json) is a sample. It's read once, at the start. Sizes are whole millimeters up to 10,000, weights are grams up to 1,000,000, and every field is required.
@@ -62,7 +88,7 @@ Finding the very cheapest packing is too hard in general, so the search has a bu
 - If the budget runs out, a larger order keeps the best plan so far, and a first split is finished in a hurry. That never happens to an order of up to 4 games.
 - Last, each parcel's games are tried in the cartons that are cheaper, or smaller for the price, with a budget of their own.
 
-With the sample shop, up to 40 copies of one game never cost more than the same copies in two orders.
+With the sample shop, and while no carton is short, up to 40 copies of one game never cost more than the same copies in two orders.
 
 **Where it can still miss.** The figures are for drawn orders from the sample shop.
 - **Five or more games that only just fit in a carton** may be split, or sent in a dearer one. Other searches beat it on 7 of 3,000 orders of 5 to 10 games, and all 7 had 9 or 10. For one, `locker CARDS DUEL DUNGEON MEADOWS*2 RAILWAYS SONGBIRD SPIES TOWER` costs 1123 cents, though one LARGE holds it for 739.
@@ -72,12 +98,24 @@ With the sample shop, up to 40 copies of one game never cost more than the same 
 
 With the sample shop, an order of up to 4 games takes about a millisecond at most. Half of those of 5 to 10 games take a few milliseconds, and the rest up to about 0.7 seconds. A larger one takes up to about 1.4 seconds. In made-up shops with up to 60 cartons, drawn orders have taken up to about 3 seconds and 145 MB. Orders of 100 different games, half of them bulky and fragile, that were built to be slow in such a shop have taken 6 to 14 seconds. Orders wait their turn for a core, so a small one can be held up by large ones.
 
+### When a carton is short
+An order's *usual plan* is the one above, which ignores the counts. If the shelf can supply it, it's the plan, and takes no longer. Otherwise the search runs again within the counts, with a budget of its own. The server also tries keeping what it can of the usual plan, and sends the cheaper of the two. For up to 4 games, every split and choice of cartons is weighed. Larger orders are weighed as above, while the budget lasts.
+
+**An order is never refused if the shelf has a separate carton that could send each game.** But if games have to share, **an order of 5 or more may be refused though a tight packing exists:**
+- when five or more games would only just fit in a carton, and the search misses that
+- when the budget ends before every split has been weighed
+- when the order is too large to weigh, and the shelf has little or no room to spare. Cartons are then filled one after another, and the last games may not fit in the last cartons.
+
+With shelves that held just the cartons of a known plan, and no others, none of 145 orders of 10 games was refused, and 16 of 102 orders of 20 to 100 games were. Dividing the order by hand may then get it sent.
+
+With the sample shop, an order that's short of cartons takes about a millisecond for up to 4 games, up to about 1.6 seconds for 10, and up to about 2.8 seconds for more. A `take` is planned again if the counts that matter to it change meanwhile. On its third try, other changes wait for it, though quotes don't. 10,000 remembered takes of 100 parcels each took 180 MB of memory and 140 MB of disk.
+
 ## What's proved
 These hold for every shop and every order that the server accepts.
 
-**Reading a request.** A well-formed order for up to 100 games that the shop lists is accepted, and nothing else is. It's read as just the method and the copies that it names. No datagram can make the reader panic.
+**Reading a request.** A well-formed order for up to 100 games that the shop lists is accepted, and nothing else is. It's read as just the method and the copies that it names. A count is accepted just if it's well formed, and is read as the carton and the number that it names. No datagram can make the reader panic.
 
-**Planning.** If each game could be sent on its own, the search ends with a plan, however small its budget. Otherwise the reply is `no-carton`, it names an ordered game that can't be sent, and no plan at all could meet these rules. In every plan:
+**Planning.** If each game could be sent on its own, the search ends with a usual plan, however small its budget. Otherwise the reply is `no-carton`, it names an ordered game that can't be sent, and no plan at all could meet these rules. In every plan:
 - Each game is packed exactly as many times as it was ordered.
 - Each game has its true size, is inside the padding, overlaps no other, and lies flat if it must.
 - No game's limit is exceeded by the whole weight of all that rests on it, directly or through others.
@@ -86,11 +124,17 @@ These hold for every shop and every order that the server accepts.
 
 Each plan is also inspected for those rules before it's sent. It's proved that the inspection passes just the plans that keep them, and so that it never fails.
 
+**Planning from the shelf.** If the shelf can supply the usual plan, that's the plan. Any other keeps all of the rules above, and needs no more of any carton than are left. The search finds one if the shelf has a separate carton that could send each game, however small its budget. If it finds none, it names the first carton that the usual plan is short of.
+
+**Each change to the shelf.** A new count sets or adds to just its own carton, and its reply gives the total. A new take lowers each count by just the cartons in its plan, or changes nothing, and no count goes below 0. A cancel puts back the cartons that its take recorded, and a second one changes nothing. A count or take whose reference is remembered changes nothing, and gets its first reply, `reference-used` or `cancelled`. That a reference stays remembered for the next 10,000 is only tested.
+
 **Writing a plan.** The reply's text is exactly that plan, in the form given above: the numbering, the poses, the places, the weights, the prices and the totals. `on` says `floor` just for a game on the bottom padding, and otherwise lists all of its supports.
 
 **The quotas.** The list of orders being planned never has more than 8 from one address, more than 256 in all, or a repeat. It takes any other order that there's room for.
 
-**Where the proofs stop.** They don't bound time or memory, and an order that's stopped at 30 seconds of processor time gets `server-error`. Planning is proved not to panic, unless the stack runs out or its count of steps outgrows 64 bits. The text of a plan is proved right, but that writing it can't panic is only tested.
+**Where the proofs stop.** They don't bound time or memory, and an order gets `server-error` if it's stopped at 30 seconds of processor time for its usual plan, or 60 for another. Planning is proved not to panic, unless the stack runs out or its count of steps outgrows 64 bits. The text of a plan is proved right, but that writing it can't panic is only tested.
+
+**What the proofs assume.** They take Stet's libraries at their word, and some of that code isn't proved. `stet prove` reports this for most of the claims, those about planning included, as "some unproved library code works as its authors say". It covers the code that stores the shelf, and that what's stored reads back unchanged. Planning already rested on some such code before there was a shelf, and the report doesn't say which.
 
 ## What's only tested
 - **How cheap a plan is.** Where a shop is simple enough, a model that shares no code with the search works out the optimum:
@@ -105,26 +149,34 @@ Each plan is also inspected for those rules before it's sent. It's proved that t
   | About 2,500 of 5 to 10 games from the sample shop, which were first piled into one carton | One parcel |
   | Every one of up to 40 copies of one game from the sample shop | No more than any two orders for the same copies |
   | 150 of 4 to 10 copies each of two or three games from the sample shop | No more than their halves, or than one game apart from the rest |
+  | 200 of up to 4 games in tiny shops, and drawn ones of up to 10 that can only go in stacks, from shelves with low counts | The optimum within the counts |
+  | 30 of 11 to 40 games, of three kinds that can only go in stacks, short of their usual cartons | The optimum within the counts |
+  | Drawn ones in tiny shops, where one carton has run out | No more than with that carton left out of the shop file |
   | 25 of 4 to 100 games from the sample shop, whose optimum isn't known | 1% over their recorded price in all |
 
 - That a search of the usual length finds no better carton for any parcel's games. As an order of their own they'd get longer ones, which may.
 - How long an order takes, and that a busy server gives the same plan as an idle one.
-- **The wiring in main:** that a datagram's order is the one that's planned, that its reply goes to its sender, and that its place in the quota is given back. Drawn requests go through the real server, and a bench checks each rule on the text that comes back.
-- Reading the shop file's JSON, which characters a reference or a code may have, which reason a malformed request is given, that the longest plans fit in a datagram, and that the same games in any order get the same plan.
+- **That the shelf is saved and shared rightly:** that requests which overlap act one at a time, that what's acknowledged survives a crash, a power failure or a bad disk, and that damaged data is refused. These run the real server on a simulated disk and network.
+- That counts which are ample for an order make no difference to its plan.
+- **The wiring in main and storeroom:** that a datagram's order is the one that's planned, that its reply goes to its sender, and that its place in the quota is given back. Drawn requests go through the real server, and a bench checks each rule on the text that comes back.
+- Reading the shop file's JSON, the text of the shelf's list, which characters a reference or a code may have, which reason a malformed request is given, that the longest plans fit in a datagram, and that the same games in any order get the same plan.
 
 ## The code
 | In src/ | |
 |-|-|
 | main, protocol, intake | The socket, the text of requests and replies, and the quotas |
+| storeroom, ledger, shelf | The requests about the shelf, what's saved, and the counts |
+| offer | Plans an order on a helper thread, and says whether its plan still stands |
 | shop, geometry, parcel | The shop file, boxes, and packed cartons with their prices |
 | planner | Runs the search, and then the inspection |
 | full_split, rough_split, packer | Divide an order, and choose a carton for each part |
+| rationing, one_each | Weigh the splits when a carton is short, and find a separate carton for each game |
 | refine | Spends the rest of the budget on a cheaper plan |
 | arrange, layout | Fit games into one carton |
 | inspection | The check on each plan |
 | rules, wording, proofs/ | The rules and the protocol as terms for claims, and the longer lemmas |
 
-test/run.stet runs the largest orders through the built server, and the other scripts in test/ check what orders cost. test/support has the bench that checks replies, and the model of the optimum. [NOTES.md](NOTES.md) has the rules.
+test/run.stet runs the largest orders through the built server, and the other scripts in test/ check what orders cost. test/support has the bench that checks replies, and the model of the optimum. saved/ records the types in the data folder, so run `stet accept` after changing one. [NOTES.md](NOTES.md) has the rules.
 
 The scripts in slow/ check waits and mixed orders, and the gate doesn't run them. After a change to the search, build the server as above, and run each one from tmp/:
 

@@ -1,6 +1,7 @@
 // whichbox --listen HOST:PORT --shop FILE [--data FOLDER]
 //
-// Answers each order from the packing bench with the cartons to use and where each game goes.
+// Answers each order from the packing bench with the cartons to use and where each game goes, and
+// keeps count of the cartons on the shelf.
 
 import cli
 import io
