@@ -1,9 +1,11 @@
 # Notes
 
 ## Open questions
-- A take is cancelled after its carton was counted again. Its cartons are added to the new count, as
-  rule 11 says, even if the carton was uncounted when it was taken. So a stocktake has to leave out
-  the cartons of takes that are still standing, or a later cancel counts them twice. Is that wanted?
+- A delivery is cancelled after so many cartons were taken that fewer are left than it brought.
+  Striking it out would put the count below 0, and stopping at 0 would invent cartons when those takes
+  were cancelled. Rule 11 forbids both, so the cancel is refused as `out-of-cartons CODE` and changes
+  nothing. It goes through once the corrected delivery or a stocktake is recorded, or enough takes are
+  cancelled. Is that wanted, and should it have a reason of its own?
 
 ## Rules that must always hold
 1. Every game that was ordered is packed exactly once, and nothing else is.
@@ -19,9 +21,9 @@
 9. The same games, method and counts always get the same new plan, however busy the server is.
 10. With the sample shop, and while no carton is short, an order of up to 40 copies of one game never
     costs more than the same copies asked for as two orders.
-11. No carton is promised twice or lost. Each count is its last stocktake, plus deliveries and
-    cancelled cartons since, less those taken since. It's never below 0, however requests are
-    repeated, overlap or are cut off.
+11. No carton is promised twice or lost. Each count is its last stocktake, plus the deliveries since
+    that haven't been cancelled, plus the cartons of takes cancelled since, less those taken since.
+    It's never below 0, however requests are repeated, overlap or are cut off.
 12. An order is never refused for want of cartons if the shelf has a separate carton that could send
     each game.
 13. An order gets its usual plan, the one that ignores the counts, whenever the shelf can supply it.
@@ -29,6 +31,8 @@
     a time.
 15. A `count` or `take` that's among the last 10,000 to succeed is never done again. Its repeat gets
     the same reply, unless it has been cancelled.
+16. A delivery is cancelled only once, however often that's asked, and from whichever bench.
+17. Cancelling a delivery changes no other carton's count, and no plan that an order has taken.
 
 ## Other rules
 - A cheaper plan is worth a longer wait, but never a bent rule. With the sample shop, an order of up
@@ -40,12 +44,18 @@
 - A carton stays upright in a locker.
 - Without `--data`, a new request gets `no-shelf` even if it's malformed.
 - A malformed request gets `bad-request` even if its reference is used. Any other that differs gets
-  `reference-used`, even if it names something unknown, or the take has been cancelled.
+  `reference-used`, even if it names something unknown, or the take or delivery has been cancelled.
 - Two takes are the same if they have the same method and copies, so `DUEL DUEL` repeats `DUEL*2`.
   A repeat needs no place in the quotas.
 - A reference's age is from when it first succeeded. A repeat or a cancel doesn't renew it, and a
-  take that's been forgotten can't be cancelled.
-- Deliveries and cancels may bring a count past 100000.
+  take or delivery that's been forgotten can't be cancelled.
+- A stocktake replaces the deliveries before it. One of those can still be cancelled, but the count
+  stays as it is.
+- A carton stays counted, even if the delivery that started its count is cancelled.
+- A delivery can be cancelled after its carton has left the shop file.
+- A cancelled take's cartons are added to the latest count, even if a stocktake came in between, or
+  the carton was uncounted when it was taken.
+- Deliveries and cancelled takes may bring a count past 100000.
 - Orders are planned in turn, and small ones don't go first.
 - Of two splits that cost the same, the one with fewer parcels is chosen. Of two cartons that cost
   the same with their postage, the smaller is tried first.
