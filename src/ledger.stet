@@ -123,22 +123,38 @@ pub fn Ledger.accept(edit self, reference: Str, wish: Wish, offer: Offer) -> Tex
   offer.reply
 }
 
-// The cartons that a take was given, or none if it has been cancelled.
-pub fn Ledger.held_for(self, reference: Str) -> List<Text>? fails Refusal {
+// Whether this take or delivery has been cancelled. Nothing else can be.
+pub fn Ledger.is_cancelled(self, reference: Str) -> Bool fails Refusal {
   receipt = @receipts.get(reference) else fail :unknown_order
-  if receipt.asked is not :take(_) { fail :unknown_order }
-  if receipt.is_cancelled { none } else { receipt.cartons }
+  if receipt.asked is :count(tally) and not tally.is_delivery { fail :unknown_order }
+  receipt.is_cancelled
 }
 
+fn Receipt.is_stocktake_of(self, carton: Str) -> Bool {
+  @asked is :count(tally) and not tally.is_delivery and tally.carton == carton
+}
+
+// Receipts are forgotten from the oldest, so all of those after a remembered one are still here.
+fn Ledger.has_stocktake_since(self, reference: Str, carton: Str) -> Bool {
+  for number in reverse 0..@issued {
+    later = @references.get(number) else panic("every receipt is numbered")
+    if later == reference { break }
+    if @receipts.read(later, receipt => receipt.is_stocktake_of(carton)) == true { return true }
+  }
+
+  false
+}
+
+// Puts back a take's cartons or strikes out a delivery's, unless that has been done.
 pub fn Ledger.cancel(edit self, reference: Str) fails Refusal {
   spec before = (old @receipts).row(reference)
-  claim succeeds == (before is some(receipt) and receipt.asked is :take(_))
+  claim if before is some(receipt) and receipt.asked is :take(_) { succeeds }
   claim if succeeds {
     @receipts.row(reference) is some(receipt) and receipt.is_cancelled
   }
 
   claim if succeeds and before is some(receipt) and not receipt.is_cancelled {
-    every code: Text {
+    receipt.asked is not :take(_) or every code: Text {
       @left(code)
         == (old self).left(code).map(left => left + receipt.cartons.count(each => each == code))
     }
@@ -146,7 +162,18 @@ pub fn Ledger.cancel(edit self, reference: Str) fails Refusal {
     identical(self, old self)
   }
 
-  cartons = @held_for(reference) else return
-  @shelf.put_back(cartons)
+  if @is_cancelled(reference) { return }
+  Receipt { asked, cartons, .. } = @receipts.get(reference) else panic("it was just found")
+  match asked {
+    :take(_) => @shelf.put_back(cartons)
+    // A stocktake has replaced this delivery, so its cartons are no part of the count.
+    :count(delivery) if @has_stocktake_since(reference, delivery.carton) => {}
+    :count(delivery) => {
+      left = @shelf.counts.get(delivery.carton) else panic("a carton stays counted")
+      if left < delivery.number { fail :out_of_cartons(delivery.carton) }
+      @shelf.counts[delivery.carton] = left - delivery.number
+    }
+  }
+
   _ = @receipts.update(reference, receipt => { receipt.is_cancelled = true })
 }

@@ -338,6 +338,20 @@ test "cancelled cartons are added to the latest count" {
   })
 }
 
+test "a delivery can't be cancelled while fewer cartons are left than it brought" {
+  (remedy, left) = each(("count e BOARD +2", 0), ("cancel 1", 0), ("count e BOARD 1", 1))
+  with_shelf(() => {
+    _ = ask("bench", "count d BOARD +20")
+    plan = ask("bench", "take 1 courier CROKINOLE*2")
+    expect ask("bench", "cancel d") == "refused d out-of-cartons BOARD\n"
+    expect ask("bench", "count d BOARD +20") == "ok d carton BOARD left 20\n"
+    expect ask("bench", "take 1 courier CROKINOLE*2") == plan and counted() == "BOARD 18"
+
+    expect ask("bench", remedy).starts_with("ok ")
+    expect ask("bench", "cancel d") == "ok d cancelled\n" and counted() == "BOARD {left}"
+  })
+}
+
 test "replies and counts outlast a change to the shop file" {
   with_shelf(() => {
     requests = ["count c BOARD 3", "take 1 courier CROKINOLE"]
@@ -483,7 +497,10 @@ test "the server won't start on data that it can't read" {
 test "the shelf always shows what a clerk who hears every reply would have" (seed: u32) {
   file = json.decode_strict<ShopFile>(shop_json)
   var rng = random.new(seed), counts = Map<Text, Size>()
-  var done = Map<Text, (Text, Text)>(), held = Map<Text, List<Text>>()
+  var done = Map<Text, (Text, Text)>(), held = Map<Text, List<Text>>(), cancelled = Set<Text>()
+
+  // The deliveries that are part of a count: those since its stocktake that haven't been cancelled.
+  var delivered = Map<Text, (Text, Int)>()
   with_shelf(() => {
     for _ in 0..40 {
       reference = "r{rng.below(25)}"
@@ -499,26 +516,34 @@ test "the shelf always shows what a clerk who hears every reply would have" (see
 
       reply = ask("bench", request)
       if request.starts_with("cancel") {
-        is_take = done.get(reference) is some(earlier) and earlier.0.starts_with("take")
-        expect reply
-          == if is_take {
-            "ok {reference} cancelled\n"
-          } else {
-            "refused {reference} unknown-order\n"
+        is_known = done.get(reference) is some(earlier)
+          and (earlier.0.starts_with("take") or earlier.0.contains("+"))
+        if not is_known {
+          expect reply == "refused {reference} unknown-order\n"
+        } else if delivered.get(reference) is some((carton, size)) and counts[carton] < size {
+          expect reply == "refused {reference} out-of-cartons {carton}\n"
+        } else {
+          expect reply == "ok {reference} cancelled\n"
+          cancelled.add(reference)
+          if delivered.swap_remove(reference) is some((carton, size)) { counts[carton] -= size }
+          for carton in held.swap_remove(reference) else [] {
+            if edit counts.get(carton) is some(left) { left += 1 }
           }
-
-        for carton in held.swap_remove(reference) else [] {
-          if edit counts.get(carton) is some(left) { left += 1 }
         }
       } else if done.get(reference) is some(earlier) {
         // Two drawn takes may list the same games differently, so only an exact repeat is judged.
-        is_cancelled = request.starts_with("take") and not held.has(reference)
+        is_cancelled = cancelled.has(reference)
         if request == earlier.0 {
           expect reply == if is_cancelled { "refused {reference} cancelled\n" } else { earlier.1 }
         }
       } else if request.starts_with("count") {
         counts[code] = number + if request.contains("+") { counts.get(code) else 0 } else { 0 }
         done[reference] = (request, reply)
+        if request.contains("+") {
+          delivered[reference] = (code, number)
+        } else {
+          delivered.retain((_, delivery) => delivery.0 != code)
+        }
       } else if reply.contains(" out-of-cartons ") {
         expect not bench.has_a_carton_each(slip.games, file.cartons, slip.method, counts)
       } else if bench.check(file, slip, reply) is not none {

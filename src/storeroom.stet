@@ -113,7 +113,7 @@ pub fn take_order(stock: Shop, job: Job) -> Text? {
 
 pub fn cancel(request: Request) -> Text {
   if not request.words.is_empty() { fail Refusal.bad_request }
-  if database.state().held_for(request.reference) is not none {
+  if not database.state().is_cancelled(request.reference) {
     in_turn(() => save(request.reference, ledger => ledger.cancel(request.reference)))
   }
 
