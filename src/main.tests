@@ -267,6 +267,50 @@ fn first_cases() {
   expect ask("bench", "cancel c1") == "refused c1 unknown-order\n"
 }
 
+// These go on from a shelf that has SQUARE 1, WIDE 1, CUBE 1 and BOARD 0.
+fn mistyped_deliveries() {
+  expect ask("bench", "count d1 SQUARE +500") == "ok d1 carton SQUARE left 501\n"
+  expect ask("bench", "cancel d1") == "ok d1 cancelled\n" and counted().starts_with("SQUARE 1 ")
+  expect ask("bench", "count d2 SQUARE +50") == "ok d2 carton SQUARE left 51\n"
+
+  expect ask("other", "cancel d1") == "ok d1 cancelled\n"
+  expect ask("bench", "count d1 SQUARE +500") == "refused d1 cancelled\n"
+  expect ask("bench", "count d1 SQUARE +50") == "refused d1 reference-used\n"
+  expect ask("bench", "take d1 post HARBOR") == "refused d1 reference-used\n"
+  expect counted() == "SQUARE 51 WIDE 1 CUBE 1 BOARD 0"
+
+  for (request, cubes, quote) in [
+    ("count d3 CUBE +20", 21, "1740 CUBE CUBE"),
+    ("count d4 CUBE +5", 26, "1740 CUBE CUBE"),
+    ("cancel d3", 6, "1740 CUBE CUBE"),
+    ("cancel d4", 1, "1805 CUBE LARGE"),
+  ] {
+    expect ask("bench", request).starts_with("ok ")
+    expect counted() == "SQUARE 51 WIDE 1 CUBE {cubes} BOARD 0"
+    expect summary(ask("bench", "pack 3001 post HARBOR*10")) == quote
+  }
+
+  expect ask("bench", "count d5 SQUARE +10") == "ok d5 carton SQUARE left 61\n"
+  plan = ask("bench", "take 3002 post HARBOR")
+  expect summary(plan) == "475 SQUARE" and counted().starts_with("SQUARE 60 ")
+  expect ask("bench", "cancel d5") == "ok d5 cancelled\n" and counted().starts_with("SQUARE 50 ")
+  expect ask("bench", "take 3002 post HARBOR") == plan
+  expect ask("bench", "cancel 3002") == "ok 3002 cancelled\n"
+  expect counted().starts_with("SQUARE 51 ")
+
+  expect ask("bench", "count d6 LONG +10") == "ok d6 carton LONG left 10\n"
+  expect ask("bench", "cancel d6") == "ok d6 cancelled\n" and counted().contains(" LONG 0 ")
+  expect ask("bench", "cancel c3") == "refused c3 unknown-order\n"
+  expect ask("bench", "cancel d7") == "refused d7 unknown-order\n"
+
+  kill()
+  start([])
+  expect counted() == "SQUARE 51 LONG 0 WIDE 1 CUBE 1 BOARD 0"
+  expect ask("bench", "count d3 CUBE +20") == "refused d3 cancelled\n"
+  expect ask("bench", "cancel d2") == "ok d2 cancelled\n"
+  expect counted() == "SQUARE 1 LONG 0 WIDE 1 CUBE 1 BOARD 0"
+}
+
 test "a day at the benches, from an empty folder to a crash" {
   set_time_limit(120s)
   with_shelf(() => {
@@ -303,6 +347,8 @@ test "a day at the benches, from an empty folder to a crash" {
     expect ask("bench", "take 2004 post GLASS-CHESS EMPIRES") == chess
     expect ask("bench", "cancel 2004") == "ok 2004 cancelled\n"
     expect counted() == "SQUARE 1 WIDE 1 CUBE 1 BOARD 0"
+
+    mistyped_deliveries()
   })
 }
 
@@ -354,7 +400,7 @@ test "a delivery can't be cancelled while fewer cartons are left than it brought
 
 test "replies and counts outlast a change to the shop file" {
   with_shelf(() => {
-    requests = ["count c BOARD 3", "take 1 courier CROKINOLE"]
+    requests = ["count c BOARD 3", "take 1 courier CROKINOLE", "count e BOARD +4"]
     replies = requests.map(request => ask("bench", request))
     kill()
     write_file(
@@ -365,6 +411,7 @@ test "replies and counts outlast a change to the shop file" {
     expect requests.map(request => ask("bench", request)) == replies
     expect ask("bench", "count d BOARD 1") == "refused d unknown-carton BOARD\n" and counted() == ""
     expect ask("bench", "cancel 1") == "ok 1 cancelled\n"
+    expect ask("bench", "cancel e") == "ok e cancelled\n"
 
     kill()
     write_file("shop.json", shop_json)
