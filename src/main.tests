@@ -501,6 +501,70 @@ test "whatever fails, what was acknowledged stays, and asking again does nothing
   })
 }
 
+test "a delivery is struck out once, whatever fails and whoever else cancels it" {
+  set_time_limit(120s)
+  with_shelf(() => {
+    _ = ask("bench", "count c BOARD 10")
+    _ = ask("bench", "count d BOARD +3")
+    first = simulate(() => ask_together(["cancel d", "cancel d", "count d BOARD +3", "cancel d"]))
+    power_loss()
+    start([])
+    if first.has("ok d cancelled\n") or first.has("refused d cancelled\n") {
+      expect counted() == "BOARD 10"
+    }
+
+    expect ask("clerk", "cancel d") == "ok d cancelled\n" and counted() == "BOARD 10"
+  })
+}
+
+test "a delivery's last carton is either taken or struck out, and never both" {
+  set_time_limit(120s)
+  with_shelf(() => {
+    _ = ask("bench", "count d BOARD +1")
+    replies = simulate(only: [], () => ask_together(["take 1 courier CROKINOLE", "cancel d"]))
+    if replies[0].starts_with("ok 1 ") {
+      expect replies[1] == "refused d out-of-cartons BOARD\n"
+    } else {
+      expect replies == ["refused 1 out-of-cartons BOARD\n", "ok d cancelled\n"]
+    }
+
+    expect counted() == "BOARD 0"
+  })
+}
+
+test "a delivery's cancel sees a change that's still being saved when it arrives" {
+  (change, reply, shelf) = each(
+    ("count c BOARD 7", "ok d cancelled\n", "BOARD 7"),
+    ("take 1 courier CROKINOLE", "refused d out-of-cartons BOARD\n", "BOARD 2"),
+    ("cancel d", "ok d cancelled\n", "BOARD 0"),
+  )
+
+  with_shelf(() => {
+    _ = ask("bench", "count d BOARD +3")
+    set_disk_fault(:slow(200ms))
+    replies = tasks.map_index(2, n => {
+      wait(100ms * n)
+      ask("bench-{n}", [change, "cancel d"][n])
+    })
+
+    expect replies[0].starts_with("ok ") and replies[1] == reply and counted() == shelf
+  })
+}
+
+test "a take is planned again if its carton's delivery is cancelled before it's saved" {
+  with_shelf(() => {
+    _ = ask("bench", "count d SQUARE +1")
+    set_disk_fault(:slow(200ms))
+    replies = tasks.map_index(2, n => {
+      wait(100ms * n)
+      ask("bench-{n}", ["cancel d", "take 1 post HARBOR"][n])
+    })
+
+    expect replies[0] == "ok d cancelled\n"
+    expect summary(replies[1]) == "800 DOUBLE" and counted() == "SQUARE 0"
+  })
+}
+
 test "a take is planned again if a cheaper carton arrives before it's saved" {
   with_shelf(() => {
     prepare_for_rush()
