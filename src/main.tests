@@ -674,3 +674,69 @@ test "the shelf always shows what a clerk who hears every reply would have" (see
     }
   })
 }
+
+type Entry = stocktake(Int) | delivery(Int) | taken(Int) | put_back(Int) | struck_out
+
+// Adds up a day book for one carton from the top, as rule 11 says.
+fn balance(book: [Entry]) -> Int {
+  var left = 0
+  for entry in book {
+    match entry {
+      :stocktake(number) => left = number
+      :delivery(number) | :put_back(number) => left += number
+      :taken(number) => left -= number
+      :struck_out => {}
+    }
+  }
+
+  left
+}
+
+// With one carton and small numbers, most cancels meet a later stocktake or take.
+test "a count is always what the day book gives, with cancelled deliveries struck out" (seed: u32) {
+  var rng = random.new(seed), book: List<Entry> = [:stocktake(0)], returned = Set<Int>()
+  with_shelf(() => {
+    _ = ask("bench", "count 0 BOARD 0")
+    for _ in 0..40 {
+      // A request's reference is its line in the book.
+      (line, number) = (book.size, rng.below(4))
+      match rng.below(8) {
+        0 => {
+          _ = ask("bench", "count {line} BOARD {number}")
+          book.push(:stocktake(number))
+        }
+
+        1 | 2 => {
+          _ = ask("bench", "count {line} BOARD +{number}")
+          book.push(:delivery(number))
+        }
+
+        3 | 4 => {
+          reply = ask("bench", "take {line} courier CROKINOLE*{number + 1}")
+          expect reply.starts_with("ok ") == (balance(book) > number)
+          if reply.starts_with("ok ") { book.push(:taken(number + 1)) }
+        }
+
+        else => {
+          at = max(line - 1 - rng.below(5), 0)
+          var amended = copy book, expected = "ok {at} cancelled\n"
+          match book[at] {
+            :stocktake(_) | :put_back(_) => expected = "refused {at} unknown-order\n"
+            :taken(cartons) => if returned.add(at) { amended.push(:put_back(cartons)) }
+            :delivery(_) | :struck_out => amended[at] = :struck_out
+          }
+
+          if balance(amended) < 0 {
+            expected = "refused {at} out-of-cartons BOARD\n"
+          } else {
+            book = amended
+          }
+
+          expect ask("bench", "cancel {at}") == expected
+        }
+      }
+
+      expect counted() == "BOARD {balance(book)}"
+    }
+  })
+}
