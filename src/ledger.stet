@@ -39,6 +39,27 @@ spec fn Ledger.has_done(self, reference: Str, asked: Asked, reply: Text) -> Bool
     and not receipt.is_cancelled
 }
 
+spec fn Ledger.is_stocktake_at(self, number: Int, carton: Str) -> Bool {
+  @references.row(number) is some(reference)
+    and @receipts.row(reference) is some(receipt)
+    and receipt.asked is :count(tally)
+    and not tally.is_delivery
+    and tally.carton == carton
+}
+
+// A stocktake of the carton is numbered after this reference.
+spec fn Ledger.is_recounted(self, reference: Str, carton: Str) -> Bool {
+  any number in 0..@issued {
+    @is_stocktake_at(number, carton)
+      and every later in number..@issued { @references.row(later) != reference }
+  }
+}
+
+// How many of its carton's count are owed to this delivery.
+spec fn Ledger.share_of(self, reference: Str, delivery: Tally) -> Size {
+  if @is_recounted(reference, delivery.carton) { 0 } else { delivery.number }
+}
+
 pub fn Ledger.is_used(self, reference: Str) -> Bool { @receipts.has(reference) }
 
 // The reply that this request has already had, or none if its reference is new.
@@ -58,6 +79,7 @@ pub fn Ledger.earlier_reply(self, reference: Str, asked: Asked) -> Text? fails R
 
 fn Ledger.remember(edit self, reference: Str, take receipt: Receipt) {
   claim @receipts.row(reference) is some(row) and identical(row, receipt)
+  claim @references.row(old @issued) == reference and @issued == old @issued + 1
 
   if @references.get(@issued - max_receipts) is some(oldest) {
     @receipts.remove(oldest)
@@ -84,6 +106,12 @@ pub fn Ledger.count(edit self, reference: Str, tally: Tally) -> Text fails Refus
 
   claim every other: Text {
     other == tally.carton or @left(other) == (old self).left(other)
+  }
+
+  // If a cancel comes next, it can undo all of this delivery, and nothing of this stocktake.
+  claim if is_new and tally.is_delivery { @share_of(reference, tally) == tally.number }
+  claim if is_new and not tally.is_delivery and old @issued >= 0 {
+    every other: Text { other == reference or @is_recounted(other, tally.carton) }
   }
 
   if @earlier_reply(reference, :count(tally)) is some(reply) { return reply }
@@ -136,7 +164,13 @@ fn Receipt.is_stocktake_of(self, carton: Str) -> Bool {
 
 // Receipts are forgotten from the oldest, so all of those after a remembered one are still here.
 fn Ledger.has_stocktake_since(self, reference: Str, carton: Str) -> Bool {
+  claim result == @is_recounted(reference, carton)
+
   for number in reverse 0..@issued {
+    invariant every seen in number..@issued {
+      @references.row(seen) != reference and not @is_stocktake_at(seen, carton)
+    }
+
     later = @references.get(number) else panic("every receipt is numbered")
     if later == reference { break }
     if @receipts.read(later, receipt => receipt.is_stocktake_of(carton)) == true { return true }
@@ -148,18 +182,47 @@ fn Ledger.has_stocktake_since(self, reference: Str, carton: Str) -> Bool {
 // Puts back a take's cartons or strikes out a delivery's, unless that has been done.
 pub fn Ledger.cancel(edit self, reference: Str) fails Refusal {
   spec before = (old @receipts).row(reference)
-  claim if before is some(receipt) and receipt.asked is :take(_) { succeeds }
-  claim if succeeds {
-    @receipts.row(reference) is some(receipt) and receipt.is_cancelled
+  claim match before {
+    none => fails Refusal.unknown_order
+    some(receipt) => match receipt.asked {
+      :count(tally) if not tally.is_delivery => fails Refusal.unknown_order
+      _ if receipt.is_cancelled => succeeds and identical(self, old self)
+      :take(_) => succeeds and every code: Text {
+        @left(code)
+          == (old self).left(code).map(left => left + receipt.cartons.count(each => each == code))
+      }
+
+      :count(delivery) => {
+        share = (old self).share_of(reference, delivery)
+        had = (old self).left(delivery.carton)
+        if had is some(left) and left < share {
+          fails Refusal.out_of_cartons(delivery.carton)
+        } else {
+          succeeds and @left(delivery.carton) == had.map(left => left - share)
+        }
+      }
+    }
   }
 
-  claim if succeeds and before is some(receipt) and not receipt.is_cancelled {
-    receipt.asked is not :take(_) or every code: Text {
-      @left(code)
-        == (old self).left(code).map(left => left + receipt.cartons.count(each => each == code))
+  claim if fails { identical(self, old self) }
+  claim if succeeds and before is some(receipt) {
+    @receipts.row(reference) is some(row)
+      and identical(row, Receipt { ..receipt, is_cancelled: true })
+  }
+
+  // No other order's plan changes, and no reference is renewed.
+  claim every other: Text {
+    other == reference or identical(@receipts.row(other), (old @receipts).row(other))
+  }
+
+  claim identical(@references, old @references) and @issued == old @issued
+
+  // No carton becomes unlimited, and striking out a delivery touches no other carton.
+  claim every code: Text { (@left(code) is none) == ((old self).left(code) is none) }
+  claim if before is some(receipt) and receipt.asked is :count(delivery) {
+    every other: Text {
+      other == delivery.carton or @left(other) == (old self).left(other)
     }
-  } else {
-    identical(self, old self)
   }
 
   if @is_cancelled(reference) { return }
