@@ -93,6 +93,23 @@ fn flood_the_shelf(socket: net.Socket, file: ShopFile) {
   if not receive(socket).contains("LARGE left {20 - used}\n") { panic("a carton was lost") }
 }
 
+fn insist(socket: net.Socket, request: Str, wanted: Str) {
+  send(socket, request)
+  if not receive(socket).contains(wanted) { panic("`{request}` didn't get `{wanted}`") }
+}
+
+// This cancel has the most receipts to look through for a later stocktake.
+fn cancel_the_oldest_delivery(socket: net.Socket) {
+  insist(socket, "count before MAILER 7", " left 7\n")
+  insist(socket, "count oldest MAILER +100000", " left 100007\n")
+  for n in 1..10_000 { insist(socket, "count later{n} SMALL {n}", " left {n}\n") }
+
+  start = Clock.monotonic()
+  insist(socket, "cancel oldest", "ok oldest cancelled\n")
+  Console.print("the oldest delivery was cancelled in {Clock.monotonic() - start}")
+  insist(socket, "shelf s", "MAILER left 7\n")
+}
+
 fn longest_code(kind: Str, number: Int) -> Text { "{kind}{number}".pad_end(40, '.') }
 
 fn extent(edit rng: random.Rng, low: Int, high: Int) -> Text {
@@ -158,6 +175,7 @@ fn main() {
   with_shelf(shop_json, port, (socket, file) => {
     take_a_hundred(socket, file, large_slip(file, "mixed"))
     flood_the_shelf(socket, file)
+    cancel_the_oldest_delivery(socket)
   })
 
   with_shelf(large_shop(40, 220, 600), port, (socket, file) => {
