@@ -50,11 +50,17 @@ A plan has a `parcel` line for each carton, with its packed weight and its price
 - `count` records a stocktake, or with `+N` a delivery. N is 0 to 100000, and the reply is `ok REFERENCE carton CARTON left TOTAL`. A carton that's never been counted is unlimited, and a delivery starts it from 0. One that leaves the shop file keeps its count.
 - `shelf` replies `ok REFERENCE cartons N`, and then `carton CODE left N` or `carton CODE uncounted` for each carton, in the shop file's order.
 - `take` replies as `pack` would, and takes the plan's cartons off the shelf, all or none.
-- `cancel` puts that take's cartons back, only once, and replies `ok REFERENCE cancelled` each time. They're added to the count as it now stands, and uncounted cartons stay uncounted.
+- `cancel` undoes a take or a delivery, only once, and replies `ok REFERENCE cancelled` each time. A stocktake can't be cancelled.
+  - A take's cartons are added to the count as it now stands, and uncounted cartons stay uncounted.
+  - A delivery is struck out, so that its cartons are no longer counted. The carton stays counted, and no take's plan changes. If the carton has had a stocktake since, that has already replaced the delivery, and the count stays as it is. The corrected delivery needs a new reference.
 
-A `count` or `take` that succeeded is remembered by its reference. The same request again, from any bench and with its games in any order, gets the same reply and changes nothing, even if the shop file has changed. The last 10,000 such references are kept, and an older one is new again. Refusals aren't remembered, and `pack` and `shelf` may use any reference.
+**In a stocktake, count just what's on the shelf.** Leave out the cartons that were taken for an order, which are at the bench. If that take is cancelled, the server adds them to your count.
 
-Requests that overlap act as if they came one at a time. So a `cancel` that overtakes its `take` gets `unknown-order`: wait for the take's reply first. If the disk fails so that a change may or may not have been saved, there's no reply. Ask again until the answer is something other than `server-error`.
+**A delivery can't be cancelled while that would put the count below 0,** and the refusal is `out-of-cartons CODE`. Say that `+500` was typed for `+50` on an empty shelf, and 3 have been taken. Record the `+50` first and then cancel, which leaves 47. If cartons were taken that never arrived, cancel those takes first, or do a stocktake.
+
+A `count` or `take` that succeeded is remembered by its reference. The same request again, from any bench and with its games in any order, gets the same reply and changes nothing, even if the shop file has changed. The last 10,000 such references are kept. An older one is new again, and can't be cancelled. Refusals aren't remembered, and `pack` and `shelf` may use any reference.
+
+Requests that overlap act as if they came one at a time. So a `cancel` that overtakes its take or delivery gets `unknown-order`: wait for that reply first. If the disk fails so that a change may or may not have been saved, there's no reply. Ask again until the answer is something other than `server-error`.
 
 ### Refusals
 A refusal is `refused REFERENCE` and a reason:
@@ -65,10 +71,10 @@ A refusal is `refused REFERENCE` and a reason:
 | `unknown-method CODE`, `unknown-game CODE`, `unknown-carton CODE` | The shop file doesn't list it |
 | `too-many-games 100` | An order may have 100 games, counting copies |
 | `no-carton CODE` | This game can't go by this method in any carton, even alone, whatever the counts |
-| `out-of-cartons CODE` | No plan was found within the counts. This is the first carton in the shop file of which the usual plan needs more than are left |
+| `out-of-cartons CODE` | No plan was found within the counts. This is the first carton in the shop file of which the usual plan needs more than are left. For a `cancel`, fewer are left than the delivery brought |
 | `reference-used` | A different `count` or `take` has this reference |
-| `cancelled` | This take has been cancelled |
-| `unknown-order` | There's no take with this reference to cancel |
+| `cancelled` | This take or delivery has been cancelled |
+| `unknown-order` | There's no take or delivery with this reference to cancel |
 | `no-shelf` | The server was started without `--data` |
 | `busy` | 8 orders from this address, or 256 in all, are being planned, counting both `pack` and `take`. Ask again shortly |
 | `server-error` | Something went wrong, such as a full disk, and the server has logged it. If a take's plan was too long to send, its cartons are still taken, so cancel it |
@@ -108,7 +114,7 @@ An order's *usual plan* is the one above, which ignores the counts. If the shelf
 
 With shelves that held just the cartons of a known plan, and no others, none of 145 orders of 10 games was refused, and 16 of 102 orders of 20 to 100 games were. Dividing the order by hand may then get it sent.
 
-With the sample shop, an order that's short of cartons takes about a millisecond for up to 4 games, up to about 1.6 seconds for 10, and up to about 2.8 seconds for more. A `take` is planned again if the counts that matter to it change meanwhile. On its third try, other changes wait for it, though quotes don't. 10,000 remembered takes of 100 parcels each took 180 MB of memory and 140 MB of disk.
+With the sample shop, an order that's short of cartons takes about a millisecond for up to 4 games, up to about 1.6 seconds for 10, and up to about 2.8 seconds for more. A `take` is planned again if the counts that matter to it change meanwhile. On its third try, other changes wait for it, though quotes don't. 10,000 remembered takes of 100 parcels each took 180 MB of memory and 140 MB of disk. Cancelling the oldest of 10,000 references takes about 3 milliseconds if it's a delivery.
 
 ## What's proved
 These hold for every shop and every order that the server accepts.
@@ -126,7 +132,9 @@ Each plan is also inspected for those rules before it's sent. It's proved that t
 
 **Planning from the shelf.** If the shelf can supply the usual plan, that's the plan. Any other keeps all of the rules above, and needs no more of any carton than are left. The search finds one if the shelf has a separate carton that could send each game, however small its budget. If it finds none, it names the first carton that the usual plan is short of.
 
-**Each change to the shelf.** A new count sets or adds to just its own carton, and its reply gives the total. A new take lowers each count by just the cartons in its plan, or changes nothing, and no count goes below 0. A cancel puts back the cartons that its take recorded, and a second one changes nothing. A count or take whose reference is remembered changes nothing, and gets its first reply, `reference-used` or `cancelled`. That a reference stays remembered for the next 10,000 is only tested.
+**Each change to the shelf.** A new count sets or adds to just its own carton, and its reply gives the total. A new take lowers each count by just the cartons in its plan, or changes nothing, and no count goes below 0. A count or take whose reference is remembered changes nothing, and gets its first reply, `reference-used` or `cancelled`. That a reference stays remembered for the next 10,000 is only tested.
+
+**Cancelling.** A take's cancel puts back the cartons that it recorded. A delivery's lowers its carton's count by just its number, or is refused if fewer are left, and changes no other count. If a stocktake of that carton is on record after the delivery, the count stays. Any other reference is refused. A second cancel changes nothing, and nor does one that's refused. No cancel makes a carton uncounted, renews a reference, or changes what's remembered of another request, such as its plan. That the record keeps all of the later stocktakes in order, and that a cancel can't panic, are only tested.
 
 **Writing a plan.** The reply's text is exactly that plan, in the form given above: the numbering, the poses, the places, the weights, the prices and the totals. `on` says `floor` just for a game on the bottom padding, and otherwise lists all of its supports.
 
@@ -157,6 +165,7 @@ Each plan is also inspected for those rules before it's sent. It's proved that t
 - That a search of the usual length finds no better carton for any parcel's games. As an order of their own they'd get longer ones, which may.
 - How long an order takes, and that a busy server gives the same plan as an idle one.
 - **That the shelf is saved and shared rightly:** that requests which overlap act one at a time, that what's acknowledged survives a crash, a power failure or a bad disk, and that damaged data is refused. These run the real server on a simulated disk and network.
+- That over a whole day, each count is its last stocktake with the deliveries, takes and cancels since. Drawn days are checked against a day book that's added up afresh after each request.
 - That counts which are ample for an order make no difference to its plan.
 - **The wiring in main and storeroom:** that a datagram's order is the one that's planned, that its reply goes to its sender, and that its place in the quota is given back. Drawn requests go through the real server, and a bench checks each rule on the text that comes back.
 - Reading the shop file's JSON, the text of the shelf's list, which characters a reference or a code may have, which reason a malformed request is given, that the longest plans fit in a datagram, and that the same games in any order get the same plan.
