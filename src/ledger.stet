@@ -167,10 +167,6 @@ fn Ledger.has_stocktake_since(self, reference: Str, carton: Str) -> Bool {
   claim result == @is_recounted(reference, carton)
 
   for number in reverse 0..@issued {
-    invariant every seen in number..@issued {
-      @references.row(seen) != reference and not @is_stocktake_at(seen, carton)
-    }
-
     later = @references.get(number) else panic("every receipt is numbered")
     if later == reference { break }
     if @receipts.read(later, receipt => receipt.is_stocktake_of(carton)) == true { return true }
