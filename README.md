@@ -119,30 +119,36 @@ With the sample shop, an order that's short of cartons takes about a millisecond
 ## What's proved
 These hold for every shop and every order that the server accepts.
 
-**Reading a request.** A well-formed order for up to 100 games that the shop lists is accepted, and nothing else is. It's read as just the method and the copies that it names. A count is accepted just if it's well formed, and is read as the carton and the number that it names. No datagram can make the reader panic.
+**Reading a request.** A well-formed order for up to 100 games that the shop lists is accepted, and nothing else is. It's read as just the method and the copies that it names. A count is accepted if it's well formed and not otherwise, and is read as the carton and the number that it names. No datagram can make the reader panic.
 
-**Planning.** If each game could be sent on its own, the search ends with a usual plan, however small its budget. Otherwise the reply is `no-carton`, it names an ordered game that can't be sent, and no plan at all could meet these rules. In every plan:
+**Planning.** If each game could be sent on its own, the search always finds a usual plan. Otherwise the reply is `no-carton` and names an ordered game that can't be sent, and no plan could have met the rules below. In every plan:
 - Each game is packed exactly as many times as it was ordered.
 - Each game has its true size, is inside the padding, overlaps no other, and lies flat if it must.
 - No game's limit is exceeded by the whole weight of all that rests on it, directly or through others.
 - Each game's supports come before it, nothing placed earlier is above it, and it's on the floor or has three quarters of its base held up. Whether a pile is balanced isn't checked.
-- Each carton is stocked, none is empty, and each goes by the cheapest rate of the order's method that takes its weight and size.
+- Each carton is in the shop file, is neither empty nor too heavy, and goes by the cheapest rate of the order's method that takes its weight and size.
 
-Each plan is also inspected for those rules before it's sent. It's proved that the inspection passes just the plans that keep them, and so that it never fails.
+Each plan is also inspected for those rules before it's sent. The inspection is proved to catch any plan that breaks one, and the search is proved never to make such a plan.
 
-**Planning from the shelf.** If the shelf can supply the usual plan, that's the plan. Any other keeps all of the rules above, and needs no more of any carton than are left. The search finds one if the shelf has a separate carton that could send each game, however small its budget. If it finds none, it names the first carton that the usual plan is short of.
+**Planning from the shelf.** If the shelf can supply the usual plan, that's the plan. Any other keeps all of the rules above, and needs no more of any carton than are left. The search always finds one if the shelf has a separate carton that could send each game. If games have to share, it isn't proved to, so `out-of-cartons` doesn't mean that the order can't be sent. That refusal names the first carton that the usual plan is short of.
 
-**Each change to the shelf.** A new count sets or adds to just its own carton, and its reply gives the total. A new take lowers each count by just the cartons in its plan, or changes nothing, and no count goes below 0. A count or take whose reference is remembered changes nothing, and gets its first reply, `reference-used` or `cancelled`. That a reference stays remembered for the next 10,000 is only tested.
+**Counts and takes.** A new count sets or adds to just its own carton, and its reply gives the total. A new take lowers each count by just the cartons in its plan, or changes nothing, and no count goes below 0. A count or take whose reference is remembered changes nothing, and gets its first reply, `reference-used` or `cancelled`.
 
-**Cancelling.** A take's cancel puts back the cartons that it recorded. A delivery's lowers its carton's count by just its number, or is refused if fewer are left, and changes no other count. If a stocktake of that carton is on record after the delivery, the count stays. Any other reference is refused. A second cancel changes nothing, and nor does one that's refused. No cancel makes a carton uncounted, renews a reference, or changes what's remembered of another request, such as its plan. That the record keeps all of the later stocktakes in order, and that a cancel can't panic, are only tested.
+**Cancelling.**
+- Cancelling a take puts its cartons back.
+- Cancelling a delivery takes its number off its carton's count, or is refused if fewer are left. If the server remembers a later stocktake of that carton, the count stays. No other count changes.
+- Any other cancel is refused. A refused cancel changes nothing, and nor does a second cancel.
+- No cancel makes a carton uncounted, renews a reference, or changes another request's plan or reply.
+
+The rules for counts, takes and cancels are proved one request at a time, from what the server remembers at that moment. **That it goes on remembering rightly is only tested:** that it keeps the last 10,000 references in order, and that later counts and takes don't disturb their replies, their cartons or whether they were cancelled. So "never done twice" and "cancelled only once" rest partly on tests. Saving, and requests that overlap, are only tested.
 
 **Writing a plan.** The reply's text is exactly that plan, in the form given above: the numbering, the poses, the places, the weights, the prices and the totals. `on` says `floor` just for a game on the bottom padding, and otherwise lists all of its supports.
 
 **The quotas.** The list of orders being planned never has more than 8 from one address, more than 256 in all, or a repeat. It takes any other order that there's room for.
 
-**Where the proofs stop.** They don't bound time or memory, and an order gets `server-error` if it's stopped at 30 seconds of processor time for its usual plan, or 60 for another. Planning is proved not to panic, unless the stack runs out or its count of steps outgrows 64 bits. The text of a plan is proved right, but that writing it can't panic is only tested.
+**Where the proofs stop.** They don't bound time or memory, and an order gets `server-error` if it's stopped at 30 seconds of processor time for its usual plan, or 60 for another. Planning is proved not to panic, unless the stack runs out or its count of steps outgrows 64 bits. That writing a plan or changing the shelf can't panic is only tested.
 
-**What the proofs assume.** They take Stet's libraries at their word, and some of that code isn't proved. `stet prove` reports this for most of the claims, those about planning included, as "some unproved library code works as its authors say". It covers the code that stores the shelf, and that what's stored reads back unchanged. Planning already rested on some such code before there was a shelf, and the report doesn't say which.
+**What the proofs assume.** They trust some code in Stet's libraries that isn't itself proved, such as the code that stores the shelf and reads it back. Most of the claims rest on such code, including those about planning. `stet prove` reports this as "some unproved library code works as its authors say", and doesn't say which code planning relies on.
 
 ## What's only tested
 - **How cheap a plan is.** Where a shop is simple enough, a model that shares no code with the search works out the optimum:
@@ -166,7 +172,7 @@ Each plan is also inspected for those rules before it's sent. It's proved that t
 - How long an order takes, and that a busy server gives the same plan as an idle one.
 - **That the shelf is saved and shared rightly:** that requests which overlap act one at a time, that what's acknowledged survives a crash, a power failure or a bad disk, and that damaged data is refused. These run the real server on a simulated disk and network.
 - That over a whole day, each count is its last stocktake with the deliveries, takes and cancels since. Drawn days are checked against a day book that's added up afresh after each request.
-- That counts which are ample for an order make no difference to its plan.
+- That counts which are ample for an order make no difference to its plan, and that a take is planned again when the counts that matter to it change.
 - **The wiring in main and storeroom:** that a datagram's order is the one that's planned, that its reply goes to its sender, and that its place in the quota is given back. Drawn requests go through the real server, and a bench checks each rule on the text that comes back.
 - Reading the shop file's JSON, the text of the shelf's list, which characters a reference or a code may have, which reason a malformed request is given, that the longest plans fit in a datagram, and that the same games in any order get the same plan.
 
