@@ -376,6 +376,15 @@ test "a take is repeated by the same copies, and its reference is closed to anyt
   })
 }
 
+test "a malformed take gets bad-request, though it has too many games and its reference is used" {
+  with_shelf(() => {
+    expect ask("bench", "take b post HARBOR").starts_with("ok b ")
+    expect ask("bench", "take b post HARBOR*101 **") == "refused b bad-request\n"
+    expect ask("bench", "take b post HARBOR*100 HARBOR DUEL*0") == "refused b bad-request\n"
+    expect ask("bench", "take b post HARBOR*101") == "refused b reference-used\n"
+  })
+}
+
 test "cancelled cartons are added to the latest count" {
   with_shelf(() => {
     _ = ask("bench", "take 1 courier CROKINOLE*2")
