@@ -88,6 +88,7 @@ fn read_quantity(digits: [u8]) -> Int fails Refusal {
 pub fn Request.order(self, shop: Shop) -> Order fails Refusal {
   claim never panics
   claim succeeds == wording.is_order(@words, shop)
+  claim (fails Refusal.bad_request) == not wording.is_well_formed(@words)
   claim if succeeds {
     shop.methods.get(result.method.code) == result.method
       and result.method.code == @words[0]
@@ -132,6 +133,7 @@ pub fn Request.order(self, shop: Shop) -> Order fails Refusal {
 // Reads the same words as `order` does, without the shop file.
 pub fn Request.wish(self) -> Wish fails Refusal {
   claim never panics
+  claim (fails Refusal.bad_request) == not wording.is_well_formed(@words)
   claim if succeeds {
     result.method == @words[0] and every code: Code {
       (result.copies.get(code) else 0) == wording.copies_asked_for(code, @words[1..])
@@ -163,6 +165,7 @@ pub fn Request.wish(self) -> Wish fails Refusal {
 pub fn Request.tally(self) -> Tally fails Refusal {
   claim never panics
   claim succeeds == (@words.size == 2 and is_code(@words[0]) and wording.is_tally(@words[1]))
+  claim succeeds or fails Refusal.bad_request
   claim if succeeds {
     result.carton == @words[0]
       and result.number == wording.number(wording.without_plus(@words[1]))

@@ -37,6 +37,25 @@ pub spec fn copies_asked_for(code: [u8], items: [List<u8>]) -> Int {
   items.sum(item => if code_of(item) == code { quantity_of(item) } else { 0 })
 }
 
+pub spec fn is_code_word(word: [u8]) -> Bool {
+  1 <= word.size <= 40 and every byte in word { '!' <= byte <= '~' and byte != '*' }
+}
+
+// Digits that aren't all zeros, however many there are.
+pub spec fn is_quantity(digits: [u8]) -> Bool {
+  (every byte in digits { '0' <= byte <= '9' }) and any byte in digits { byte != '0' }
+}
+
+// `CODE` or `CODE*QUANTITY`.
+pub spec fn is_item(item: [u8]) -> Bool {
+  is_code_word(code_of(item)) and (item.cut('*').1 is not some(digits) or is_quantity(digits))
+}
+
+// `METHOD ITEM…`, whatever the shop lists, and for any number of games.
+pub spec fn is_well_formed(words: [List<u8>]) -> Bool {
+  words.size >= 2 and is_code_word(words[0]) and every item in words[1..] { is_item(item) }
+}
+
 pub spec fn are_items(items: [List<u8>], shop: Shop) -> Bool {
   every item in items {
     quantity_of(item) > 0 and any _, game in shop.games { game.code == code_of(item) }
