@@ -43,8 +43,9 @@
 - A game that bridges others is charged in full to each of them.
 - A carton stays upright in a locker.
 - Without `--data`, a new request gets `no-shelf` even if it's malformed.
-- A malformed request gets `bad-request` even if its reference is used. Any other that differs gets
-  `reference-used`, even if it names something unknown, or the take or delivery has been cancelled.
+- A malformed request gets `bad-request` even if its reference is used, it has too many games or it
+  names something unknown. Any other that differs gets `reference-used`, even if it names something
+  unknown, or the take or delivery has been cancelled.
 - Two takes are the same if they have the same method and copies, so `DUEL DUEL` repeats `DUEL*2`.
   A repeat needs no place in the quotas.
 - A reference's age is from when it first succeeded. A repeat or a cancel doesn't renew it, and a

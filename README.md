@@ -119,7 +119,7 @@ With the sample shop, an order that's short of cartons takes about a millisecond
 ## What's proved
 These hold for every shop and every order that the server accepts.
 
-**Reading a request.** A well-formed order for up to 100 games that the shop lists is accepted, and nothing else is. It's read as just the method and the copies that it names. A count is accepted if it's well formed and not otherwise, and is read as the carton and the number that it names. No datagram can make the reader panic.
+**Reading a request.** A well-formed order for up to 100 games that the shop lists is accepted, and nothing else is. It's read as just the method and the copies that it names. A count is accepted if it's well formed and not otherwise, and is read as the carton and the number that it names. The reader refuses an order or a count as `bad-request` just when it's malformed, whatever else is wrong with it. No datagram can make the reader panic.
 
 **Planning.** If each game could be sent on its own, the search always finds a usual plan. Otherwise the reply is `no-carton` and names an ordered game that can't be sent, and no plan could have met the rules below. In every plan:
 - Each game is packed exactly as many times as it was ordered.
@@ -174,7 +174,7 @@ The rules for counts, takes and cancels are proved one request at a time, from w
 - That over a whole day, each count is its last stocktake with the deliveries, takes and cancels since. Drawn days are checked against a day book that's added up afresh after each request.
 - That counts which are ample for an order make no difference to its plan, and that a take is planned again when the counts that matter to it change.
 - **The wiring in main and storeroom:** that a datagram's order is the one that's planned, that its reply goes to its sender, and that its place in the quota is given back. Drawn requests go through the real server, and a bench checks each rule on the text that comes back.
-- Reading the shop file's JSON, the text of the shelf's list, which characters a reference or a code may have, which reason a malformed request is given, that the longest plans fit in a datagram, and that the same games in any order get the same plan.
+- Reading the shop file's JSON, the text of the shelf's list, which characters a reference may have, that `bad-request` comes before `reference-used`, which reason a well-formed order is refused for, that the longest plans fit in a datagram, and that the same games in any order get the same plan.
 
 ## The code
 | In src/ | |

@@ -68,19 +68,31 @@ proof fn only_zeros_make_zero(digits: [u8]) {
   claim (value_of_digits(digits, 10) == 0) == every byte in digits { byte == '0' }
 }
 
+fn is_item(item: [u8]) -> Bool {
+  claim result == wording.is_item(item)
+
+  (word, suffix) = item.cut('*')
+  digits = suffix else return is_code(word)
+  is_code(word) and digits.all(byte => byte.is_digit()) and digits.any(byte => byte != '0')
+}
+
+// An order is checked whole before it's read, or another refusal could hide a malformed word.
+fn Request.is_well_formed_order(self) -> Bool {
+  claim result == wording.is_well_formed(@words)
+
+  @words.size >= 2 and is_code(@words[0]) and @words[1..].all(item => is_item(item))
+}
+
 fn read_quantity(digits: [u8]) -> Int fails Refusal {
+  proved require wording.is_quantity(digits)
   claim if succeeds {
     0 < result == wording.number(digits)
   } else {
-    not (0 < wording.number(digits) <= max_order_size)
-  }
-
-  proof if digits.all(byte => byte.is_digit()) { only_zeros_make_zero(digits) }
-  if not digits.all(byte => byte.is_digit()) or digits.all(byte => byte == '0') {
-    fail :bad_request
+    fails Refusal.too_many_games and not (0 < wording.number(digits) <= max_order_size)
   }
 
   // These are all digits, so they can only fail to be an Int by being too many.
+  proof only_zeros_make_zero(digits)
   digits.to_int() else fail :too_many_games
 }
 
@@ -102,7 +114,7 @@ pub fn Request.order(self, shop: Shop) -> Order fails Refusal {
     }
   }
 
-  if @words.size < 2 { fail :bad_request }
+  if not @is_well_formed_order() { fail :bad_request }
   method_code = read_code(@words[0])
   method = shop.method(method_code) else fail :unknown_method(method_code)
 
@@ -140,7 +152,7 @@ pub fn Request.wish(self) -> Wish fails Refusal {
     }
   }
 
-  if @words.size < 2 { fail :bad_request }
+  if not @is_well_formed_order() { fail :bad_request }
   var wish = Wish { method: read_code(@words[0]), copies: Map() }, total = 0
   items = @words[1..]
   for at, item in items {

@@ -23,6 +23,10 @@ test "a malformed order is refused" {
     "post CAFÉ",
     "pöst CARDS",
     "post {"A".repeat(41)}",
+    "post CARDS*101 **",
+    "post CARDS*99999999999999999999 DUEL*0",
+    "post LUDO **",
+    "pigeon **",
   )
   expect sample_order(words) fails Refusal.bad_request
 }
