@@ -1,11 +1,7 @@
 # Notes
 
 ## Open questions
-- A delivery is cancelled after so many cartons were taken that fewer are left than it brought.
-  Striking it out would put the count below 0, and stopping at 0 would invent cartons when those takes
-  were cancelled. Rule 11 forbids both, so the cancel is refused as `out-of-cartons CODE` and changes
-  nothing. It goes through once the corrected delivery or a stocktake is recorded, or enough takes are
-  cancelled. Is that wanted, and should it have a reason of its own?
+None.
 
 ## Rules that must always hold
 1. Every game that was ordered is packed exactly once, and nothing else is.
@@ -33,6 +29,8 @@
     the same reply, unless it has been cancelled.
 16. A delivery is cancelled only once, however often that's asked, and from whichever bench.
 17. Cancelling a delivery changes no other carton's count, and no plan that an order has taken.
+18. While fewer cartons are left than a delivery brought, cancelling it is refused as
+    `out-of-cartons CODE` and changes nothing, unless a stocktake has replaced that delivery.
 
 ## Other rules
 - A cheaper plan is worth a longer wait, but never a bent rule. With the sample shop, an order of up

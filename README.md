@@ -56,7 +56,9 @@ A plan has a `parcel` line for each carton, with its packed weight and its price
 
 **In a stocktake, count just what's on the shelf.** Leave out the cartons that were taken for an order, which are at the bench. If that take is cancelled, the server adds them to your count.
 
-**A delivery can't be cancelled while that would put the count below 0,** and the refusal is `out-of-cartons CODE`. Say that `+500` was typed for `+50` on an empty shelf, and 3 have been taken. Record the `+50` first and then cancel, which leaves 47. If cartons were taken that never arrived, cancel those takes first, or do a stocktake.
+**A delivery can't be cancelled while that would put the count below 0,** and the refusal is `out-of-cartons CODE`. Say that `+500` was typed for `+50` on an empty shelf, and 3 have been taken. Record the `+50` first and then cancel, which leaves 47.
+
+**If cartons were taken that never arrived, cancel those takes first, before any stocktake.** Then cancel the delivery. A take that's cancelled after the stocktake is added to it, and the shelf would show cartons that don't exist. If that has happened, do the stocktake again.
 
 A `count` or `take` that succeeded is remembered by its reference. The same request again, from any bench and with its games in any order, gets the same reply and changes nothing, even if the shop file has changed. The last 10,000 such references are kept. An older one is new again, and can't be cancelled. Refusals aren't remembered, and `pack` and `shelf` may use any reference.
 

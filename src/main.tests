@@ -407,6 +407,19 @@ test "a delivery can't be cancelled while fewer cartons are left than it brought
   })
 }
 
+test "README.md's cure for cartons that never arrived leaves none on the shelf" {
+  with_shelf(() => {
+    _ = ask("bench", "count d LONG +10")
+    expect summary(ask("bench", "take t courier PLAYMAT")) == "780 LONG"
+    for request in ["cancel t", "cancel d", "count s LONG 0"] {
+      expect ask("bench", request).starts_with("ok ")
+    }
+
+    // The packer, who has no carton, cancels too.
+    expect ask("packer", "cancel t") == "ok t cancelled\n" and counted() == "LONG 0"
+  })
+}
+
 test "replies and counts outlast a change to the shop file" {
   with_shelf(() => {
     requests = ["count c BOARD 3", "take 1 courier CROKINOLE", "count e BOARD +4"]
