@@ -3,8 +3,8 @@ import json
 import random
 import tasks
 import server/scenarios {
-  checkpoint, kill, power_loss, run_command, send_sigterm, set_disk_fault, start, udp_connect_to,
-  wait, write_bytes, write_file,
+  checkpoint, kill, power_loss, read_file_bytes, run_command, send_sigterm, set_disk_fault, start,
+  udp_connect_to, wait, write_bytes, write_file,
 }
 import ./samples { shop_json }
 import ./shop { ShopFile }
@@ -623,6 +623,31 @@ test "the server won't start on data that it can't read" {
     for file in ["state.0", "state.1"] { write_file("shelf/{file}", "not a journal".repeat(20)) }
     result = run_command("--listen 127.0.0.1:8090 --shop shop.json --data shelf")
     expect result.exit_code == 2 and result.stderr.contains("damaged")
+  })
+}
+
+// The larger of the store's two files, which is the one that it's adding to.
+fn journal() -> (Text, List<u8>) {
+  files = [0, 1].map(n => ("shelf/state.{n}", read_file_bytes("shelf/state.{n}") else []))
+  files.max_by(file => file.1.size) else panic("there are two")
+}
+
+// Returns whether the server refuses its data. If it doesn't, it's left running.
+fn refuses_to_start() -> Bool {
+  since = checkpoint()
+  start([])
+  wait(1s)
+  since.exit_codes() == [2]
+}
+
+test "the server won't start on data that lost its end after a crash" {
+  with_shelf(() => {
+    _ = ask("bench", "count c SQUARE 100")
+    for n in 1..=30 { _ = ask("bench", "take t{n} post HARBOR") }
+    kill()
+    (path, whole) = journal()
+    write_file(path, whole[..5070])
+    expect refuses_to_start()
   })
 }
 
