@@ -651,6 +651,73 @@ test "the server won't start on data that lost its end after a crash" {
   })
 }
 
+// Each of these changes the count, so it shows if any is lost.
+const changes: List<Text> = [
+  "count c BOARD 10",
+  "take 1 courier CROKINOLE",
+  "count d BOARD +20",
+  "cancel 1",
+  "take 2 courier CROKINOLE*3",
+  "cancel d",
+]
+
+type Ending = killed | lost_power | stopped
+
+fn Ending.happen(self) {
+  match self {
+    :killed => kill()
+    :lost_power => power_loss()
+    :stopped => send_sigterm()
+  }
+}
+
+test "on data that's cut short, the server has every change that it acknowledged, or won't start" (
+  seed: u32,
+) {
+  set_time_limit(120s)
+  var rng = random.new(seed)
+  (count, ending) = (each(1..=changes.size), each(Ending.all))
+  with_shelf(() => {
+    for request in changes[..count] {
+      if rng.chance(0.2) {
+        ending.happen()
+        expect not refuses_to_start()
+      }
+
+      expect ask("bench", request).starts_with("ok ")
+    }
+
+    before = counted()
+    ending.happen()
+
+    // The file is padded. Short cuts are the commonest, and one at the end of a line leaves nothing
+    // that looks wrong.
+    (path, padded) = journal()
+    whole = padded.trim_end()
+    var end = whole.size - rng.between(1, rng.between(1, whole.size))
+    if rng.chance(0.5) { end = (whole[..end].find_last('\n') else -1) + 1 }
+    write_file(path, whole[..end])
+    if refuses_to_start() { expect refuses_to_start() } else { expect counted() == before }
+  })
+}
+
+test "whatever fails, the server starts again, but not without a change that any bench was told of" {
+  set_time_limit(120s)
+  request = each("count e BOARD +1", "cancel d")
+  with_shelf(() => {
+    _ = ask("bench", "count d BOARD +3")
+    (path, older) = journal()
+    replies = simulate(() => ask_together([request, request]))
+    power_loss()
+    expect not refuses_to_start()
+
+    kill()
+    for n in 0..2 { write_file("shelf/state.{n}", []) }
+    write_file(path, older)
+    if replies.any(reply => reply.starts_with("ok ")) { expect refuses_to_start() }
+  })
+}
+
 // A clerk keeps the counts on paper, from nothing but the requests and their replies.
 test "the shelf always shows what a clerk who hears every reply would have" (seed: u32) {
   file = json.decode_strict<ShopFile>(shop_json)
