@@ -31,6 +31,8 @@ None.
 17. Cancelling a delivery changes no other carton's count, and no plan that an order has taken.
 18. While fewer cartons are left than a delivery brought, cancelling it is refused as
     `out-of-cartons CODE` and changes nothing, unless a stocktake has replaced that delivery.
+19. The server doesn't start on data that has lost an acknowledged change, unless its watermark was
+    lost too. A crash alone never keeps it from starting.
 
 ## Other rules
 - A cheaper plan is worth a longer wait, but never a bent rule. With the sample shop, an order of up

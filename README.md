@@ -22,7 +22,11 @@ The reply is:
 
 Listen only on the shop's own network. Nobody signs in, and a reply is larger than its request, so on an open network a forged sender could use it to flood someone else. SIGTERM stops the server. It exits with 2 for a bad option or shop file, and with 1 if it can't listen, or can't close its data.
 
-`--data FOLDER` is where the shelf is kept. Without it nothing is counted or saved, and only `pack` is answered. Each change is on disk before it's acknowledged. If the data is damaged, or another server is using it, the server exits with 2. A missing or empty folder starts an empty shelf, unless `DATA_THERE=1` is set. The server makes no backups, and says so in its log.
+`--data FOLDER` is where the shelf is kept. Without it nothing is counted or saved, and only `pack` is answered. Each change is on disk before it's acknowledged. If the data is damaged, or another server is using it, the server exits with 2. A missing or empty folder starts an empty shelf, unless `DATA_THERE=1` is set. The server makes no backups, and says so in its log. Copy the whole folder, while the server isn't running.
+
+**Data that has lost its end is refused, even after a crash.** The file `watermark` in the folder counts the changes, and is synced before each is acknowledged. A crash alone never keeps the server from starting. If the data is refused, restore a copy. Or, to go on with what's left, remove `watermark` and any `state.end`, and do a stocktake of every carton before the benches start. The lost requests are then unknown, so don't repeat them.
+
+A lost end can't be noticed after a crash if `watermark` was also removed, garbled or put back to an older copy, or if the crash was in a release that didn't keep that file. A garbled one is logged, and the server starts, since a power failure could do that. After any of these, or after restoring a copy, do a stocktake.
 
 ## The protocol
 A request is one datagram of ASCII words, and so is its reply.
@@ -172,7 +176,7 @@ The rules for counts, takes and cancels are proved one request at a time, from w
 
 - That a search of the usual length finds no better carton for any parcel's games. As an order of their own they'd get longer ones, which may.
 - How long an order takes, and that a busy server gives the same plan as an idle one.
-- **That the shelf is saved and shared rightly:** that requests which overlap act one at a time, that what's acknowledged survives a crash, a power failure or a bad disk, and that damaged data is refused. These run the real server on a simulated disk and network.
+- **That the shelf is saved and shared rightly:** that requests which overlap act one at a time, that what's acknowledged survives a crash, a power failure or a bad disk, and that damaged data is refused, wherever its end was cut off. These run the real server on a simulated disk and network.
 - That over a whole day, each count is its last stocktake with the deliveries, takes and cancels since. Drawn days are checked against a day book that's added up afresh after each request.
 - That counts which are ample for an order make no difference to its plan, and that a take is planned again when the counts that matter to it change.
 - **The wiring in main and storeroom:** that a datagram's order is the one that's planned, that its reply goes to its sender, and that its place in the quota is given back. Drawn requests go through the real server, and a bench checks each rule on the text that comes back.
@@ -183,6 +187,7 @@ The rules for counts, takes and cancels are proved one request at a time, from w
 |-|-|
 | main, protocol, intake | The socket, the text of requests and replies, and the quotas |
 | storeroom, ledger, shelf | The requests about the shelf, what's saved, and the counts |
+| watermark | Notices if what's saved has lost its end |
 | offer | Plans an order on a helper thread, and says whether its plan still stands |
 | shop, geometry, parcel | The shop file, boxes, and packed cartons with their prices |
 | planner | Runs the search, and then the inspection |

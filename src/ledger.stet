@@ -19,6 +19,7 @@ pub type Ledger {
   receipts: store.Table<Text, Receipt> = store.Table(),
   references: store.Table<Int, Text> = store.Table(),
   issued: Int = 0,
+  cancels: Int = 0,
 }
 
 pub Ledger is store.Tables
@@ -28,6 +29,9 @@ pub Ledger is saved_state.Stored {
 }
 
 pub fn Ledger.new() -> Ledger { Ledger {} }
+
+// This goes up by one with each count, take or cancel that changes anything.
+pub fn Ledger.changes(self) -> Int { @issued + @cancels }
 
 spec fn Ledger.left(self, code: Str) -> Size? { @shelf.counts.get(code) }
 
@@ -95,7 +99,7 @@ fn Ledger.remember(edit self, reference: Str, take receipt: Receipt) {
 pub fn Ledger.count(edit self, reference: Str, tally: Tally) -> Text fails Refusal {
   spec is_new = (old @receipts).row(reference) is none
   claim if succeeds { @has_done(reference, :count(tally), result) }
-  claim if not is_new { identical(self, old self) }
+  claim if is_new { @changes() == (old self).changes() + 1 } else { identical(self, old self) }
   claim if is_new {
     succeeds
       and @left(tally.carton) is some(left)
@@ -128,7 +132,7 @@ pub fn Ledger.count(edit self, reference: Str, tally: Tally) -> Text fails Refus
 pub fn Ledger.accept(edit self, reference: Str, wish: Wish, offer: Offer) -> Text? fails Refusal {
   spec is_taken = (old @receipts).row(reference) is none and offer.stands(old @shelf)
   claim if succeeds and result is some(reply) { @has_done(reference, :take(wish), reply) }
-  claim if not is_taken { identical(self, old self) }
+  claim if is_taken { @changes() == (old self).changes() + 1 } else { identical(self, old self) }
   claim if is_taken {
     succeeds and result == offer.reply and every code: Text {
       @left(code)
@@ -201,6 +205,7 @@ pub fn Ledger.cancel(edit self, reference: Str) fails Refusal {
   }
 
   claim if fails { identical(self, old self) }
+  claim identical(self, old self) or @changes() == (old self).changes() + 1
   claim if succeeds and before is some(receipt) {
     @receipts.row(reference) is some(row)
       and identical(row, Receipt { ..receipt, is_cancelled: true })
@@ -235,4 +240,5 @@ pub fn Ledger.cancel(edit self, reference: Str) fails Refusal {
   }
 
   _ = @receipts.update(reference, receipt => { receipt.is_cancelled = true })
+  @cancels += 1
 }

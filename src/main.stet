@@ -15,6 +15,7 @@ import ./offer
 import ./protocol { Refusal, refusal_reply }
 import ./shop { Shop }
 import ./storeroom { Turns, database }
+import ./watermark { NoteTurns, Watermark }
 
 // No UDP datagram is larger, so none is dropped for its size.
 const max_datagram_size = 65_535
@@ -43,12 +44,18 @@ fn respond_without_shelf(job: Job, stock: Shop) -> Text? {
   offer.usual(job.request.reference, stock.cartons, order).reply
 }
 
+// A repeat waits for the watermark too, since its reply may be the only one that the bench hears.
+fn acknowledge(take reply: Text?) -> Text? {
+  watermark.catch_up()
+  reply
+}
+
 fn respond_with_shelf(job: Job, stock: Shop) -> Text? {
   match job.request.verb {
     :pack => storeroom.pack(stock, job)
-    :take => storeroom.take_order(stock, job)
-    :cancel => storeroom.cancel(job.request)
-    :count => storeroom.count(stock, job.request)
+    :take => acknowledge(storeroom.take_order(stock, job))
+    :cancel => acknowledge(storeroom.cancel(job.request))
+    :count => acknowledge(storeroom.count(stock, job.request))
     :shelf => storeroom.shelf(stock, job.request)
   } catch storeroom.Unsure(_) {
     none  // The bench asks again, and then finds out.
@@ -114,9 +121,14 @@ fn main() -> u8 {
     }
 
     with saved_state.Store = take store, Turns = semaphore.Semaphore.new(1) {
-      database.upkeep()
-          .run(() => listen(options.listen, job => respond_with_shelf(job, stock))) catch e {
-        io.report(1, "whichbox: {e.detail()}")
+      mark = watermark.check(folder.path()) catch e { return io.report(2, "whichbox: {e}") }
+      with Watermark = take mark, NoteTurns = semaphore.Semaphore.new(1) {
+        database.upkeep().run(() => {
+          watermark.catch_up() catch _ {}  // It's tried again before anything is acknowledged.
+          listen(options.listen, job => respond_with_shelf(job, stock))
+        }) catch e {
+          io.report(1, "whichbox: {e.detail()}")
+        }
       }
     }
   }

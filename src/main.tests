@@ -3,8 +3,8 @@ import json
 import random
 import tasks
 import server/scenarios {
-  checkpoint, kill, power_loss, read_file_bytes, run_command, send_sigterm, set_disk_fault, start,
-  udp_connect_to, wait, write_bytes, write_file,
+  checkpoint, kill, power_loss, read_file, read_file_bytes, remove_file, run_command, send_sigterm,
+  set_disk_fault, start, udp_connect_to, wait, write_bytes, write_file,
 }
 import ./samples { shop_json }
 import ./shop { ShopFile }
@@ -590,7 +590,7 @@ test "a take is planned again if its carton's delivery is cancelled before it's 
 test "a take is planned again if a cheaper carton arrives before it's saved" {
   with_shelf(() => {
     prepare_for_rush()
-    set_disk_fault(:slow(400ms))
+    set_disk_fault(:slow(300ms))
     replies = tasks.map_index(2, n => {
       wait(100ms * n)
       ask("bench-{n}", ["count c3 DOUBLE +1", "take 1 post HARBOR"][n])
@@ -715,6 +715,53 @@ test "whatever fails, the server starts again, but not without a change that any
     for n in 0..2 { write_file("shelf/state.{n}", []) }
     write_file(path, older)
     if replies.any(reply => reply.starts_with("ok ")) { expect refuses_to_start() }
+  })
+}
+
+test "a repeat that's acknowledged first can't be lost unnoticed either" {
+  with_shelf(() => {
+    (path, older) = journal()
+    set_disk_fault(:slow(600ms))
+    _ = tasks.map_index(2, n => {
+      wait(700ms * n)
+      reply = ask("bench-{n}", "count d BOARD +3")
+      if n == 1 {
+        power_loss()
+        expect reply == "ok d carton BOARD left 3\n"
+      }
+    })
+
+    set_disk_fault(:ok)
+    write_file(path, older)
+    expect refuses_to_start()
+  })
+}
+
+test "a folder with no watermark opens, and has one from then on" {
+  with_shelf(() => {
+    (path, older) = journal()
+    _ = ask("bench", "count d BOARD +3")
+    kill()
+    remove_file("shelf/watermark")
+    expect not refuses_to_start() and counted() == "BOARD 3"
+
+    kill()
+    for n in 0..2 { write_file("shelf/state.{n}", []) }
+    write_file(path, older)
+    expect refuses_to_start()
+  })
+}
+
+test "a watermark that's cut short is damage, but one that a power failure could tear isn't" {
+  with_shelf(() => {
+    _ = ask("bench", "count d BOARD +3")
+    kill()
+    note = read_file("shelf/watermark") else panic("a change was noted")
+    write_file("shelf/watermark", note[..each(0, 19, note.size - 1)])
+    expect refuses_to_start()
+
+    write_file("shelf/watermark", "1{note[1..]}")
+    expect not refuses_to_start() and counted() == "BOARD 3"
   })
 }
 
