@@ -320,6 +320,16 @@ test "an order goes in other cartons, or is split another way, when a carton is 
   expect choice_from(counts, words) == expected
 }
 
+test "three or four games share a carton that only holds them off its corners" {
+  only_wide = "MAILER 0 SMALL 0 FLAT 0 SQUARE 0 DOUBLE 0 LONG 0 WIDE 1 CUBE 0 LARGE 0 BOARD 0"
+  (counts, words, expected) = each(
+    (only_wide, "post DUEL RAILWAYS SPIES", "845 WIDE"),
+    (only_wide, "post HARBOR MEADOWS SPIES", "845 WIDE"),
+    ("", "locker RAILWAYS SONGBIRD TOWER TYCOON", "739 LARGE"),
+  )
+  expect choice_from(counts, words) == expected
+}
+
 test "a refusal names the first carton in the shop file that the usual plan is short of" {
   // LONG is named, though it's for want of a BOARD that there's no other plan.
   expect choice_from("BOARD 0 LONG 0 MAILER 0", "courier CROKINOLE PLAYMAT*2") == "out of LONG"
