@@ -79,13 +79,58 @@ pub fn any_pile(count: Int, edit rng: random.Rng) -> (List<Game>, Carton) {
     xs = [0] + blocks.flat_map(other => [Int(other.x), other.right()])
     ys = [0] + blocks.flat_map(other => [Int(other.y), other.back()])
     var block = Block { x: xs[rng.below(xs.size)], y: ys[rng.below(ys.size)], z: 0, size }
-    block.z =
-      blocks.filter(other => block.shared_area(other) > 0).map(other => other.top()).max() else 0
-    if block.z == 0 or block.is_steady_on(blocks.sum(other => block.area_on(other))) {
-      blocks.push(block)
-    }
+    block.z = landing(block, blocks)
+    if stays(block, blocks) { blocks.push(block) }
   }
 
+  boxed(blocks)
+}
+
+// Piles games at any millimeter of a floor. Then it nudges them, and stretches the upper ones,
+// until they're jammed by the walls, by each other and by how far they may overhang. Many are of
+// one height, so that others can bridge them.
+pub fn any_jammed_pile(count: Int, edit rng: random.Rng) -> (List<Game>, Carton) {
+  (length, width) = (rng.between(250, 450), rng.between(250, 450))
+  var blocks = List<Block>()
+  while blocks.size < count {
+    is_low = blocks.is_empty() or rng.chance(0.02)
+    base = if is_low { any_extent(edit rng, 100, 250) } else { any_extent(edit rng, 30, 60) }
+    size = Extent { ..base, height: if rng.chance(0.8) { 40 } else { 80 } }
+    (x, y) = (rng.between(0, length - size.length), rng.between(0, width - size.width))
+    var block = Block { x, y, z: 0, size }
+    block.z = landing(block, blocks)
+    if stays(block, blocks) and is_low == (block.z == 0) { blocks.push(block) }
+  }
+
+  for _ in 0..2000 {
+    var moved = copy blocks
+    edit block = moved[rng.below(count)]
+    (shift, stretch) = (rng.between(-9, 9), if block.z == 0 { 0 } else { rng.below(9) })
+    if rng.chance(0.5) {
+      (block.x, block.size.length) = (max(block.x + shift, 0), block.size.length + stretch)
+    } else {
+      (block.y, block.size.width) = (max(block.y + shift, 0), block.size.width + stretch)
+    }
+
+    if block.right() > length or block.back() > width { continue }
+    if not List.filled_by(count, at => stays(moved[at], moved[..at])).has(false) { blocks = moved }
+  }
+
+  left = blocks.map(block => block.x).min() else 0
+  front = blocks.map(block => block.y).min() else 0
+  boxed(blocks.map(block => Block { ..block, x: block.x - left, y: block.y - front }))
+}
+
+fn landing(block: Block, earlier: [Block]) -> Int {
+  earlier.filter(other => block.shared_area(other) > 0).map(other => other.top()).max() else 0
+}
+
+fn stays(block: Block, earlier: [Block]) -> Bool {
+  block.z == landing(block, earlier)
+    and (block.z == 0 or block.is_steady_on(earlier.sum(other => block.area_on(other))))
+}
+
+fn boxed(blocks: [Block]) -> (List<Game>, Carton) {
   var inside = Extent { length: 1, width: 1, height: 1 }, games = List<Game>()
   for number, block in blocks {
     inside = Extent {

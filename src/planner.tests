@@ -1,6 +1,6 @@
 import random
 import ./geometry { Extent }
-import ./made_up { any_order, any_pile, any_shelf }
+import ./made_up { any_jammed_pile, any_order, any_pile, any_shelf }
 import ./samples { many_cartons, sample_order, sample_shop, shelf_of }
 import ./shop { Rate }
 import /test/support/bench
@@ -229,6 +229,17 @@ test "up to four games that can be lined up in a carton are sent in it" (seed: u
     order = Order { method: Method { code: "M", rates: [rate] }, games }
     expect plan([carton], order).size == 1
     expect plan([carton], order, steps: 0).size == 1
+  }
+}
+
+test "up to four games that fit in a carton in any way are sent in it" (seed: u32) {
+  set_time_limit(120s)
+  var rng = random.new(seed)
+  for count in [2, 3, 3, 3] + List.filled(16, 4) {
+    (drawn, carton) = any_jammed_pile(count, edit rng)
+    games = drawn.map(game => Game { ..game, must_lie_flat: rng.chance(0.5) })
+    rate = Rate { code: "R", max_size: carton.outside, max_grams: carton.max_grams, cents: 1 }
+    expect plan([carton], Order { method: Method { code: "M", rates: [rate] }, games }).size == 1
   }
 }
 
