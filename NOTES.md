@@ -33,11 +33,12 @@ None.
     `out-of-cartons CODE` and changes nothing, unless a stocktake has replaced that delivery.
 19. The server doesn't start on data that has lost an acknowledged change, unless its watermark was
     lost too. A crash alone never keeps it from starting.
+20. An order of up to 4 games is never refused, or made dearer, for want of a fit that keeps the rules.
 
 ## Other rules
 - A cheaper plan is worth a longer wait, but never a bent rule. With the sample shop, an order of up
   to 10 games may take a second, and one of 100 games two seconds, or twice that if a carton is
-  short. Up to 4 games are answered at once.
+  short. Up to 4 games may take a tenth of a second.
 - A pile needn't be balanced. Three quarters of each game's base is held up, and the packer fills
   the gap under an overhang before putting anything on it.
 - A game that bridges others is charged in full to each of them.

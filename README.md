@@ -93,7 +93,7 @@ A refusal is `refused REFERENCE` and a reason:
 
 ## How cheap, and how fast
 Finding the very cheapest packing is too hard in general, so the search has a budget, and can miss one.
-- For up to 4 games in a carton, it tries every order and orientation, with each game's left and front lined up on the padding or on another game. For more, it varies a quick packing.
+- For up to 4 games in a carton, it tries every order and orientation, with each game's left and front lined up on the padding or on another game. If that fails, it tries them at every millimeter, so an order of up to 4 games misses no fit. For more, it varies a quick packing that's lined up.
 - It weighs every way to split an order of up to 10 games. For a larger one, it first drafts a few splits and repacks their parcels in pairs.
 - Then it weighs every split of a larger order too, if that has at most 12 games, or is mostly copies: any number of one game, 37 each of two, 11 each of three or 5 each of four. Past that, it tries the order in two to four like parts, and weighs a few parcels at a time.
 - While the budget lasts, groups of games that would save money by sharing a carton get longer and longer searches.
@@ -106,9 +106,9 @@ With the sample shop, and while no carton is short, up to 40 copies of one game 
 - **Five or more games that only just fit in a carton** may be split, or sent in a dearer one. Other searches beat it on 7 of 3,000 orders of 5 to 10 games, and all 7 had 9 or 10. For one, `locker CARDS DUEL DUNGEON MEADOWS*2 RAILWAYS SONGBIRD SPIES TOWER` costs 1123 cents, though one LARGE holds it for 739.
 - **A large mixture may be cheaper as two orders,** since the budget ends before every split is weighed. Dividing each order in three different ways beat 16 of 200 orders of 31 to 100 games of two to five kinds. It beat none of 300 with 11 to 30 games of two to four kinds.
 - **An order of more than 12 games, of many kinds,** is only improved a few parcels at a time, and is often a little dearer than it could be.
-- **A fit that needs a game off those lines,** such as one that's centered on a smaller game, is never tried.
+- **A fit of five or more games that needs one off those lines,** such as two that overhang a smaller game on both sides, is never tried. That can cost a whole parcel, or cause a refusal when a carton is short.
 
-With the sample shop, an order of up to 4 games takes about a millisecond at most. Half of those of 5 to 10 games take a few milliseconds, and the rest up to about 0.7 seconds. A larger one takes up to about 1.4 seconds. In made-up shops with up to 60 cartons, drawn orders have taken up to about 3 seconds and 145 MB. Orders of 100 different games, half of them bulky and fragile, that were built to be slow in such a shop have taken 6 to 14 seconds. Orders wait their turn for a core, so a small one can be held up by large ones.
+With the sample shop, an order of up to 4 games takes a few milliseconds at most. Half of those of 5 to 10 games take a few milliseconds, and the rest up to about 0.7 seconds. A larger one takes up to about 1.4 seconds. In made-up shops with up to 60 cartons, drawn orders have taken up to about 3 seconds and 145 MB. Orders of 100 different games, half of them bulky and fragile, that were built to be slow in such a shop have taken 6 to 14 seconds. Orders wait their turn for a core, so a small one can be held up by large ones.
 
 ### When a carton is short
 An order's *usual plan* is the one above, which ignores the counts. If the shelf can supply it, it's the plan, and takes no longer. Otherwise the search runs again within the counts, with a budget of its own. The server also tries keeping what it can of the usual plan, and sends the cheaper of the two. For up to 4 games, every split and choice of cartons is weighed. Larger orders are weighed as above, while the budget lasts.
@@ -120,7 +120,7 @@ An order's *usual plan* is the one above, which ignores the counts. If the shelf
 
 With shelves that held just the cartons of a known plan, and no others, none of 145 orders of 10 games was refused, and 16 of 102 orders of 20 to 100 games were. Dividing the order by hand may then get it sent.
 
-With the sample shop, an order that's short of cartons takes about a millisecond for up to 4 games, up to about 1.6 seconds for 10, and up to about 2.8 seconds for more. A `take` is planned again if the counts that matter to it change meanwhile. On its third try, other changes wait for it, though quotes don't. 10,000 remembered takes of 100 parcels each took 180 MB of memory and 140 MB of disk. Cancelling the oldest of 10,000 references takes about 3 milliseconds if it's a delivery.
+With the sample shop, an order that's short of cartons takes a few milliseconds for up to 4 games, up to about 1.6 seconds for 10, and up to about 2.8 seconds for more. A `take` is planned again if the counts that matter to it change meanwhile. On its third try, other changes wait for it, though quotes don't. 10,000 remembered takes of 100 parcels each took 180 MB of memory and 140 MB of disk. Cancelling the oldest of 10,000 references takes about 3 milliseconds if it's a delivery.
 
 ## What's proved
 These hold for every shop and every order that the server accepts.
@@ -157,12 +157,13 @@ The rules for counts, takes and cancels are proved one request at a time, from w
 **What the proofs assume.** They trust some code in Stet's libraries that isn't itself proved, such as the code that stores the shelf and reads it back. Most of the claims rest on such code, including those about planning. `stet prove` reports this as "some unproved library code works as its authors say", and doesn't say which code planning relies on.
 
 ## What's only tested
-- **How cheap a plan is.** Where a shop is simple enough, a model that shares no code with the search works out the optimum:
+- **How cheap a plan is, and that no fit of up to 4 games is missed.** Where a shop is simple enough, a model that shares no code with the search works out the optimum:
 
   | Orders | Held to |
   |-|-|
   | 200 of up to 4 games, in tiny shops where the model tries every millimeter | The optimum |
-  | Drawn ones of up to 4 games, with a carton that just holds them lined up | One parcel |
+  | Drawn ones of up to 4 games, with a carton that just holds them lined up, or jammed at any millimeter | One parcel |
+  | Drawn groups of 3 or 4 tiny games, in one carton | A fit whenever the model finds one |
   | Drawn ones of up to 10 games that can only go in stacks, fragile only up to 4 | The optimum, for any budget |
   | Drawn ones that can only go in stacks: up to 100 copies of one game, 24 each of two, or 8 each of three | The optimum |
   | 45 of 11 to 99 games, of three kinds that can only go in stacks | 2% over the optimum for each, and 0.1% in all |
@@ -194,7 +195,7 @@ The rules for counts, takes and cancels are proved one request at a time, from w
 | full_split, rough_split, packer | Divide an order, and choose a carton for each part |
 | rationing, one_each | Weigh the splits when a carton is short, and find a separate carton for each game |
 | refine | Spends the rest of the budget on a cheaper plan |
-| arrange, layout | Fit games into one carton |
+| arrange, layout, slide | Fit games into one carton |
 | inspection | The check on each plan |
 | rules, wording, proofs/ | The rules and the protocol as terms for claims, and the longer lemmas |
 

@@ -1,15 +1,18 @@
 // Looks for a way to put some games in one carton.
 
+import arrays
 import random
-import ./geometry { Block, Extent }
+import ./geometry { Block, Extent, Offset }
 import ./layout { Budget, Layout }
 import ./parcel { Placement }
 import ./rules
+import ./slide { Stacked }
 import ./shop { Carton, Game, max_order_size }
 
 // Past this many, trying everything takes longer than varying a recipe, and finds no more.
-pub const max_games_tried_in_full = 4
+pub const max_games_tried_in_full = slide.max_games
 const max_orientations = 6
+const steps_to_stack_a_game = 5
 
 // A variation has up to 4 changes. While the layout gets no fuller, that limit rises to 20.
 const gentle_changes = 4
@@ -78,7 +81,7 @@ fn has_clash(pieces: [Piece], room: Extent) -> Bool {
 
 // Tries each remaining game next, in each orientation and at each spot.
 // allow(deep-input): each level places one more of at most four games.
-fn try_everything(layout: Layout, pieces: [Piece], edit budget: Budget) -> Layout? {
+fn try_lined_up(layout: Layout, pieces: [Piece], edit budget: Budget) -> Layout? {
   proved require layout.count() <= pieces.size <= max_order_size
   proved require layout.draws_from(games_of(pieces))
   claim if result is some(finished) {
@@ -119,7 +122,100 @@ fn try_everything(layout: Layout, pieces: [Piece], edit budget: Budget) -> Layou
         if budget.is_spent() { return none }
         var next = copy layout
         next.add(item, piece.game, block, edit budget)
-        if try_everything(next, pieces, edit budget) is some(finished) { return finished }
+        if try_lined_up(next, pieces, edit budget) is some(finished) { return finished }
+      }
+    }
+  }
+
+  none
+}
+
+// Each game of the pile is a different piece, in one of its sizes.
+spec fn is_pile_of(pile: [Stacked], pieces: [Piece]) -> Bool {
+  pile.size <= pieces.size <= max_games_tried_in_full and every step in 0..pile.size {
+    pile[step].item < pieces.size
+      and pieces[pile[step].item].sizes.has(pile[step].size)
+      and every earlier in 0..step { pile[earlier].item != pile[step].item }
+  }
+}
+
+// Slides a pile's games into place, and packs them there unless that would crush one.
+fn lay_out(pile: [Stacked], pieces: [Piece], carton: Carton, edit budget: Budget) -> Layout? {
+  proved require is_pile_of(pile, pieces)
+  claim if result is some(layout) {
+    layout.carton == carton and layout.draws_from(games_of(pieces))
+  }
+
+  claim budget.steps <= old budget.steps
+
+  positions = try slide.positions(pile, carton.room(), edit budget)
+  var layout = Layout.new(carton)
+  for step, stacked in pile {
+    invariant layout.carton == carton and layout.draws_from(games_of(pieces))
+    invariant layout.items() == pile[..step].map(each => each.item)
+
+    (game, (x, y)) = (pieces[stacked.item].game, positions[step])
+    block = try layout.spot_at(x, y, stacked.size, game.grams)
+    layout.add(stacked.item, game, block, edit budget)
+  }
+
+  layout
+}
+
+// The height of a game that rests on just these games of a pile, if their tops are level.
+fn height_on(supports: [Bool; max_games_tried_in_full], pile: [Stacked]) -> Offset? {
+  proved require pile.size <= max_games_tried_in_full
+
+  var z = 0
+  for step, stacked in pile {
+    if not supports[step] { continue }
+    if z != 0 and z != stacked.top() { return none }
+    z = stacked.top()
+  }
+
+  Offset.of(z)
+}
+
+// Tries each remaining game next, in each orientation, on the floor and on each set of the others.
+// Given the budget, it finds an arrangement whenever there is one.
+// allow(deep-input): each level stacks one more of at most four games.
+fn try_every_pile(
+  pile: [Stacked],
+  pieces: [Piece],
+  carton: Carton,
+  edit budget: Budget,
+) -> Layout? {
+  proved require is_pile_of(pile, pieces), pile.size < pieces.size
+  claim if result is some(layout) {
+    layout.carton == carton and layout.draws_from(games_of(pieces))
+  }
+
+  claim budget.steps <= old budget.steps
+  claim terminates
+  decreases pieces.size - pile.size
+
+  room = carton.room()
+  for set in 0..1 << pile.size {
+    supports = arrays.map([0, 1, 2, 3], step => (set >> step) & 1 == 1)
+    z = height_on(supports, pile) else continue
+    for item, piece in pieces {
+      // So that no pile is tried twice, the lower games go first, and then the earlier ones.
+      if pile.last() is some(last) and (z, item) < (last.z, last.item) { continue }
+      has_earlier_copy = item > 0
+        and pieces[item - 1].game == piece.game
+        and not pile.any(each => each.item == item - 1)
+      if pile.any(each => each.item == item) or has_earlier_copy { continue }
+
+      for size in piece.sizes {
+        if budget.is_spent() { return none }
+        budget.spend(steps_to_stack_a_game)
+        next = Stacked { item, size, z, supports }
+        if not next.might_join(pile, room) { continue }
+
+        larger = pile + [next]
+        layout = lay_out(larger, pieces, carton, edit budget) else continue
+        if larger.size == pieces.size { return layout }
+        if try_every_pile(larger, pieces, carton, edit budget) is some(finished) { return finished }
       }
     }
   }
@@ -255,7 +351,9 @@ pub fn arrange(games: [Game], carton: Carton, edit budget: Budget) -> List<Place
   pieces = pieces_of(games, carton)
   if has_clash(pieces, carton.room()) { return none }
   layout = if games.size <= max_games_tried_in_full {
-    try try_everything(Layout.new(carton), pieces, edit budget)
+    // Games that are lined up are easier to place, and usually better held up.
+    try (try_lined_up(Layout.new(carton), pieces, edit budget)
+      else try_every_pile([], pieces, carton, edit budget))
   } else {
     fullest_layout(pieces, carton, edit budget)
   }

@@ -2,6 +2,7 @@ import ./inspection
 import ./layout { unlimited_steps }
 import ./parcel { Parcel }
 import ./shop { Method, Order, Rate }
+import /test/support/optimum
 
 // A carton whose padding leaves this much room.
 fn with_room(length: Int, width: Int, height: Int) -> Carton {
@@ -51,6 +52,28 @@ test "a game can bridge two others, but can't balance on one" {
   (board, pillar) = (game(40, 20, 10, bears: 0), game(15, 20, 10))
   expect fits([board, pillar, pillar], with_room(40, 20, 20))
   expect not fits([board, pillar], with_room(40, 20, 20))
+}
+
+test "games may overhang on both sides, by just a quarter of their base" {
+  (base, upper) = (game(60, 40, 10), game(40, 40, 10, bears: 0))
+  expect fits([base, upper, upper], with_room(80, 40, 20))
+  expect not fits([game(59, 40, 10), upper, upper], with_room(80, 40, 20))
+}
+
+test "three or four tiny games fit whenever a model that tries every millimeter says so" (
+  seed: u32,
+) {
+  set_time_limit(120s)
+  var rng = random.new(seed)
+  for _ in 0..20 {
+    carton = with_room(rng.between(4, 8), rng.between(3, 5), rng.between(2, 3))
+    games = List.filled_by(rng.between(3, 4), _ => {
+      (length, width, height) = (rng.between(2, 6), rng.between(2, 4), rng.between(1, 2))
+      game(length, width, height, bears: 100 * rng.below(4), is_flat: rng.chance(0.5))
+    })
+
+    expect fits(games, carton) == optimum.holds_somehow(carton, games)
+  }
 }
 
 test "four games are turned to go around each other" {

@@ -250,6 +250,19 @@ pub fn Layout.spots(self, size: Extent, grams: Int, edit budget: Budget) -> List
   spots
 }
 
+// Where a game lands if it's lowered this far from the padding on the left and at the front, if
+// that's a safe place.
+pub fn Layout.spot_at(self, x: Int, y: Int, size: Extent, grams: Int) -> Block? {
+  claim if result is some(spot) { spot.size == size and @is_spot(spot, grams) }
+
+  if not size.fits_in(@room) { return none }
+  if not (0 <= x <= @room.length - size.length and 0 <= y <= @room.width - size.width) {
+    return none
+  }
+
+  @land(@placed, @padding + x, @padding + y, size, grams)
+}
+
 pub fn Layout.add(edit self, item: Size, game: Game, block: Block, edit budget: Budget) {
   proved require @count() < max_order_size
   proved require @is_spot(block, game.grams), rules.is_allowed_pose(game, block.size)

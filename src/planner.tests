@@ -276,7 +276,6 @@ test "in a stacking shop, many copies of a few games get the optimum" (seed: u32
     == optimum.cheapest(games, file.cartons, file.methods[0], optimum.holds_stack)
 }
 
-// The seeds are fixed, since the search lines games up, and the model can put them anywhere.
 test "in a made-up shop, an order of up to four games gets the optimum" {
   set_time_limit(120s)
   for seed in 0..200 {
