@@ -340,6 +340,20 @@ test "three or four games share a carton that only holds them off its corners" {
   expect choice_from(counts, words) == expected
 }
 
+test "a large order isn't refused when only some of its games need the scarce carton" {
+  set_time_limit(120s)
+  counted = "SQUARE 1 LONG 0 WIDE 0 CUBE 20 BOARD 0"
+  all_counted = "{counted} MAILER 10 SMALL 10 FLAT 10 DOUBLE 10"
+  (counts, words, most) = each(
+    ("WIDE 0 LARGE 3", "locker DUEL*14 MOSAIC*7 RAILWAYS*13 TYCOON*6", 4613),
+    ("{counted} LARGE 3", "locker DUEL*14 MOSAIC*7 RAILWAYS*13 TYCOON*6", 4613),
+    ("{all_counted} LARGE 2", "locker MOSAIC*9 RAILWAYS*4 SONGBIRD*7 TYCOON*5", 3500),
+    ("{all_counted} LARGE 12", "post HARBOR*50 TYCOON*50", 16_045),
+  )
+  cost = cost_from(shelf_of(counts), sample_shop().cartons, sample_order(words))
+  expect cost is some((cents, _)) and cents <= most
+}
+
 test "a refusal names the first carton in the shop file that the usual plan is short of" {
   // LONG is named, though it's for want of a BOARD that there's no other plan.
   expect choice_from("BOARD 0 LONG 0 MAILER 0", "courier CROKINOLE PLAYMAT*2") == "out of LONG"
