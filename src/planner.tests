@@ -474,3 +474,67 @@ test "one carton short, an order costs no more than moving its emptiest parcel's
   expect cost_of(plan_from_shelf(cartons, order, usual, shelf, few_steps)).cents
     <= cost_of(usual + instead).cents - moved.cents()
 }
+
+fn copies_of_some(codes: [Text], edit rng: random.Rng) -> Text {
+  rng.sample(codes, rng.between(1, 3)).map(code => "{code}*{rng.between(2, 15)}").join(" ")
+}
+
+// Some games that only the largest cartons can send, and some that CUBE can.
+fn any_mixed_order(edit rng: random.Rng) -> (Order, Order, Order) {
+  method = ["locker", "post", "courier"][rng.below(3)]
+  long = copies_of_some(["TYCOON", "TYCOON", "TYCOON", "EMPIRES", "DUNGEON"], edit rng)
+  square = copies_of_some(["HARBOR", "RAILWAYS", "SONGBIRD", "MOSAIC", "DUEL", "CARDS"], edit rng)
+  (
+    sample_order("{method} {long} {square}"),
+    sample_order("{method} {long}"),
+    sample_order("{method} {square}"),
+  )
+}
+
+test "an order is accepted if its games that no plentiful carton can send would be" (seed: u32) {
+  set_time_limit(120s)
+  var rng = random.new(seed)
+  cartons = sample_shop().cartons
+  for _ in 0..4 {
+    (order, _, _) = any_mixed_order(edit rng)
+    count = order.games.size
+
+    // Many counts are close to the order's size, where a carton becomes plentiful.
+    var shelf = shelf_of("WIDE {rng.below(3)} LARGE {rng.below(count / 3 + 1)} BOARD 0")
+    for code in ["MAILER", "SMALL", "SQUARE", "DOUBLE", "CUBE"] {
+      if rng.chance(0.8) {
+        shelf.counts[code] = max(count - rng.below(2) * rng.below(20), 0)
+      }
+    }
+
+    plentiful = cartons.filter(carton => (shelf.counts.get(carton.code) else count) >= count)
+    needy = order.games.filter(
+      game => not bench.has_a_carton_each([game], plentiful, order.method, Map())
+    )
+    if cost_from(shelf, cartons, Order { ..order, games: needy }, few_steps) is not none {
+      expect cost_from(shelf, cartons, order, few_steps) is not none
+    }
+  }
+}
+
+test "an order is accepted if every carton is counted, and there are enough for it as two orders" (
+  seed: u32,
+) {
+  set_time_limit(120s)
+  var rng = random.new(seed)
+  cartons = sample_shop().cartons
+  for _ in 0..4 {
+    (order, long, square) = any_mixed_order(edit rng)
+    apart = from_shelf(cartons, long, shelf_of("WIDE 0 BOARD 0"), few_steps)
+      + from_shelf(cartons, square, shelf_of("WIDE 0 LARGE 0 BOARD 0"), few_steps)
+
+    // There's one to spare of each carton that those use.
+    var shelf = Shelf {}
+    for carton in cartons {
+      used = cartons_used(carton.code, apart)
+      shelf.counts[carton.code] = used + min(used, 1)
+    }
+
+    expect cost_from(shelf, cartons, order, few_steps) is not none
+  }
+}
