@@ -1,7 +1,11 @@
 # Notes
 
 ## Open questions
-None.
+- Rule 21 can take longer than eight seconds. The games with no plentiful carton are planned as an
+  order of their own, for which more cartons may be plentiful, and so on, at up to 2 seconds a level.
+  With MAILER 17, LONG 16, SMALL 15, SQUARE 14, LARGE 2 and no others,
+  `courier CARDS DICE-TIN DUEL MOSAIC TYCOON*8 EMPIRES*3 DUNGEON*2` is refused after 9.5 seconds.
+  Stopping sooner could break the rule, so the rule wins. Is that wanted?
 
 ## Rules that must always hold
 1. Every game that was ordered is packed exactly once, and nothing else is.
@@ -34,11 +38,15 @@ None.
 19. The server doesn't start on data that has lost an acknowledged change, unless its watermark was
     lost too. A crash alone never keeps it from starting.
 20. An order of up to 4 games is never refused, or made dearer, for want of a fit that keeps the rules.
+21. A carton is plentiful if it's uncounted, or if the shelf has one for every game in the order. An
+    order is never refused for want of cartons if those of its games that no plentiful carton can
+    send would be accepted as an order of their own.
 
 ## Other rules
 - A cheaper plan is worth a longer wait, but never a bent rule. With the sample shop, an order of up
   to 10 games may take a second, and one of 100 games two seconds, or twice that if a carton is
-  short. Up to 4 games may take a tenth of a second.
+  short. One whose games can't be planned together may take eight seconds. Up to 4 games may take a
+  tenth of a second.
 - A pile needn't be balanced. Three quarters of each game's base is held up, and the packer fills
   the gap under an overhang before putting anything on it.
 - A game that bridges others is charged in full to each of them.

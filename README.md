@@ -113,14 +113,16 @@ With the sample shop, an order of up to 4 games takes a few milliseconds at most
 ### When a carton is short
 An order's *usual plan* is the one above, which ignores the counts. If the shelf can supply it, it's the plan, and takes no longer. Otherwise the search runs again within the counts, with a budget of its own. The server also tries keeping what it can of the usual plan, and sends the cheaper of the two. For up to 4 games, every split and choice of cartons is weighed. Larger orders are weighed as above, while the budget lasts.
 
-**An order is never refused if the shelf has a separate carton that could send each game.** But if games have to share, **an order of 5 or more may be refused though a tight packing exists:**
-- when five or more games would only just fit in a carton, and the search misses that
+If that finds no plan, the order is planned in two parts. A carton is *plentiful* if it's uncounted, or if the shelf has one for every game in the order. The games that no plentiful carton can send are planned first, just as an order of their own would be, and the others from what's left. If no game has a plentiful carton, the first part is the games with the fewest cartons to choose from, and both parts get a shorter search.
+
+**An order is never refused if the shelf has a separate carton that could send each game, or if its games that no plentiful carton can send would be accepted on their own.** But if games have to share, **an order of 5 or more may be refused though a tight packing exists:**
+- when five or more games would only just fit in a carton, or only off the search's lines, and it misses that
 - when the budget ends before every split has been weighed
 - when the order is too large to weigh, and the shelf has little or no room to spare. Cartons are then filled one after another, and the last games may not fit in the last cartons.
 
-With shelves that held just the cartons of a known plan, and no others, none of 145 orders of 10 games was refused, and 16 of 102 orders of 20 to 100 games were. Dividing the order by hand may then get it sent.
+Of 390 orders of 16 to 100 games, from shelves that had the cartons of a known plan and few or none to spare, 7 were refused, and 6 of those had none to spare. Dividing the order by hand may then get it sent.
 
-With the sample shop, an order that's short of cartons takes a few milliseconds for up to 4 games, up to about 1.6 seconds for 10, and up to about 2.8 seconds for more. A `take` is planned again if the counts that matter to it change meanwhile. On its third try, other changes wait for it, though quotes don't. 10,000 remembered takes of 100 parcels each took 180 MB of memory and 140 MB of disk. Cancelling the oldest of 10,000 references takes about 3 milliseconds if it's a delivery.
+With the sample shop, an order that's short of cartons takes a few milliseconds for up to 4 games, up to about 1.6 seconds for 10, and up to about 2.8 seconds for more. Drawn ones that were refused, or planned in parts, have taken up to about 4 seconds. But the first part may need parts of its own, if more cartons are plentiful for its fewer games, and each such level takes up to about 2 seconds more. **With four levels or more, a refusal can take over eight seconds:** a shelf that was built to have five took 9.5. A `take` is planned again if the counts that matter to it change meanwhile. On its third try, other changes wait for it, though quotes don't. 10,000 remembered takes of 100 parcels each took 180 MB of memory and 140 MB of disk. Cancelling the oldest of 10,000 references takes about 3 milliseconds if it's a delivery.
 
 ## What's proved
 These hold for every shop and every order that the server accepts.
@@ -136,7 +138,7 @@ These hold for every shop and every order that the server accepts.
 
 Each plan is also inspected for those rules before it's sent. The inspection is proved to catch any plan that breaks one, and the search is proved never to make such a plan.
 
-**Planning from the shelf.** If the shelf can supply the usual plan, that's the plan. Any other keeps all of the rules above, and needs no more of any carton than are left. The search always finds one if the shelf has a separate carton that could send each game. If games have to share, it isn't proved to, so `out-of-cartons` doesn't mean that the order can't be sent. That refusal names the first carton that the usual plan is short of.
+**Planning from the shelf.** If the shelf can supply the usual plan, that's the plan. Any other keeps all of the rules above, and needs no more of any carton than are left. The search always finds one if the shelf has a separate carton that could send each game. An order is never refused for want of cartons if its games that no plentiful carton can send would be accepted as an order of their own, from the same shelf. Otherwise, if games have to share, it isn't proved to find a plan, so `out-of-cartons` doesn't mean that the order can't be sent. That refusal names the first carton that the usual plan is short of.
 
 **Counts and takes.** A new count sets or adds to just its own carton, and its reply gives the total. A new take lowers each count by just the cartons in its plan, or changes nothing, and no count goes below 0. A count or take whose reference is remembered changes nothing, and gets its first reply, `reference-used` or `cancelled`.
 
@@ -179,6 +181,7 @@ The rules for counts, takes and cancels are proved one request at a time, from w
 - How long an order takes, and that a busy server gives the same plan as an idle one.
 - **That the shelf is saved and shared rightly:** that requests which overlap act one at a time, that what's acknowledged survives a crash, a power failure or a bad disk, and that damaged data is refused, wherever its end was cut off. These run the real server on a simulated disk and network.
 - That over a whole day, each count is its last stocktake with the deliveries, takes and cancels since. Drawn days are checked against a day book that's added up afresh after each request.
+- That an order is accepted when every carton is counted, and there are enough for its long games and its others as two orders, with one of each to spare.
 - That counts which are ample for an order make no difference to its plan, and that a take is planned again when the counts that matter to it change.
 - **The wiring in main and storeroom:** that a datagram's order is the one that's planned, that its reply goes to its sender, and that its place in the quota is given back. Drawn requests go through the real server, and a bench checks each rule on the text that comes back.
 - Reading the shop file's JSON, the text of the shelf's list, which characters a reference may have, that `bad-request` comes before `reference-used`, which reason a well-formed order is refused for, that the longest plans fit in a datagram, and that the same games in any order get the same plan.
@@ -192,6 +195,7 @@ The rules for counts, takes and cancels are proved one request at a time, from w
 | offer | Plans an order on a helper thread, and says whether its plan still stands |
 | shop, geometry, parcel | The shop file, boxes, and packed cartons with their prices |
 | planner | Runs the search, and then the inspection |
+| needy | Plans first the games that need the scarce cartons, when an order can't be planned whole |
 | full_split, rough_split, packer | Divide an order, and choose a carton for each part |
 | rationing, one_each | Weigh the splits when a carton is short, and find a separate carton for each game |
 | refine | Spends the rest of the budget on a cheaper plan |

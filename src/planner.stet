@@ -1,5 +1,7 @@
 // Chooses the parcels for an order.
 
+part needy, proofs/planner
+
 import ./arrange { max_games_tried_in_full }
 import ./full_split
 import ./inspection
@@ -7,7 +9,7 @@ import ./layout { Budget, unlimited_steps }
 import ./packer { Effort, Packer, largest_first }
 import ./parcel { Cost, Parcel, cheapest_rate, cost_of }
 import ./refine
-import ./rough_split
+import ./rough_split { cartons_for }
 import ./rules
 import ./shelf { Shelf, cartons_used }
 import ./shop { Carton, Game, Method, Order, max_order_size }
@@ -138,6 +140,7 @@ pub fn plan(cartons: [Carton], order: Order, steps: Int = usual_steps) -> List<P
   claim if succeeds { rules.is_fit_to_send(cartons, order, result) }
   claim if succeeds { rules.sends(result, order.games, cartons, order.method) }
   claim succeeds == rules.can_each_go_alone(order.games, cartons, order.method.rates)
+  claim if succeeds { search(cartons, order, Shelf {}, steps) == result }
   claim if fails NoCarton { game } {
     order.games.has(game) and not rules.can_go_alone(game, cartons, order.method.rates)
   }
@@ -204,6 +207,29 @@ fn patch(
   kept + try search(cartons, Order { ..order, games: loose }, shelf.without(kept), steps)
 }
 
+// Plans all of an order's games together: by the usual plan, a new search, or some of each.
+fn together(
+  cartons: [Carton],
+  order: Order,
+  usual: [Parcel],
+  shelf: Shelf,
+  steps: Int,
+) -> List<Parcel>? {
+  proved require order.games.size <= max_order_size
+  proved require rules.sends(usual, order.games, cartons, order.method)
+  claim if result is some(parcels) {
+    rules.sends_from(shelf, parcels, order.games, cartons, order.method)
+  }
+
+  claim if rules.has_a_carton_each(order.games, cartons, order.method.rates, shelf) {
+    result is not none
+  }
+
+  if shelf.supplies(usual) { return copy usual }
+  scarce = shelf.scarce_for(order.games.size)
+  cheaper(search(cartons, order, scarce, steps), patch(cartons, order, usual, scarce, steps / 4))
+}
+
 // The usual plan if the shelf can supply it, and otherwise the cheapest that's found within the
 // counts. Of those, only the ones in `shelf.scarce_for(order.games.size)` make any difference.
 pub fn plan_from_shelf(
@@ -222,6 +248,18 @@ pub fn plan_from_shelf(
   claim if succeeds { rules.sends(result, order.games, cartons, order.method) }
   claim if rules.is_supplied(usual, shelf) { succeeds and result == usual }
   claim if rules.has_a_carton_each(order.games, cartons, order.method.rates, shelf) { succeeds }
+
+  // These two give rule 21, as `only_needy_games_cause_a_refusal` shows.
+  claim if succeeds {
+    together(cartons, order, usual, shelf, steps) is not none
+      or apart(cartons, order, shelf, steps) is not none
+  }
+
+  spec own = Order { ..order, games: rules.needy_games(order, cartons, shelf) }
+  claim if fails and own.games.size < order.games.size {
+    plan_part(cartons, own, shelf, steps) is none and apart(cartons, own, shelf, steps) is none
+  }
+
   claim if fails OutOfCartons { carton } { rules.is_first_short(carton, cartons, usual, shelf) }
   claim never panics except ["deep recursion", layout.too_many_steps]
   claim terminates
@@ -229,10 +267,11 @@ pub fn plan_from_shelf(
   short = cartons.first_where(
     carton => not shelf.has(carton.code, cartons_used(carton.code, usual))
   ) else return usual
-  scarce = shelf.scarce_for(order.games.size)
-  afresh = search(cartons, order, scarce, steps)
-  parcels = cheaper(afresh, patch(cartons, order, usual, scarce, steps / 4))
+  parcels = together(cartons, order, usual, shelf, steps)
+    else apart(cartons, order, shelf, steps)
     else fail OutOfCartons { carton: short }
+  prove rules.sends(parcels, order.games, cartons, order.method)
+  prove rules.is_fit_to_send(cartons, order, parcels)
   if not inspection.passes(cartons, order, parcels) { panic("the plan breaks a packing rule") }
   parcels
 }

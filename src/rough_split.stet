@@ -60,7 +60,7 @@ fn without(games: [Game], parcel: Parcel) -> List<Game> {
 }
 
 // How many cartons on the shelf could send this game, as far as that matters among so many games.
-fn cartons_for(game: Game, game_count: Size, shelf: Shelf, packer: Packer) -> Int {
+pub fn cartons_for(game: Game, game_count: Size, shelf: Shelf, packer: Packer) -> Int {
   proved require game_count <= max_order_size
 
   var count = 0

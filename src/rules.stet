@@ -342,8 +342,24 @@ pub spec fn has_a_carton_each(
 
 // What the search has to find a plan for, however small its budget.
 pub spec fn is_easy(games: [Game], cartons: [Carton], rates: [Rate], shelf: Shelf) -> Bool {
-  has_a_carton_each(games, cartons, rates, shelf)
-    or (shelf.counts.is_empty() and can_each_go_alone(games, cartons, rates))
+  has_a_carton_each(games, cartons, rates, shelf) or every game in games {
+    any carton in cartons {
+      not shelf.counts.has(carton.code) and can_go_in(game, carton, rates)
+    }
+  }
+}
+
+// Rule 21
+
+// No plentiful carton can send this game of the order.
+pub spec fn is_needy(game: Game, order: Order, cartons: [Carton], shelf: Shelf) -> Bool {
+  not any carton in cartons {
+    has_enough(shelf, carton.code, order.games.size) and can_go_in(game, carton, order.method.rates)
+  }
+}
+
+pub spec fn needy_games(order: Order, cartons: [Carton], shelf: Shelf) -> [Game] {
+  order.games.filter(game => is_needy(game, order, cartons, shelf))
 }
 
 // What a crushed game's owner would ask of rule 3, without `pile_on`: pick out any games that each
