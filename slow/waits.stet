@@ -7,7 +7,7 @@ import settings
 import /src/geometry { Extent }
 import /src/shop { Carton, Game, Method, Rate, ShopFile }
 import /test/support/bench { Slip }
-import /test/support/server { ask, ask_from, run_short, with_server, with_shelf }
+import /test/support/server { ask, ask_from, restock, run_short, with_server, with_shelf }
 
 const shop_json: [u8] = embed "../shop.json"
 
@@ -34,6 +34,22 @@ fn expect_short_within(limit: Duration, socket: net.Socket, file: ShopFile, slip
   }
 
   Console.print("{slips[0].games.size} games, short of cartons: at most {longest}, of {limit}")
+  if longest > limit { panic("the bench waited too long") }
+}
+
+// Only LARGE can send some of each order's games, and there may be too few of it.
+fn expect_needy_within(limit: Duration, socket: net.Socket, file: ShopFile, slips: [Slip]) {
+  var longest = 0s, rng = random.new(1)
+  for slip in slips {
+    var counts = Map.of(file.cartons, carton => (Text(carton.code), Size(rng.below(120))))
+    (counts["WIDE"], counts["BOARD"], counts["LARGE"]) = (0, 0, rng.below(12))
+    restock(socket, counts)
+    start = Clock.monotonic()
+    _ = ask_from(counts, socket, file, slip)
+    longest = max(longest, Clock.monotonic() - start)
+  }
+
+  Console.print("{slips[0].games.size} games, short of LARGE: at most {longest}, of {limit}")
   if longest > limit { panic("the bench waited too long") }
 }
 
@@ -98,6 +114,11 @@ fn main() {
     for (count, limit) in [(4, 50ms), (10, 2s), (100, 4s)] {
       slips = List.filled_by(60, _ => bench.any_slip(file, count, edit rng))
       expect_short_within(limit, socket, file, slips)
+    }
+
+    for count in [20, 100] {
+      slips = List.filled_by(40, _ => bench.any_slip(file, count, edit rng))
+      expect_needy_within(8s, socket, file, slips)
     }
   })
 

@@ -1,4 +1,5 @@
 // These tests run the real main on a simulated network and clock.
+import arrays
 import json
 import random
 import tasks
@@ -6,7 +7,7 @@ import server/scenarios {
   checkpoint, kill, power_loss, read_file, read_file_bytes, remove_file, run_command, send_sigterm,
   set_disk_fault, start, udp_connect_to, wait, write_bytes, write_file,
 }
-import ./samples { shop_json }
+import ./samples { sample_order, shop_json }
 import ./shop { ShopFile }
 import /test/support/bench
 
@@ -311,6 +312,66 @@ fn mistyped_deliveries() {
   expect counted() == "SQUARE 1 LONG 0 WIDE 1 CUBE 1 BOARD 0"
 }
 
+fn restock(counts: Str, references: Str, first: Int) {
+  for n, pair in counts.words().list().chunks(2).list() {
+    expect ask("bench", "count {references}{first + n} {pair[0]} {pair[1]}").starts_with("ok ")
+  }
+}
+
+// Returns the reply, once the bench has checked it against every packing rule.
+fn plan_for_at_most(cents: Int, verb: Str, reference: Str, words: Str) -> Text {
+  order = sample_order(words)
+  slip = bench.Slip { reference, method: order.method, games: order.games }
+  reply = ask("bench", "{verb} {reference} {words}")
+  price = bench.check(json.decode_strict<ShopFile>(shop_json), slip, reply)
+  expect price is some(paid) and paid <= cents
+  reply
+}
+
+fn large_orders_with_few_cartons() {
+  restock("WIDE 0 CUBE 20 LARGE 3", "e", 1)
+  plan = plan_for_at_most(4613, "take", "4001", "locker DUEL*14 MOSAIC*7 RAILWAYS*13 TYCOON*6")
+  [square, cube, large] =
+    arrays.map(["SQUARE", "CUBE", "LARGE"], code => plan.count(" carton {code} "))
+  expect counted() == "SQUARE {1 - square} LONG 0 WIDE 0 CUBE {20 - cube} LARGE {3 - large} BOARD 0"
+  expect ask("bench", "cancel 4001") == "ok 4001 cancelled\n"
+  expect counted() == "SQUARE 1 LONG 0 WIDE 0 CUBE 20 LARGE 3 BOARD 0"
+
+  restock("LARGE 2 MAILER 10 SMALL 10 FLAT 10 DOUBLE 10", "e", 4)
+  _ = plan_for_at_most(3500, "pack", "4002", "locker MOSAIC*9 RAILWAYS*4 SONGBIRD*7 TYCOON*5")
+  restock("LARGE 12", "e", 9)
+  _ = plan_for_at_most(16_045, "pack", "4003", "post HARBOR*50 TYCOON*50")
+}
+
+fn small_orders_that_overhang() {
+  plan = plan_for_at_most(739, "pack", "4004", "locker RAILWAYS SONGBIRD TOWER TYCOON")
+  expect plan.contains("carton LARGE rate C grams 6700 cents 739\n")
+  restock("LARGE 0", "e", 10)
+  before = counted()
+  expect ask("bench", "take 4005 locker HARBOR TYCOON") == "refused 4005 out-of-cartons LARGE\n"
+  expect counted() == before
+
+  restock("MAILER 0 SMALL 0 FLAT 0 SQUARE 0 DOUBLE 0 CUBE 0 WIDE 1", "f", 1)
+  expect plan_for_at_most(845, "pack", "4006", "post HARBOR MEADOWS SPIES")
+    .contains("carton WIDE rate medium grams 3220 cents 845\n")
+  expect plan_for_at_most(845, "take", "4007", "post DUEL RAILWAYS SPIES")
+    .contains("carton WIDE rate medium grams 3270 cents 845\n")
+  expect counted().contains(" WIDE 0 ")
+}
+
+fn last_cases() {
+  _ = ask("bench", "count g1 LONG +10")
+  expect summary(ask("bench", "take 4008 courier PLAYMAT")) == "780 LONG"
+  expect ask("bench", "cancel g1") == "refused g1 out-of-cartons LONG\n"
+  expect counted().contains(" LONG 9 ")
+  expect ask("bench", "cancel 4008") == "ok 4008 cancelled\n"
+  expect ask("bench", "cancel g1") == "ok g1 cancelled\n" and counted().contains(" LONG 0 ")
+
+  expect ask("bench", "take 4007 post HARBOR*101 **") == "refused 4007 bad-request\n"
+  expect ask("bench", "take g1 post HARBOR*100 HARBOR DUEL*0") == "refused g1 bad-request\n"
+  expect ask("bench", "take 4007 post HARBOR*101") == "refused 4007 reference-used\n"
+}
+
 test "a day at the benches, from an empty folder to a crash" {
   set_time_limit(120s)
   with_shelf(() => {
@@ -349,6 +410,9 @@ test "a day at the benches, from an empty folder to a crash" {
     expect counted() == "SQUARE 1 WIDE 1 CUBE 1 BOARD 0"
 
     mistyped_deliveries()
+    large_orders_with_few_cartons()
+    small_orders_that_overhang()
+    last_cases()
   })
 }
 
@@ -645,9 +709,14 @@ test "the server won't start on data that lost its end after a crash" {
     _ = ask("bench", "count c SQUARE 100")
     for n in 1..=30 { _ = ask("bench", "take t{n} post HARBOR") }
     kill()
+    backup = ["shelf/state.0", "shelf/state.1"].map(name => (name, read_file_bytes(name) else []))
     (path, whole) = journal()
     write_file(path, whole[..5070])
     expect refuses_to_start()
+
+    // A copy from before the damage is all that it needs.
+    for (name, contents) in backup { write_file(name, contents) }
+    expect not refuses_to_start() and counted() == "SQUARE 70"
   })
 }
 

@@ -71,6 +71,17 @@ fn take_a_hundred(socket: net.Socket, file: ShopFile, slip: Slip) {
   if cents is none or receive(socket) != quote { panic("it wasn't taken as it was quoted") }
 }
 
+// Most of the cartons are no use to half of these games, so the order is planned in two parts.
+fn take_a_hundred_in_parts(socket: net.Socket, file: ShopFile) {
+  var counts = Map.of(file.cartons, carton => (Text(carton.code), Size(20)))
+  (counts["WIDE"], counts["BOARD"], counts["LARGE"]) = (0, 0, 12)
+  restock(socket, counts)
+
+  start = Clock.monotonic()
+  insist(socket, "take parts post HARBOR*50 TYCOON*50", "ok parts parcels ")
+  Console.print("100 games were taken in two parts in {Clock.monotonic() - start}")
+}
+
 // Quotes and takes share the quota, and large takes that overlap never share a carton.
 fn flood_the_shelf(socket: net.Socket, file: ShopFile) {
   restock(
@@ -174,6 +185,7 @@ fn main() {
 
   with_shelf(shop_json, port, (socket, file) => {
     take_a_hundred(socket, file, large_slip(file, "mixed"))
+    take_a_hundred_in_parts(socket, file)
     flood_the_shelf(socket, file)
     cancel_the_oldest_delivery(socket)
   })
