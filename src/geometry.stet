@@ -60,6 +60,14 @@ pub fn Block.rests_on(self, lower: Block) -> Bool {
 }
 
 // A box needs three quarters of its base held up, so that it doesn't rock or lose a corner.
-pub fn Extent.steady_area(self) -> Int { (3 * @length * @width).ceil_div(4) }
+pub fn Block.is_steady_on(self, held_area: Int) -> Bool {
+  4 * held_area >= 3 * @size.length * @size.width
+}
 
-pub fn Block.is_steady_on(self, held_area: Int) -> Bool { held_area >= @size.steady_area() }
+// The least area that a box of this size is steady on.
+pub fn Extent.steady_area(self) -> Int {
+  spec block = Block { x: 0, y: 0, z: 0, size: self }
+  claim block.is_steady_on(result) and not block.is_steady_on(result - 1)
+
+  (3 * @length * @width).ceil_div(4)
+}

@@ -166,6 +166,7 @@ pub fn plan(cartons: [Carton], order: Order, steps: Int = usual_steps) -> List<P
     }
   }
 
+  proof no_counts_is_easy(cartons, order)
   parcels = search(cartons, order, Shelf {}, steps) else panic("each game can go alone")
   if not inspection.passes(cartons, order, parcels) { panic("the plan breaks a packing rule") }
   parcels

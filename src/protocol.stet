@@ -83,6 +83,15 @@ fn Request.is_well_formed_order(self) -> Bool {
   @words.size >= 2 and is_code(@words[0]) and @words[1..].all(item => is_item(item))
 }
 
+proof fn orders_are_well_formed(words: [List<u8>], shop: Shop) {
+  require wording.is_order(words, shop)
+  claim wording.is_well_formed(words)
+
+  prove every item in words[1..] { wording.is_item(item) } by {
+    if item.cut('*').1 is some(digits) { only_zeros_make_zero(digits) }
+  }
+}
+
 fn read_quantity(digits: [u8]) -> Int fails Refusal {
   proved require wording.is_quantity(digits)
   claim if succeeds {
@@ -114,6 +123,7 @@ pub fn Request.order(self, shop: Shop) -> Order fails Refusal {
     }
   }
 
+  proof if wording.is_order(@words, shop) { orders_are_well_formed(@words, shop) }
   if not @is_well_formed_order() { fail :bad_request }
   method_code = read_code(@words[0])
   method = shop.method(method_code) else fail :unknown_method(method_code)

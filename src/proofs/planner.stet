@@ -49,6 +49,11 @@ proof fn only_the_scarce_can_run_out(
   claim rules.is_supplied(parcels, shelf)
 }
 
+proof fn no_counts_is_easy(cartons: [Carton], order: Order) {
+  require rules.can_each_go_alone(order.games, cartons, order.method.rates)
+  claim rules.is_easy(order.games, cartons, order.method.rates, Shelf {})
+}
+
 proof fn plenty_is_easy(
   cartons: [Carton],
   order: Order,
