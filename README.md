@@ -66,7 +66,7 @@ A plan has a `parcel` line for each carton, with its packed weight and its price
 
 A `count` or `take` that succeeded is remembered by its reference. The same request again, from any bench and with its games in any order, gets the same reply and changes nothing, even if the shop file has changed. The last 10,000 such references are kept. An older one is new again, and can't be cancelled. Refusals aren't remembered, and `pack` and `shelf` may use any reference.
 
-Requests that overlap act as if they came one at a time. So a `cancel` that overtakes its take or delivery gets `unknown-order`: wait for that reply first. If the disk fails so that a change may or may not have been saved, there's no reply. Ask again until the answer is something other than `server-error`.
+Requests that overlap act as if they came one at a time. So a `cancel` that overtakes its take or delivery gets `unknown-order`: wait for that reply first. If the disk fails so that a change may or may not have been saved, or `watermark` can't be written, there's no reply. Ask again until the answer is something other than `server-error`.
 
 ### Refusals
 A refusal is `refused REFERENCE` and a reason:

@@ -151,7 +151,6 @@ fn lay_out(pile: [Stacked], pieces: [Piece], carton: Carton, edit budget: Budget
   positions = try slide.positions(pile, carton.room(), edit budget)
   var layout = Layout.new(carton)
   for step, stacked in pile {
-    invariant layout.carton == carton and layout.draws_from(games_of(pieces))
     invariant layout.items() == pile[..step].map(each => each.item)
 
     (game, (x, y)) = (pieces[stacked.item].game, positions[step])

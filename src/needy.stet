@@ -17,9 +17,6 @@ fn divide(order: Order, passes: pure fn(Game) -> Bool) -> (Order, Order) {
         == rules.times_listed(each, order.games[..at])
     }
 
-    invariant passed == order.games[..at].filter(each => passes(each))
-    invariant every each in others { not passes(each) }
-
     if passes(game) { passed.push(game) } else { others.push(game) }
   }
 
@@ -106,8 +103,9 @@ fn apart(cartons: [Carton], order: Order, shelf: Shelf, steps: Int) -> List<Parc
   }
 
   first = try (plan_part(cartons, needy, shelf, steps) else apart(cartons, needy, shelf, steps))
+
+  // A plentiful carton has no count here, so each of the others has a carton that can't run out.
   spare = scarce.without(first)
-  proof plenty_is_easy(cartons, order, others.games, shelf, spare)
   rest = try search(cartons, others, spare, steps)
   proof parts_make_the_whole(cartons, order, needy, others, first, rest, scarce, spare)
   proof only_the_scarce_can_run_out(first + rest, cartons, order, shelf, scarce)

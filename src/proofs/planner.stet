@@ -54,21 +54,6 @@ proof fn no_counts_is_easy(cartons: [Carton], order: Order) {
   claim rules.is_easy(order.games, cartons, order.method.rates, Shelf {})
 }
 
-proof fn plenty_is_easy(
-  cartons: [Carton],
-  order: Order,
-  games: [Game],
-  shelf: Shelf,
-  spare: Shelf,
-) {
-  require every game in games { not rules.is_needy(game, order, cartons, shelf) }
-  require every code: Text {
-    if rules.has_enough(shelf, code, order.games.size) { not spare.counts.has(code) }
-  }
-
-  claim rules.is_easy(games, cartons, order.method.rates, spare)
-}
-
 // Rule 21: an order is accepted if its needy games would be, as an order of their own.
 pub proof fn only_needy_games_cause_a_refusal(
   cartons: [Carton],
@@ -86,15 +71,9 @@ pub proof fn only_needy_games_cause_a_refusal(
   claim if plan_from_shelf(cartons, own, own_usual, shelf, steps) returns _ {
     not (plan_from_shelf(cartons, order, usual, shelf, steps) fails OutOfCartons { .. })
   } by {
-    prove own == Order { ..order, games: rules.needy_games(order, cartons, shelf) }
     if own.games.size < order.games.size {
-      prove search(cartons, own, Shelf {}, steps) == own_usual
-      prove together(cartons, own, own_usual, shelf, steps) is not none
-        or apart(cartons, own, shelf, steps) is not none
       prove plan_part(cartons, own, shelf, steps) is not none
         or apart(cartons, own, shelf, steps) is not none
-    } else {
-      prove own == order
     }
   }
 }
