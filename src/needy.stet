@@ -4,6 +4,9 @@
 // those needy games are planned first, and the others from the cartons that are left.
 part of planner
 
+// An order may be cut in several places before it's refused, so each gets a short search.
+const max_steps_per_cut = usual_steps / 8
+
 // Returns the games that pass the test, and the others.
 fn divide(order: Order, passes: pure fn(Game) -> Bool) -> (Order, Order) {
   claim is_divided(order, result.0, result.1)
@@ -99,7 +102,7 @@ fn apart(cartons: [Carton], order: Order, shelf: Shelf, steps: Int) -> List<Parc
   scarce = shelf.scarce_for(order.games.size)
   (needy, others) = divide_by_plenty(cartons, order, shelf)
   if others.games.is_empty() {
-    return by_choice_of_cartons(cartons, order, scarce, steps / 8)
+    return by_choice_of_cartons(cartons, order, scarce, min(steps, max_steps_per_cut))
   }
 
   first = try (plan_part(cartons, needy, shelf, steps) else apart(cartons, needy, shelf, steps))

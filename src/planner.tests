@@ -538,3 +538,9 @@ test "an order is accepted if every carton is counted, and there are enough for 
     expect cost_from(shelf, cartons, order, few_steps) is not none
   }
 }
+
+test "a budget that's small already isn't divided among an order's parts" {
+  shelf = shelf_of("MAILER 0 SMALL 0 FLAT 0 SQUARE 0 DOUBLE 2 LONG 0 WIDE 0 CUBE 5 LARGE 4 BOARD 0")
+  order = sample_order("post TYCOON*20 CARDS*7 RAILWAYS*7 HARBOR*11")
+  expect cost_from(shelf, sample_shop().cartons, order, few_steps) is not none
+}
