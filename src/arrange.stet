@@ -1,6 +1,5 @@
 // Looks for a way to put some games in one carton.
 
-import arrays
 import random
 import ./geometry { Block, Extent, Offset }
 import ./layout { Budget, Layout }
@@ -195,7 +194,8 @@ fn try_every_pile(
 
   room = carton.room()
   for set in 0..1 << pile.size {
-    supports = arrays.map([0, 1, 2, 3], step => (set >> step) & 1 == 1)
+    var supports = [false; max_games_tried_in_full]
+    for step in 0..pile.size { supports[step] = (set >> step) & 1 == 1 }
     z = height_on(supports, pile) else continue
     for item, piece in pieces {
       // So that no pile is tried twice, the lower games go first, and then the earlier ones.

@@ -1,5 +1,4 @@
 // These tests run the real main on a simulated network and clock.
-import arrays
 import json
 import random
 import tasks
@@ -331,8 +330,7 @@ fn plan_for_at_most(cents: Int, verb: Str, reference: Str, words: Str) -> Text {
 fn large_orders_with_few_cartons() {
   restock("WIDE 0 CUBE 20 LARGE 3", "e", 1)
   plan = plan_for_at_most(4613, "take", "4001", "locker DUEL*14 MOSAIC*7 RAILWAYS*13 TYCOON*6")
-  [square, cube, large] =
-    arrays.map(["SQUARE", "CUBE", "LARGE"], code => plan.count(" carton {code} "))
+  (square, cube, large) = (plan.count(" SQUARE "), plan.count(" CUBE "), plan.count(" LARGE "))
   expect counted() == "SQUARE {1 - square} LONG 0 WIDE 0 CUBE {20 - cube} LARGE {3 - large} BOARD 0"
   expect ask("bench", "cancel 4001") == "ok 4001 cancelled\n"
   expect counted() == "SQUARE 1 LONG 0 WIDE 0 CUBE 20 LARGE 3 BOARD 0"
