@@ -250,7 +250,7 @@ pub fn plan_from_shelf(
   claim if rules.is_supplied(usual, shelf) { succeeds and result == usual }
   claim if rules.has_a_carton_each(order.games, cartons, order.method.rates, shelf) { succeeds }
 
-  // These two give rule 21, as `only_needy_games_cause_a_refusal` shows.
+  // These two give the rest of rule 12, as `only_needy_games_cause_a_refusal` shows.
   claim if succeeds {
     together(cartons, order, usual, shelf, steps) is not none
       or apart(cartons, order, shelf, steps) is not none

@@ -95,6 +95,39 @@ pub spec fn is_uncrushed(placements: [Placement], step: Int) -> Bool {
   pile.sum(each => each.game.grams) <= placements[step].game.max_load_grams
 }
 
+// What a crushed game's owner would ask of rule 3, without `pile_on`: pick out any games that each
+// rest on this one or on another that's picked, and together they weigh no more than its limit.
+pub proof fn no_heap_is_too_heavy(parcel: Parcel, step: Int, picked: Set<Placement>) {
+  require is_safe(parcel), 0 <= step < parcel.placements.size
+  require is_heap_on(parcel.placements[step].block, parcel.placements[step + 1..], picked)
+  claim parcel.placements[step + 1..].filter(each => picked.has(each)).sum(each => each.game.grams)
+    <= parcel.placements[step].game.max_load_grams
+
+  pile_has_heap(parcel.placements[step].block, parcel.placements[step + 1..], picked)
+}
+
+pub spec fn is_heap_on(base: Block, later: [Placement], picked: Set<Placement>) -> Bool {
+  every i in 0..later.size {
+    if picked.has(later[i]) {
+      supports(base, later[i].block) or any j in 0..i {
+        picked.has(later[j]) and supports(later[j].block, later[i].block)
+      }
+    }
+  }
+}
+
+proof fn pile_has_heap(base: Block, later: [Placement], picked: Set<Placement>) {
+  require is_heap_on(base, later, picked)
+  claim every each in later {
+    if picked.has(each) { pile_on(base, later).has(each) }
+  }
+
+  claim later.filter(each => picked.has(each)).sum(each => each.game.grams)
+    <= pile_on(base, later).sum(each => each.game.grams)
+
+  if later.size > 0 { pile_has_heap(base, later[..later.size - 1], picked) }
+}
+
 // Rule 4
 
 pub spec fn has_supports_first(placements: [Placement]) -> Bool {
@@ -349,8 +382,6 @@ pub spec fn is_easy(games: [Game], cartons: [Carton], rates: [Rate], shelf: Shel
   }
 }
 
-// Rule 21
-
 // No plentiful carton can send this game of the order.
 pub spec fn is_needy(game: Game, order: Order, cartons: [Carton], shelf: Shelf) -> Bool {
   not any carton in cartons {
@@ -360,37 +391,4 @@ pub spec fn is_needy(game: Game, order: Order, cartons: [Carton], shelf: Shelf) 
 
 pub spec fn needy_games(order: Order, cartons: [Carton], shelf: Shelf) -> [Game] {
   order.games.filter(game => is_needy(game, order, cartons, shelf))
-}
-
-// What a crushed game's owner would ask of rule 3, without `pile_on`: pick out any games that each
-// rest on this one or on another that's picked, and together they weigh no more than its limit.
-pub proof fn no_heap_is_too_heavy(parcel: Parcel, step: Int, picked: Set<Placement>) {
-  require is_safe(parcel), 0 <= step < parcel.placements.size
-  require is_heap_on(parcel.placements[step].block, parcel.placements[step + 1..], picked)
-  claim parcel.placements[step + 1..].filter(each => picked.has(each)).sum(each => each.game.grams)
-    <= parcel.placements[step].game.max_load_grams
-
-  pile_has_heap(parcel.placements[step].block, parcel.placements[step + 1..], picked)
-}
-
-pub spec fn is_heap_on(base: Block, later: [Placement], picked: Set<Placement>) -> Bool {
-  every i in 0..later.size {
-    if picked.has(later[i]) {
-      supports(base, later[i].block) or any j in 0..i {
-        picked.has(later[j]) and supports(later[j].block, later[i].block)
-      }
-    }
-  }
-}
-
-proof fn pile_has_heap(base: Block, later: [Placement], picked: Set<Placement>) {
-  require is_heap_on(base, later, picked)
-  claim every each in later {
-    if picked.has(each) { pile_on(base, later).has(each) }
-  }
-
-  claim later.filter(each => picked.has(each)).sum(each => each.game.grams)
-    <= pile_on(base, later).sum(each => each.game.grams)
-
-  if later.size > 0 { pile_has_heap(base, later[..later.size - 1], picked) }
 }

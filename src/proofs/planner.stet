@@ -54,7 +54,7 @@ proof fn no_counts_is_easy(cartons: [Carton], order: Order) {
   claim rules.is_easy(order.games, cartons, order.method.rates, Shelf {})
 }
 
-// Rule 21: an order is accepted if its needy games would be, as an order of their own.
+// From rule 12: an order is accepted if its needy games would be, as an order of their own.
 pub proof fn only_needy_games_cause_a_refusal(
   cartons: [Carton],
   order: Order,
