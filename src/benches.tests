@@ -1,0 +1,30 @@
+// What the benches say to the real server, in the tests that run it on a simulated network.
+import tasks
+import server/scenarios { udp_connect_to, write_bytes }
+
+// Sends a datagram, unless it's empty, and returns the next one that arrives within a second.
+pub fn ask(sender: Str, request: Str) -> Text {
+  udp_connect_to(sender, 8090)
+  write_bytes(sender, request, 1s).bytes().utf8_lossy()
+}
+
+// Sends each from a bench of its own, all at once.
+pub fn ask_together(requests: [Text]) -> List<Text> {
+  tasks.map_index(requests.size, n => ask("bench-{n}", requests[n]))
+}
+
+// The cartons that are counted, as `CODE N CODE N…`.
+pub fn counted() -> Text {
+  ask("clerk", "shelf s")
+    .lines()
+    .filter(line => line.contains(" left "))
+    .map(line => line.replace("carton ", "").replace(" left", ""))
+    .join(" ")
+}
+
+// The price and the cartons of a plan.
+pub fn summary(reply: Str) -> Text {
+  words = reply.lines().map(line => line.words().list())
+  cartons = words.filter(line => line[0] == "parcel").map(line => line[3]).sorted()
+  "{words[0][5]} {cartons.join(" ")}"
+}

@@ -1,0 +1,335 @@
+// What the real server does with counts, takes and cancels that come one at a time.
+import json
+import tasks
+import server/scenarios { kill, power_loss, set_disk_fault, start, wait, write_file }
+import ./benches { ask, counted, summary }
+import ./main { with_shelf }
+import ./samples { sample_order, shop_json }
+import ./shop { ShopFile }
+import /test/support/bench
+
+with scenarios
+
+test "the shelf lists each carton in the shop file's order, and outlasts a power failure" {
+  with_shelf(() => {
+    expect ask("bench", "count c1 WIDE +2") == "ok c1 carton WIDE left 2\n"
+    expect ask("bench", "count c2 SQUARE 0") == "ok c2 carton SQUARE left 0\n"
+    power_loss()
+    start([])
+    expect ask("bench", "count c1 WIDE +2") == "ok c1 carton WIDE left 2\n"
+    expect ask("bench", "shelf s extra") == "refused s bad-request\n"
+    expect ask("bench", "shelf s") == """
+      ok s cartons 10
+      carton MAILER uncounted
+      carton SMALL uncounted
+      carton FLAT uncounted
+      carton SQUARE left 0
+      carton DOUBLE uncounted
+      carton LONG uncounted
+      carton WIDE left 2
+      carton CUBE uncounted
+      carton LARGE uncounted
+      carton BOARD uncounted
+
+      """
+  })
+}
+
+test "a count that can't be saved is refused, and can be sent again" {
+  with_shelf(() => {
+    expect ask("bench", "count c1 WIDE 2") == "ok c1 carton WIDE left 2\n"
+    set_disk_fault(:full)
+    expect ask("bench", "count c2 WIDE +1") == "refused c2 server-error\n"
+    expect ask("bench", "count c1 WIDE 2") == "ok c1 carton WIDE left 2\n" and counted() == "WIDE 2"
+    set_disk_fault(:ok)
+    wait(10s)
+    expect ask("bench", "count c2 WIDE +1") == "ok c2 carton WIDE left 3\n"
+  })
+}
+
+test "pack quotes from the shelf as it stands, whatever its reference, and takes nothing" {
+  with_shelf(() => {
+    _ = ask("bench", "count c1 BOARD 1")
+    for _ in 0..2 {
+      expect ask("bench", "pack c1 courier CROKINOLE").starts_with("ok c1 parcels 1 cents 3380\n")
+      expect ask("bench", "pack c1 courier CROKINOLE*2") == "refused c1 out-of-cartons BOARD\n"
+    }
+
+    // The shelf makes no difference to this.
+    expect ask("bench", "pack 1 post CROKINOLE*2") == "refused 1 no-carton CROKINOLE\n"
+
+    _ = ask("bench", "count c2 SQUARE 0")
+    expect ask("bench", "pack 1 post HARBOR").starts_with("ok 1 parcels 1 cents 800\n")
+    expect counted() == "SQUARE 0 BOARD 1"
+  })
+}
+
+fn first_cases() {
+  expect ask("bench", "shelf s").lines().count(line => line.ends_with(" uncounted")) == 10
+  expect summary(ask("bench", "pack 1043 courier PLAYMAT SONGBIRD SPIES")) == "1575 DOUBLE LONG"
+  expect ask("bench", "count c1 SQUARE 1") == "ok c1 carton SQUARE left 1\n"
+  expect ask("bench", "count c2 TUBE 5") == "refused c2 unknown-carton TUBE\n"
+  expect ask("bench", "count c2 SQUARE -1") == "refused c2 bad-request\n"
+
+  for (bench, verb) in [("bench", "pack"), ("bench", "take"), ("other", "take")] {
+    expect ask(bench, "{verb} 2001 post HARBOR") == """
+      ok 2001 parcels 1 cents 475
+      parcel 1 carton SQUARE rate small grams 1590 cents 475
+      place 1 HARBOR flat at 15,15,15 size 296x296x72 on floor
+
+      """
+  }
+
+  expect counted() == "SQUARE 0"
+  expect ask("bench", "take 2002 post HARBOR") == """
+    ok 2002 parcels 1 cents 800
+    parcel 1 carton DOUBLE rate medium grams 1680 cents 800
+    place 1 HARBOR flat at 12,12,12 size 296x296x72 on floor
+
+    """
+
+  expect ask("bench", "count c1 SQUARE 1") == "ok c1 carton SQUARE left 1\n"
+  expect counted() == "SQUARE 0"
+  expect ask("bench", "take 2001 post DUEL") == "refused 2001 reference-used\n"
+  for _ in 0..2 { expect ask("bench", "cancel 2001") == "ok 2001 cancelled\n" }
+  expect counted() == "SQUARE 1"
+  expect ask("bench", "take 2001 post HARBOR") == "refused 2001 cancelled\n"
+  expect ask("bench", "cancel c1") == "refused c1 unknown-order\n"
+}
+
+// These go on from a shelf that has SQUARE 1, WIDE 1, CUBE 1 and BOARD 0.
+fn mistyped_deliveries() {
+  expect ask("bench", "count d1 SQUARE +500") == "ok d1 carton SQUARE left 501\n"
+  expect ask("bench", "cancel d1") == "ok d1 cancelled\n" and counted().starts_with("SQUARE 1 ")
+  expect ask("bench", "count d2 SQUARE +50") == "ok d2 carton SQUARE left 51\n"
+
+  expect ask("other", "cancel d1") == "ok d1 cancelled\n"
+  expect ask("bench", "count d1 SQUARE +500") == "refused d1 cancelled\n"
+  expect ask("bench", "count d1 SQUARE +50") == "refused d1 reference-used\n"
+  expect ask("bench", "take d1 post HARBOR") == "refused d1 reference-used\n"
+  expect counted() == "SQUARE 51 WIDE 1 CUBE 1 BOARD 0"
+
+  for (request, cubes, quote) in [
+    ("count d3 CUBE +20", 21, "1740 CUBE CUBE"),
+    ("count d4 CUBE +5", 26, "1740 CUBE CUBE"),
+    ("cancel d3", 6, "1740 CUBE CUBE"),
+    ("cancel d4", 1, "1805 CUBE LARGE"),
+  ] {
+    expect ask("bench", request).starts_with("ok ")
+    expect counted() == "SQUARE 51 WIDE 1 CUBE {cubes} BOARD 0"
+    expect summary(ask("bench", "pack 3001 post HARBOR*10")) == quote
+  }
+
+  expect ask("bench", "count d5 SQUARE +10") == "ok d5 carton SQUARE left 61\n"
+  plan = ask("bench", "take 3002 post HARBOR")
+  expect summary(plan) == "475 SQUARE" and counted().starts_with("SQUARE 60 ")
+  expect ask("bench", "cancel d5") == "ok d5 cancelled\n" and counted().starts_with("SQUARE 50 ")
+  expect ask("bench", "take 3002 post HARBOR") == plan
+  expect ask("bench", "cancel 3002") == "ok 3002 cancelled\n"
+  expect counted().starts_with("SQUARE 51 ")
+
+  expect ask("bench", "count d6 LONG +10") == "ok d6 carton LONG left 10\n"
+  expect ask("bench", "cancel d6") == "ok d6 cancelled\n" and counted().contains(" LONG 0 ")
+  expect ask("bench", "cancel c3") == "refused c3 unknown-order\n"
+  expect ask("bench", "cancel d7") == "refused d7 unknown-order\n"
+
+  kill()
+  start([])
+  expect counted() == "SQUARE 51 LONG 0 WIDE 1 CUBE 1 BOARD 0"
+  expect ask("bench", "count d3 CUBE +20") == "refused d3 cancelled\n"
+  expect ask("bench", "cancel d2") == "ok d2 cancelled\n"
+  expect counted() == "SQUARE 1 LONG 0 WIDE 1 CUBE 1 BOARD 0"
+}
+
+fn restock(counts: Str, references: Str, first: Int) {
+  for n, pair in counts.words().list().chunks(2).list() {
+    expect ask("bench", "count {references}{first + n} {pair[0]} {pair[1]}").starts_with("ok ")
+  }
+}
+
+// Returns the reply, once the bench has checked it against every packing rule.
+fn plan_for_at_most(cents: Int, verb: Str, reference: Str, words: Str) -> Text {
+  order = sample_order(words)
+  slip = bench.Slip { reference, method: order.method, games: order.games }
+  reply = ask("bench", "{verb} {reference} {words}")
+  price = bench.check(json.decode_strict<ShopFile>(shop_json), slip, reply)
+  expect price is some(paid) and paid <= cents
+  reply
+}
+
+fn large_orders_with_few_cartons() {
+  restock("WIDE 0 CUBE 20 LARGE 3", "e", 1)
+  plan = plan_for_at_most(4613, "take", "4001", "locker DUEL*14 MOSAIC*7 RAILWAYS*13 TYCOON*6")
+  (square, cube, large) = (plan.count(" SQUARE "), plan.count(" CUBE "), plan.count(" LARGE "))
+  expect counted() == "SQUARE {1 - square} LONG 0 WIDE 0 CUBE {20 - cube} LARGE {3 - large} BOARD 0"
+  expect ask("bench", "cancel 4001") == "ok 4001 cancelled\n"
+  expect counted() == "SQUARE 1 LONG 0 WIDE 0 CUBE 20 LARGE 3 BOARD 0"
+
+  restock("LARGE 2 MAILER 10 SMALL 10 FLAT 10 DOUBLE 10", "e", 4)
+  _ = plan_for_at_most(3500, "pack", "4002", "locker MOSAIC*9 RAILWAYS*4 SONGBIRD*7 TYCOON*5")
+  restock("LARGE 12", "e", 9)
+  _ = plan_for_at_most(16_045, "pack", "4003", "post HARBOR*50 TYCOON*50")
+}
+
+fn small_orders_that_overhang() {
+  plan = plan_for_at_most(739, "pack", "4004", "locker RAILWAYS SONGBIRD TOWER TYCOON")
+  expect plan.contains("carton LARGE rate C grams 6700 cents 739\n")
+  restock("LARGE 0", "e", 10)
+  before = counted()
+  expect ask("bench", "take 4005 locker HARBOR TYCOON") == "refused 4005 out-of-cartons LARGE\n"
+  expect counted() == before
+
+  restock("MAILER 0 SMALL 0 FLAT 0 SQUARE 0 DOUBLE 0 CUBE 0 WIDE 1", "f", 1)
+  expect plan_for_at_most(845, "pack", "4006", "post HARBOR MEADOWS SPIES")
+    .contains("carton WIDE rate medium grams 3220 cents 845\n")
+  expect plan_for_at_most(845, "take", "4007", "post DUEL RAILWAYS SPIES")
+    .contains("carton WIDE rate medium grams 3270 cents 845\n")
+  expect counted().contains(" WIDE 0 ")
+}
+
+fn last_cases() {
+  _ = ask("bench", "count g1 LONG +10")
+  expect summary(ask("bench", "take 4008 courier PLAYMAT")) == "780 LONG"
+  expect ask("bench", "cancel g1") == "refused g1 out-of-cartons LONG\n"
+  expect counted().contains(" LONG 9 ")
+  expect ask("bench", "cancel 4008") == "ok 4008 cancelled\n"
+  expect ask("bench", "cancel g1") == "ok g1 cancelled\n" and counted().contains(" LONG 0 ")
+
+  expect ask("bench", "take 4007 post HARBOR*101 **") == "refused 4007 bad-request\n"
+  expect ask("bench", "take g1 post HARBOR*100 HARBOR DUEL*0") == "refused g1 bad-request\n"
+  expect ask("bench", "take 4007 post HARBOR*101") == "refused 4007 reference-used\n"
+}
+
+test "a day at the benches, from an empty folder to a crash" {
+  set_time_limit(120s)
+  with_shelf(() => {
+    first_cases()
+
+    _ = ask("bench", "count c3 CUBE 1")
+    expect summary(ask("bench", "pack 2003 post HARBOR*10")) == "1805 CUBE LARGE"
+    expect summary(ask("bench", "pack 2003 post HARBOR*20")) == "3605 DOUBLE LARGE LARGE LARGE"
+    expect counted() == "SQUARE 1 CUBE 1"
+
+    _ = ask("bench", "count c4 WIDE 1")
+    chess = ask("bench", "take 2004 post EMPIRES GLASS-CHESS")
+    expect summary(chess) == "1780 LARGE WIDE"
+    expect chess.contains("cents 845\nplace 1 GLASS-CHESS")
+      and chess.contains("cents 935\nplace 1 EMPIRES")
+
+    _ = ask("bench", "count c5 BOARD 1")
+    expect ask("bench", "take 2005 courier CROKINOLE*2") == "refused 2005 out-of-cartons BOARD\n"
+    expect counted().ends_with("BOARD 1")
+    expect ask("bench", "take 2005 post CROKINOLE") == "refused 2005 no-carton CROKINOLE\n"
+    for _ in 0..2 {
+      expect ask("bench", "count c6 BOARD +2") == "ok c6 carton BOARD left 3\n"
+    }
+
+    expect summary(ask("bench", "take 2005 courier CROKINOLE*2")) == "6760 BOARD BOARD"
+    expect counted().ends_with("BOARD 1")
+
+    race = tasks.map_index(2, n => ask("bench-{n}", "take {2006 + n} courier CROKINOLE")).sorted()
+    expect summary(race[0]) == "3380 BOARD" and race[1].ends_with(" out-of-cartons BOARD\n")
+
+    kill()
+    start([])
+    expect counted() == "SQUARE 1 WIDE 0 CUBE 1 BOARD 0"
+    expect ask("bench", "take 2004 post GLASS-CHESS EMPIRES") == chess
+    expect ask("bench", "cancel 2004") == "ok 2004 cancelled\n"
+    expect counted() == "SQUARE 1 WIDE 1 CUBE 1 BOARD 0"
+
+    mistyped_deliveries()
+    large_orders_with_few_cartons()
+    small_orders_that_overhang()
+    last_cases()
+  })
+}
+
+test "a take is repeated by the same copies, and its reference is closed to anything else" {
+  with_shelf(() => {
+    first = ask("bench", "take 1 post DUEL*2 CARDS")
+    expect first.starts_with("ok 1 ") and ask("bench", "take 1 post DUEL CARDS*01 DUEL") == first
+    for other in [
+      "take 1 post DUEL CARDS",
+      "take 1 locker DUEL*2 CARDS",
+      "take 1 post LUDO",
+      "take 1 post DUEL*101",
+      "count 1 CUBE 1",
+      "count 1 TUBE 1",
+    ] {
+      expect ask("bench", other) == "refused 1 reference-used\n"
+    }
+
+    for malformed in ["take 1", "take 1 post DUEL*0", "count 1 CUBE", "cancel 1 now"] {
+      expect ask("bench", malformed) == "refused 1 bad-request\n"
+    }
+
+    expect ask("bench", "take 2 post LUDO") == "refused 2 unknown-game LUDO\n"
+    expect ask("bench", "cancel 2") == "refused 2 unknown-order\n"
+  })
+}
+
+test "a malformed take gets bad-request, though it has too many games and its reference is used" {
+  with_shelf(() => {
+    expect ask("bench", "take b post HARBOR").starts_with("ok b ")
+    expect ask("bench", "take b post HARBOR*101 **") == "refused b bad-request\n"
+    expect ask("bench", "take b post HARBOR*100 HARBOR DUEL*0") == "refused b bad-request\n"
+    expect ask("bench", "take b post HARBOR*101") == "refused b reference-used\n"
+  })
+}
+
+test "cancelled cartons are added to the latest count" {
+  with_shelf(() => {
+    _ = ask("bench", "take 1 courier CROKINOLE*2")
+    _ = ask("bench", "count c BOARD 5")
+    expect ask("bench", "cancel 1") == "ok 1 cancelled\n" and counted() == "BOARD 7"
+  })
+}
+
+test "a delivery can't be cancelled while fewer cartons are left than it brought" {
+  (remedy, left) = each(("count e BOARD +2", 0), ("cancel 1", 0), ("count e BOARD 1", 1))
+  with_shelf(() => {
+    _ = ask("bench", "count d BOARD +20")
+    plan = ask("bench", "take 1 courier CROKINOLE*2")
+    expect ask("bench", "cancel d") == "refused d out-of-cartons BOARD\n"
+    expect ask("bench", "count d BOARD +20") == "ok d carton BOARD left 20\n"
+    expect ask("bench", "take 1 courier CROKINOLE*2") == plan and counted() == "BOARD 18"
+
+    expect ask("bench", remedy).starts_with("ok ")
+    expect ask("bench", "cancel d") == "ok d cancelled\n" and counted() == "BOARD {left}"
+  })
+}
+
+test "README.md's cure for cartons that never arrived leaves none on the shelf" {
+  with_shelf(() => {
+    _ = ask("bench", "count d LONG +10")
+    expect summary(ask("bench", "take t courier PLAYMAT")) == "780 LONG"
+    for request in ["cancel t", "cancel d", "count s LONG 0"] {
+      expect ask("bench", request).starts_with("ok ")
+    }
+
+    // The packer, who has no carton, cancels too.
+    expect ask("packer", "cancel t") == "ok t cancelled\n" and counted() == "LONG 0"
+  })
+}
+
+test "replies and counts outlast a change to the shop file" {
+  with_shelf(() => {
+    requests = ["count c BOARD 3", "take 1 courier CROKINOLE", "count e BOARD +4"]
+    replies = requests.map(request => ask("bench", request))
+    kill()
+    write_file(
+      "shop.json",
+      shop_json.replace("BOARD", "TRAY").replace("CROKINOLE", "CARROM").replace("courier", "van"),
+    )
+    start([])
+    expect requests.map(request => ask("bench", request)) == replies
+    expect ask("bench", "count d BOARD 1") == "refused d unknown-carton BOARD\n" and counted() == ""
+    expect ask("bench", "cancel 1") == "ok 1 cancelled\n"
+    expect ask("bench", "cancel e") == "ok e cancelled\n"
+
+    kill()
+    write_file("shop.json", shop_json)
+    start([])
+    expect counted() == "BOARD 3"
+  })
+}

@@ -1,0 +1,166 @@
+// What the real server does with a data folder that's damaged, or has lost its end.
+import random
+import tasks
+import server/scenarios {
+  checkpoint, kill, power_loss, read_file, read_file_bytes, remove_file, run_command, send_sigterm,
+  set_disk_fault, start, wait, write_file,
+}
+import ./benches { ask, ask_together, counted }
+import ./main { with_shelf }
+import ./overlapping { prepare_for_rush }
+
+with scenarios
+
+test "the server won't start on data that it can't read" {
+  with_shelf(() => {
+    prepare_for_rush()
+    kill()
+    for file in ["state.0", "state.1"] { write_file("shelf/{file}", "not a journal".repeat(20)) }
+    result = run_command("--listen 127.0.0.1:8090 --shop shop.json --data shelf")
+    expect result.exit_code == 2 and result.stderr.contains("damaged")
+  })
+}
+
+// The larger of the store's two files, which is the one that it's adding to.
+fn journal() -> (Text, List<u8>) {
+  files = [0, 1].map(n => ("shelf/state.{n}", read_file_bytes("shelf/state.{n}") else []))
+  files.max_by(file => file.1.size) else panic("there are two")
+}
+
+// Returns whether the server refuses its data. If it doesn't, it's left running.
+fn refuses_to_start() -> Bool {
+  since = checkpoint()
+  start([])
+  wait(1s)
+  since.exit_codes() == [2]
+}
+
+test "the server won't start on data that lost its end after a crash" {
+  with_shelf(() => {
+    _ = ask("bench", "count c SQUARE 100")
+    for n in 1..=30 { _ = ask("bench", "take t{n} post HARBOR") }
+    kill()
+    backup = ["shelf/state.0", "shelf/state.1"].map(name => (name, read_file_bytes(name) else []))
+    (path, whole) = journal()
+    write_file(path, whole[..5070])
+    expect refuses_to_start()
+
+    // A copy from before the damage is all that it needs.
+    for (name, contents) in backup { write_file(name, contents) }
+    expect not refuses_to_start() and counted() == "SQUARE 70"
+  })
+}
+
+// Each of these changes the count, so it shows if any is lost.
+const changes: List<Text> = [
+  "count c BOARD 10",
+  "take 1 courier CROKINOLE",
+  "count d BOARD +20",
+  "cancel 1",
+  "take 2 courier CROKINOLE*3",
+  "cancel d",
+]
+
+type Ending = killed | lost_power | stopped
+
+fn Ending.happen(self) {
+  match self {
+    :killed => kill()
+    :lost_power => power_loss()
+    :stopped => send_sigterm()
+  }
+}
+
+test "on data that's cut short, the server has every change that it acknowledged, or won't start" (
+  seed: u32,
+) {
+  set_time_limit(120s)
+  var rng = random.new(seed)
+  (count, ending) = (each(1..=changes.size), each(Ending.all))
+  with_shelf(() => {
+    for request in changes[..count] {
+      if rng.chance(0.2) {
+        ending.happen()
+        expect not refuses_to_start()
+      }
+
+      expect ask("bench", request).starts_with("ok ")
+    }
+
+    before = counted()
+    ending.happen()
+
+    // The file is padded. Short cuts are the commonest, and one at the end of a line leaves nothing
+    // that looks wrong.
+    (path, padded) = journal()
+    whole = padded.trim_end()
+    var end = whole.size - rng.between(1, rng.between(1, whole.size))
+    if rng.chance(0.5) { end = (whole[..end].find_last('\n') else -1) + 1 }
+    write_file(path, whole[..end])
+    if refuses_to_start() { expect refuses_to_start() } else { expect counted() == before }
+  })
+}
+
+test "whatever fails, the server starts again, but not without a change that any bench was told of" {
+  set_time_limit(120s)
+  request = each("count e BOARD +1", "cancel d")
+  with_shelf(() => {
+    _ = ask("bench", "count d BOARD +3")
+    (path, older) = journal()
+    replies = simulate(() => ask_together([request, request]))
+    power_loss()
+    expect not refuses_to_start()
+
+    kill()
+    for n in 0..2 { write_file("shelf/state.{n}", []) }
+    write_file(path, older)
+    if replies.any(reply => reply.starts_with("ok ")) { expect refuses_to_start() }
+  })
+}
+
+test "a repeat that's acknowledged first can't be lost unnoticed either" {
+  with_shelf(() => {
+    (path, older) = journal()
+    set_disk_fault(:slow(600ms))
+    _ = tasks.map_index(2, n => {
+      wait(700ms * n)
+      reply = ask("bench-{n}", "count d BOARD +3")
+      if n == 1 {
+        power_loss()
+        expect reply == "ok d carton BOARD left 3\n"
+      }
+    })
+
+    set_disk_fault(:ok)
+    write_file(path, older)
+    expect refuses_to_start()
+  })
+}
+
+test "a folder with no watermark opens, and has one from then on" {
+  with_shelf(() => {
+    (path, older) = journal()
+    _ = ask("bench", "count d BOARD +3")
+    kill()
+    remove_file("shelf/watermark")
+    expect not refuses_to_start() and counted() == "BOARD 3"
+
+    kill()
+    for n in 0..2 { write_file("shelf/state.{n}", []) }
+    write_file(path, older)
+    expect refuses_to_start()
+  })
+}
+
+test "a watermark that's cut short is damage, but one that a power failure could tear isn't" {
+  with_shelf(() => {
+    _ = ask("bench", "count d BOARD +3")
+    kill()
+    note = read_file("shelf/watermark") else panic("a change was noted")
+    write_file("shelf/watermark", note[..each(0, 19, note.size - 1)])
+    expect refuses_to_start()
+
+    write_file("shelf/watermark", "1{note[1..]}")
+    expect not refuses_to_start() and counted() == "BOARD 3"
+  })
+}
