@@ -28,3 +28,13 @@ pub fn summary(reply: Str) -> Text {
   cartons = words.filter(line => line[0] == "parcel").map(line => line[3]).sorted()
   "{words[0][5]} {cartons.join(" ")}"
 }
+
+// Records a stocktake for each of `CARTON N CARTON N…`. Its reference is made of those two words,
+// so a test can't record the same one twice.
+pub fn record_stocktakes(counts: Str) {
+  for pair in counts.words().list().chunks(2) {
+    (carton, left, reference) = (pair[0], pair[1], "stock-{pair[0]}-{pair[1]}")
+    expect ask("bench", "count {reference} {carton} {left}")
+      == "ok {reference} carton {carton} left {left}\n"
+  }
+}
