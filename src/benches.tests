@@ -1,6 +1,6 @@
 // What the benches say to the real server, in the tests that run it on a simulated network.
 import tasks
-import server/scenarios { udp_connect_to, write_bytes }
+import server/scenarios { udp_connect_to, wait, write_bytes }
 
 // Sends a datagram, unless it's empty, and returns the next one that arrives within a second.
 pub fn ask(sender: Str, request: Str) -> Text {
@@ -11,6 +11,19 @@ pub fn ask(sender: Str, request: Str) -> Text {
 // Sends each from a bench of its own, all at once.
 pub fn ask_together(requests: [Text]) -> List<Text> {
   tasks.map_index(requests.size, n => ask("bench-{n}", requests[n]))
+}
+
+// Starts each bench one `gap` after the last, whether or not that has had its reply.
+pub fn staggered(gap: Duration, benches: Size, act: concurrent fn(Size) -> Text) -> List<Text> {
+  tasks.map_index(benches, n => {
+    wait(gap * n)
+    act(n)
+  })
+}
+
+// The second request arrives while a slow disk is still saving the first.
+pub fn ask_during(first: Str, second: Str) -> List<Text> {
+  staggered(100ms, 2, n => ask("bench-{n}", [first, second][n]))
 }
 
 // The cartons that are counted, as `CODE N CODE N…`.

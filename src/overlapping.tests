@@ -1,7 +1,6 @@
 // What the real server does with requests that overlap, and when things fail meanwhile.
-import tasks
-import server/scenarios { power_loss, set_disk_fault, start, wait }
-import ./benches { ask, ask_together, counted, summary }
+import server/scenarios { power_loss, set_disk_fault, start }
+import ./benches { ask, ask_during, ask_together, counted, staggered, summary }
 import ./main { with_shelf }
 
 with scenarios
@@ -16,7 +15,7 @@ const rush: List<Text> = [
   "count c3 DOUBLE +1",
 ]
 
-pub fn prepare_for_rush() {
+fn prepare_for_rush() {
   for request in ["count c1 SQUARE 1", "count c2 DOUBLE 0", "take 0 post HARBOR"] {
     expect ask("bench", request).starts_with("ok ")
   }
@@ -123,11 +122,7 @@ test "a delivery's cancel sees a change that's still being saved when it arrives
   with_shelf(() => {
     _ = ask("bench", "count d BOARD +3")
     set_disk_fault(:slow(200ms))
-    replies = tasks.map_index(2, n => {
-      wait(100ms * n)
-      ask("bench-{n}", [change, "cancel d"][n])
-    })
-
+    replies = ask_during(change, "cancel d")
     expect replies[0].starts_with("ok ") and replies[1] == reply and counted() == shelf
   })
 }
@@ -136,11 +131,7 @@ test "a take is planned again if its carton's delivery is cancelled before it's 
   with_shelf(() => {
     _ = ask("bench", "count d SQUARE +1")
     set_disk_fault(:slow(200ms))
-    replies = tasks.map_index(2, n => {
-      wait(100ms * n)
-      ask("bench-{n}", ["cancel d", "take 1 post HARBOR"][n])
-    })
-
+    replies = ask_during("cancel d", "take 1 post HARBOR")
     expect replies[0] == "ok d cancelled\n"
     expect summary(replies[1]) == "800 DOUBLE" and counted() == "SQUARE 0"
   })
@@ -150,11 +141,7 @@ test "a take is planned again if a cheaper carton arrives before it's saved" {
   with_shelf(() => {
     prepare_for_rush()
     set_disk_fault(:slow(300ms))
-    replies = tasks.map_index(2, n => {
-      wait(100ms * n)
-      ask("bench-{n}", ["count c3 DOUBLE +1", "take 1 post HARBOR"][n])
-    })
-
+    replies = ask_during("count c3 DOUBLE +1", "take 1 post HARBOR")
     expect summary(replies[1]) == "800 DOUBLE" and counted() == "SQUARE 0 DOUBLE 0"
   })
 }
@@ -164,8 +151,7 @@ test "a take is answered though the counts never stop changing" {
     _ = ask("bench", "count c WIDE 1")
     set_disk_fault(:slow(50ms))
     others = ["MAILER", "SMALL", "FLAT", "SQUARE", "DOUBLE", "LONG", "CUBE", "BOARD"]
-    replies = tasks.map_index(40, n => {
-      wait(40ms * n)
+    replies = staggered(40ms, 40, n => {
       if n == 3 { return ask("bench", "take 1 post EMPIRES GLASS-CHESS") }
       ask("bench-{n}", "count c{n} {others[n % 8]} {n / 8 % 2}")
     })

@@ -1,30 +1,46 @@
 // What the real server does with a data folder that's damaged, or has lost its end.
 import random
-import tasks
 import server/scenarios {
   checkpoint, kill, power_loss, read_file, read_file_bytes, remove_file, run_command, send_sigterm,
   set_disk_fault, start, wait, write_file,
 }
-import ./benches { ask, ask_together, counted }
+import ./benches { ask, ask_together, counted, staggered }
 import ./main { with_shelf }
-import ./overlapping { prepare_for_rush }
 
 with scenarios
 
 test "the server won't start on data that it can't read" {
   with_shelf(() => {
-    prepare_for_rush()
+    for request in ["count c1 SQUARE 1", "count c2 DOUBLE 0", "take 0 post HARBOR"] {
+      expect ask("bench", request).starts_with("ok ")
+    }
+
     kill()
-    for file in ["state.0", "state.1"] { write_file("shelf/{file}", "not a journal".repeat(20)) }
+    for file in store_files() { write_file(file.path, "not a journal".repeat(20)) }
     result = run_command("--listen 127.0.0.1:8090 --shop shop.json --data shelf")
     expect result.exit_code == 2 and result.stderr.contains("damaged")
   })
 }
 
-// The larger of the store's two files, which is the one that it's adding to.
-fn journal() -> (Text, List<u8>) {
-  files = [0, 1].map(n => ("shelf/state.{n}", read_file_bytes("shelf/state.{n}") else []))
-  files.max_by(file => file.1.size) else panic("there are two")
+// One of the store's two files, as it was when it was read.
+type Snapshot { path: Text, bytes: List<u8> }
+
+fn store_files() -> List<Snapshot> {
+  ["shelf/state.0", "shelf/state.1"].map(path => Snapshot {
+    path,
+    bytes: read_file_bytes(path) else [],
+  })
+}
+
+// The larger file is the one that the store is adding to.
+fn journal() -> Snapshot {
+  store_files().max_by(file => file.bytes.size) else panic("there are two")
+}
+
+// Loses every change since this copy of the journal, and leaves the watermark as it is.
+fn roll_back_to(older: Snapshot) {
+  for file in store_files() { write_file(file.path, []) }
+  write_file(older.path, older.bytes)
 }
 
 // Returns whether the server refuses its data. If it doesn't, it's left running.
@@ -40,13 +56,12 @@ test "the server won't start on data that lost its end after a crash" {
     _ = ask("bench", "count c SQUARE 100")
     for n in 1..=30 { _ = ask("bench", "take t{n} post HARBOR") }
     kill()
-    backup = ["shelf/state.0", "shelf/state.1"].map(name => (name, read_file_bytes(name) else []))
-    (path, whole) = journal()
-    write_file(path, whole[..5070])
+    (backup, whole) = (store_files(), journal())
+    write_file(whole.path, whole.bytes[..5070])
     expect refuses_to_start()
 
     // A copy from before the damage is all that it needs.
-    for (name, contents) in backup { write_file(name, contents) }
+    for file in backup { write_file(file.path, file.bytes) }
     expect not refuses_to_start() and counted() == "SQUARE 70"
   })
 }
@@ -92,12 +107,20 @@ test "on data that's cut short, the server has every change that it acknowledged
 
     // The file is padded. Short cuts are the commonest, and one at the end of a line leaves nothing
     // that looks wrong.
-    (path, padded) = journal()
-    whole = padded.trim_end()
+    padded = journal()
+    whole = padded.bytes.trim_end()
     var end = whole.size - rng.between(1, rng.between(1, whole.size))
     if rng.chance(0.5) { end = (whole[..end].find_last('\n') else -1) + 1 }
-    write_file(path, whole[..end])
-    if refuses_to_start() { expect refuses_to_start() } else { expect counted() == before }
+    write_file(padded.path, whole[..end])
+
+    // A start that's refused mustn't tidy the damage away, so that a second one would accept it.
+    was_refused = refuses_to_start()
+    if was_refused {
+      is_refused_again = refuses_to_start()
+      expect is_refused_again
+    } else {
+      expect counted() == before
+    }
   })
 }
 
@@ -106,48 +129,47 @@ test "whatever fails, the server starts again, but not without a change that any
   request = each("count e BOARD +1", "cancel d")
   with_shelf(() => {
     _ = ask("bench", "count d BOARD +3")
-    (path, older) = journal()
+    older = journal()
     replies = simulate(() => ask_together([request, request]))
     power_loss()
     expect not refuses_to_start()
 
     kill()
-    for n in 0..2 { write_file("shelf/state.{n}", []) }
-    write_file(path, older)
+    roll_back_to(older)
     if replies.any(reply => reply.starts_with("ok ")) { expect refuses_to_start() }
   })
 }
 
 test "a repeat that's acknowledged first can't be lost unnoticed either" {
   with_shelf(() => {
-    (path, older) = journal()
+    older = journal()
     set_disk_fault(:slow(600ms))
-    _ = tasks.map_index(2, n => {
-      wait(700ms * n)
+    _ = staggered(700ms, 2, n => {
       reply = ask("bench-{n}", "count d BOARD +3")
       if n == 1 {
         power_loss()
         expect reply == "ok d carton BOARD left 3\n"
       }
+
+      reply
     })
 
     set_disk_fault(:ok)
-    write_file(path, older)
+    roll_back_to(older)
     expect refuses_to_start()
   })
 }
 
 test "a folder with no watermark opens, and has one from then on" {
   with_shelf(() => {
-    (path, older) = journal()
+    older = journal()
     _ = ask("bench", "count d BOARD +3")
     kill()
     remove_file("shelf/watermark")
     expect not refuses_to_start() and counted() == "BOARD 3"
 
     kill()
-    for n in 0..2 { write_file("shelf/state.{n}", []) }
-    write_file(path, older)
+    roll_back_to(older)
     expect refuses_to_start()
   })
 }
