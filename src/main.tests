@@ -76,6 +76,23 @@ test "a refusal names the order and says why" {
   })
 }
 
+test "a well-formed order is refused for its first fault from the left" {
+  (words, reason) = each(
+    ("pigeon LUDO", "unknown-method pigeon"),
+    ("post LUDO CARDS*101", "unknown-game LUDO"),
+    ("post LUDO*101", "unknown-game LUDO"),
+    ("post CARDS*101 LUDO", "too-many-games 100"),
+    ("pigeon LUDO **", "bad-request"),
+    // A quantity that's too long to read is noticed before its own code is looked up.
+    ("post LUDO*9223372036854775807", "unknown-game LUDO"),
+    ("post LUDO*9223372036854775808", "too-many-games 100"),
+    ("post LUDO CARDS*9223372036854775808", "unknown-game LUDO"),
+  )
+  with_shelf(() => {
+    expect ask("bench", "pack 5001 {words}") == "refused 5001 {reason}\n"
+  })
+}
+
 test "a datagram that isn't a request gets no reply" {
   with_server(() => {
     expect ask("bench", "refused 1 bad-request\n") == ""

@@ -39,6 +39,10 @@ pub fn many_cartons() -> List<Carton> {
   cartons
 }
 
+// Every carton of the sample shop has run out.
+pub const no_cartons =
+  "MAILER 0 SMALL 0 FLAT 0 SQUARE 0 DOUBLE 0 LONG 0 WIDE 0 CUBE 0 LARGE 0 BOARD 0"
+
 // Reads `CARTON COUNT CARTON COUNT…`.
 pub fn shelf_of(counts: Str) -> Shelf {
   var shelf = Shelf {}

@@ -3,7 +3,7 @@ import json
 import server/scenarios { kill, power_loss, set_disk_fault, start, wait, write_file }
 import ./benches { ask, ask_together, counted, record_stocktakes, summary }
 import ./main { with_shelf }
-import ./samples { sample_order, shop_json }
+import ./samples { no_cartons, sample_order, shop_json }
 import ./shop { ShopFile }
 import /test/support/bench
 
@@ -267,8 +267,6 @@ test "four games share a LARGE by overhanging, and a take that's refused for one
   })
 }
 
-const no_cartons = "MAILER 0 SMALL 0 FLAT 0 SQUARE 0 DOUBLE 0 LONG 0 WIDE 0 CUBE 0 LARGE 0 BOARD 0"
-
 test "three games share the only carton on the shelf by overhanging" {
   with_shelf(() => {
     record_stocktakes("{no_cartons} WIDE 1")
@@ -381,5 +379,49 @@ test "replies and counts outlast a change to the shop file" {
     write_file("shop.json", shop_json)
     start([])
     expect counted() == "BOARD 3"
+  })
+}
+
+test "a take that's refused leaves its reference free, until it succeeds" {
+  with_shelf(() => {
+    record_stocktakes(no_cartons)
+    expect ask("bench", "take 5002 locker CARDS PLAYMAT") == "refused 5002 no-carton PLAYMAT\n"
+    expect ask("bench", "take 5002 post CARDS") == "refused 5002 out-of-cartons MAILER\n"
+    _ = ask("bench", "count h1 SMALL +1")
+    for item in ["CARDS", "CARDS*01"] {
+      expect ask("bench", "take 5002 post {item}") == """
+        ok 5002 parcels 1 cents 455
+        parcel 1 carton SMALL rate small grams 300 cents 455
+        place 1 CARDS flat at 15,15,15 size 122x96x22 on floor
+
+        """
+      expect counted() == no_cartons
+    }
+
+    expect ask("bench", "take 5002 pigeon LUDO") == "refused 5002 reference-used\n"
+  })
+}
+
+test "after a stocktake, a cancelled delivery changes nothing, but a cancelled take is added" {
+  with_shelf(() => {
+    record_stocktakes(no_cartons)
+    _ = ask("bench", "count h2 DOUBLE +500")
+    _ = ask("bench", "count h3 DOUBLE 48")
+    expect ask("bench", "cancel h2") == "ok h2 cancelled\n" and counted().contains(" DOUBLE 48 ")
+    expect summary(ask("bench", "take 5003 post HARBOR")) == "800 DOUBLE"
+    _ = ask("bench", "count h4 DOUBLE 40")
+    expect ask("bench", "cancel 5003") == "ok 5003 cancelled\n"
+    expect counted().contains(" DOUBLE 41 ")
+  })
+}
+
+test "a large order is planned around the one LARGE that it needs, and refused without it" {
+  set_time_limit(120s)
+  request = "pack 5005 locker DUEL*14 MOSAIC*7 RAILWAYS*13 TYCOON*6"
+  with_shelf(() => {
+    record_stocktakes("{no_cartons} CUBE 20 LARGE 1")
+    expect summary(ask("bench", request)) == "4783 CUBE CUBE CUBE CUBE CUBE CUBE LARGE"
+    _ = ask("bench", "count h9 LARGE 0")
+    expect ask("bench", request) == "refused 5005 out-of-cartons LARGE\n"
   })
 }

@@ -4,8 +4,9 @@ import server/scenarios {
   checkpoint, kill, power_loss, read_file, read_file_bytes, remove_file, run_command, send_sigterm,
   set_disk_fault, start, wait, write_file,
 }
-import ./benches { ask, ask_together, counted, staggered }
+import ./benches { ask, ask_together, counted, record_stocktakes, staggered }
 import ./main { with_shelf }
+import ./samples { no_cartons }
 
 with scenarios
 
@@ -184,5 +185,38 @@ test "a watermark that's cut short is damage, but one that a power failure could
 
     write_file("shelf/watermark", "1{note[1..]}")
     expect not refuses_to_start() and counted() == "BOARD 3"
+  })
+}
+
+test "a take and the counts outlast a watermark that's cut short, then garbled, then removed" {
+  plan = """
+    ok 5004 parcels 1 cents 845
+    parcel 1 carton WIDE rate medium grams 3320 cents 845
+    place 1 TYCOON flat at 26,42,15 size 400x267x51 on floor
+    place 2 DUEL flat at 15,15,66 size 203x203x51 on 1
+    place 3 SPIES flat at 218,15,66 size 230x160x55 on 1
+    place 4 SPIES flat at 218,175,66 size 230x160x55 on 1
+
+    """
+  with_shelf(() => {
+    record_stocktakes("{no_cartons} WIDE 1")
+    expect ask("bench", "take 5004 post DUEL SPIES*2 TYCOON") == plan and counted() == no_cartons
+    record_stocktakes("CUBE 20")
+    kill()
+    note = read_file("shelf/watermark") else panic("a change was noted")
+    write_file("shelf/watermark", note[..10])
+    expect refuses_to_start()
+
+    for is_removed in [false, true] {
+      if is_removed {
+        remove_file("shelf/watermark")
+      } else {
+        write_file("shelf/watermark", "x".repeat(29))
+      }
+
+      expect not refuses_to_start() and counted() == no_cartons.replace("CUBE 0", "CUBE 20")
+      expect ask("bench", "take 5004 post TYCOON SPIES DUEL SPIES") == plan
+      kill()
+    }
   })
 }
