@@ -197,13 +197,17 @@ fn Splits.rule_out(edit self, failed: Group, edit budget: Budget) {
   }
 }
 
-// Returns none if there are too many ways to weigh, or if the shelf can supply none of them. If the
-// budget runs out, the groups that are left are arranged in a hurry. But if there's already a plan
-// to beat, or a carton has run short, it gives up then. It also does once no split could cost less.
+// What to do when a group doesn't fit and the budget is spent: go on to the next best split, whose
+// groups are arranged in a hurry, or return none. Once a carton has run short, it always gives up.
+pub type WhenSpent = hurry | give_up
+
+// Returns none if there are too many ways to weigh, if the shelf can supply none of them, or once
+// no split could cost less than `to_beat`.
 pub fn cheapest(
   games: [Game],
   shelf: Shelf,
   edit packer: Packer,
+  when_spent: WhenSpent,
   to_beat: Cost? = none,
 ) -> List<Parcel>? {
   proved require games.size <= max_order_size
@@ -257,7 +261,7 @@ pub fn cheapest(
       parcels.push(parcel)
       left -= group
     } else {
-      if to_beat is not none and packer.budget.is_spent() { return none }
+      if when_spent is :give_up and packer.budget.is_spent() { return none }
       splits.rule_out(group, edit packer.budget)
       parcels.clear()
       left = group_count - 1

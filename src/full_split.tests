@@ -2,7 +2,7 @@ import json
 import random
 import ./made_up { any_shelf }
 import ./parcel { cost_of }
-import ./samples { sample_order, shop_json }
+import ./samples { sample_order, sample_shop, shop_json }
 import ./shop { ShopFile }
 import /test/support/bench
 import /test/support/optimum
@@ -33,7 +33,7 @@ test "it finds the cheapest of all splits, and then the one with fewest parcels"
   games = List.filled_by(rng.between(1, 6), _ => range[rng.below(range.size)])
   var packer = Packer.new(file.cartons, file.methods[rng.below(file.methods.size)], 1 << 40)
 
-  found = cheapest(games, Shelf {}, edit packer).map(parcels => cost_of(parcels))
+  found = cheapest(games, Shelf {}, edit packer, :hurry).map(parcels => cost_of(parcels))
   expect found.map(cost => (cost.cents, cost.parcels)) == cheapest_of_all(games, [], edit packer)
 }
 
@@ -44,18 +44,23 @@ test "it weighs up to 12 different games, or more that are copies" {
   expect count_groups(file.games[..kinds].map(game => Kind { game, copies: most + 1 })) is none
 }
 
-test "with a plan to beat, it returns only a cheaper one, and gives up when the budget is spent" {
-  file = json.decode<ShopFile>(shop_json)
-  games = sample_order("post HARBOR*14").games
-  var packer = Packer.new(file.cartons, file.methods[1], 1 << 40)
-  lowest = Cost { cents: 2610, parcels: 3 }
-  expect cheapest(games, Shelf {}, edit packer, lowest) is none
-  expect cheapest(games, Shelf {}, edit packer, Cost { ..lowest, cents: 2611 })
-      .map(plan => cost_of(plan))
-    == lowest
+// What fourteen HARBOR cost by post, if a split is found.
+fn cost_of_harbors(steps: Int, when_spent: WhenSpent, to_beat: Cost?) -> Cost? {
+  order = sample_order("post HARBOR*14")
+  var packer = Packer.new(sample_shop().cartons, order.method, steps)
+  cheapest(order.games, Shelf {}, edit packer, when_spent, to_beat).map(plan => cost_of(plan))
+}
 
-  var hurried = Packer.new(file.cartons, file.methods[1], 0)
-  expect cheapest(games, Shelf {}, edit hurried, Cost { ..lowest, cents: 2611 }) is none
+test "with a plan to beat, it returns only a cheaper one" {
+  (lowest, when_spent) = (Cost { cents: 2610, parcels: 3 }, each(WhenSpent.all))
+  expect cost_of_harbors(1 << 40, when_spent, lowest) is none
+  expect cost_of_harbors(1 << 40, when_spent, Cost { ..lowest, cents: 2611 }) == lowest
+}
+
+test "when the budget is spent, it gives up or finishes in a hurry, as it's told" {
+  expect cost_of_harbors(0, :give_up, Cost { cents: 2611, parcels: 3 }) is none
+  expect cost_of_harbors(0, :give_up, none) is none
+  expect cost_of_harbors(0, :hurry, none) is not none
 }
 
 test "in a stacking shop, it finds the cheapest split that the shelf can supply" (seed: u32) {
@@ -67,7 +72,7 @@ test "in a stacking shop, it finds the cheapest split that the shelf can supply"
   shelf = any_shelf(file.cartons, 4, edit rng)
   var packer = Packer.new(file.cartons, slip.method, 1 << 40)
 
-  found = cheapest(slip.games, shelf, edit packer)
+  found = cheapest(slip.games, shelf, edit packer, :hurry)
   if found is some(parcels) { expect shelf.supplies(parcels) }
   expect found.map(parcels => (cost_of(parcels).cents, parcels.size))
     == optimum.cheapest_from_shelf(

@@ -7,7 +7,7 @@ import ./full_split
 import ./inspection
 import ./layout { Budget, unlimited_steps }
 import ./packer { Effort, Packer, largest_first }
-import ./parcel { Cost, Parcel, cheapest_rate, cost_of }
+import ./parcel { Parcel, cheapest_rate, cost_of }
 import ./refine
 import ./rough_split { cartons_for }
 import ./rules
@@ -85,7 +85,7 @@ fn draft(games: [Game], shelf: Shelf, steps: Int, edit packer: Packer) -> List<P
 
   packer.effort = :brief
   full = if games.size <= max_games_split_in_full {
-    full_split.cheapest(games, shelf, edit packer)
+    full_split.cheapest(games, shelf, edit packer, :hurry)
   } else {
     none
   }
@@ -106,11 +106,9 @@ fn squeeze(games: [Game], shelf: Shelf, edit packer: Packer) -> List<Parcel>? {
     rules.sends_from(shelf, parcels, games, packer.cartons, packer.method)
   }
 
-  // Any plan beats this, but it makes the search stop when the budget is spent.
-  no_plan = Cost { cents: Int.max_value(), parcels: 0 }
   for effort in Effort.all {
     packer.effort = effort
-    if full_split.cheapest(games, shelf, edit packer, no_plan) is some(parcels) { return parcels }
+    if full_split.cheapest(games, shelf, edit packer, :give_up) is some(parcels) { return parcels }
   }
 
   none

@@ -89,7 +89,7 @@ fn redivide(
     var cost = cost_of(pick.opened)
     if dead_ends.has((loose, cost.cents, spare.run_out())) { continue }
 
-    if full_split.cheapest(loose, spare, edit packer, cost) is some(better) {
+    if full_split.cheapest(loose, spare, edit packer, :give_up, cost) is some(better) {
       cost = cost_of(better)
       parcels = pick.shut + better
     }
@@ -143,7 +143,8 @@ fn in_like_parts(games: [Game], to_beat: Cost, shelf: Shelf, edit packer: Packer
       }
 
       if packer.budget.is_spent() { return none }
-      parcels.append(try full_split.cheapest(hand, shelf.without(parcels), edit packer, to_beat))
+      spare = shelf.without(parcels)
+      parcels.append(try full_split.cheapest(hand, spare, edit packer, :give_up, to_beat))
     }
 
     return if cost_of(parcels) < to_beat { parcels } else { none }

@@ -183,7 +183,7 @@ fn repack(games: [Game], to_beat: Cost, shelf: Shelf, edit packer: Packer) -> Li
   claim if result is some(parcels) { is_cheaper(parcels, to_beat.cents, to_beat.parcels) }
 
   if games.size <= max_games_repacked_in_full {
-    parcels = try full_split.cheapest(games, shelf, edit packer)
+    parcels = try full_split.cheapest(games, shelf, edit packer, :hurry)
     return if cost_of(parcels) < to_beat { parcels } else { none }
   }
 

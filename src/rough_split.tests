@@ -7,7 +7,8 @@ fn costs(words: Str, steps: Int = 5_000_000) -> (Cost, Cost?) {
   games = largest_first(order.games)
   var packer = Packer.new(sample_shop().cartons, order.method, steps)
   var thorough = Packer.new(sample_shop().cartons, order.method, 1 << 40)
-  full = full_split.cheapest(games, Shelf {}, edit thorough).map(parcels => cost_of(parcels))
+  full =
+    full_split.cheapest(games, Shelf {}, edit thorough, :hurry).map(parcels => cost_of(parcels))
   (cost_of(cheap(games, Shelf {}, edit packer) else panic("it can be sent")), full)
 }
 
