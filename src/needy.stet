@@ -41,18 +41,19 @@ fn divide_by_plenty(cartons: [Carton], order: Order, shelf: Shelf) -> (Order, Or
   divide(order, game => not can_send(game, plentiful, order.method))
 }
 
-fn plan_part(cartons: [Carton], part: Order, shelf: Shelf, steps: Int) -> List<Parcel>? {
+// Works out the part's own usual plan, and then plans it whole from the shelf.
+fn plan_as_own_order(cartons: [Carton], part: Order, shelf: Shelf, steps: Int) -> List<Parcel>? {
   proved require part.games.size <= max_order_size
   claim if result is some(parcels) {
     rules.sends_from(shelf, parcels, part.games, cartons, part.method)
   }
 
-  together(cartons, part, try search(cartons, part, Shelf {}, steps), shelf, steps)
+  plan_whole(cartons, part, try search(cartons, part, Shelf {}, steps), shelf, steps)
 }
 
 // With no plentiful carton to say which games are needy, it begins with those that have the fewest
 // cartons to choose from, and adds the next fewest until the others can be sent too.
-fn by_choice_of_cartons(
+fn plan_by_choice_of_cartons(
   cartons: [Carton],
   order: Order,
   shelf: Shelf,
@@ -68,9 +69,9 @@ fn by_choice_of_cartons(
   for most in Set.of(choices.values()).keys().sorted() {
     (needy, others) = divide(order, game => choices.get(game) is some(count) and count <= most)
     if others.games.is_empty() { break }
-    first = try plan_part(cartons, needy, shelf, steps)
+    first = try plan_as_own_order(cartons, needy, shelf, steps)
     spare = shelf.without(first)
-    rest = plan_part(cartons, others, spare, steps) else continue
+    rest = plan_as_own_order(cartons, others, spare, steps) else continue
     proof parts_make_the_whole(cartons, order, needy, others, first, rest, shelf, spare)
     return first + rest
   }
@@ -81,18 +82,20 @@ fn by_choice_of_cartons(
 // The games that no plentiful carton can send are planned just as an order of their own would be,
 // with a whole budget, or the others could cause a refusal. For them, more cartons are plentiful.
 // allow(deep-input): each level has fewer of at most 100 games.
-fn apart(cartons: [Carton], order: Order, shelf: Shelf, steps: Int) -> List<Parcel>? {
+fn plan_in_two_parts(cartons: [Carton], order: Order, shelf: Shelf, steps: Int) -> List<Parcel>? {
   proved require order.games.size <= max_order_size
   claim if result is some(parcels) {
     rules.sends_from(shelf, parcels, order.games, cartons, order.method)
   }
 
   spec own = Order { ..order, games: rules.needy_games(order, cartons, shelf) }
-  claim if own.games.size < order.games.size and plan_part(cartons, own, shelf, steps) is not none {
+  claim if own.games.size < order.games.size
+      and plan_as_own_order(cartons, own, shelf, steps) is not none {
     result is not none
   }
 
-  claim if own.games.size < order.games.size and apart(cartons, own, shelf, steps) is not none {
+  claim if own.games.size < order.games.size
+      and plan_in_two_parts(cartons, own, shelf, steps) is not none {
     result is not none
   }
 
@@ -102,10 +105,11 @@ fn apart(cartons: [Carton], order: Order, shelf: Shelf, steps: Int) -> List<Parc
   scarce = shelf.scarce_for(order.games.size)
   (needy, others) = divide_by_plenty(cartons, order, shelf)
   if others.games.is_empty() {
-    return by_choice_of_cartons(cartons, order, scarce, min(steps, max_steps_per_cut))
+    return plan_by_choice_of_cartons(cartons, order, scarce, min(steps, max_steps_per_cut))
   }
 
-  first = try (plan_part(cartons, needy, shelf, steps) else apart(cartons, needy, shelf, steps))
+  first = try (plan_as_own_order(cartons, needy, shelf, steps)
+    else plan_in_two_parts(cartons, needy, shelf, steps))
 
   // A plentiful carton has no count here, so each of the others has a carton that can't run out.
   spare = scarce.without(first)

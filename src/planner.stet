@@ -1,6 +1,18 @@
 // Chooses the parcels for an order.
+//
+// `plan` gives its usual plan, by one `search` that ignores the counts. `plan_from_shelf` then goes
+// down this list until it has a plan that the shelf can supply:
+// 1. `plan_whole` takes the usual plan if it can. Otherwise it takes the cheaper of a new `search`
+//    within the counts, and `keep_some_of_usual`.
+// 2. `plan_in_two_parts` begins with the games that no plentiful carton can send. They get step 1
+//    by `plan_as_own_order`, and failing that this step again. The others get a `search` of what's
+//    left. If no game has a plentiful carton, `plan_by_choice_of_cartons` picks the parts instead.
+// 3. The order is refused.
+//
+// Each `search` starts from a `draft`, or from a `tight_draft` if that finds none. Its budget is
+// counted in steps, so a change to any budget or charge can change which plan an order gets.
 
-part needy, proofs/planner
+part search, needy, proofs/planner
 
 import ./arrange { max_games_tried_in_full }
 import ./full_split
@@ -17,8 +29,9 @@ import ./shop { Carton, Game, Method, Order, max_order_size }
 // About half a second of searching.
 const usual_steps = 150_000_000
 
-// Every split of this many games is weighed, even if the budget runs out on the way.
-const max_games_split_in_full = 10
+// `keep_some_of_usual` runs after a whole search, while the bench is still waiting, and only has
+// some of the games to plan. So its budget is a search's divided by this.
+const leftovers_budget_divisor = 4
 
 // No stocked carton can take this game by the order's method, even on its own.
 pub data NoCarton { game: Game }
@@ -34,35 +47,6 @@ fn can_send(game: Game, cartons: [Carton], method: Method) -> Bool {
   )
 }
 
-// A split chooses cartons before it knows just what goes in them, and often in a hurry. So each
-// parcel is then tried in the better cartons, with a budget of its own.
-fn rebox_each(parcels: [Parcel], shelf: Shelf, steps: Int, edit packer: Packer) -> List<Parcel> {
-  proved require rules.game_count(parcels) <= max_order_size
-  proved require rules.are_ready(parcels, packer.cartons, packer.method)
-  proved require rules.is_supplied(parcels, shelf)
-  claim rules.are_ready(result, packer.cartons, packer.method) and rules.is_supplied(result, shelf)
-  claim rules.game_count(result) == rules.game_count(parcels)
-  claim every game: Game {
-    rules.times_packed(game, result) == rules.times_packed(game, parcels)
-  }
-
-  packer.effort = :usual
-  var reboxed = List<Parcel>()
-  for at, parcel in parcels {
-    invariant rules.are_ready(reboxed, packer.cartons, packer.method)
-    invariant rules.is_supplied(reboxed + parcels[at..], shelf)
-    invariant rules.game_count(reboxed) == rules.game_count(parcels[..at])
-    invariant every game: Game {
-      rules.times_packed(game, reboxed) == rules.times_packed(game, parcels[..at])
-    }
-
-    packer.budget = Budget { steps }
-    reboxed.push(packer.rebox(parcel, shelf.without(reboxed).without(parcels[at..])))
-  }
-
-  reboxed
-}
-
 // Of two plans that cost the same, it's the first.
 fn cheaper(take first: List<Parcel>?, take second: List<Parcel>?) -> List<Parcel>? {
   proved require if first is some(one) { one.size <= max_order_size }
@@ -72,63 +56,6 @@ fn cheaper(take first: List<Parcel>?, take second: List<Parcel>?) -> List<Parcel
 
   if first is some(one) and second is some(other) and cost_of(other) < cost_of(one) { return other }
   first else second
-}
-
-// A first plan, for games that are largest first.
-fn draft(games: [Game], shelf: Shelf, steps: Int, edit packer: Packer) -> List<Parcel>? {
-  proved require games.size <= max_order_size
-  claim if result is some(parcels) {
-    rules.sends_from(shelf, parcels, games, packer.cartons, packer.method)
-  }
-
-  claim if rules.is_easy(games, packer.cartons, packer.method.rates, shelf) { result is not none }
-
-  packer.effort = :brief
-  full = if games.size <= max_games_split_in_full {
-    full_split.cheapest(games, shelf, edit packer, :hurry)
-  } else {
-    none
-  }
-
-  if full is some(parcels) and (games.is_empty() or not packer.budget.is_spent()) { return parcels }
-
-  // A full split that ended in a hurry can miss a group that fits, and the rough one may find it.
-  (packer.budget, packer.effort) = (Budget { steps }, :usual)
-  rough = rough_split.cheap(games, shelf, edit packer)
-  packer.budget.add(steps)  // It may have spent everything, and has yet to be refined.
-  cheaper(rough, full)
-}
-
-// For when no draft was found, because the games only just fit in the cartons that are left.
-fn squeeze(games: [Game], shelf: Shelf, edit packer: Packer) -> List<Parcel>? {
-  proved require games.size <= max_order_size
-  claim if result is some(parcels) {
-    rules.sends_from(shelf, parcels, games, packer.cartons, packer.method)
-  }
-
-  for effort in Effort.all {
-    packer.effort = effort
-    if full_split.cheapest(games, shelf, edit packer, :give_up) is some(parcels) { return parcels }
-  }
-
-  none
-}
-
-fn search(cartons: [Carton], order: Order, shelf: Shelf, steps: Int) -> List<Parcel>? {
-  proved require order.games.size <= max_order_size
-  claim if result is some(parcels) {
-    rules.sends_from(shelf, parcels, order.games, cartons, order.method)
-  }
-
-  claim if rules.is_easy(order.games, cartons, order.method.rates, shelf) { result is not none }
-
-  games = largest_first(order.games)
-  is_tried_in_full = games.size <= max_games_tried_in_full
-  var packer =
-    Packer.new(cartons, order.method, if is_tried_in_full { unlimited_steps } else { steps })
-  first = try (draft(games, shelf, steps, edit packer) else squeeze(games, shelf, edit packer))
-  best = if is_tried_in_full { first } else { refine.improved(first, games, shelf, edit packer) }
-  rebox_each(best, shelf, steps, edit packer)
 }
 
 // The order's usual plan, which ignores the counts. With fewer steps it may cost more, but it keeps
@@ -172,7 +99,7 @@ pub fn plan(cartons: [Carton], order: Order, steps: Int = usual_steps) -> List<P
 
 // Does what a packer might: keeps as much of the usual plan as the shelf can supply, fullest
 // parcels first, and plans the other games again. Returns none if nothing can be kept.
-fn patch(
+fn keep_some_of_usual(
   cartons: [Carton],
   order: Order,
   usual: [Parcel],
@@ -207,7 +134,7 @@ fn patch(
 }
 
 // Plans all of an order's games together: by the usual plan, a new search, or some of each.
-fn together(
+fn plan_whole(
   cartons: [Carton],
   order: Order,
   usual: [Parcel],
@@ -226,7 +153,9 @@ fn together(
 
   if shelf.supplies(usual) { return copy usual }
   scarce = shelf.scarce_for(order.games.size)
-  cheaper(search(cartons, order, scarce, steps), patch(cartons, order, usual, scarce, steps / 4))
+  fresh = search(cartons, order, scarce, steps)
+  mended = keep_some_of_usual(cartons, order, usual, scarce, steps / leftovers_budget_divisor)
+  cheaper(fresh, mended)
 }
 
 // The usual plan if the shelf can supply it, and otherwise the cheapest that's found within the
@@ -250,13 +179,14 @@ pub fn plan_from_shelf(
 
   // These two give the rest of rule 12, as `only_needy_games_cause_a_refusal` shows.
   claim if succeeds {
-    together(cartons, order, usual, shelf, steps) is not none
-      or apart(cartons, order, shelf, steps) is not none
+    plan_whole(cartons, order, usual, shelf, steps) is not none
+      or plan_in_two_parts(cartons, order, shelf, steps) is not none
   }
 
   spec own = Order { ..order, games: rules.needy_games(order, cartons, shelf) }
   claim if fails and own.games.size < order.games.size {
-    plan_part(cartons, own, shelf, steps) is none and apart(cartons, own, shelf, steps) is none
+    plan_as_own_order(cartons, own, shelf, steps) is none
+      and plan_in_two_parts(cartons, own, shelf, steps) is none
   }
 
   claim if fails OutOfCartons { carton } { rules.is_first_short(carton, cartons, usual, shelf) }
@@ -266,8 +196,8 @@ pub fn plan_from_shelf(
   short = cartons.first_where(
     carton => not shelf.has(carton.code, cartons_used(carton.code, usual))
   ) else return usual
-  parcels = together(cartons, order, usual, shelf, steps)
-    else apart(cartons, order, shelf, steps)
+  parcels = plan_whole(cartons, order, usual, shelf, steps)
+    else plan_in_two_parts(cartons, order, shelf, steps)
     else fail OutOfCartons { carton: short }
   prove rules.sends(parcels, order.games, cartons, order.method)
   prove rules.is_fit_to_send(cartons, order, parcels)

@@ -286,8 +286,8 @@ pub fn cheap(games: [Game], shelf: Shelf, edit packer: Packer) -> List<Parcel>? 
   claim if rules.is_easy(games, packer.cartons, packer.method.rates, shelf) { result is not none }
 
   var drafts = List<List<Parcel>>()
-  if one_each.parcels(games, shelf, edit packer) is some(apart) { drafts.push(apart) }
-  if packer.pack(games, shelf) is some(together) { drafts.push([together]) }
+  if one_each.parcels(games, shelf, edit packer) is some(singles) { drafts.push(singles) }
+  if packer.pack(games, shelf) is some(one_parcel) { drafts.push([one_parcel]) }
 
   // Games that have few cartons to choose from go first, before others use those up.
   neediest_first = games

@@ -72,8 +72,8 @@ pub proof fn only_needy_games_cause_a_refusal(
     not (plan_from_shelf(cartons, order, usual, shelf, steps) fails OutOfCartons { .. })
   } by {
     if own.games.size < order.games.size {
-      prove plan_part(cartons, own, shelf, steps) is not none
-        or apart(cartons, own, shelf, steps) is not none
+      prove plan_as_own_order(cartons, own, shelf, steps) is not none
+        or plan_in_two_parts(cartons, own, shelf, steps) is not none
     }
   }
 }
