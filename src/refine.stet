@@ -5,6 +5,7 @@
 // before any gets a longer one.
 
 import random
+import ./dead_ends { Attempt, DeadEnds }
 import ./full_split
 import ./packer { Effort, Packer, largest_first }
 import ./parcel { Cost, Parcel, cost_of }
@@ -62,9 +63,6 @@ fn pick_from(parcels: [Parcel], edit rng: random.Rng) -> Pick {
   pick
 }
 
-// The games that couldn't be divided for less than these cents, while these cartons had run out.
-type DeadEnds = Set<(List<Game>, Int, Text)>
-
 // Divides some of the parcels again, and then others, or all of them at once if it can.
 fn redivide(
   edit parcels: List<Parcel>,
@@ -87,7 +85,7 @@ fn redivide(
     loose = largest_first(pick.games)
     spare = shelf.without(pick.shut)
     var cost = cost_of(pick.opened)
-    if dead_ends.has((loose, cost.cents, spare.run_out())) { continue }
+    if dead_ends.has(Attempt(loose, cost.cents, spare.run_out())) { continue }
 
     if full_split.cheapest(loose, spare, edit packer, :give_up, cost) is some(better) {
       cost = cost_of(better)
@@ -95,7 +93,7 @@ fn redivide(
     }
 
     if pick.shut.is_empty() { return }
-    dead_ends.add((loose, cost.cents, spare.run_out()))
+    dead_ends.add(Attempt(loose, cost.cents, spare.run_out()))
   }
 }
 

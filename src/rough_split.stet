@@ -1,5 +1,6 @@
 // Drafts a split for an order that may have too many games for every split to be weighed.
 
+import ./dead_ends { Attempt, DeadEnds }
 import ./full_split
 import ./one_each
 import ./packer { Packer, Quote }
@@ -209,10 +210,6 @@ fn repack(games: [Game], to_beat: Cost, shelf: Shelf, edit packer: Packer) -> Li
   none
 }
 
-// The games, by their codes, that couldn't be repacked for less than these cents, while these
-// cartons had run out.
-type DeadEnds = Set<(List<Text>, Int, Text)>
-
 // Repacks one parcel, or two together, for less. Returns false if it finds no way to.
 fn improve(
   edit parcels: List<Parcel>,
@@ -251,8 +248,8 @@ fn improve(
 
       packer.budget.spend(steps_to_quote_a_game * games.size)
 
-      key = (games.map(game => Text(game.code)).sorted(), cost_of(opened).cents, run_out)
-      if dead_ends.has(key) { continue }
+      attempt = Attempt(games, cost_of(opened).cents, run_out)
+      if dead_ends.has(attempt) { continue }
       prove every code: Text {
         carton_codes(opened).count(each => each == code) <= rules.cartons_used(code, parcels)
       }
@@ -266,7 +263,7 @@ fn improve(
         return true
       }
 
-      dead_ends.add(key)
+      dead_ends.add(attempt)
     }
   }
 
