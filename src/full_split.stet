@@ -12,13 +12,18 @@ import ./packer { Packer, Quote }
 import ./parcel { Cost, Parcel }
 import ./rules
 import ./shelf { Shelf, cartons_used }
-import ./shop { Carton, Game, Method, max_order_size }
+import ./shop { Carton, Game, Method, max_cents, max_order_size }
 
 // The work is in pairs of a group and a part of it. This allows for 12 different games, 11 copies
 // each of three, 37 each of two, or a whole order of one.
 const max_pairs = 600_000
 
+// A carton and its postage.
+const max_parcel_cents = 2 * max_cents
+
 const steps_to_quote_a_carton = 100
+const steps_to_list_a_kind = 20
+const steps_to_recheck_a_group = 3
 
 type Kind { game: Game, copies: Size }
 
@@ -32,15 +37,20 @@ fn Kind.base(self) -> Int { @copies + 1 }
 // The best split of a group: what it costs, and which games go in its first parcel.
 type Split { cost: Cost, first: Group }
 
+const empty_split = Split { cost: Cost { cents: 0, parcels: 0 }, first: 0 }
+
 // `quotes` and `best` have an entry for each group.
 type Splits { kinds: List<Kind>, quotes: List<List<Quote>>, best: List<Split?> }
 
-// The bounds on the cost are loose, and only show that it can't overflow.
+// These bounds are loose, and only show that a cost can't overflow.
+spec fn is_cost_of(cost: Cost, group: Int) -> Bool {
+  0 <= cost.parcels <= group and 0 <= cost.cents <= max_parcel_cents * group
+}
+
 spec fn is_split_of(best: Split?, kinds: [Kind], group: Int) -> Bool {
   if best is some(split) {
     (group == 0 or (0 < split.first <= group and is_within(kinds, group - split.first, group)))
-      and 0 <= split.cost.parcels <= group
-      and 0 <= split.cost.cents <= 200_000_000 * group
+      and is_cost_of(split.cost, group)
   }
 }
 
@@ -134,6 +144,31 @@ fn rests_of(kinds: [Kind], group: Group, takes_first: Bool) -> List<Group> {
   rests
 }
 
+// `rests_of`, paid for from the budget.
+fn list_rests(kinds: [Kind], group: Group, takes_first: Bool, edit budget: Budget) -> List<Group> {
+  proved require are_few(kinds), group < group_count_of(kinds)
+
+  rests = rests_of(kinds, group, takes_first)
+  budget.spend(steps_to_list_a_kind * kinds.size + rests.size)
+  rests
+}
+
+// Tries leaving each of `rests` out of the group's first parcel. `cost_of` is given that parcel's
+// games and then the rest. Of two splits that cost the same, it's the earlier.
+inline fn cheapest_split(
+  group: Group,
+  rests: [Group],
+  cost_of: pure fn(Group, Group) -> Cost?,
+) -> Split? {
+  var best: Split? = none
+  for rest in rests {
+    cost = cost_of(group - rest, rest) else continue
+    if best is not some(known) or cost < known.cost { best = Split { cost, first: group - rest } }
+  }
+
+  best
+}
+
 spec fn Splits.is_sized(self) -> Bool {
   are_few(@kinds)
     and @quotes.size == @best.size == group_count_of(@kinds)
@@ -156,8 +191,7 @@ fn Splits.cost_of(self, first: Group, rest: Group) -> Cost? {
   proved require is_split_of(@best[rest], @kinds, rest)
 
   quote = try @quotes[first].first()
-  split = try @best[rest]
-  split.cost.plus(Cost { cents: quote.cents(), parcels: 1 })
+  (try @best[rest]).cost.plus_parcel(quote.cents())
 }
 
 // Works out a group's best split from those of smaller groups.
@@ -169,15 +203,8 @@ fn Splits.update(edit self, group: Group, edit budget: Budget) {
     and every other in 0..@best.size { other == group or @best[other] == (old @best)[other] }
 
   // The group's first game has to go somewhere, so let that be the first parcel.
-  rests = rests_of(@kinds, group, takes_first: true)
-  var best: Split? = none
-  for rest in rests {
-    cost = @cost_of(group - rest, rest) else continue
-    if best is not some(known) or cost < known.cost { best = Split { cost, first: group - rest } }
-  }
-
-  @best[group] = best
-  budget.spend(20 * @kinds.size + rests.size)
+  rests = list_rests(@kinds, group, takes_first: true, edit budget)
+  @best[group] = cheapest_split(group, rests, (first, rest) => @cost_of(first, rest))
 }
 
 // Drops a group's cheapest carton. Prices only rise, so a split whose own hasn't is still the best.
@@ -187,7 +214,7 @@ fn Splits.rule_out(edit self, failed: Group, edit budget: Budget) {
   claim @quotes == (old @quotes).with_item_at(failed, (old @quotes)[failed][1..])
 
   _ = @quotes[failed].remove(0)
-  budget.spend(3 * @best.size)
+  budget.spend(steps_to_recheck_a_group * @best.size)
   for group in failed..@best.size {
     invariant every each in 0..@best.size { is_split_of(@best[each], @kinds, each) }
     invariant every each in 1..group { is_quoted(@best[each], @quotes) }
@@ -220,7 +247,7 @@ pub fn cheapest(
   var splits = Splits {
     kinds,
     quotes: List.filled_by(group_count, group => packer.quotes(members(kinds, group), shelf)),
-    best: List.filled(group_count, Split { cost: Cost { cents: 0, parcels: 0 }, first: 0 }),
+    best: List.filled(group_count, empty_split),
   }
 
   carton_count = packer.cartons.count(carton => shelf.has(carton.code))

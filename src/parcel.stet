@@ -43,8 +43,8 @@ pub data Cost { cents: Int, parcels: Int }
 
 pub Cost is Ordered
 
-pub fn Cost.plus(self, other: Cost) -> Cost {
-  Cost { cents: @cents + other.cents, parcels: @parcels + other.parcels }
+pub fn Cost.plus_parcel(self, cents: Int) -> Cost {
+  Cost { cents: @cents + cents, parcels: @parcels + 1 }
 }
 
 pub fn cost_of(parcels: [Parcel]) -> Cost {

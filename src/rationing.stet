@@ -4,12 +4,17 @@
 // of its games, or none, go in that one carton, and the rest as the tier below says. The bottom
 // tier has any number of all the other cartons. A carton only counts as scarce once a best split
 // has run out of it, so there are seldom many tiers.
+//
+// `Splits` isn't simply the bottom tier of this, because it can do less work. Its first parcel
+// always has a group's first game, but a scarce carton has to be tried with any of them. And it
+// reprices every group after each misfit, which many tiers would make too slow, so here that's put
+// off until a split is needed. Each charges the budget for its own work, so merging them would
+// change plans.
 part of full_split
 
 const steps_to_check_a_split = 10
 
-// A carton and its postage.
-type Price = Int where 0 <= it <= 200_000_000
+type Price = Int where 0 <= it <= max_parcel_cents
 
 // `carton` is none for the bottom tier. `prices` has the price of each group as one parcel.
 type Tier { carton: Text?, prices: List<Price?>, best: List<Split?> }
@@ -54,7 +59,7 @@ fn Rations.cost_of(self, tier: Size, first: Group, rest: Group) -> Cost? {
     return if tier > 0 { below.cost } else { none }
   }
 
-  below.cost.plus(Cost { cents: try @tiers[tier].prices[first], parcels: 1 })
+  below.cost.plus_parcel(try @tiers[tier].prices[first])
 }
 
 // What can be left of a group once a parcel, or nothing, is taken out.
@@ -63,8 +68,7 @@ fn Rations.rests(self, group: Group, edit budget: Budget) -> List<Group> {
   claim every rest in result { rest <= group and is_within(@kinds, rest, group) }
   claim budget.steps <= old budget.steps
 
-  rests = rests_of(@kinds, group, takes_first: false)
-  budget.spend(20 * @kinds.size + rests.size)
+  rests = list_rests(@kinds, group, takes_first: false, edit budget)
   rests.filter(rest => rest == group or not @quotes[group - rest].is_empty())
 }
 
@@ -75,18 +79,12 @@ fn Rations.update(edit self, tier: Size, group: Group, rests: [Group], edit budg
   claim @has_splits() and @tiers.size == (old @tiers).size
   claim budget.steps <= old budget.steps
 
-  var best: Split? = if group == 0 {
-    Split { cost: Cost { cents: 0, parcels: 0 }, first: 0 }
+  @tiers[tier].best[group] = if group == 0 {
+    empty_split
   } else {
-    none
+    cheapest_split(group, rests, (first, rest) => @cost_of(tier, first, rest))
   }
 
-  for rest in rests {
-    cost = @cost_of(tier, group - rest, rest) else continue
-    if best is not some(known) or cost < known.cost { best = Split { cost, first: group - rest } }
-  }
-
-  @tiers[tier].best[group] = best
   budget.spend(steps_to_check_a_split + rests.size)
 }
 

@@ -165,7 +165,7 @@ fn ideas_after(
 
   packer.budget.spend(steps_to_quote_a_game * rest.size)
   packer.quotes(rest, shelf.without(packed)).filter_map(quote => {
-    cost = cost_of(packed).plus(Cost { cents: quote.cents(), parcels: 1 })
+    cost = cost_of(packed).plus_parcel(quote.cents())
     if cost < to_beat { Idea { cost, packed, rest, quote } } else { none }
   })
 }

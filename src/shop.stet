@@ -10,6 +10,9 @@ pub const max_code_size = 40
 // The plan for this many games fits in a datagram, however they're packed.
 pub const max_order_size = 100
 
+// The dearest that a carton or a rate may be.
+pub const max_cents = 100_000_000
+
 // Codes are single words in a request, where `*` introduces a quantity.
 pub fn is_code(word: [u8]) -> Bool {
   1 <= word.size <= max_code_size and word.all(byte => byte is '!'..='~' and byte != '*')
@@ -17,7 +20,7 @@ pub fn is_code(word: [u8]) -> Bool {
 
 pub type Code = Text where is_code(it), "must be 1 to 40 ASCII characters, with no space or *"
 pub type Grams = Int where 0 <= it <= 1_000_000
-pub type Cents = Int where 0 <= it <= 100_000_000
+pub type Cents = Int where 0 <= it <= max_cents
 
 pub data Game {
   code: Code,

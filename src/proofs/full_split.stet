@@ -85,11 +85,6 @@ spec fn are_quotes(
   }
 }
 
-// These bounds are loose, and only show that a cost can't overflow.
-spec fn is_cost_of(cost: Cost, group: Int) -> Bool {
-  0 <= cost.parcels <= group and 0 <= cost.cents <= 200_000_000 * group
-}
-
 spec fn is_tier_split(best: Split?, kinds: [Kind], tier: Int, group: Int) -> Bool {
   if best is some(split) {
     is_cost_of(split.cost, group)
