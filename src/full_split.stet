@@ -224,6 +224,39 @@ fn Splits.rule_out(edit self, failed: Group, edit budget: Budget) {
   }
 }
 
+// A split that's being packed: its parcels so far, and the games that are in none of them.
+type Packing { parcels: List<Parcel> = [], left: Group }
+
+// `run_out` has how many of the carton there were, which the parcels so far have all used.
+type Outcome = packed | misfit | run_out(Size)
+
+// Packs some of the games that are left as the next parcel.
+fn Packing.add(
+  edit self,
+  kinds: [Kind],
+  group: Group,
+  quote: Quote,
+  shelf: Shelf,
+  edit packer: Packer,
+) -> Outcome {
+  proved require @is_under_way(kinds, shelf, packer.cartons, packer.method)
+  proved require 0 < group <= @left, is_within(kinds, @left - group, @left)
+  proved require quote.is_for(members_of(kinds, group), packer.cartons, packer.method)
+  claim @is_under_way(kinds, shelf, packer.cartons, packer.method)
+  claim if result is :packed { @left == old @left - group }
+  claim packer.budget.steps <= old packer.budget.steps
+
+  used = cartons_used(quote.carton.code, @parcels)
+  if not shelf.has(quote.carton.code, used + 1) { return :run_out(used) }
+
+  proof members_divide(kinds, @left, @left - group)
+  proof group_has_a_member(kinds, group)
+  parcel = packer.pack_in(members(kinds, group), quote) else return :misfit
+  @parcels.push(parcel)
+  @left -= group
+  :packed
+}
+
 // What to do when a group doesn't fit and the budget is spent: go on to the next best split, whose
 // groups are arranged in a hurry, or return none. Once a carton has run short, it always gives up.
 pub type WhenSpent = hurry | give_up
@@ -261,40 +294,27 @@ pub fn cheapest(
 
   proof all_are_members(kinds)
 
-  var parcels = List<Parcel>(), left = group_count - 1
-  while left != 0 {
+  whole = group_count - 1
+  var packing = Packing { left: whole }
+  while packing.left != 0 {
     invariant splits.has_splits() and splits.has_quotes(packer.cartons, packer.method)
-    invariant rules.are_ready(parcels, packer.cartons, packer.method)
-    invariant rules.is_supplied(parcels, shelf)
-    invariant rules.game_count(parcels) + members_of(kinds, left).size == games.size
-    invariant every game: Game {
-      rules.times_packed(game, parcels) + rules.times_listed(game, members_of(kinds, left))
-        == rules.times_listed(game, games)
-    }
+    invariant packing.is_under_way(kinds, shelf, packer.cartons, packer.method)
+    decreases (splits.quotes.sum(quotes => quotes.size), packing.left)
 
-    decreases (splits.quotes.sum(quotes => quotes.size), left)
-
-    if to_beat is some(known) and (try splits.best[group_count - 1]).cost >= known { return none }
-    group = (try splits.best[left]).first
-    code = splits.quotes[group][0].carton.code
-    used = cartons_used(code, parcels)
-    if not shelf.has(code, used + 1) {
-      return rationed(splits, code, used, shelf, to_beat, edit packer)
-    }
-
-    proof members_divide(kinds, left, left - group)
-    proof group_has_a_member(kinds, group)
-    if packer.pack_in(members(kinds, group), splits.quotes[group][0]) is some(parcel) {
-      parcels.push(parcel)
-      left -= group
-    } else {
-      if when_spent is :give_up and packer.budget.is_spent() { return none }
-      splits.rule_out(group, edit packer.budget)
-      parcels.clear()
-      left = group_count - 1
+    if to_beat is some(known) and (try splits.best[whole]).cost >= known { return none }
+    group = (try splits.best[packing.left]).first
+    quote = splits.quotes[group][0]
+    match packing.add(kinds, group, quote, shelf, edit packer) {
+      :packed => {}
+      :run_out(had) => return rationed(splits, quote.carton.code, had, shelf, to_beat, edit packer)
+      :misfit => {
+        if when_spent is :give_up and packer.budget.is_spent() { return none }
+        splits.rule_out(group, edit packer.budget)
+        packing = Packing { left: whole }
+      }
     }
   }
 
   proof none_are_members(kinds)
-  parcels
+  packing.parcels
 }

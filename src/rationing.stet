@@ -156,42 +156,32 @@ fn Rations.pack(edit self, shelf: Shelf, edit packer: Packer) -> List<Parcel>? {
     rules.sends_from(shelf, parcels, games, packer.cartons, packer.method)
   }
 
-  var parcels = List<Parcel>(), tier: Size = @tiers.size - 1, left = @quotes.size - 1
-  while left != 0 {
-    invariant rules.are_ready(parcels, packer.cartons, packer.method)
-    invariant rules.is_supplied(parcels, shelf)
-    invariant rules.game_count(parcels) + members_of(@kinds, left).size == games.size
-    invariant every game: Game {
-      rules.times_packed(game, parcels) + rules.times_listed(game, members_of(@kinds, left))
-        == rules.times_listed(game, games)
-    }
+  var packing = Packing { left: @quotes.size - 1 }, tier: Size = @tiers.size - 1
+  while packing.left != 0 {
+    invariant packing.is_under_way(@kinds, shelf, packer.cartons, packer.method)
+    decreases (tier, packing.left)
 
-    decreases (tier, left)
-
-    group = (try @tiers[tier].best[left]).first
+    group = (try @tiers[tier].best[packing.left]).first
     if group != 0 {
       quote = try @quote(tier, group)
-      used = cartons_used(quote.carton.code, parcels)
-      if not shelf.has(quote.carton.code, used + 1) {
-        @ration(quote.carton.code, used, edit packer.budget)
-        return none
+      match packing.add(@kinds, group, quote, shelf, edit packer) {
+        :packed => {}
+        :run_out(had) => {
+          @ration(quote.carton.code, had, edit packer.budget)
+          return none
+        }
+        :misfit => {
+          @rule_out(group, quote)
+          return none
+        }
       }
-
-      proof members_divide(@kinds, left, left - group)
-      proof group_has_a_member(@kinds, group)
-      parcel = packer.pack_in(members(@kinds, group), quote) else {
-        @rule_out(group, quote)
-        return none
-      }
-
-      parcels.push(parcel)
     }
 
-    (tier, left) = (tier_below(tier), left - group)
+    tier = tier_below(tier)
   }
 
   proof none_are_members(@kinds)
-  parcels
+  packing.parcels
 }
 
 // Carries on from splits that need more than the `left` cartons with this code. Returns none if the

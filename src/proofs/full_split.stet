@@ -72,6 +72,27 @@ proof fn group_has_a_member(kinds: [Kind], group: Int) {
   }
 }
 
+// The parcels so far can be sent from the shelf, and with the games that are left they have every
+// copy of each kind.
+spec fn Packing.is_under_way(
+  self,
+  kinds: [Kind],
+  shelf: Shelf,
+  cartons: [Carton],
+  method: Method,
+) -> Bool {
+  (all, loose) = (members_of(kinds, group_count_of(kinds) - 1), members_of(kinds, @left))
+  are_few(kinds)
+    and @left < group_count_of(kinds)
+    and rules.are_ready(@parcels, cartons, method)
+    and rules.is_supplied(@parcels, shelf)
+    and rules.game_count(@parcels) + loose.size == all.size
+    and every game: Game {
+      rules.times_packed(game, @parcels) + rules.times_listed(game, loose)
+        == rules.times_listed(game, all)
+    }
+}
+
 // What rationing keeps true.
 
 spec fn are_quotes(
