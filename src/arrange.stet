@@ -1,17 +1,19 @@
 // Looks for a way to put some games in one carton.
 
 import random
+import ./budget { Budget }
 import ./geometry { Block, Extent, Offset }
-import ./layout { Budget, Layout }
+import ./layout { Layout, steps_to_try_a_strip }
 import ./parcel { Placement }
 import ./rules
-import ./slide { Stacked }
 import ./shop { Carton, Game, max_order_size }
+import ./slide { Stacked }
 
 // Past this many, trying everything takes longer than varying a recipe, and finds no more.
 pub const max_games_tried_in_full = slide.max_games
 const max_orientations = 6
 const steps_to_stack_a_game = 5
+const steps_to_vary_a_game = 20
 
 // A variation has up to 4 changes. While the layout gets no fuller, that limit rises to 20.
 const gentle_changes = 4
@@ -91,13 +93,13 @@ fn try_lined_up(layout: Layout, pieces: [Piece], edit budget: Budget) -> Layout?
 
   claim if layout.count() == pieces.size { result is not none }
 
-  // A game on its own goes in the first spot that's tried, which takes 20 steps to find.
-  spec is_easy = pieces.size == 1
+  // A game on its own goes in the first spot that's tried, if the budget lasts that long.
+  spec is_lone_fit = pieces.size == 1
     and layout.count() == 0
-    and old budget.steps > 20
+    and old budget.steps > steps_to_try_a_strip
     and pieces[0].is_cut_for(layout.carton)
     and not pieces[0].sizes.is_empty()
-  claim if is_easy { result is not none }
+  claim if is_lone_fit { result is not none }
 
   claim budget.steps <= old budget.steps
   claim terminates
@@ -106,17 +108,17 @@ fn try_lined_up(layout: Layout, pieces: [Piece], edit budget: Budget) -> Layout?
   if layout.count() == pieces.size { return layout }
 
   for item, piece in pieces {
-    invariant if is_easy { item == 0 and budget.steps > 20 }
+    invariant if is_lone_fit { item == 0 and budget.steps > steps_to_try_a_strip }
 
     // Copies of a game are interchangeable, so they go in one after another.
     has_earlier_copy = item > 0 and pieces[item - 1].game == piece.game and not layout.has(item - 1)
     if layout.has(item) or has_earlier_copy { continue }
 
     for sizes_tried, size in piece.sizes {
-      invariant if is_easy { sizes_tried == 0 and budget.steps > 20 }
+      invariant if is_lone_fit { sizes_tried == 0 and budget.steps > steps_to_try_a_strip }
 
       for spots_tried, block in layout.spots(size, piece.game.grams, edit budget) {
-        invariant if is_easy { spots_tried == 0 and budget.steps > 0 }
+        invariant if is_lone_fit { spots_tried == 0 and budget.steps > 0 }
 
         if budget.is_spent() { return none }
         var next = copy layout
@@ -320,7 +322,7 @@ fn fullest_layout(pieces: [Piece], carton: Carton, edit budget: Budget) -> Layou
     var varied = copy recipe
     max_changes = gentle_changes + stuck_tries / tries_per_change
     for _ in 0..=rng.below(max_changes) { varied.vary(pieces, best, edit rng) }
-    budget.spend(20 * pieces.size)
+    budget.spend(steps_to_vary_a_game * pieces.size)
     layout = varied.follow(pieces, carton, best.volume(), edit budget)
     if layout.volume() > best.volume() {
       stuck_tries = 0
@@ -342,7 +344,7 @@ pub fn arrange(games: [Game], carton: Carton, edit budget: Budget) -> List<Place
     rules.is_safe_packing(placements, carton) and rules.places_exactly(games, placements)
   }
 
-  claim if games.size == 1 and old budget.steps > 20 {
+  claim if games.size == 1 and old budget.steps > steps_to_try_a_strip {
     (result is not none) == rules.has_room_for(carton, games[0])
   }
 

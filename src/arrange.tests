@@ -1,5 +1,5 @@
+import ./budget { unlimited_steps }
 import ./inspection
-import ./layout { unlimited_steps }
 import ./parcel { Parcel }
 import ./shop { Method, Order, Rate }
 import /test/support/optimum

@@ -7,7 +7,7 @@
 
 part rationing, proofs/full_split
 
-import ./layout { Budget }
+import ./budget { Budget }
 import ./packer { Packer, Quote }
 import ./parcel { Cost, Parcel }
 import ./rules

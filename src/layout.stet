@@ -3,35 +3,16 @@
 
 part proofs/layout
 
+import ./budget { Budget }
 import ./geometry { Block, Extent, max_millimeters }
 import ./parcel { Placement }
 import ./rules
 import ./shop { Carton, Game, max_order_size }
 
-// How much more searching may be done. A step is about one comparison of two blocks. Counting steps
-// and not time means that an order gets the same plan however busy the machine is.
-pub data Budget { steps: Int }
+// The least that `spots` spends on each distance from the left. An empty carton has just one.
+pub const steps_to_try_a_strip = 20
 
-// The budget for a search that's short enough to run to its end.
-pub const unlimited_steps = Int.max_value()
-
-// It would take centuries of searching to get here.
-pub fn too_many_steps() -> never { panic("the count of steps overflowed") }
-
-pub fn Budget.spend(edit self, steps: Int) {
-  @steps = @steps.checked_sub(steps) else too_many_steps()
-}
-
-pub fn Budget.add(edit self, steps: Int) {
-  @steps = @steps.checked_add(steps) else too_many_steps()
-}
-
-// `share` began with `given` steps, which were lent from this budget.
-pub fn Budget.settle(edit self, given: Int, share: Budget) {
-  @spend(given.checked_sub(share.steps) else too_many_steps())
-}
-
-pub fn Budget.is_spent(self) -> Bool { @steps <= 0 }
+const steps_to_add_a_game = 20
 
 // `item` is the game's position in the list that's being packed. `spare_grams` is how much more it
 // may carry itself, and `safe_grams` also allows for the games beneath it.
@@ -192,7 +173,7 @@ pub fn Layout.spots(self, size: Extent, grams: Int, edit budget: Budget) -> List
 
   // An empty carton has a spot for whatever fits in it.
   claim if @packed.is_empty() and size.fits_in(@carton.room()) {
-    not result.is_empty() and budget.steps == old budget.steps - 20
+    not result.is_empty() and budget.steps == old budget.steps - steps_to_try_a_strip
   }
 
   var spots = List<Block>()
@@ -215,7 +196,8 @@ pub fn Layout.spots(self, size: Extent, grams: Int, edit budget: Budget) -> List
 
   for done, x in xs {
     invariant if @placed.is_empty() {
-      budget.steps == old budget.steps - 20 * done and (done == 0 or not spots.is_empty())
+      budget.steps == old budget.steps - steps_to_try_a_strip * done
+        and (done == 0 or not spots.is_empty())
     }
 
     invariant every spot in spots { spot.size == size and @is_spot(spot, grams) }
@@ -244,7 +226,7 @@ pub fn Layout.spots(self, size: Extent, grams: Int, edit budget: Budget) -> List
       }
     }
 
-    budget.spend(20 + @placed.size + ys.size * neighbors.size)
+    budget.spend(steps_to_try_a_strip + @placed.size + ys.size * neighbors.size)
   }
 
   spots
@@ -275,7 +257,7 @@ pub fn Layout.add(edit self, item: Size, game: Game, block: Block, edit budget: 
   limit = game.max_load_grams
   @placed.push(Placed { item, block, spare_grams: limit, safe_grams: limit })
   count = @placed.size
-  budget.spend(20 + count * count / 2)
+  budget.spend(steps_to_add_a_game + count * count / 2)
 
   press_down(edit @placed, game.grams, @packed)
   update_safe_grams(edit @placed)

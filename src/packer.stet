@@ -3,8 +3,8 @@
 part proofs/packer
 
 import ./arrange { arrange, fill, max_games_tried_in_full, might_hold }
+import ./budget { Budget, unlimited_steps }
 import ./geometry { Block }
-import ./layout { Budget, unlimited_steps }
 import ./parcel { Parcel, Placement, cheapest_rate }
 import ./rules
 import ./shelf { Shelf }

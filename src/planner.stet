@@ -15,9 +15,9 @@
 part search, needy, proofs/planner
 
 import ./arrange { max_games_tried_in_full }
+import ./budget { Budget, unlimited_steps }
 import ./full_split
 import ./inspection
-import ./layout { Budget, unlimited_steps }
 import ./packer { Effort, Packer, largest_first }
 import ./parcel { Parcel, cheapest_rate, cost_of }
 import ./refine
@@ -76,7 +76,7 @@ pub fn plan(cartons: [Carton], order: Order, steps: Int = usual_steps) -> List<P
 
   // This covers the inspection below, which stays for builds that skip the proofs. What's let off
   // is a stack overflow, and a count of steps that outgrows 64 bits.
-  claim never panics except ["deep recursion", layout.too_many_steps]
+  claim never panics except ["deep recursion", budget.too_many_steps]
   claim terminates
 
   for game in order.games {
@@ -190,7 +190,7 @@ pub fn plan_from_shelf(
   }
 
   claim if fails OutOfCartons { carton } { rules.is_first_short(carton, cartons, usual, shelf) }
-  claim never panics except ["deep recursion", layout.too_many_steps]
+  claim never panics except ["deep recursion", budget.too_many_steps]
   claim terminates
 
   short = cartons.first_where(

@@ -5,8 +5,8 @@
 // them all as far to the left and the front as those allow. If that has a flaw, it divides the
 // ranges and tries each part, so no position is passed over unless it can't work.
 
+import ./budget { Budget }
 import ./geometry { Extent, Offset, max_millimeters }
-import ./layout { Budget }
 
 pub const max_games = 4
 

@@ -3,7 +3,8 @@
 import json
 import random
 import settings
-import /src/layout { Budget, Layout, unlimited_steps }
+import /src/budget { Budget, unlimited_steps }
+import /src/layout { Layout }
 import /src/shop { Carton, Game, ShopFile }
 import ./support/bench { Slip }
 import ./support/server { ask, with_server }
