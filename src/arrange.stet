@@ -4,7 +4,9 @@ import random
 import ./budget { Budget }
 import ./geometry { Block, Extent, Offset }
 import ./layout { Layout, steps_to_try_a_strip }
+import ./lined_up { try_lined_up }
 import ./parcel { Placement }
+import ./piece { Piece, games_of, has_clash, may_go_next, pieces_of }
 import ./rules
 import ./shop { Carton, Game, max_order_size }
 import ./slide { Stacked }
@@ -20,31 +22,6 @@ const gentle_changes = 4
 const bold_changes = 20
 const tries_per_change = 5
 
-// A game with its orientations worked out.
-type Piece { game: Game, sizes: List<Extent> }
-  claim every size in @sizes { rules.is_allowed_pose(@game, size) }
-
-spec fn games_of(pieces: [Piece]) -> [Game] { pieces.map(piece => piece.game) }
-
-fn piece_of(game: Game, carton: Carton) -> Piece {
-  claim result.game == game and result.is_cut_for(carton)
-
-  Piece { game, sizes: game.orientations().filter(size => size.fits_in(carton.room())) }
-}
-
-// It has some sizes if the carton has room for it, and they all fit.
-spec fn Piece.is_cut_for(self, carton: Carton) -> Bool {
-  (not rules.has_room_for(carton, @game) or not @sizes.is_empty())
-    and every size in @sizes { size.fits_in(carton.room()) }
-}
-
-fn pieces_of(games: [Game], carton: Carton) -> List<Piece> {
-  claim games_of(result) == games
-  claim every piece in result { piece.is_cut_for(carton) }
-
-  games.map(game => piece_of(game, carton))
-}
-
 // A quick test. If it's false there's no arrangement, but if it's true there may still be none.
 pub fn might_hold(carton: Carton, games: [Game]) -> Bool {
   proved require games.size <= max_order_size
@@ -58,77 +35,6 @@ pub fn might_hold(carton: Carton, games: [Game]) -> Bool {
 proof fn what_fits_is_smaller(game: Game, room: Extent) {
   require game.fits_in(room)
   claim game.size.volume() <= room.volume()
-}
-
-// Two games that don't overlap are side by side, one behind the other, or one above the other.
-fn Piece.might_share(self, other: Piece, room: Extent) -> Bool {
-  @sizes.any(size => other.sizes.any(other_size => {
-    size.length + other_size.length <= room.length
-      or size.width + other_size.width <= room.width
-      or size.height + other_size.height <= room.height
-  }))
-}
-
-// Without this, a whole search would be spent around two games that can never both fit.
-fn has_clash(pieces: [Piece], room: Extent) -> Bool {
-  claim if result { pieces.size > 1 }
-
-  for at, piece in pieces {
-    if pieces[..at].any(other => not piece.might_share(other, room)) { return true }
-  }
-
-  false
-}
-
-// Tries each remaining game next, in each orientation and at each spot.
-// allow(deep-input): each level places one more of at most four games.
-fn try_lined_up(layout: Layout, pieces: [Piece], edit budget: Budget) -> Layout? {
-  proved require layout.count() <= pieces.size <= max_order_size
-  proved require layout.draws_from(games_of(pieces))
-  claim if result is some(finished) {
-    finished.carton == layout.carton
-      and finished.draws_from(games_of(pieces))
-      and finished.count() == pieces.size
-  }
-
-  claim if layout.count() == pieces.size { result is not none }
-
-  // A game on its own goes in the first spot that's tried, if the budget lasts that long.
-  spec is_lone_fit = pieces.size == 1
-    and layout.count() == 0
-    and old budget.steps > steps_to_try_a_strip
-    and pieces[0].is_cut_for(layout.carton)
-    and not pieces[0].sizes.is_empty()
-  claim if is_lone_fit { result is not none }
-
-  claim budget.steps <= old budget.steps
-  claim terminates
-  decreases pieces.size - layout.count()
-
-  if layout.count() == pieces.size { return layout }
-
-  for item, piece in pieces {
-    invariant if is_lone_fit { item == 0 and budget.steps > steps_to_try_a_strip }
-
-    // Copies of a game are interchangeable, so they go in one after another.
-    has_earlier_copy = item > 0 and pieces[item - 1].game == piece.game and not layout.has(item - 1)
-    if layout.has(item) or has_earlier_copy { continue }
-
-    for sizes_tried, size in piece.sizes {
-      invariant if is_lone_fit { sizes_tried == 0 and budget.steps > steps_to_try_a_strip }
-
-      for spots_tried, block in layout.spots(size, piece.game.grams, edit budget) {
-        invariant if is_lone_fit { spots_tried == 0 and budget.steps > 0 }
-
-        if budget.is_spent() { return none }
-        var next = copy layout
-        next.add(item, piece.game, block, edit budget)
-        if try_lined_up(next, pieces, edit budget) is some(finished) { return finished }
-      }
-    }
-  }
-
-  none
 }
 
 // Each game of the pile is a different piece, in one of its sizes.
@@ -202,10 +108,7 @@ fn try_every_pile(
     for item, piece in pieces {
       // So that no pile is tried twice, the lower games go first, and then the earlier ones.
       if pile.last() is some(last) and (z, item) < (last.z, last.item) { continue }
-      has_earlier_copy = item > 0
-        and pieces[item - 1].game == piece.game
-        and not pile.any(each => each.item == item - 1)
-      if pile.any(each => each.item == item) or has_earlier_copy { continue }
+      if not may_go_next(item, pieces, other => pile.any(each => each.item == other)) { continue }
 
       for size in piece.sizes {
         if budget.is_spent() { return none }
