@@ -2,19 +2,18 @@
 
 import random
 import ./budget { Budget }
-import ./geometry { Block, Extent, Offset }
+import ./geometry { Block, Extent }
 import ./layout { Layout, steps_to_try_a_strip }
 import ./lined_up { try_lined_up }
 import ./parcel { Placement }
-import ./piece { Piece, games_of, has_clash, may_go_next, pieces_of }
+import ./piece { Piece, games_of, has_clash, pieces_of }
 import ./rules
 import ./shop { Carton, Game, max_order_size }
-import ./slide { Stacked }
+import ./slide { try_every_millimeter }
 
 // Past this many, trying everything takes longer than varying a recipe, and finds no more.
 pub const max_games_tried_in_full = slide.max_games
 const max_orientations = 6
-const steps_to_stack_a_game = 5
 const steps_to_vary_a_game = 20
 
 // A variation has up to 4 changes. While the layout gets no fuller, that limit rises to 20.
@@ -35,96 +34,6 @@ pub fn might_hold(carton: Carton, games: [Game]) -> Bool {
 proof fn what_fits_is_smaller(game: Game, room: Extent) {
   require game.fits_in(room)
   claim game.size.volume() <= room.volume()
-}
-
-// Each game of the pile is a different piece, in one of its sizes.
-spec fn is_pile_of(pile: [Stacked], pieces: [Piece]) -> Bool {
-  pile.size <= pieces.size <= max_games_tried_in_full and every step in 0..pile.size {
-    pile[step].item < pieces.size
-      and pieces[pile[step].item].sizes.has(pile[step].size)
-      and every earlier in 0..step { pile[earlier].item != pile[step].item }
-  }
-}
-
-// Slides a pile's games into place, and packs them there unless that would crush one.
-fn lay_out(pile: [Stacked], pieces: [Piece], carton: Carton, edit budget: Budget) -> Layout? {
-  proved require is_pile_of(pile, pieces)
-  claim if result is some(layout) {
-    layout.carton == carton and layout.draws_from(games_of(pieces))
-  }
-
-  claim budget.steps <= old budget.steps
-
-  positions = try slide.positions(pile, carton.room(), edit budget)
-  var layout = Layout.new(carton)
-  for step, stacked in pile {
-    invariant layout.items() == pile[..step].map(each => each.item)
-
-    (game, (x, y)) = (pieces[stacked.item].game, positions[step])
-    block = try layout.spot_at(x, y, stacked.size, game.grams)
-    layout.add(stacked.item, game, block, edit budget)
-  }
-
-  layout
-}
-
-// The height of a game that rests on just these games of a pile, if their tops are level.
-fn height_on(supports: [Bool; max_games_tried_in_full], pile: [Stacked]) -> Offset? {
-  proved require pile.size <= max_games_tried_in_full
-
-  var z = 0
-  for step, stacked in pile {
-    if not supports[step] { continue }
-    if z != 0 and z != stacked.top() { return none }
-    z = stacked.top()
-  }
-
-  Offset.of(z)
-}
-
-// Tries each remaining game next, in each orientation, on the floor and on each set of the others.
-// Given the budget, it finds an arrangement whenever there is one.
-// allow(deep-input): each level stacks one more of at most four games.
-fn try_every_pile(
-  pile: [Stacked],
-  pieces: [Piece],
-  carton: Carton,
-  edit budget: Budget,
-) -> Layout? {
-  proved require is_pile_of(pile, pieces), pile.size < pieces.size
-  claim if result is some(layout) {
-    layout.carton == carton and layout.draws_from(games_of(pieces))
-  }
-
-  claim budget.steps <= old budget.steps
-  claim terminates
-  decreases pieces.size - pile.size
-
-  room = carton.room()
-  for set in 0..1 << pile.size {
-    var supports = [false; max_games_tried_in_full]
-    for step in 0..pile.size { supports[step] = (set >> step) & 1 == 1 }
-    z = height_on(supports, pile) else continue
-    for item, piece in pieces {
-      // So that no pile is tried twice, the lower games go first, and then the earlier ones.
-      if pile.last() is some(last) and (z, item) < (last.z, last.item) { continue }
-      if not may_go_next(item, pieces, other => pile.any(each => each.item == other)) { continue }
-
-      for size in piece.sizes {
-        if budget.is_spent() { return none }
-        budget.spend(steps_to_stack_a_game)
-        next = Stacked { item, size, z, supports }
-        if not next.might_join(pile, room) { continue }
-
-        larger = pile + [next]
-        layout = lay_out(larger, pieces, carton, edit budget) else continue
-        if larger.size == pieces.size { return layout }
-        if try_every_pile(larger, pieces, carton, edit budget) is some(finished) { return finished }
-      }
-    }
-  }
-
-  none
 }
 
 // Which of its safe spots a game is given.
@@ -257,7 +166,7 @@ pub fn arrange(games: [Game], carton: Carton, edit budget: Budget) -> List<Place
   layout = if games.size <= max_games_tried_in_full {
     // Games that are lined up are easier to place, and usually better held up.
     try (try_lined_up(Layout.new(carton), pieces, edit budget)
-      else try_every_pile([], pieces, carton, edit budget))
+      else try_every_millimeter(pieces, carton, edit budget))
   } else {
     fullest_layout(pieces, carton, edit budget)
   }

@@ -1,15 +1,21 @@
-// Slides a few games sideways, once their heights are settled, until none is in another's way and
-// each is steady.
+// Tries every way to pack a few games, at every millimeter.
 //
-// It keeps a range for how far each game may be from each other one, and from the walls. It tries
-// them all as far to the left and the front as those allow. If that has a flaw, it divides the
-// ranges and tries each part, so no position is passed over unless it can't work.
+// `try_every_pile` settles what rests on what, and so each game's height. Then `positions` slides
+// the games sideways, until none is in another's way and each is steady.
+//
+// Sliding keeps a range for how far each game may be from each other one, and from the walls. It
+// tries them all as far to the left and the front as those allow. If that has a flaw, it divides
+// the ranges and tries each part, so no position is passed over unless it can't work.
 
 import ./budget { Budget }
 import ./geometry { Extent, Offset, max_millimeters }
+import ./layout { Layout }
+import ./piece { Piece, games_of, may_go_next }
+import ./shop { Carton }
 
 pub const max_games = 4
 
+const steps_to_stack_a_game = 5
 const steps_to_try_ranges = 200
 
 // A game's step in its pile, or the corner of the room.
@@ -19,12 +25,12 @@ const corner = max_games
 // `item` is the game's position in the list that's being packed, and `z` is its height above the
 // floor. `supports` says which of the earlier games it may rest on. It has to be clear of the
 // others.
-pub data Stacked { item: Size, size: Extent, z: Offset, supports: [Bool; max_games] }
+data Stacked { item: Size, size: Extent, z: Offset, supports: [Bool; max_games] }
 
-pub fn Stacked.top(self) -> Int { @z + @size.height }
+fn Stacked.top(self) -> Int { @z + @size.height }
 
 // A quick test. If it's false the game has no place in the pile, but if it's true it may have none.
-pub fn Stacked.might_join(self, pile: [Stacked], room: Extent) -> Bool {
+fn Stacked.might_join(self, pile: [Stacked], room: Extent) -> Bool {
   proved require pile.size <= max_games
 
   var held_area = 0
@@ -51,7 +57,7 @@ fn Axis.side(self, size: Extent) -> Offset {
   if self is :x { size.length } else { size.width }
 }
 
-pub type Distance = Int where -max_millimeters <= it <= max_millimeters
+type Distance = Int where -max_millimeters <= it <= max_millimeters
 
 // `most[axis][from][to]` is the furthest that `to` may be to the right of `from`, or behind it.
 type Ranges { most: [[[Distance; corner + 1]; corner + 1]; 2] }
@@ -195,11 +201,7 @@ fn Perch.ways_to_steady(self, ranges: Ranges) -> List<Ranges> {
 
 // Returns how far each game is from the left and from the front, or none if there's no way or the
 // budget runs out. The pile has to be listed from the bottom up.
-pub fn positions(
-  pile: [Stacked],
-  room: Extent,
-  edit budget: Budget,
-) -> List<(Distance, Distance)>? {
+fn positions(pile: [Stacked], room: Extent, edit budget: Budget) -> List<(Distance, Distance)>? {
   proved require pile.size <= max_games
   claim if result is some(found) { found.size == pile.size }
   claim budget.steps <= old budget.steps
@@ -249,4 +251,103 @@ pub fn positions(
   }
 
   none
+}
+
+// Each game of the pile is a different piece, in one of its sizes.
+spec fn is_pile_of(pile: [Stacked], pieces: [Piece]) -> Bool {
+  pile.size <= pieces.size <= max_games and every step in 0..pile.size {
+    pile[step].item < pieces.size
+      and pieces[pile[step].item].sizes.has(pile[step].size)
+      and every earlier in 0..step { pile[earlier].item != pile[step].item }
+  }
+}
+
+// Slides a pile's games into place, and packs them there unless that would crush one.
+fn lay_out(pile: [Stacked], pieces: [Piece], carton: Carton, edit budget: Budget) -> Layout? {
+  proved require is_pile_of(pile, pieces)
+  claim if result is some(layout) {
+    layout.carton == carton and layout.draws_from(games_of(pieces))
+  }
+
+  claim budget.steps <= old budget.steps
+
+  corners = try positions(pile, carton.room(), edit budget)
+  var layout = Layout.new(carton)
+  for step, stacked in pile {
+    invariant layout.items() == pile[..step].map(each => each.item)
+
+    (game, (x, y)) = (pieces[stacked.item].game, corners[step])
+    block = try layout.spot_at(x, y, stacked.size, game.grams)
+    layout.add(stacked.item, game, block, edit budget)
+  }
+
+  layout
+}
+
+// The height of a game that rests on just these games of a pile, if their tops are level.
+fn height_on(supports: [Bool; max_games], pile: [Stacked]) -> Offset? {
+  proved require pile.size <= max_games
+
+  var z = 0
+  for step, stacked in pile {
+    if not supports[step] { continue }
+    if z != 0 and z != stacked.top() { return none }
+    z = stacked.top()
+  }
+
+  Offset.of(z)
+}
+
+// Tries each remaining game next, in each orientation, on the floor and on each set of the others.
+// allow(deep-input): each level stacks one more of at most four games.
+fn try_every_pile(
+  pile: [Stacked],
+  pieces: [Piece],
+  carton: Carton,
+  edit budget: Budget,
+) -> Layout? {
+  proved require is_pile_of(pile, pieces), pile.size < pieces.size
+  claim if result is some(layout) {
+    layout.carton == carton and layout.draws_from(games_of(pieces))
+  }
+
+  claim budget.steps <= old budget.steps
+  claim terminates
+  decreases pieces.size - pile.size
+
+  room = carton.room()
+  for set in 0..1 << pile.size {
+    var supports = [false; max_games]
+    for step in 0..pile.size { supports[step] = (set >> step) & 1 == 1 }
+    z = height_on(supports, pile) else continue
+    for item, piece in pieces {
+      // So that no pile is tried twice, the lower games go first, and then the earlier ones.
+      if pile.last() is some(last) and (z, item) < (last.z, last.item) { continue }
+      if not may_go_next(item, pieces, other => pile.any(each => each.item == other)) { continue }
+
+      for size in piece.sizes {
+        if budget.is_spent() { return none }
+        budget.spend(steps_to_stack_a_game)
+        next = Stacked { item, size, z, supports }
+        if not next.might_join(pile, room) { continue }
+
+        larger = pile + [next]
+        layout = lay_out(larger, pieces, carton, edit budget) else continue
+        if larger.size == pieces.size { return layout }
+        if try_every_pile(larger, pieces, carton, edit budget) is some(finished) { return finished }
+      }
+    }
+  }
+
+  none
+}
+
+// Given the budget, it finds an arrangement whenever there is one.
+pub fn try_every_millimeter(pieces: [Piece], carton: Carton, edit budget: Budget) -> Layout? {
+  proved require 0 < pieces.size <= max_games
+  claim if result is some(layout) {
+    layout.carton == carton and layout.draws_from(games_of(pieces))
+  }
+
+  try_every_pile([], pieces, carton, edit budget)
 }
