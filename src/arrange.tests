@@ -1,3 +1,4 @@
+import random
 import ./budget { unlimited_steps }
 import ./inspection
 import ./parcel { Parcel }
