@@ -92,20 +92,29 @@ proof fn orders_are_well_formed(words: [List<u8>], shop: Shop) {
   }
 }
 
-fn read_quantity(digits: [u8]) -> Int fails Refusal {
-  proved require wording.is_quantity(digits)
+// Reads `CODE` or `CODE*QUANTITY`.
+fn read_item(item: [u8]) -> (Str, Int) fails Refusal {
+  proved require wording.is_item(item)
   claim if succeeds {
-    0 < result == wording.number(digits)
+    result.0 == wording.code_of(item) and 0 < result.1 == wording.quantity_of(item)
   } else {
-    fails Refusal.too_many_games and not (0 < wording.number(digits) <= max_order_size)
+    fails Refusal.too_many_games and not (0 < wording.quantity_of(item) <= max_order_size)
   }
+
+  (word, suffix) = item.cut('*')
+  code = read_code(word)
+  digits = suffix else return (code, 1)
 
   // These are all digits, so they can only fail to be an Int by being too many.
   proof only_zeros_make_zero(digits)
-  digits.to_int() else fail :too_many_games
+  (code, digits.to_int() else fail :too_many_games)
 }
 
-// Reads `METHOD ITEM…`, where an item is `CODE` or `CODE*QUANTITY`.
+fn check_order_size(games_so_far: Size, more: Int) fails Refusal {
+  if more > max_order_size - games_so_far { fail :too_many_games }
+}
+
+// Reads `METHOD ITEM…`. If that's well formed, it's refused for its first fault from the left.
 pub fn Request.order(self, shop: Shop) -> Order fails Refusal {
   claim never panics
   claim succeeds == wording.is_order(@words, shop)
@@ -140,19 +149,17 @@ pub fn Request.order(self, shop: Shop) -> Order fails Refusal {
 
     prove items[..at + 1].sum(each => wording.quantity_of(each))
       <= items.sum(each => wording.quantity_of(each))
-    (word, suffix) = item.cut('*')
-    code = read_code(word)
-    quantity = if suffix is some(digits) { read_quantity(digits) } else { 1 }
-    prove quantity == wording.quantity_of(item)
+    (code, quantity) = read_item(item)
     game = shop.game(code) else fail :unknown_game(code)
-    if quantity > max_order_size - games.size { fail :too_many_games }
+    check_order_size(games.size, quantity)
     games.grow_by(quantity, game)
   }
 
   Order { method, games }
 }
 
-// Reads the same words as `order` does, without the shop file.
+// Reads the same words as `order` does, without the shop file. `order` can't begin with this, since
+// an unknown code has to be refused before a later item takes the order past its limit.
 pub fn Request.wish(self) -> Wish fails Refusal {
   claim never panics
   claim (fails Refusal.bad_request) == not wording.is_well_formed(@words)
@@ -172,10 +179,8 @@ pub fn Request.wish(self) -> Wish fails Refusal {
       (wish.copies.get(each) else 0) == wording.copies_asked_for(each, items[..at])
     }
 
-    (word, suffix) = item.cut('*')
-    code = read_code(word)
-    quantity = if suffix is some(digits) { read_quantity(digits) } else { 1 }
-    if quantity > max_order_size - total { fail :too_many_games }
+    (code, quantity) = read_item(item)
+    check_order_size(total, quantity)
     total += quantity
     wish.copies.get_or_insert(code, 0) += quantity
   }

@@ -90,6 +90,9 @@ fn Taking.accept(self, planned: Offer) -> Text? {
 fn reply_if_used(request: Request) -> Text? {
   saved = database.state()
   if not saved.is_used(request.reference) { return none }
+
+  // No take of too many games ever succeeded, so this can't be a repeat. Like any other well-formed
+  // request that differs, it's told that its reference is used.
   wish = request.wish() catch :too_many_games { fail Refusal.reference_used }
   saved.earlier_reply(request.reference, :take(wish))
 }
