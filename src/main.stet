@@ -108,28 +108,36 @@ fn listen(address: net.Address, respond: Respond) -> u8 {
   if was_told_to_stop { 0 } else { io.report(1, "whichbox: the socket failed") }
 }
 
+// The store is already open. Nothing is answered unless it has every change that was acknowledged.
+fn check_data_and_listen(folder: Path, address: net.Address, stock: Shop) -> u8 {
+  mark = watermark.check(folder) catch e { return io.report(2, "whichbox: {e}") }
+  with Watermark = take mark, NoteTurns = semaphore.Semaphore.new(1) {
+    database.upkeep().run(() => {
+      watermark.catch_up() catch _ {}  // It's tried again before anything is acknowledged.
+      listen(address, job => respond_with_shelf(job, stock))
+    }) catch e {
+      io.report(1, "whichbox: {e.detail()}")
+    }
+  }
+}
+
+fn open_data_and_listen(folder: Path, address: net.Address, stock: Shop) -> u8 {
+  store = database.open_in(folder) catch e { return io.report(2, "whichbox: {e.detail()}") }
+  with saved_state.Store = take store, Turns = semaphore.Semaphore.new(1) {
+    check_data_and_listen(folder, address, stock)
+  }
+}
+
 // The exit code is 2 for a bad option, shop file or data folder, and 1 if the socket can't be used
 // or the shelf can't be closed.
 fn main() -> u8 {
   options = cli.read<Options>("whichbox") catch e { return cli.report(e) }
   stock = shop.load(options.shop.path()) catch e { return io.report(2, "whichbox: {e}") }
   with Intake = Jobs.new() {
-    folder =
-      options.data else return listen(options.listen, job => respond_without_shelf(job, stock))
-    store = database.open_in(folder.path()) catch e {
-      return io.report(2, "whichbox: {e.detail()}")
-    }
-
-    with saved_state.Store = take store, Turns = semaphore.Semaphore.new(1) {
-      mark = watermark.check(folder.path()) catch e { return io.report(2, "whichbox: {e}") }
-      with Watermark = take mark, NoteTurns = semaphore.Semaphore.new(1) {
-        database.upkeep().run(() => {
-          watermark.catch_up() catch _ {}  // It's tried again before anything is acknowledged.
-          listen(options.listen, job => respond_with_shelf(job, stock))
-        }) catch e {
-          io.report(1, "whichbox: {e.detail()}")
-        }
-      }
+    if options.data is some(folder) {
+      open_data_and_listen(folder.path(), options.listen, stock)
+    } else {
+      listen(options.listen, job => respond_without_shelf(job, stock))
     }
   }
 }

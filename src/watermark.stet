@@ -14,12 +14,14 @@ import ./storeroom { Unsure, database }
 // `noted` is the number that this run last wrote and synced.
 pub type Mark { path: Path, noted: Int? = none }
 
-pub shared port Watermark = Mark { path, has_reached, advance_to }
+pub shared port Watermark = Mark { path, has_written_note, has_reached, advance_to }
 
 // Notes take turns of their own, so that they don't hold up the next change.
 pub shared port NoteTurns = semaphore.Semaphore
 
 pub fn Mark.path(self) -> Path { @path }
+
+pub fn Mark.has_written_note(self) -> Bool { @noted is not none }
 
 pub fn Mark.has_reached(self, changes: Int) -> Bool { @noted is some(noted) and changes <= noted }
 
@@ -81,7 +83,7 @@ pub fn catch_up() fails Unsure {
   if Watermark.has_reached(saved) { return }
   semaphore.with_permit(NoteTurns, () => {
     path = Watermark.path()
-    if not Watermark.has_reached(0) or not io.exists(path) {
+    if not Watermark.has_written_note() or not io.exists(path) {
       write_first_note(path)
     } else if not Watermark.has_reached(saved) {
       write_note(io.open_to_write(path, create: false), database.state().changes())
