@@ -7,8 +7,7 @@ import tasks
 import /src/shop { Game, Method, ShopFile }
 import /test/support/bench { Slip }
 import /test/support/server { ask, connect, with_server }
-
-const shop_json: [u8] = embed "../shop.json"
+import /test/support/shops { shop_json }
 
 fn price(socket: net.Socket, file: ShopFile, method: Method, games: [Game]) -> Int? {
   ask(socket, file, Slip { reference: "1", method, games }).1

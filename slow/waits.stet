@@ -8,8 +8,7 @@ import /src/geometry { Extent }
 import /src/shop { Carton, Game, Method, Rate, ShopFile }
 import /test/support/bench { Slip }
 import /test/support/server { ask, ask_from, restock, run_short, with_server, with_shelf }
-
-const shop_json: [u8] = embed "../shop.json"
+import /test/support/shops { any_extent, shop_json }
 
 fn expect_within(limit: Duration, socket: net.Socket, file: ShopFile, slips: [Slip]) {
   var longest = 0s
@@ -51,14 +50,6 @@ fn expect_needy_within(limit: Duration, socket: net.Socket, file: ShopFile, slip
 
   Console.print("{slips[0].games.size} games, short of LARGE: at most {longest}, of {limit}")
   if longest > limit { panic("the bench waited too long") }
-}
-
-fn any_extent(edit rng: random.Rng, low: Int, high: Int) -> Extent {
-  Extent {
-    length: rng.between(low, high),
-    width: rng.between(low, high),
-    height: rng.between(low, high),
-  }
 }
 
 // Its 100 games go two bulky and two small to a parcel, in the dearest carton. The other 59 are

@@ -2,8 +2,9 @@ import random
 import ./budget { unlimited_steps }
 import ./inspection
 import ./parcel { Parcel }
-import ./shop { Method, Order, Rate }
+import ./shop { Order }
 import /test/support/optimum
+import /test/support/shops { method_for }
 
 // A carton whose padding leaves this much room.
 fn with_room(length: Int, width: Int, height: Int) -> Carton {
@@ -23,9 +24,9 @@ fn arranged(games: [Game], carton: Carton) -> List<Placement>? {
   var budget = Budget { steps }
   placements = try arrange(games, carton, edit budget)
 
-  rate = Rate { code: "R", max_size: carton.outside, max_grams: carton.max_grams, cents: 1 }
-  order = Order { method: Method { code: "M", rates: [rate] }, games }
-  expect inspection.passes([carton], order, [Parcel { carton, rate, placements }])
+  order = Order { method: method_for(carton), games }
+  parcel = Parcel { carton, rate: order.method.rates[0], placements }
+  expect inspection.passes([carton], order, [parcel])
   placements
 }
 

@@ -1,18 +1,16 @@
 // Drawn days at the real server, whose counts are checked against two models after each request.
-import json
 import random
 import server/scenarios
 import ./benches { ask, counted, summary }
 import ./main { with_shelf }
-import ./samples { shop_json }
-import ./shop { ShopFile }
 import /test/support/bench
+import /test/support/shops { sample_file }
 
 with scenarios
 
 // A clerk keeps the counts on paper, from nothing but the requests and their replies.
 test "the shelf always shows what a clerk who hears every reply would have" (seed: u32) {
-  file = json.decode_strict<ShopFile>(shop_json)
+  file = sample_file()
   var rng = random.new(seed), counts = Map<Text, Size>()
   var done = Map<Text, (Text, Text)>(), held = Map<Text, List<Text>>(), cancelled = Set<Text>()
 

@@ -1,11 +1,10 @@
-import json
 import random
 import ./made_up { any_shelf }
 import ./parcel { cost_of }
-import ./samples { sample_order, sample_shop, shop_json }
-import ./shop { ShopFile }
+import ./samples { sample_order, sample_shop }
 import /test/support/bench
 import /test/support/optimum
+import /test/support/shops { sample_file }
 
 // A slow model, which puts the next game in each group in turn, and in a new one.
 fn cheapest_of_all(games: [Game], groups: [List<Game>], edit packer: Packer) -> (Int, Int)? {
@@ -27,7 +26,7 @@ fn cheapest_of_all(games: [Game], groups: [List<Game>], edit packer: Packer) -> 
 }
 
 test "it finds the cheapest of all splits, and then the one with fewest parcels" (seed: u32) {
-  file = json.decode<ShopFile>(shop_json)
+  file = sample_file()
   var rng = random.new(seed)
   range = rng.sample(file.games, each(2, file.games.size))
   games = List.filled_by(rng.between(1, 6), _ => range[rng.below(range.size)])
@@ -38,7 +37,7 @@ test "it finds the cheapest of all splits, and then the one with fewest parcels"
 }
 
 test "it weighs up to 12 different games, or more that are copies" {
-  file = json.decode<ShopFile>(shop_json)
+  file = sample_file()
   (kinds, most) = each((12, 1), (4, 5), (3, 11), (2, 37))
   expect count_groups(file.games[..kinds].map(game => Kind { game, copies: most })) is not none
   expect count_groups(file.games[..kinds].map(game => Kind { game, copies: most + 1 })) is none

@@ -4,14 +4,7 @@ import random
 import ./geometry { Block, Extent }
 import ./shelf { Shelf }
 import ./shop { Carton, Game, Method, Order, Rate, ShopFile }
-
-fn any_extent(edit rng: random.Rng, low: Int, high: Int) -> Extent {
-  Extent {
-    length: rng.between(low, high),
-    width: rng.between(low, high),
-    height: rng.between(low, high),
-  }
-}
+import /test/support/shops { any_extent }
 
 fn any_game(edit rng: random.Rng, number: Int) -> Game {
   Game {

@@ -1,13 +1,11 @@
 // These tests run the real main on a simulated network and clock. So do those in storeroom.tests,
 // overlapping.tests, drawn_days.tests and watermark.tests, which start it with `with_shelf`.
-import json
 import random
 import tasks
 import server/scenarios { checkpoint, run_command, send_sigterm, start }
 import ./benches { ask, counted }
-import ./samples { shop_json }
-import ./shop { ShopFile }
 import /test/support/bench
+import /test/support/shops { sample_file, shop_json }
 
 with scenarios
 
@@ -56,7 +54,7 @@ test "the order in README.md gets the reply that it shows" {
 }
 
 test "the text that comes back for a drawn order keeps every rule" (seed: u32) {
-  file = json.decode_strict<ShopFile>(shop_json)
+  file = sample_file()
   var rng = random.new(seed)
   slips = List.filled_by(6, n => bench.any_slip(file, n + 1, edit rng))
   with_server(() => {

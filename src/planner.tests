@@ -2,9 +2,9 @@ import random
 import ./geometry { Extent }
 import ./made_up { any_jammed_pile, any_order, any_pile, any_shelf }
 import ./samples { many_cartons, sample_order, sample_shop, shelf_of }
-import ./shop { Rate }
 import /test/support/bench
 import /test/support/optimum
+import /test/support/shops { method_for }
 
 // Each parcel's carton and rate, for an order from the sample shop.
 fn choice(words: Str) -> Text {
@@ -225,8 +225,7 @@ test "up to four games that can be lined up in a carton are sent in it" (seed: u
   var rng = random.new(seed)
   for count in [2, 3] + List.filled(20, 4) {
     (games, carton) = any_pile(count, edit rng)
-    rate = Rate { code: "R", max_size: carton.outside, max_grams: carton.max_grams, cents: 1 }
-    order = Order { method: Method { code: "M", rates: [rate] }, games }
+    order = Order { method: method_for(carton), games }
     expect plan([carton], order).size == 1
     expect plan([carton], order, steps: 0).size == 1
   }
@@ -238,8 +237,7 @@ test "up to four games that fit in a carton in any way are sent in it" (seed: u3
   for count in [2, 3, 3, 3] + List.filled(16, 4) {
     (drawn, carton) = any_jammed_pile(count, edit rng)
     games = drawn.map(game => Game { ..game, must_lie_flat: rng.chance(0.5) })
-    rate = Rate { code: "R", max_size: carton.outside, max_grams: carton.max_grams, cents: 1 }
-    expect plan([carton], Order { method: Method { code: "M", rates: [rate] }, games }).size == 1
+    expect plan([carton], Order { method: method_for(carton), games }).size == 1
   }
 }
 

@@ -1,13 +1,11 @@
 // What the tests share.
-import json
 import ./geometry { Extent }
 import ./protocol
 import ./shelf { Shelf }
-import ./shop { Carton, Order, Shop, ShopFile }
+import ./shop { Carton, Order, Shop }
+import /test/support/shops { sample_file }
 
-pub const shop_json: [u8] = embed "../shop.json"
-
-pub fn sample_shop() -> Shop { Shop.new(json.decode_strict<ShopFile>(shop_json)) }
+pub fn sample_shop() -> Shop { Shop.new(sample_file()) }
 
 // Reads `METHOD ITEM…` as an order from the sample shop.
 pub fn sample_order(words: Str) -> Order {

@@ -1,11 +1,10 @@
 // What the real server does with counts, takes and cancels that come one at a time.
-import json
 import server/scenarios { kill, power_loss, set_disk_fault, start, wait, write_file }
 import ./benches { ask, ask_together, counted, record_stocktakes, summary }
 import ./main { with_shelf }
-import ./samples { no_cartons, sample_order, shop_json }
-import ./shop { ShopFile }
+import ./samples { no_cartons, sample_order }
 import /test/support/bench
+import /test/support/shops { sample_file, shop_json }
 
 with scenarios
 
@@ -222,7 +221,7 @@ fn plan_for_at_most(cents: Int, verb: Str, reference: Str, words: Str) -> Text {
   order = sample_order(words)
   slip = bench.Slip { reference, method: order.method, games: order.games }
   reply = ask("bench", "{verb} {reference} {words}")
-  price = bench.check(json.decode_strict<ShopFile>(shop_json), slip, reply)
+  price = bench.check(sample_file(), slip, reply)
   expect price is some(paid) and paid <= cents
   reply
 }

@@ -6,8 +6,7 @@ import tasks
 import /src/shop { Game, Method, ShopFile }
 import ./support/bench { Slip }
 import ./support/server { ask, connect, with_server }
-
-const shop_json: [u8] = embed "../shop.json"
+import ./support/shops { shop_json }
 
 // Tries every way to divide up to 40 copies. Returns the orders that cost more than their parts.
 fn beaten_copies(socket: net.Socket, file: ShopFile, method: Method, game: Game) -> List<Text> {

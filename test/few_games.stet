@@ -8,8 +8,7 @@ import /src/layout { Layout }
 import /src/shop { Carton, Game, ShopFile }
 import ./support/bench { Slip }
 import ./support/server { ask, with_server }
-
-const shop_json: [u8] = embed "../shop.json"
+import ./support/shops { sample_file }
 
 // Piles drawn games into the carton, each at any of its safe spots, until 30 draws have been made.
 fn any_load(range: [Game], carton: Carton, edit rng: random.Rng) -> List<Game> {
@@ -37,7 +36,7 @@ fn any_tight_load(range: [Game], carton: Carton, edit rng: random.Rng) -> List<G
 
 fn main() {
   port = settings.port("PORT") else panic("PORT isn't set")
-  sample = json.decode_strict<ShopFile>(shop_json)
+  sample = sample_file()
   large = sample.cartons.first_where(each => each.code == "LARGE") else panic("it's stocked")
   method = sample.methods.first_where(each => each.code == "locker") else panic("it's offered")
 

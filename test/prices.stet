@@ -8,8 +8,7 @@ import /src/shop { ShopFile }
 import ./support/bench { Slip }
 import ./support/optimum
 import ./support/server { ask, with_server }
-
-const shop_json: [u8] = embed "../shop.json"
+import ./support/shops { shop_json }
 
 // Nobody knows the optimum for these, so they're held to what they cost when this was written.
 fn stay_as_cheap_as_before(socket: net.Socket, file: ShopFile) {

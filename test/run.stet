@@ -1,6 +1,6 @@
 // Tries the built server over real sockets, with its largest orders and a bench that floods it.
 // This starts in an empty folder, with the program's path in PROGRAM and a free port in PORT.
-import arrays
+import json
 import net
 import random
 import settings
@@ -9,8 +9,7 @@ import ./support/bench { Slip }
 import ./support/server {
   ask, ask_from, cartons_in, receive, restock, run_short, send, with_server, with_shelf,
 }
-
-const shop_json: [u8] = embed "../shop.json"
+import ./support/shops { any_extent, shop_json }
 
 const large_order: [(Text, Int)] = [
   ("HARBOR", 10),
@@ -123,20 +122,19 @@ fn cancel_the_oldest_delivery(socket: net.Socket) {
 
 fn longest_code(kind: Str, number: Int) -> Text { "{kind}{number}".pad_end(40, '.') }
 
-fn extent(edit rng: random.Rng, low: Int, high: Int) -> Text {
-  [a, b, c] = arrays.map([0; 3], _ => rng.between(low, high))
-  "\{\"length\":{a},\"width\":{b},\"height\":{c}}"
+fn extent_json(edit rng: random.Rng, low: Int, high: Int) -> Text {
+  json.encode(any_extent(edit rng, low, high))
 }
 
 // A shop with 10,000 games, 60 cartons and 40 rates, whose games have sides from `low` to `high`.
 fn large_shop(low: Int, high: Int, max_load_grams: Int) -> Text {
   var rng = random.new(1)
   games = List.filled_by(10_000, n => """
-    \{"code":"{longest_code("game", n)}","size":{extent(edit rng, low, high)},
+    \{"code":"{longest_code("game", n)}","size":{extent_json(edit rng, low, high)},
     "grams":{rng.between(50, 400)},"max_load_grams":{max_load_grams},"must_lie_flat":{n % 4 == 0}}
     """)
   cartons = List.filled_by(60, n => {
-    size = extent(edit rng, 150 + 4 * n, 200 + 5 * n)
+    size = extent_json(edit rng, 150 + 4 * n, 200 + 5 * n)
     """
       \{"code":"{longest_code("carton", n)}","inside":{size},"outside":{size},"padding":10,
       "grams":300,"max_grams":40000,"cents":{50 + 9 * n}}
@@ -144,7 +142,7 @@ fn large_shop(low: Int, high: Int, max_load_grams: Int) -> Text {
   })
 
   rates = List.filled_by(40, n => """
-    \{"code":"{longest_code("rate", n)}","max_size":{extent(edit rng, 500, 600)},
+    \{"code":"{longest_code("rate", n)}","max_size":{extent_json(edit rng, 500, 600)},
     "max_grams":{1000 * (n + 1)},"cents":{400 + 20 * n}}
     """)
   """

@@ -1,6 +1,4 @@
-import json
-
-const shop_json: [u8] = embed "../../shop.json"
+import ./shops { sample_file }
 
 const good_reply = """
   ok 7 parcels 2 cents 1575
@@ -13,7 +11,7 @@ const good_reply = """
   """
 
 fn check_sample(reply: Str, codes: [Str] = ["PLAYMAT", "SONGBIRD", "SPIES"]) -> Int? {
-  file = json.decode_strict<ShopFile>(shop_json)
+  file = sample_file()
   games = codes.flat_map(code => file.games.filter(game => game.code == code))
   check(file, Slip { reference: "7", method: file.methods[2], games }, reply)
 }
