@@ -6,6 +6,29 @@ import /test/support/bench
 import /test/support/optimum
 import /test/support/shops { method_for }
 
+fn from_shelf(
+  cartons: [Carton],
+  order: Order,
+  shelf: Shelf,
+  steps: Int = usual_steps,
+) -> List<Parcel> {
+  plan_from_shelf(cartons, order, plan(cartons, order, steps), shelf, steps)
+}
+
+// A plan's cents and its number of parcels, or none for a refusal. With no counts on the shelf,
+// it's the usual plan's.
+fn cost(
+  cartons: [Carton],
+  order: Order,
+  steps: Int = usual_steps,
+  shelf: Shelf = Shelf {},
+) -> (Int, Int)? {
+  parcels = from_shelf(cartons, order, shelf, steps) catch _ { return none }
+  (parcels.sum(parcel => parcel.carton.cents + parcel.rate.cents), parcels.size)
+}
+
+// These check the usual plans of particular orders, mostly from the sample shop.
+
 // Each parcel's carton and rate, for an order from the sample shop.
 fn choice(words: Str) -> Text {
   parcels = plan(sample_shop().cartons, sample_order(words))
@@ -108,14 +131,19 @@ test "a parcel of a large order costs no more than its games would on their own"
   }
 }
 
+test "of two cartons that cost the same, the smaller is chosen" {
+  mailer = sample_shop().cartons[0]
+  roomy = Carton { ..sample_shop().cartons[1], cents: mailer.cents }
+  cartons = each([mailer, roomy], [roomy, mailer])
+  expect plan(cartons, sample_order("post CARDS")).map(parcel => parcel.carton) == [mailer]
+}
+
 test "in a large order too, the smaller of two cartons that cost the same is chosen" {
   set_time_limit(120s)
   cartons = sample_shop().cartons.reversed().map(carton => Carton { ..carton, cents: 100 })
   expect plan(cartons, sample_order("locker HARBOR*11")).map(parcel => parcel.carton.code).sorted()
     == ["CUBE", "LARGE"]
 }
-
-// The rest try made-up shops.
 
 fn box(length: Int, width: Int, height: Int) -> Extent { Extent { length, width, height } }
 
@@ -142,6 +170,8 @@ test "four games that only just fit in the cheaper carton go in it" {
   order = Order { ..sample_order("post CARDS"), games }
   expect plan([large, snug], order).map(parcel => parcel.carton) == [snug]
 }
+
+// These check what holds of every usual plan, for drawn orders in made-up shops.
 
 const few_steps = 200_000
 
@@ -241,12 +271,8 @@ test "up to four games that fit in a carton in any way are sent in it" (seed: u3
   }
 }
 
-// These compare a plan with the optimum, which a model works out with none of the server's code.
-
-fn cost(cartons: [Carton], order: Order, steps: Int = usual_steps) -> (Int, Int)? {
-  parcels = plan(cartons, order, steps) catch _ { return none }
-  (parcels.sum(parcel => parcel.carton.cents + parcel.rate.cents), parcels.size)
-}
+// These compare a usual plan with the optimum, which a model works out with none of the server's
+// code.
 
 // Past four games, the search needn't find the one order of stacking that crushes nothing.
 test "in a stacking shop, a small order gets the optimum, whenever its budget runs out" (
@@ -284,23 +310,7 @@ test "in a made-up shop, an order of up to four games gets the optimum" {
   }
 }
 
-test "of two cartons that cost the same, the smaller is chosen" {
-  mailer = sample_shop().cartons[0]
-  roomy = Carton { ..sample_shop().cartons[1], cents: mailer.cents }
-  cartons = each([mailer, roomy], [roomy, mailer])
-  expect plan(cartons, sample_order("post CARDS")).map(parcel => parcel.carton) == [mailer]
-}
-
 // The rest are planned from a shelf that has counts.
-
-fn from_shelf(
-  cartons: [Carton],
-  order: Order,
-  shelf: Shelf,
-  steps: Int = usual_steps,
-) -> List<Parcel> {
-  plan_from_shelf(cartons, order, plan(cartons, order, steps), shelf, steps)
-}
 
 // The price and the cartons, for an order from the sample shop.
 fn choice_from(counts: Str, words: Str) -> Text {
@@ -348,8 +358,8 @@ test "a large order isn't refused when only some of its games need the scarce ca
     ("{all_counted} LARGE 2", "locker MOSAIC*9 RAILWAYS*4 SONGBIRD*7 TYCOON*5", 3500),
     ("{all_counted} LARGE 12", "post HARBOR*50 TYCOON*50", 16_045),
   )
-  cost = cost_from(shelf_of(counts), sample_shop().cartons, sample_order(words))
-  expect cost is some((cents, _)) and cents <= most
+  found = cost(sample_shop().cartons, sample_order(words), shelf: shelf_of(counts))
+  expect found is some((cents, _)) and cents <= most
 }
 
 test "a refusal names the first carton in the shop file that the usual plan is short of" {
@@ -398,16 +408,6 @@ test "cartons that have run out cost no more than leaving them out of the shop f
     <= cents
 }
 
-fn cost_from(
-  shelf: Shelf,
-  cartons: [Carton],
-  order: Order,
-  steps: Int = usual_steps,
-) -> (Int, Int)? {
-  parcels = from_shelf(cartons, order, shelf, steps) catch _ { return none }
-  (cost_of(parcels).cents, parcels.size)
-}
-
 test "in a made-up shop, an order of up to four games gets the optimum within the counts" {
   set_time_limit(120s)
   for seed in 0..200 {
@@ -418,7 +418,7 @@ test "in a made-up shop, an order of up to four games gets the optimum within th
     lowest = optimum.cheapest_from_shelf(
       order.games, cartons, order.method, shelf.counts, optimum.holds_somehow,
     )
-    expect cost_from(shelf, cartons, order, steps: 0) == lowest
+    expect cost(cartons, order, steps: 0, shelf) == lowest
   }
 }
 
@@ -429,7 +429,7 @@ test "in a stacking shop, a small order gets the optimum within the counts" (see
   file = optimum.any_stacking_shop(kinds: 4, is_fragile: count <= 4, edit rng)
   slip = bench.any_slip(file, count, edit rng)
   shelf = any_shelf(file.cartons, 3, edit rng)
-  expect cost_from(shelf, file.cartons, Order { method: slip.method, games: slip.games })
+  expect cost(file.cartons, Order { method: slip.method, games: slip.games }, usual_steps, shelf)
     == optimum.cheapest_from_shelf(
       slip.games, file.cartons, slip.method, shelf.counts, optimum.holds_stack,
     )
@@ -509,8 +509,8 @@ test "an order is accepted if its games that no plentiful carton can send would 
     needy = order.games.filter(
       game => not bench.has_a_carton_each([game], plentiful, order.method, Map())
     )
-    if cost_from(shelf, cartons, Order { ..order, games: needy }, few_steps) is not none {
-      expect cost_from(shelf, cartons, order, few_steps) is not none
+    if cost(cartons, Order { ..order, games: needy }, few_steps, shelf) is not none {
+      expect cost(cartons, order, few_steps, shelf) is not none
     }
   }
 }
@@ -533,12 +533,12 @@ test "an order is accepted if every carton is counted, and there are enough for 
       shelf.counts[carton.code] = used + min(used, 1)
     }
 
-    expect cost_from(shelf, cartons, order, few_steps) is not none
+    expect cost(cartons, order, few_steps, shelf) is not none
   }
 }
 
 test "a budget that's small already isn't divided among an order's parts" {
   shelf = shelf_of("MAILER 0 SMALL 0 FLAT 0 SQUARE 0 DOUBLE 2 LONG 0 WIDE 0 CUBE 5 LARGE 4 BOARD 0")
   order = sample_order("post TYCOON*20 CARDS*7 RAILWAYS*7 HARBOR*11")
-  expect cost_from(shelf, sample_shop().cartons, order, few_steps) is not none
+  expect cost(sample_shop().cartons, order, few_steps, shelf) is not none
 }
