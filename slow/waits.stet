@@ -10,46 +10,47 @@ import /test/support/bench { Slip }
 import /test/support/server { ask, ask_from, restock, run_short, with_server, with_shelf }
 import /test/support/shops { any_extent, shop_json }
 
-fn expect_within(limit: Duration, socket: net.Socket, file: ShopFile, slips: [Slip]) {
-  var longest = 0s
-  for slip in slips {
-    start = Clock.monotonic()
-    _ = ask(socket, file, slip)
-    longest = max(longest, Clock.monotonic() - start)
-  }
-
-  Console.print("{slips[0].games.size} games: at most {longest}, of {limit}")
+// `wait_for` sets the shelf up for an order, asks for its plan, and returns how long that took.
+fn expect_within(
+  limit: Duration,
+  about: Str,
+  slips: [Slip],
+  wait_for: fn(Slip, edit random.Rng) -> Duration,
+) {
+  var longest = 0s, rng = random.new(1)
+  for slip in slips { longest = max(longest, wait_for(slip, edit rng)) }
+  Console.print("{slips[0].games.size} games, {about}: at most {longest}, of {limit}")
   if longest > limit { panic("the bench waited too long") }
 }
 
-// Each order is short of every carton in its usual plan.
-fn expect_short_within(limit: Duration, socket: net.Socket, file: ShopFile, slips: [Slip]) {
-  var longest = 0s, rng = random.new(1)
-  for slip in slips {
-    counts = run_short(socket, file, slip, edit rng)
-    start = Clock.monotonic()
-    _ = ask_from(counts, socket, file, slip)
-    longest = max(longest, Clock.monotonic() - start)
-  }
-
-  Console.print("{slips[0].games.size} games, short of cartons: at most {longest}, of {limit}")
-  if longest > limit { panic("the bench waited too long") }
+fn timed(request: fn() -> (Text, Int?)) -> Duration {
+  start = Clock.monotonic()
+  _ = request()
+  Clock.monotonic() - start
 }
 
-// Only LARGE can send some of each order's games, and there may be too few of it.
-fn expect_needy_within(limit: Duration, socket: net.Socket, file: ShopFile, slips: [Slip]) {
-  var longest = 0s, rng = random.new(1)
-  for slip in slips {
-    var counts = Map.of(file.cartons, carton => (Text(carton.code), Size(rng.below(120))))
-    (counts["WIDE"], counts["BOARD"], counts["LARGE"]) = (0, 0, rng.below(12))
-    restock(socket, counts)
-    start = Clock.monotonic()
-    _ = ask_from(counts, socket, file, slip)
-    longest = max(longest, Clock.monotonic() - start)
-  }
+// The order is short of every carton in its usual plan.
+fn wait_when_short(
+  socket: net.Socket,
+  file: ShopFile,
+  slip: Slip,
+  edit rng: random.Rng,
+) -> Duration {
+  counts = run_short(socket, file, slip, edit rng)
+  timed(() => ask_from(counts, socket, file, slip))
+}
 
-  Console.print("{slips[0].games.size} games, short of LARGE: at most {longest}, of {limit}")
-  if longest > limit { panic("the bench waited too long") }
+// Only LARGE can send some of the order's games, and there may be too few of it.
+fn wait_when_needy(
+  socket: net.Socket,
+  file: ShopFile,
+  slip: Slip,
+  edit rng: random.Rng,
+) -> Duration {
+  var counts = Map.of(file.cartons, carton => (Text(carton.code), Size(rng.below(120))))
+  (counts["WIDE"], counts["BOARD"], counts["LARGE"]) = (0, 0, rng.below(12))
+  restock(socket, counts)
+  timed(() => ask_from(counts, socket, file, slip))
 }
 
 // Its 100 games go two bulky and two small to a parcel, in the dearest carton. The other 59 are
@@ -85,36 +86,37 @@ fn main() {
   var rng = random.new(1)
   with_server(shop_json, port, (socket, file) => {
     for (count, limit) in [(4, 50ms), (10, 1s), (100, 2s)] {
-      expect_within(
-        limit,
-        socket,
-        file,
-        List.filled_by(60, _ => bench.any_slip(file, count, edit rng)),
-      )
+      slips = List.filled_by(60, _ => bench.any_slip(file, count, edit rng))
+      expect_within(limit, "no counts", slips, (slip, _) => timed(() => ask(socket, file, slip)))
     }
   })
 
   // The server stops an order at 30 seconds.
-  slow = json.encode(slow_shop(edit rng))
-  with_server(slow, port, (socket, file) => {
-    slip = Slip { reference: "slow", method: file.methods[0], games: file.games }
-    expect_within(20s, socket, file, [slip])
+  slow = slow_shop(edit rng)
+  slowest = Slip { reference: "slow", method: slow.methods[0], games: slow.games }
+  with_server(json.encode(slow), port, (socket, file) => {
+    expect_within(20s, "no counts", [slowest], (slip, _) => timed(() => ask(socket, file, slip)))
   })
 
   with_shelf(shop_json, port, (socket, file) => {
     for (count, limit) in [(4, 50ms), (10, 2s), (100, 4s)] {
       slips = List.filled_by(60, _ => bench.any_slip(file, count, edit rng))
-      expect_short_within(limit, socket, file, slips)
+      expect_within(limit, "short of cartons", slips, (slip, draws) => {
+        wait_when_short(socket, file, slip, edit draws)
+      })
     }
 
     for count in [20, 100] {
       slips = List.filled_by(40, _ => bench.any_slip(file, count, edit rng))
-      expect_needy_within(8s, socket, file, slips)
+      expect_within(8s, "short of LARGE", slips, (slip, draws) => {
+        wait_when_needy(socket, file, slip, edit draws)
+      })
     }
   })
 
-  with_shelf(slow, port, (socket, file) => {
-    slip = Slip { reference: "slow", method: file.methods[0], games: file.games }
-    expect_short_within(40s, socket, file, [slip])
+  with_shelf(json.encode(slow), port, (socket, file) => {
+    expect_within(40s, "short of cartons", [slowest], (slip, draws) => {
+      wait_when_short(socket, file, slip, edit draws)
+    })
   })
 }
