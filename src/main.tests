@@ -53,6 +53,22 @@ test "the order in README.md gets the reply that it shows" {
   })
 }
 
+test "the count and the takes in README.md get the replies that it shows" {
+  with_shelf(() => {
+    requests = ["count c1 SQUARE 1", "take 1044 post HARBOR", "take 1045 post HARBOR"]
+    expect requests.map(request => ask("bench", request)).join("") == """
+      ok c1 carton SQUARE left 1
+      ok 1044 parcels 1 cents 475
+      parcel 1 carton SQUARE rate small grams 1590 cents 475
+      place 1 HARBOR flat at 15,15,15 size 296x296x72 on floor
+      ok 1045 parcels 1 cents 800
+      parcel 1 carton DOUBLE rate medium grams 1680 cents 800
+      place 1 HARBOR flat at 12,12,12 size 296x296x72 on floor
+
+      """
+  })
+}
+
 test "the text that comes back for a drawn order keeps every rule" (seed: u32) {
   file = sample_file()
   var rng = random.new(seed)
