@@ -77,8 +77,8 @@ proof fn no_more_of_each(some_codes: [Text], others: [Text], tried: [Text]) {
 
   if tried.size > 0 {
     no_more_of_each(some_codes, others, tried[..tried.size - 1])
-    one_more_is_tried(some_codes, tried)
-    one_more_is_tried(others, tried)  // Both sides gain the last code's count, or neither does.
+    one_more_is_tried(some_codes, tried)  // This side may gain the last code's count.
+    one_more_is_tried(others, tried)      // If it does, then so does this one.
   }
 }
 
